@@ -1,0 +1,47 @@
+// These tests run the real main on a simulated machine.
+import server/scenarios { CommandResult, read_file, run_command }
+
+const morning = """
+  time,gate,booth,bay,empty
+  06:00,100,200,300,yes
+  06:10,106,202,301,
+  06:20,110,204,303,
+  06:30,110,207,307,
+  06:40,110,209,310,yes
+  """
+
+fn with_tool(scene: fn()) {
+  scenarios.run(main, autostart: false, files: [("in.csv", morning)], scene)
+}
+
+fn refusal(exit_code: Int, message: Str) -> CommandResult {
+  CommandResult { exit_code, stderr: "border-queue: {message}\n" }
+}
+
+test "it reads a file or standard input, and prints or saves" with scenarios {
+  with_tool(() => {
+    printed = run_command("in.csv")
+    expect printed.exit_code == 0 and printed.stdout.size > 0
+    expect run_command("-", input: morning) == printed
+    expect run_command("in.csv -o out") == CommandResult {}
+    expect read_file("out") == printed.stdout
+  })
+}
+
+test "each kind of failure has its own exit code" with scenarios {
+  with_tool(() => {
+    expect run_command("-", input: "{morning}\n06:40,1,1,1,")
+      == refusal(1, "line 7: the time isn't later than the one before it")
+    expect run_command("-", input: [0xff]) == refusal(1, "the readings aren't UTF-8 text")
+    expect run_command("-", input: "") == refusal(1, "the header needs a column called time")
+    expect run_command("x") == refusal(2, "\"x\": no such file or folder")
+    expect run_command("in.csv -o no/out").exit_code == 3
+  })
+}
+
+test "the readings are never overwritten" with scenarios {
+  with_tool(() => {
+    expect run_command("in.csv -o ./in.csv") == refusal(2, "--out would overwrite the readings")
+    expect read_file("in.csv") == morning
+  })
+}
