@@ -1,0 +1,36 @@
+import ./logs { log_of }
+
+fn mended(values: [Int]) -> List<Mended> { mend(log_of(values.map(n => "{n},0,0,yes")), :gate) }
+fn counts(values: [Int]) -> List<Int> { mended(values).map(row => row.count) }
+fn faults(values: [Int]) -> List<Fault> { mended(values).filter_map(row => row.fault) }
+
+test "a counter that never falls is left alone" (first: u8, second: u8, rest: List<u8>) {
+  values = ([first, second] + rest).sorted().map(n => Int(n))
+  expect counts(values) == values
+  expect faults(values).is_empty()
+}
+
+test "one wild reading is replaced from its neighbors" {
+  wild = each(0, 7, 989, 1011, 99_999)
+  expect counts([990, 1000, wild, 1010, 1015]) == [990, 1000, 1005, 1010, 1015]
+}
+
+test "if either of two readings could be the wrong one, the earlier is replaced" {
+  expect counts([990, 1000, 999, 1010, 1015]) == [990, 995, 999, 1010, 1015]
+}
+
+test "a dropout to 0 is bridged" {
+  expect counts([1000, 0, 0, 0, 1020]) == [1000, 1005, 1010, 1015, 1020]
+  expect faults([1000, 0, 0, 1020]) == [:misread, :misread, :after_misread]
+}
+
+test "a counter that restarts carries on from where it was" {
+  expect counts([990, 1000, 3, 9]) == [990, 1000, 1003, 1009]
+  expect counts([990, 1000, 0, 0, 4]) == [990, 1000, 1000, 1000, 1004]
+  expect faults([990, 1000, 3, 9]) == [:restarted]
+}
+
+test "a counter that slips back loses no trucks that it counts later" {
+  expect counts([990, 1000, 900, 905]) == [990, 1000, 1000, 1005]
+  expect faults([990, 1000, 900, 905]) == [:fell_back]
+}
