@@ -9,6 +9,8 @@ pub table Checkpoint | title: Str {
 // How many trucks have passed each checkpoint.
 pub data Counts { gate: Int, booth: Int, bay: Int }
 
+pub const zero = Counts { gate: 0, booth: 0, bay: 0 }
+
 pub fn Counts.at(self, checkpoint: Checkpoint) -> Int {
   match checkpoint {
     :gate => @gate
@@ -16,3 +18,30 @@ pub fn Counts.at(self, checkpoint: Checkpoint) -> Int {
     :bay => @bay
   }
 }
+
+pub spec fn none_fell(before: Counts, after: Counts) -> Bool {
+  before.gate <= after.gate and before.booth <= after.booth and before.bay <= after.bay
+}
+
+pub spec fn all_equal(counts: Counts, count: Int) -> Bool {
+  counts.gate == count and counts.booth == count and counts.bay == count
+}
+
+// The checkpoints that have a counter before them, so that their queues can be seen.
+pub table Stop | before: Checkpoint | checkpoint: Checkpoint {
+  booth        | :gate              | :booth
+  bay          | :booth             | :bay
+}
+
+// A number of trucks at each stop.
+pub data Queues { booth: Int, bay: Int }
+
+pub fn Queues.at(self, stop: Stop) -> Int {
+  match stop {
+    :booth => @booth
+    :bay => @bay
+  }
+}
+
+// The trucks that are waiting for a stop or being served there.
+pub fn Counts.queue(self, stop: Stop) -> Int { @at(stop.before) - @at(stop.checkpoint) }

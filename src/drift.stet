@@ -1,0 +1,139 @@
+// Lines the three counters up wherever the yard was empty, and spreads their drift over the
+// readings in between.
+import ./checkpoints { Checkpoint, Counts, Queues, Stop, all_equal, none_fell, zero }
+
+// Counts that don't fall, but are each on their own counter's scale.
+pub data Sample { counts: Counts, is_empty: Bool }
+
+pub data Leveled {
+  counts: Counts,
+  // Spreading the drift is a guess. These are the queues if it came at the worst moment.
+  least_queues: Queues,
+}
+
+spec fn never_fall(samples: [Sample]) -> Bool {
+  every later in 0..samples.size {
+    every earlier in 0..later { none_fell(samples[earlier].counts, samples[later].counts) }
+  }
+}
+
+// The rows that are leveled so far start at 0 or more, never fall, and agree at the empty times.
+spec fn is_level(leveled: [Leveled], samples: [Sample]) -> Bool {
+  leveled.size <= samples.size and every row in 0..leveled.size {
+    counts = leveled[row].counts
+    before = if row == 0 { zero } else { leveled[row - 1].counts }
+    none_fell(before, counts) and (not samples[row].is_empty or all_equal(counts, counts.gate))
+  }
+}
+
+pub fn level(samples: [Sample]) -> List<Leveled> {
+  proved require never_fall(samples), samples.any(sample => sample.is_empty)
+  claim result.size == samples.size and is_level(result, samples)
+
+  // The first stretch is counted backward from its end, which finds the trucks that were already
+  // in the yard.
+  var anchor = samples.find_where(sample => sample.is_empty) else panic("one is empty")
+  lead = passed(samples[0].counts, samples[anchor].counts)
+  var base = max(lead.gate, max(lead.booth, lead.bay))  // Every count, at the anchor.
+  var leveled = List<Leveled>()
+  for row in 0..anchor + 1 {
+    invariant leveled.size == row and is_level(leveled, samples)
+    invariant row == 0
+      or leveled[row - 1] == shifted(base, passed(samples[anchor].counts, samples[row - 1].counts))
+
+    leveled.push(shifted(base, passed(samples[anchor].counts, samples[row].counts)))
+  }
+
+  for end in anchor + 1..samples.size {
+    invariant 0 <= anchor < end and leveled.size == anchor + 1 and is_level(leveled, samples)
+    invariant all_equal(leveled[anchor].counts, base)
+    invariant every row in anchor + 1..end { not samples[row].is_empty }
+
+    if not samples[end].is_empty { continue }
+    stretch = spread(base, samples[anchor..end + 1])
+    leveled.extend(stretch[1..])
+    base = stretch[end - anchor].counts.gate
+    anchor = end
+  }
+
+  // After the last empty time, there's nothing to measure drift against.
+  for row in anchor + 1..samples.size {
+    invariant leveled.size == row and is_level(leveled, samples)
+    invariant leveled[row - 1].counts
+      == shifted(base, passed(samples[anchor].counts, samples[row - 1].counts)).counts
+
+    leveled.push(shifted(base, passed(samples[anchor].counts, samples[row].counts)))
+  }
+
+  leveled
+}
+
+fn passed(from: Counts, to: Counts) -> Counts {
+  Counts { gate: to.gate - from.gate, booth: to.booth - from.booth, bay: to.bay - from.bay }
+}
+
+fn shifted(base: Int, so_far: Counts) -> Leveled {
+  Leveled {
+    counts: Counts { gate: base + so_far.gate, booth: base + so_far.booth, bay: base + so_far.bay },
+    least_queues: Queues { booth: so_far.queue(:booth), bay: so_far.queue(:bay) },
+  }
+}
+
+// The middle one of the three totals, so that two good counters outvote a bad one.
+fn agreed_total(totals: Counts) -> Int {
+  max(min(totals.gate, totals.booth), min(max(totals.gate, totals.booth), totals.bay))
+}
+
+// Levels the readings from one empty time to the next, including both.
+fn spread(base: Int, stretch: [Sample]) -> List<Leveled> {
+  proved require stretch.size >= 2, never_fall(stretch)
+  claim result.size == stretch.size
+  claim every row in 1..result.size { none_fell(result[row - 1].counts, result[row].counts) }
+  claim all_equal(result[0].counts, base)
+  claim all_equal(result[result.size - 1].counts, result[result.size - 1].counts.gate)
+
+  start = stretch[0].counts
+  totals = passed(start, stretch[stretch.size - 1].counts)
+  agreed = agreed_total(totals)
+
+  // A counter that counted nothing has no shape of its own, so it takes its neighbor's.
+  gate = scaled(stretch, if totals.gate > 0 { :gate } else { :booth }, agreed)
+  booth = scaled(stretch, if totals.booth > 0 { :booth } else { :gate }, agreed)
+  bay = scaled(stretch, if totals.bay > 0 { :bay } else { :booth }, agreed)
+  List.filled_by(stretch.size, row => {
+    so_far = passed(start, stretch[row].counts)
+    Leveled {
+      counts: Counts { gate: base + gate[row], booth: base + booth[row], bay: base + bay[row] },
+      least_queues: Queues {
+        booth: least_queue(:booth, so_far, totals),
+        bay: least_queue(:bay, so_far, totals),
+      },
+    }
+  })
+}
+
+// Returns one counter's counts, stretched to run from 0 to `agreed`. A counter drifts as it counts,
+// so its error is spread over its trucks and not over time.
+fn scaled(stretch: [Sample], checkpoint: Checkpoint, agreed: Int) -> List<Int> {
+  proved require stretch.size >= 2, never_fall(stretch), agreed >= 0
+  proved require agreed == 0
+    or stretch[0].counts.at(checkpoint) < stretch[stretch.size - 1].counts.at(checkpoint)
+  claim result.size == stretch.size and result[0] == 0 and result[result.size - 1] == agreed
+  claim every row in 1..result.size { result[row - 1] <= result[row] }
+
+  if agreed == 0 { return List.filled(stretch.size, 0) }
+  start = stretch[0].counts.at(checkpoint)
+  total = stretch[stretch.size - 1].counts.at(checkpoint) - start
+  stretch.map(sample => {
+    so_far = sample.counts.at(checkpoint) - start
+    so_far.mul_div(agreed, total, :half_up) else panic("the result is at most `agreed`")
+  })
+}
+
+// A queue looks too long if the counter before it adds trucks, or the stop's own misses them.
+fn least_queue(stop: Stop, so_far: Counts, totals: Counts) -> Int {
+  agreed = agreed_total(totals)
+  added = max(totals.at(stop.before) - agreed, 0)
+  missed = max(agreed - totals.at(stop.checkpoint), 0)
+  so_far.queue(stop) - added - missed
+}
