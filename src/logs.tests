@@ -1,4 +1,5 @@
 // Builds logs for other tests.
+import ./checkpoints { Counts, zero }
 import ./readings { Log }
 
 pub const header = "time,gate,booth,bay,empty"
@@ -16,4 +17,33 @@ pub fn csv_of(rows: [Text]) -> Text {
 
 pub fn log_of(rows: [Text]) -> Log {
   readings.parse(csv_of(rows)) catch problem { panic("{problem.message()}") }
+}
+
+// A row of any log that the command accepts. The counters may do anything.
+pub data WildRow { gate: u32, booth: u32, bay: u32, is_empty: Bool }
+
+// Always has two rows, one of them empty.
+pub data WildLog { before: List<WildRow>, empty: WildRow, last: WildRow, after: List<WildRow> }
+
+pub fn WildLog.rows(self) -> List<Text> {
+  rows = @before + [WildRow { ..@empty, is_empty: true }] + @after + [@last]
+  rows.map(row => "{row.gate},{row.booth},{row.bay},{row.is_empty}")
+}
+
+// The trucks that come to each checkpoint between two readings, if that many are there. If the
+// yard `clears`, everything in it then leaves.
+pub type Trucks = Int where 0 <= it <= 12
+pub data Step { gate: Trucks, booth: Trucks, bay: Trucks, clears: Bool }
+
+// Returns what perfect counters would show, in a yard that starts and ends empty.
+pub fn true_counts(steps: [Step]) -> List<Counts> {
+  var now = zero, history: List<Counts> = [zero]
+  for step in steps {
+    now.gate += step.gate
+    now.booth = if step.clears { now.gate } else { min(now.booth + step.booth, now.gate) }
+    now.bay = if step.clears { now.gate } else { min(now.bay + step.bay, now.booth) }
+    history.push(now)
+  }
+
+  history + [Counts { gate: now.gate, booth: now.gate, bay: now.gate }]
 }

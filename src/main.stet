@@ -2,6 +2,8 @@
 import cli
 import io
 import system
+import ./counts_csv
+import ./curves
 import ./readings
 
 // Charts the trucks that have passed a border yard's gate, paperwork booth and inspection bay.
@@ -31,7 +33,7 @@ fn run(options: Options) {
   input = read_input(options) catch io.Error(e) { fail Failure.bad_file("{e}") }
   text = input.utf8() else fail Failure.bad_log("the readings aren't UTF-8 text")
   log = readings.parse(text) catch problem { fail Failure.bad_log(problem.message()) }
-  output = "{log.readings.size} readings\n"
+  output = counts_csv.write(curves.correct(log))
   io.save_or_print(options.out?.path(), add => add(output)) catch e {
     fail Failure.write_failed("{e}")
   }

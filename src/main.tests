@@ -45,3 +45,16 @@ test "the readings are never overwritten" with scenarios {
     expect read_file("in.csv") == morning
   })
 }
+
+test "the corrected counts come with their corrections" with scenarios {
+  with_tool(() => {
+    expect run_command("in.csv").stdout.lines() == [
+      "time,gate,booth,bay,empty,corrections",
+      "06:00,0,0,0,yes,gate -100 (starting value); booth -200 (starting value); bay -300 (starting value)",
+      "06:10,6,2,1,,",
+      "06:20,10,4,3,,",
+      "06:30,10,8,7,,booth +1 (drift)",
+      "06:40,10,10,10,yes,",
+    ]
+  })
+}

@@ -1,0 +1,167 @@
+// The corrected counts, and the corrections that lead to them from the readings.
+import ./checkpoints { Checkpoint, Counts, Queues, all_equal, none_fell, zero }
+import ./counter { Fault }
+import ./drift { Sample }
+import ./readings { Log, Reading }
+import ./stamps { Style }
+
+pub type Reason = start | fault(Fault) | drift | held_back | released
+
+pub table Reason.text(self) -> Str {
+  :start                 => "starting value"
+  :fault(:misread)       => "misread"
+  :fault(:after_misread) => "end of misreading"
+  :fault(:restarted)     => "counter restarted"
+  :fault(:fell_back)     => "counter fell back"
+  :drift                 => "drift"
+  :held_back             => "ahead, held back"
+  :released              => "no longer ahead"
+}
+
+// Trucks to add to a counter's reading, and to all of its later ones.
+pub data Correction { checkpoint: Checkpoint, trucks: Int, reason: Reason }
+
+pub data Point {
+  reading: Reading,
+  counts: Counts,
+  least_queues: Queues,
+  corrections: List<Correction>,
+}
+
+pub type Curves { pub readonly points: List<Point>, pub readonly style: Style }
+  claim @points.size >= 2
+  claim every row in 1..@points.size { @points[row - 1].reading.time < @points[row].reading.time }
+  // Corrected counts never fall.
+  claim every row in 1..@points.size { none_fell(@points[row - 1].counts, @points[row].counts) }
+  // No checkpoint gets ahead of the one before it.
+  claim every point in @points {
+    point.counts.gate >= point.counts.booth >= point.counts.bay >= 0
+  }
+  // A yard that was known to be empty is shown as empty.
+  claim every point in @points {
+    not point.reading.is_empty or all_equal(point.counts, point.counts.gate)
+  }
+  // Every correction is listed.
+  claim every row in 0..@points.size { is_accounted_for(@points, row) }
+
+// How far each count is from its reading changes by just the corrections that are listed there.
+spec fn is_accounted_for(points: [Point], row: Int) -> Bool {
+  0 <= row < points.size and every checkpoint: Checkpoint {
+    before = if row == 0 { 0 } else { offset(points[row - 1], checkpoint) }
+    offset(points[row], checkpoint) == before + listed(points[row].corrections, checkpoint)
+  }
+}
+
+spec fn offset(point: Point, checkpoint: Checkpoint) -> Int {
+  point.counts.at(checkpoint) - point.reading.counts.at(checkpoint)
+}
+
+spec fn listed(corrections: [Correction], checkpoint: Checkpoint) -> Int {
+  corrections.sum(correction => if correction.checkpoint == checkpoint {
+    correction.trucks
+  } else {
+    0
+  })
+}
+
+// One row's counts after each stage of the work.
+data Stages { read: Counts, mended: Counts, leveled: Counts, ordered: Counts }
+
+pub fn correct(log: Log) -> Curves {
+  claim result.points.size == log.readings.size
+  claim every row, reading in log.readings { result.points[row].reading == reading }
+
+  gate = counter.mend(log, :gate)
+  booth = counter.mend(log, :booth)
+  bay = counter.mend(log, :bay)
+  samples = List.filled_by(log.readings.size, row => Sample {
+    counts: Counts { gate: gate[row].count, booth: booth[row].count, bay: bay[row].count },
+    is_empty: log.readings[row].is_empty,
+  })
+
+  leveled = drift.level(samples)
+
+  var points = List<Point>()
+  var before = Stages { read: zero, mended: zero, leveled: zero, ordered: zero }
+  for row, reading in log.readings {
+    invariant points.size == row
+    invariant every done in 0..row {
+      points[done].reading == log.readings[done]
+        and points[done].counts == in_order(leveled[done].counts)
+    }
+
+    invariant every done in 0..row { is_accounted_for(points, done) }
+    invariant before.read == if row == 0 { zero } else { points[row - 1].reading.counts }
+    invariant before.ordered == if row == 0 { zero } else { points[row - 1].counts }
+
+    counts = in_order(leveled[row].counts)
+    now = Stages {
+      read: reading.counts,
+      mended: samples[row].counts,
+      leveled: leveled[row].counts,
+      ordered: counts,
+    }
+
+    corrections = explain(before, now, :gate, gate[row].fault, row == 0)
+      + explain(before, now, :booth, booth[row].fault, row == 0)
+      + explain(before, now, :bay, bay[row].fault, row == 0)
+    points.push(Point { reading, counts, least_queues: leveled[row].least_queues, corrections })
+    before = now
+  }
+
+  Curves { points, style: log.style }
+}
+
+// Holds back a count that's ahead of the one before it.
+fn in_order(counts: Counts) -> Counts {
+  booth = min(counts.booth, counts.gate)
+  Counts { gate: counts.gate, booth, bay: min(counts.bay, booth) }
+}
+
+// Lists what each stage did to one counter's step from the row before.
+fn explain(
+  before: Stages,
+  now: Stages,
+  checkpoint: Checkpoint,
+  fault: Fault?,
+  is_first: Bool,
+) -> List<Correction> {
+  claim every other: Checkpoint {
+    listed(result, other)
+      == if other != checkpoint {
+        0
+      } else {
+        now.ordered.at(other)
+          - before.ordered.at(other)
+          - (now.read.at(other) - before.read.at(other))
+      }
+  }
+
+  read = now.read.at(checkpoint) - before.read.at(checkpoint)
+  mended = now.mended.at(checkpoint) - before.mended.at(checkpoint)
+  leveled = now.leveled.at(checkpoint) - before.leveled.at(checkpoint)
+  ordered = now.ordered.at(checkpoint) - before.ordered.at(checkpoint)
+
+  var corrections = List<Correction>()
+  if mended != read {
+    reason = Reason.fault(fault else panic("only a fault is mended"))
+    corrections.push(Correction { checkpoint, trucks: mended - read, reason })
+  }
+
+  if leveled != mended {
+    reason: Reason = if is_first { :start } else { :drift }
+    corrections.push(Correction { checkpoint, trucks: leveled - mended, reason })
+  }
+
+  if ordered != leveled {
+    reason: Reason = if ordered < leveled { :held_back } else { :released }
+    corrections.push(Correction { checkpoint, trucks: ordered - leveled, reason })
+  }
+
+  corrections
+}
+
+// As in "booth +1 (drift)".
+pub fn Correction.text(self) -> Text {
+  "{@checkpoint.name} {if @trucks > 0 { "+" } else { "" }}{@trucks} ({@reason.text()})"
+}
