@@ -44,6 +44,15 @@ pub type Curves { pub readonly points: List<Point>, pub readonly style: Style }
   // Every correction is listed.
   claim every row in 0..@points.size { is_accounted_for(@points, row) }
 
+pub fn Curves.first(self) -> read Point { @points[0] }
+pub fn Curves.last(self) -> read Point { @points[@points.size - 1] }
+
+// The seconds from the first reading to this one.
+pub fn Curves.elapsed(self, row: Int) -> Int { @points[row].reading.time - @first().reading.time }
+
+// The seconds that the whole log covers.
+pub fn Curves.seconds(self) -> Int { @elapsed(@points.size - 1) }
+
 // How far each count is from its reading changes by just the corrections that are listed there.
 spec fn is_accounted_for(points: [Point], row: Int) -> Bool {
   0 <= row < points.size and every checkpoint: Checkpoint {

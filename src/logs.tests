@@ -1,5 +1,6 @@
 // Builds logs for other tests.
 import ./checkpoints { Counts, zero }
+import ./curves { Curves }
 import ./readings { Log }
 
 pub const header = "time,gate,booth,bay,empty"
@@ -18,6 +19,8 @@ pub fn csv_of(rows: [Text]) -> Text {
 pub fn log_of(rows: [Text]) -> Log {
   readings.parse(csv_of(rows)) catch problem { panic("{problem.message()}") }
 }
+
+pub fn curves_of(rows: [Text]) -> Curves { curves.correct(log_of(rows)) }
 
 // A row of any log that the command accepts. The counters may do anything.
 pub data WildRow { gate: u32, booth: u32, bay: u32, is_empty: Bool }

@@ -3,17 +3,21 @@ import cli
 import io
 import system
 import ./counts_csv
-import ./curves
+import ./curves { Curves }
 import ./readings
+import ./report
 
 // Charts the trucks that have passed a border yard's gate, paperwork booth and inspection bay.
 // FILE is a CSV with the columns time, gate, booth, bay and empty.
 data Options {
-  file: cli.FileOrDash,  // the counter readings, or - for standard input
-  out: cli.File?,        // save to this file in place of printing
+  file: cli.FileOrDash,    // the counter readings, or - for standard input
+  out: cli.File?,          // save to this file in place of printing
+  format: Format = :text,  // a report, or the corrected counts
 }
 
-Options is cli.Cli { file as "FILE", out as "-o --out" }
+type Format = text | csv
+
+Options is cli.Cli { file as "FILE", out as "-o --out", format as "-f --format" }
 
 // The ways that a run can fail. Each one holds the message for the user.
 type Failure = bad_log(Text) | bad_file(Text) | write_failed(Text)
@@ -29,11 +33,18 @@ fn read_input(options: Options) -> List<u8> {
   reader.read_all()
 }
 
+fn make(corrected: Curves, options: Options) -> Text {
+  match options.format {
+    :text => report.write(corrected)
+    :csv => counts_csv.write(corrected)
+  }
+}
+
 fn run(options: Options) {
   input = read_input(options) catch io.Error(e) { fail Failure.bad_file("{e}") }
   text = input.utf8() else fail Failure.bad_log("the readings aren't UTF-8 text")
   log = readings.parse(text) catch problem { fail Failure.bad_log(problem.message()) }
-  output = counts_csv.write(curves.correct(log))
+  output = make(curves.correct(log), options)
   io.save_or_print(options.out?.path(), add => add(output)) catch e {
     fail Failure.write_failed("{e}")
   }

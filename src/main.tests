@@ -48,7 +48,7 @@ test "the readings are never overwritten" with scenarios {
 
 test "the corrected counts come with their corrections" with scenarios {
   with_tool(() => {
-    expect run_command("in.csv").stdout.lines() == [
+    expect run_command("in.csv -f csv").stdout.lines() == [
       "time,gate,booth,bay,empty,corrections",
       "06:00,0,0,0,yes,gate -100 (starting value); booth -200 (starting value); bay -300 (starting value)",
       "06:10,6,2,1,,",
@@ -56,5 +56,22 @@ test "the corrected counts come with their corrections" with scenarios {
       "06:30,10,8,7,,booth +1 (drift)",
       "06:40,10,10,10,yes,",
     ]
+  })
+}
+
+test "the report" with scenarios {
+  with_tool(() => {
+    expect run_command("in.csv -f text").stdout == """
+      06:00 to 06:40: 10 trucks through the gate
+      Largest queue: 7 trucks, at 06:20, with 6 at the booth and 1 at the bay
+      Longest wait: 20 min, truck 10, through the gate at about 06:20
+
+      Corrections (each also applies to the counter's later readings)
+      06:00  gate -100 (starting value)
+      06:00  booth -200 (starting value)
+      06:00  bay -300 (starting value)
+      06:30  booth +1 (drift)
+
+      """
   })
 }

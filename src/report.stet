@@ -1,0 +1,26 @@
+// Writes the findings as plain text.
+import ./curves { Curves }
+import ./gaps
+import ./wording { Label }
+
+pub fn write(curves: Curves) -> Text {
+  queue = gaps.largest_queue(curves).map(row => sentence(wording.largest_queue(curves, row)))
+  wait = gaps.longest_wait(curves).map(longest => sentence(wording.longest_wait(curves, longest)))
+  var lines: List<Text> = [
+    wording.overview(curves),
+    queue else wording.no_queue,
+    wait else wording.no_wait,
+  ]
+  if wording.unchecked(curves) is some(warning) { lines.push(warning) }
+  lines.append(section(wording.corrections_heading, wording.corrections(curves)))
+  lines.join("\n") + "\n"
+}
+
+fn sentence(label: Label) -> Text { "{label.headline}, {label.detail}" }
+
+fn section(heading: Str, entries: [wording.Entry]) -> List<Text> {
+  var lines: List<Text> = ["", heading]
+  for entry in entries { lines.push("{entry.when}  {entry.what}") }
+  if entries.is_empty() { lines.push("None") }
+  lines
+}

@@ -1,0 +1,117 @@
+// Puts the findings into words, so that the report and the chart say the same.
+import time
+import ./curves { Curves }
+import ./gaps { Wait }
+
+// A headline, and the detail that goes with it.
+pub data Label { headline: Text, detail: Text }
+
+pub fn largest_queue(curves: Curves, row: Int) -> Label {
+  point = curves.points[row]
+  Label {
+    headline: "Largest queue: {trucks(gaps.trucks_in_yard(point))}",
+    detail: "at {time_of_row(curves, row)}, with {point.counts.queue(:booth)} at the booth and {point.counts.queue(:bay)} at the bay",
+  }
+}
+
+pub fn longest_wait(curves: Curves, wait: Wait) -> Label {
+  entered = curves.first().reading.time + whole(wait.entered)
+  when = if wait.truck <= curves.first().counts.gate {
+    "already in the yard at {time_of_row(curves, 0)}"
+  } else {
+    "through the gate at about {time_in(curves, entered - entered.floor_mod(60))}"
+  }
+
+  Label { headline: "Longest wait: {length_of(wait)}", detail: "truck {wait.truck}, {when}" }
+}
+
+pub fn length_of(wait: Wait) -> Text {
+  "{if wait.is_cut_off { "at least " } else { "" }}{duration(whole(wait.seconds()))}"
+}
+
+pub const no_queue = "No queue was seen"
+pub const no_wait = "No wait was seen"
+pub const corrections_heading = "Corrections (each also applies to the counter's later readings)"
+
+// One line of a list.
+pub data Entry { when: Text, what: Text }
+
+pub fn corrections(curves: Curves) -> List<Entry> {
+  var entries = List<Entry>()
+  for row, point in curves.points {
+    for correction in point.corrections {
+      entries.push(Entry { when: time_of_row(curves, row), what: correction.text() })
+    }
+  }
+
+  entries
+}
+
+pub fn overview(curves: Curves) -> Text {
+  first = curves.first()
+  day = if curves.style is :time_only or spans_days(curves) {
+    ""
+  } else {
+    "{date_of(first.reading.time)}, "
+  }
+
+  zone = if curves.style is :zoned(offset) { " (UTC{offset_text(offset)})" } else { "" }
+  span = "{time_of_row(curves, 0)} to {time_of_row(curves, curves.points.size - 1)}"
+  "{day}{span}{zone}: {trucks(curves.last().counts.gate - first.counts.gate)} through the gate"
+}
+
+// Warns of the parts of the log that don't lie between two empty times.
+pub fn unchecked(curves: Curves) -> Text? {
+  first = curves.points.find_where(point => point.reading.is_empty) else panic("one is empty")
+  last = curves.points.find_last_where(point => point.reading.is_empty) else panic("one is empty")
+  var parts = List<Text>()
+  if first > 0 { parts.push("before {time_of_row(curves, first)}") }
+  if last < curves.points.size - 1 { parts.push("after {time_of_row(curves, last)}") }
+  if parts.is_empty() { return none }
+  "Drift {parts.join(" and ")} couldn't be measured, so a queue there may be a counter's error."
+}
+
+pub fn trucks(count: Int) -> Text {
+  "{count.with_commas()} {if count == 1 { "truck" } else { "trucks" }}"
+}
+
+pub fn time_of_row(curves: Curves, row: Int) -> Text {
+  time_in(curves, curves.points[row].reading.time)
+}
+
+// The date is left out if the whole log is on one day.
+fn time_in(curves: Curves, at: Int) -> Text {
+  if spans_days(curves) { "{date_of(at)} {time_of_day(at)}" } else { time_of_day(at) }
+}
+
+pub fn spans_days(curves: Curves) -> Bool {
+  date_of(curves.first().reading.time) != date_of(curves.last().reading.time)
+}
+
+pub fn date_of(at: Int) -> time.Date { time.date(Moment.from_seconds(at)) }
+
+pub fn time_of_day(at: Int) -> Text {
+  of_day = time.time_of_day(Moment.from_seconds(at))
+  seconds = if of_day.second == 0 { "" } else { ":{of_day.second.zero_pad(2)}" }
+  "{of_day.hour.zero_pad(2)}:{of_day.minute.zero_pad(2)}{seconds}"
+}
+
+fn offset_text(minutes: Int) -> Text {
+  "{if minutes < 0 { "-" } else { "+" }}{(minutes.abs() / 60).zero_pad(2)}:{(minutes.abs() % 60).zero_pad(2)}"
+}
+
+// From ten minutes up, this rounds to the minute.
+fn duration(seconds: Int) -> Text {
+  minutes = (seconds + 30) / 60
+  if seconds < 60 {
+    "{seconds} s"
+  } else if seconds < 600 and seconds % 60 != 0 {
+    "{seconds / 60} min {seconds % 60} s"
+  } else if minutes < 60 {
+    "{minutes} min"
+  } else {
+    "{minutes / 60} h {minutes % 60} min"
+  }
+}
+
+fn whole(seconds: F64) -> Int { seconds.round().to_int() else panic("it's within the log") }

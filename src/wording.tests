@@ -1,0 +1,30 @@
+import ./logs { curves_of, header }
+import ./readings
+
+expect [0, 59, 60, 90, 629, 630, 3570, 4320].map(seconds => duration(seconds))
+  == ["0 s", "59 s", "1 min", "1 min 30 s", "10 min", "11 min", "1 h 0 min", "1 h 12 min"]
+
+fn overview_of(first: Str, last: Str) -> Text {
+  overview(curves.correct(readings.parse("{header}\n{first},0,0,0,yes\n{last},1,1,1,yes\n")))
+}
+
+test "times show a date, seconds and an offset where the log needs them" {
+  expect overview_of("2027-01-08 06:00", "2027-01-08 07:00:30")
+    == "2027-01-08, 06:00 to 07:00:30: 1 truck through the gate"
+  expect overview_of("2027-01-08T23:00:00-03:30", "2027-01-09T04:30:00Z")
+    == "2027-01-08 23:00 to 2027-01-09 01:00 (UTC-03:30): 1 truck through the gate"
+}
+
+test "a log that doesn't start and end empty gets a warning" {
+  expect unchecked(curves_of(["0,0,0,yes", "1,1,1,yes"])) is none
+  expect unchecked(curves_of(["0,0,0,", "1,1,1,yes", "1,1,1,yes", "2,1,1,"]))
+    == "Drift before 06:10 and after 06:20 couldn't be measured, so a queue there may be a counter's error."
+}
+
+test "a wait that the log cuts off is only a lower bound" {
+  early = curves_of(["5,5,5,", "5,6,6,yes"])
+  expect longest_wait(early, gaps.longest_wait(early) else panic("a truck waits")) == Label {
+    headline: "Longest wait: at least 10 min",
+    detail: "truck 1, already in the yard at 06:00",
+  }
+}
