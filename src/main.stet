@@ -2,6 +2,8 @@
 import cli
 import io
 import system
+import ./bottleneck
+import ./checkpoints { Queues }
 import ./counts_csv
 import ./curves { Curves }
 import ./readings
@@ -10,11 +12,14 @@ import ./report
 // Charts the trucks that have passed a border yard's gate, paperwork booth and inspection bay.
 // FILE is a CSV with the columns time, gate, booth, bay and empty.
 data Options {
-  file: cli.FileOrDash,    // the counter readings, or - for standard input
-  out: cli.File?,          // save to this file in place of printing
-  format: Format = :text,  // a report, or the corrected counts
+  file: cli.FileOrDash,      // the counter readings, or - for standard input
+  out: cli.File?,            // save to this file in place of printing
+  format: Format = :text,    // a report, or the corrected counts
+  booth_places: Places = 1,  // trucks that can be at the booth, or driving to it, with none waiting
+  bay_places: Places = 1,    // the same for the bay
 }
 
+type Places = Int where it >= 0, "can't be negative"
 type Format = text | csv
 
 Options is cli.Cli { file as "FILE", out as "-o --out", format as "-f --format" }
@@ -34,8 +39,9 @@ fn read_input(options: Options) -> List<u8> {
 }
 
 fn make(corrected: Curves, options: Options) -> Text {
+  places = Queues { booth: options.booth_places, bay: options.bay_places }
   match options.format {
-    :text => report.write(corrected)
+    :text => report.write(corrected, bottleneck.periods(corrected, places))
     :csv => counts_csv.write(corrected)
   }
 }

@@ -65,6 +65,12 @@ test "the report" with scenarios {
       06:00 to 06:40: 10 trucks through the gate
       Largest queue: 7 trucks, at 06:20, with 6 at the booth and 1 at the bay
       Longest wait: 20 min, truck 10, through the gate at about 06:20
+      Paperwork booth as the bottleneck: 18/h on average
+
+      What held things up
+      06:00 to 06:10  No standing queue
+      06:10 to 06:30  Paperwork booth, averaging 18/h
+      06:30 to 06:40  No standing queue
 
       Corrections (each also applies to the counter's later readings)
       06:00  gate -100 (starting value)
@@ -73,5 +79,8 @@ test "the report" with scenarios {
       06:30  booth +1 (drift)
 
       """
+    expect not run_command("in.csv -f text --booth-places 4").stdout.contains("Paperwork booth")
+    expect run_command("in.csv -f text --bay-places 0").stdout
+      .contains("06:10 to 06:20  Inspection bay")
   })
 }

@@ -1,9 +1,11 @@
 // Writes the findings as plain text.
+import ./bottleneck { Period }
+import ./checkpoints { Stop }
 import ./curves { Curves }
 import ./gaps
 import ./wording { Label }
 
-pub fn write(curves: Curves) -> Text {
+pub fn write(curves: Curves, periods: [Period]) -> Text {
   queue = gaps.largest_queue(curves).map(row => sentence(wording.largest_queue(curves, row)))
   wait = gaps.longest_wait(curves).map(longest => sentence(wording.longest_wait(curves, longest)))
   var lines: List<Text> = [
@@ -11,7 +13,16 @@ pub fn write(curves: Curves) -> Text {
     queue else wording.no_queue,
     wait else wording.no_wait,
   ]
+  for stop in Stop.all {
+    if bottleneck.capacity(curves, periods, stop) is some(rate) {
+      lines.push("{stop.checkpoint.title} as the bottleneck: {wording.rate(rate)} on average")
+    }
+  }
+
   if wording.unchecked(curves) is some(warning) { lines.push(warning) }
+  lines.append(
+    section(wording.periods_heading, periods.map(period => wording.period_entry(curves, period)))
+  )
   lines.append(section(wording.corrections_heading, wording.corrections(curves)))
   lines.join("\n") + "\n"
 }

@@ -1,5 +1,6 @@
 // Puts the findings into words, so that the report and the chart say the same.
 import time
+import ./bottleneck { Period }
 import ./curves { Curves }
 import ./gaps { Wait }
 
@@ -31,6 +32,7 @@ pub fn length_of(wait: Wait) -> Text {
 
 pub const no_queue = "No queue was seen"
 pub const no_wait = "No wait was seen"
+pub const periods_heading = "What held things up"
 pub const corrections_heading = "Corrections (each also applies to the counter's later readings)"
 
 // One line of a list.
@@ -46,6 +48,24 @@ pub fn corrections(curves: Curves) -> List<Entry> {
 
   entries
 }
+
+pub fn period_entry(curves: Curves, period: Period) -> Entry {
+  what: Text = match period.verdict {
+    :held_by(stop) => "{stop.checkpoint.title}, averaging {pace(curves, period)}"
+    :unclear => "Unclear: the queue is within the counters' drift"
+    :flowing => "No standing queue"
+  }
+
+  Entry { when: "{time_of_row(curves, period.from)} to {time_of_row(curves, period.to)}", what }
+}
+
+// How fast the bottleneck worked in a period that has one.
+pub fn pace(curves: Curves, period: Period) -> Text {
+  :held_by(stop) = period.verdict else panic("the period has a bottleneck")
+  rate(bottleneck.capacity(curves, [period], stop) else panic("a period takes time"))
+}
+
+pub fn rate(per_hour: F64) -> Text { "{per_hour.to_fixed(1).trim_suffix(".0")}/h" }
 
 pub fn overview(curves: Curves) -> Text {
   first = curves.first()

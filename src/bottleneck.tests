@@ -1,0 +1,73 @@
+import ./checkpoints { Checkpoint }
+import ./logs { Step, curves_of, true_counts }
+
+const one_each = Queues { booth: 1, bay: 1 }
+
+fn verdicts(rows: [Text], places: Queues = one_each) -> List<(Int, Int, Verdict)> {
+  periods(curves_of(rows), places).map(period => (Int(period.from), Int(period.to), period.verdict))
+}
+
+const moving_jam: List<Text> = [
+  "0,0,0,yes", "9,3,3,", "12,6,5,", "12,9,6,", "12,12,8,", "12,12,10,", "12,12,12,yes",
+]
+
+test "the bottleneck moves with the queue" {
+  expect verdicts(moving_jam)
+    == [(0, 1, :flowing), (1, 3, :held_by(:booth)), (3, 5, :held_by(:bay)), (5, 6, :flowing)]
+}
+
+test "capacity is the slope while a checkpoint is the bottleneck" {
+  jam = curves_of(moving_jam)
+  found = periods(jam, one_each)
+  expect capacity(jam, found, :booth) == 18.0 and capacity(jam, found, :bay) == 12.0
+  expect capacity(jam, found[..2], :bay) is none
+}
+
+test "with trucks waiting for both, the bay is named" {
+  expect verdicts(["0,0,0,yes", "30,2,0,", "30,4,1,"])[1] == (1, 2, :held_by(:bay))
+}
+
+test "trucks that are being served aren't waiting" {
+  rows: List<Text> = ["0,0,0,yes", "5,2,1,", "9,6,5,"]
+  expect verdicts(rows, Queues { booth: 3, bay: 1 }) == [(0, 2, :flowing)]
+  expect verdicts(rows, Queues { booth: 2, bay: 1 })[1] == (1, 2, :held_by(:booth))
+}
+
+test "a counter that sticks or dies doesn't get a checkpoint blamed" {
+  stuck: List<Text> = ["0,0,0,yes", "10,0,10,", "20,0,20,", "30,10,30,", "40,20,40,yes"]
+  dead: List<Text> = ["0,0,0,yes", "10,0,2,", "20,0,9,", "30,0,20,", "40,0,40,yes"]
+  expect verdicts(each(stuck, dead)) == [(0, 1, :flowing), (1, 3, :unclear), (3, 4, :flowing)]
+}
+
+// One counter misses trucks and another counts some twice, at any moments.
+data Mishaps { step: Step, missed: u8, doubled: logs.Trucks }
+
+test "trucks really were waiting, whenever the counters drifted" (
+  mishaps: List<Mishaps>,
+  misses: Checkpoint,
+  doubles: Checkpoint,
+) {
+  truth = true_counts(mishaps.map(mishap => mishap.step))
+  var rows = List<Text>(), missed = 0, doubled = 0
+  for row, counts in truth {
+    if mishaps.get(row - 1) is some(mishap) {
+      missed += min(Int(mishap.missed), counts.at(misses) - truth[row - 1].at(misses))
+      if doubles != misses { doubled += mishap.doubled }
+    }
+
+    shown = Checkpoint.all.map(
+      at => counts.at(at)
+        - (if at == misses { missed } else { 0 })
+        + (if at == doubles { doubled } else { 0 })
+    )
+    is_empty = row == 0 or row == truth.size - 1 or mishaps[row - 1].step.clears
+    rows.push("{shown[0]},{shown[1]},{shown[2]},{is_empty}")
+  }
+
+  for period in periods(curves_of(rows), one_each) {
+    for counts in truth[period.from..=period.to] {
+      if period.verdict == :held_by(:booth) { expect counts.gate - counts.booth > 1 }
+      if period.verdict == :held_by(:bay) { expect counts.booth - counts.bay > 1 }
+    }
+  }
+}
