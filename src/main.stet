@@ -3,6 +3,7 @@ import cli
 import io
 import system
 import ./bottleneck
+import ./chart
 import ./checkpoints { Queues }
 import ./counts_csv
 import ./curves { Curves }
@@ -14,13 +15,15 @@ import ./report
 data Options {
   file: cli.FileOrDash,      // the counter readings, or - for standard input
   out: cli.File?,            // save to this file in place of printing
-  format: Format = :text,    // a report, or the corrected counts
+  format: Format = :svg,     // the chart, a report, or the corrected counts
+  rate: Rate?,               // trucks an hour to tilt the chart by, in place of the gate's average
   booth_places: Places = 1,  // trucks that can be at the booth, or driving to it, with none waiting
   bay_places: Places = 1,    // the same for the bay
 }
 
 type Places = Int where it >= 0, "can't be negative"
-type Format = text | csv
+type Format = svg | text | csv
+type Rate = F64 where 0.0 <= it <= 1_000_000.0, "must be from 0 to 1,000,000"
 
 Options is cli.Cli { file as "FILE", out as "-o --out", format as "-f --format" }
 
@@ -41,6 +44,7 @@ fn read_input(options: Options) -> List<u8> {
 fn make(corrected: Curves, options: Options) -> Text {
   places = Queues { booth: options.booth_places, bay: options.bay_places }
   match options.format {
+    :svg => chart.draw(corrected, options.rate else chart.average_rate(corrected))
     :text => report.write(corrected, bottleneck.periods(corrected, places))
     :csv => counts_csv.write(corrected)
   }

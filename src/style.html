@@ -1,0 +1,17 @@
+<style>
+svg { font-family: "Helvetica Neue", Helvetica, Arial, sans-serif; font-size: 13px; fill: #1f2933 }
+.paper { fill: #fff }
+.title { font-size: 24px; font-weight: bold }
+.heading { font-size: 15px; font-weight: bold }
+.quiet { fill: #5c6873 }
+.tick { font-size: 12px; fill: #5c6873 }
+.middle { text-anchor: middle }
+.end { text-anchor: end }
+.grid { stroke: #e9edf0 }
+.frame { fill: none; stroke: #b9c2ca }
+.gate { fill: #33414e; stroke: #33414e }
+.booth { fill: #c75b00; stroke: #c75b00 }
+.bay { fill: #1273b8; stroke: #1273b8 }
+.curve { fill: none; stroke-width: 1.8; stroke-linejoin: round }
+.gap { fill-opacity: 0.2; stroke: none }
+</style>
