@@ -1,5 +1,6 @@
 // Lays out the whole SVG.
 import markup
+import ./callouts
 import ./checkpoints { Checkpoint, Stop }
 import ./curves { Curves }
 import ./panel { Panel, left, right }
@@ -18,7 +19,7 @@ pub fn average_rate(curves: Curves) -> F64 {
 
 pub fn draw(curves: Curves, rate: F64) -> Text {
   plain = Panel(curves, 0.0, 116.0, 366.0)
-  tilted = Panel(curves, rate, 430.0, 790.0)
+  tilted = Panel(curves, rate, 430.0, 830.0, headroom: callouts.band_height)
   parts: List<Html> = [
     label("title", Spot { x: left, y: 44.0 }, "Border queue curves"),
     label("quiet", Spot { x: left, y: 66.0 }, wording.overview(curves)),
@@ -27,12 +28,13 @@ pub fn draw(curves: Curves, rate: F64) -> Text {
       "Trucks past each checkpoint",
       "The gap up is the queue, and the gap across is the wait.",
     ),
-    legend(plain.top()),
+    legend(plain.top),
     tilted.draw(
       curves,
       "The same, less {wording.rate(rate)}",
-      "A curve rises while its checkpoint is faster than that.",
+      "A curve rises while its checkpoint is faster than that. A wait slants down.",
     ),
+    callouts.draw(curves, plain, tilted),
   ]
   height = plot.whole(tilted.bottom()) + 50
   page: Html = """

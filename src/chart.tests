@@ -34,11 +34,33 @@ test "any log is drawn inside the panels" (log: WildLog, rate: u16?) {
   wild = curves_of(log.rows())
   svg = draw(wild, rate.map(given => F64(given)) else average_rate(wild))
   expect not svg.contains("NaN") and not svg.contains("inf")
-  tops = attributes(svg, "frame", "y").filter_map(y => y.to_float())
-  sizes = attributes(svg, "frame", "height").filter_map(height => height.to_float())
+  tops = numbers(svg, "frame", "y")
+  sizes = numbers(svg, "frame", "height")
   for checkpoint in Checkpoint.all {
     for index, curve in heights(svg, checkpoint) {
       expect curve.all(y => tops[index] <= y <= tops[index] + sizes[index])
     }
   }
+}
+
+fn numbers(svg: Str, class: Str, name: Str) -> List<F64> {
+  attributes(svg, class, name).map(value => value.to_float() else panic("that's a number"))
+}
+
+test "the largest queue and the longest wait are labeled, and span their gaps in both panels" {
+  svg = draw(curves_of(["0,0,0,yes", "4,0,0,", "4,4,1,", "4,4,4,yes"]), 8.0)
+  expect svg.contains(">Largest queue: 4 trucks<") and svg.contains(">Longest wait: 20 min<")
+
+  gate = heights(svg, :gate)
+  bay = heights(svg, :bay)
+  expect numbers(svg, "mark queue", "x1") == numbers(svg, "mark queue", "x2")
+  expect numbers(svg, "mark queue", "y1") == [gate[0][1], gate[1][1]]
+  expect numbers(svg, "mark queue", "y2") == [bay[0][1], bay[1][1]]
+  expect numbers(svg, "mark wait", "y1") == [gate[0][1], gate[1][1]]
+  expect numbers(svg, "mark wait", "y2") == [bay[0][3], bay[1][3]]
+  expect numbers(svg, "mark wait", "x2") == [right, right]
+}
+
+test "a yard that stays empty says so" {
+  expect draw(curves_of(["0,0,0,yes", "0,0,0,yes"]), 0.0).contains("No queue was seen")
 }

@@ -11,10 +11,12 @@ pub const right = 1020.0
 pub data Panel {
   x: Scale,  // From seconds since the first reading.
   y: Scale,
+  top: F64,
   rate: F64,  // The trucks an hour that are subtracted.
 }
 
-pub fn Panel.new(curves: Curves, rate: F64, top: F64, bottom: F64) -> Panel {
+// The curves leave `headroom` pixels free below the top.
+pub fn Panel.new(curves: Curves, rate: F64, top: F64, bottom: F64, headroom: F64 = 0.0) -> Panel {
   var low = F64.infinity(), high = -F64.infinity()
   for row, point in curves.points {
     seconds = F64(curves.elapsed(row))
@@ -24,14 +26,14 @@ pub fn Panel.new(curves: Curves, rate: F64, top: F64, bottom: F64) -> Panel {
 
   Panel {
     x: Scale { low: 0.0, high: F64(curves.seconds()), start: left, end: right },
-    y: plot.padded_scale(low, high, bottom, top),
+    y: plot.padded_scale(low, high, bottom, top + headroom),
+    top,
     rate,
   }
 }
 
 fn tilted(count: Int, seconds: F64, rate: F64) -> F64 { F64(count) - rate * seconds / 3600.0 }
 
-pub fn Panel.top(self) -> F64 { @y.end }
 pub fn Panel.bottom(self) -> F64 { @y.start }
 
 pub fn Panel.spot(self, seconds: F64, count: Int) -> Spot {
@@ -53,7 +55,7 @@ pub fn Panel.draw(self, curves: Curves, title: Str, caption: Str) -> Html {
   }
 
   """
-    <text x='{px(left)}' y='{px(@top() - 10.0)}'><tspan class='heading'>{title}</tspan><tspan class='quiet' dx='12'>{caption}</tspan></text>
+    <text x='{px(left)}' y='{px(@top - 10.0)}'><tspan class='heading'>{title}</tspan><tspan class='quiet' dx='12'>{caption}</tspan></text>
     {@grid(curves)}{shapes}
     """
 }
@@ -77,11 +79,11 @@ fn Panel.grid(self, curves: Curves) -> List<Html> {
     x = @x.pixel(F64(tick - start))
     is_new_day = tick % plot.day == 0 and wording.spans_days(curves)
     text = if is_new_day { "{wording.date_of(tick)}" } else { wording.time_of_day(tick) }
-    parts.push(segment("grid", Spot { x, y: @top() }, Spot { x, y: @bottom() }))
+    parts.push(segment("grid", Spot { x, y: @top }, Spot { x, y: @bottom() }))
     parts.push(label("tick middle", Spot { x, y: @bottom() + 17.0 }, text))
   }
 
-  parts.push(rectangle("frame", Spot { x: left, y: @top() }, Spot { x: right, y: @bottom() }))
+  parts.push(rectangle("frame", Spot { x: left, y: @top }, Spot { x: right, y: @bottom() }))
   parts
 }
 

@@ -65,6 +65,9 @@ pub fn thinned(line: [Spot]) -> List<Spot> {
   kept
 }
 
+// An estimate that errs on the wide side, since the viewer chooses the font.
+pub fn text_width(text: Str, font_size: F64) -> F64 { 0.56 * font_size * F64(text.size) }
+
 pub fn px(value: F64) -> Text { value.to_fixed(1) }
 
 // The value of an SVG `points` attribute.

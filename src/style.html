@@ -14,4 +14,10 @@ svg { font-family: "Helvetica Neue", Helvetica, Arial, sans-serif; font-size: 13
 .bay { fill: #1273b8; stroke: #1273b8 }
 .curve { fill: none; stroke-width: 1.8; stroke-linejoin: round }
 .gap { fill-opacity: 0.2; stroke: none }
+.queue { fill: #c2184f; stroke: #c2184f }
+.wait { fill: #12774a; stroke: #12774a }
+.mark { stroke-width: 2.5 }
+.leader { stroke-dasharray: 2 3 }
+.box { fill: #fff }
+text[class] { stroke: none }
 </style>
