@@ -1,14 +1,17 @@
 // Lays out the whole SVG.
 import markup
+import ./bottleneck { Period }
 import ./callouts
 import ./checkpoints { Checkpoint, Stop }
 import ./curves { Curves }
 import ./panel { Panel, left, right }
 import ./plot { Spot, label, rectangle, segment }
-import ./wording
+import ./strips
+import ./wording { Entry }
 
 const style: Html = embed "style.html"
 const width = 1200
+const line_height = 17.0
 const key_left = right + 20.0
 
 // The gate's trucks an hour, to one decimal place. Subtracting it levels the curves.
@@ -17,10 +20,10 @@ pub fn average_rate(curves: Curves) -> F64 {
   (F64(trucks) * 36_000.0 / F64(curves.seconds())).round() / 10.0
 }
 
-pub fn draw(curves: Curves, rate: F64) -> Text {
+pub fn draw(curves: Curves, periods: [Period], rate: F64) -> Text {
   plain = Panel(curves, 0.0, 116.0, 366.0)
   tilted = Panel(curves, rate, 430.0, 830.0, headroom: callouts.band_height)
-  parts: List<Html> = [
+  var parts: List<Html> = [
     label("title", Spot { x: left, y: 44.0 }, "Border queue curves"),
     label("quiet", Spot { x: left, y: 66.0 }, wording.overview(curves)),
     plain.draw(
@@ -35,8 +38,24 @@ pub fn draw(curves: Curves, rate: F64) -> Text {
       "A curve rises while its checkpoint is faster than that. A wait slants down.",
     ),
     callouts.draw(curves, plain, tilted),
+    strips.draw(curves, periods, tilted, tilted.bottom() + 28.0),
   ]
-  height = plot.whole(tilted.bottom()) + 50
+
+  var y = tilted.bottom() + 28.0 + strips.height
+  if wording.unchecked(curves) is some(warning) {
+    y += 26.0
+    parts.push(label("warning", Spot { x: left, y }, warning))
+  }
+
+  parts.push(
+    list(
+      wording.periods_heading,
+      periods.map(period => wording.period_entry(curves, period)),
+      edit y,
+    )
+  )
+  parts.push(list(wording.corrections_heading, wording.corrections(curves), edit y))
+  height = plot.whole(y) + 36
   page: Html = """
     <svg xmlns='http://www.w3.org/2000/svg' width='{width}' height='{height}' viewBox='0 0 {width} {height}'>
     <title>Border queue curves</title>
@@ -45,6 +64,38 @@ pub fn draw(curves: Curves, rate: F64) -> Text {
 
     """
   page.xml()
+}
+
+// Sets out every entry below `y`, in as many columns as fit, and moves `y` to the end.
+fn list(heading: Str, entries: [Entry], edit y: F64) -> Html {
+  y += 38.0
+  var parts: List<Html> = [label("heading", Spot { x: left, y }, heading)]
+  y += 22.0
+  if entries.is_empty() {
+    return Html.join(parts + [label("quiet", Spot { x: left, y }, "None")])
+  }
+
+  when_width = widest(entries.map(entry => entry.when)) + 10.0
+  entry_width = when_width + widest(entries.map(entry => entry.what)) + 20.0
+  room = F64(width) - left - 20.0
+  columns = max(plot.whole((room / entry_width).floor()), 1)
+  rows = entries.size.ceil_div(columns)
+  for index, entry in entries {
+    at = Spot {
+      x: left + F64(index / rows) * room / F64(columns),
+      y: y + F64(index % rows) * line_height,
+    }
+
+    parts.push(label("entry quiet", at, entry.when))
+    parts.push(label("entry", Spot { ..at, x: at.x + when_width }, entry.what))
+  }
+
+  y += F64(rows - 1) * line_height
+  Html.join(parts)
+}
+
+fn widest(texts: [Text]) -> F64 {
+  plot.text_width(texts.max_by(text => text.size) else panic("there's an entry"), 12.0)
 }
 
 fn legend(top: F64) -> Html {

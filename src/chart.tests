@@ -1,4 +1,9 @@
+import ./checkpoints { Queues }
 import ./logs { WildLog, curves_of }
+
+fn chart_of(corrected: Curves, rate: F64) -> Text {
+  draw(corrected, bottleneck.periods(corrected, Queues { booth: 1, bay: 1 }), rate)
+}
 
 // Returns an attribute's value from each element of this class.
 fn attributes(svg: Str, class: Str, name: Str) -> List<Text> {
@@ -22,7 +27,7 @@ fn heights(svg: Str, checkpoint: Checkpoint) -> List<List<F64>> {
 test "the tilt flattens a steady flow, and magnifies a small queue" {
   steady = curves_of(["0,0,0,yes", "100,100,98,", "200,200,200,yes"])
   expect average_rate(steady) == 600.0
-  svg = draw(steady, 600.0)
+  svg = chart_of(steady, 600.0)
   gate = heights(svg, :gate)
   bay = heights(svg, :bay)
   expect gate[0][0] > gate[0][1] > gate[0][2]
@@ -32,7 +37,7 @@ test "the tilt flattens a steady flow, and magnifies a small queue" {
 
 test "any log is drawn inside the panels" (log: WildLog, rate: u16?) {
   wild = curves_of(log.rows())
-  svg = draw(wild, rate.map(given => F64(given)) else average_rate(wild))
+  svg = chart_of(wild, rate.map(given => F64(given)) else average_rate(wild))
   expect not svg.contains("NaN") and not svg.contains("inf")
   tops = numbers(svg, "frame", "y")
   sizes = numbers(svg, "frame", "height")
@@ -48,7 +53,7 @@ fn numbers(svg: Str, class: Str, name: Str) -> List<F64> {
 }
 
 test "the largest queue and the longest wait are labeled, and span their gaps in both panels" {
-  svg = draw(curves_of(["0,0,0,yes", "4,0,0,", "4,4,1,", "4,4,4,yes"]), 8.0)
+  svg = chart_of(curves_of(["0,0,0,yes", "4,0,0,", "4,4,1,", "4,4,4,yes"]), 8.0)
   expect svg.contains(">Largest queue: 4 trucks<") and svg.contains(">Longest wait: 20 min<")
 
   gate = heights(svg, :gate)
@@ -62,5 +67,30 @@ test "the largest queue and the longest wait are labeled, and span their gaps in
 }
 
 test "a yard that stays empty says so" {
-  expect draw(curves_of(["0,0,0,yes", "0,0,0,yes"]), 0.0).contains("No queue was seen")
+  expect chart_of(curves_of(["0,0,0,yes", "0,0,0,yes"]), 0.0).contains("No queue was seen")
+}
+
+test "a bottleneck's bar is labeled, and covers just its period" {
+  svg = chart_of(curves_of(["0,0,0,yes", "9,3,3,", "12,6,5,", "12,12,8,", "12,12,10,"]), 0.0)
+  quarter = (right - left) / 4.0
+  expect numbers(svg, "bar booth", "x") == [left + quarter]
+  expect numbers(svg, "bar booth", "width") == [quarter]
+  expect numbers(svg, "bar bay", "x") == [left + 3.0 * quarter]
+  expect texts(svg, "middle on-booth") == ["Paperwork booth", "18/h"]
+  expect texts(svg, "middle on-bay") == ["Inspection bay", "12/h"]
+  expect texts(svg, "warning").size == 1
+}
+
+fn texts(svg: Str, class: Str) -> List<Text> {
+  lines = svg.replace("\"", "'").lines().filter(line => line.contains("<text class='{class}'"))
+  lines.map(line => "{line.trim_suffix("</text>").cut_last('>').1 else ""}")
+}
+
+test "the chart lists every correction, inside the page" (log: WildLog) {
+  wild = curves_of(log.rows())
+  svg = chart_of(wild, 0.0)
+  expected = wild.points.flat_map(point => point.corrections.map(correction => correction.text()))
+  expect texts(svg, "entry").last_items(expected.size) == expected
+  bottom = numbers(svg, "paper", "height")[0]
+  expect numbers(svg, "entry", "y").all(y => y < bottom)
 }

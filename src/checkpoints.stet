@@ -28,9 +28,9 @@ pub spec fn all_equal(counts: Counts, count: Int) -> Bool {
 }
 
 // The checkpoints that have a counter before them, so that their queues can be seen.
-pub table Stop | before: Checkpoint | checkpoint: Checkpoint {
-  booth        | :gate              | :booth
-  bay          | :booth             | :bay
+pub table Stop | before: Checkpoint | checkpoint: Checkpoint | short_title: Str {
+  booth        | :gate              | :booth                 | "Booth"
+  bay          | :booth             | :bay                   | "Bay"
 }
 
 // A number of trucks at each stop.

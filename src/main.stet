@@ -43,9 +43,10 @@ fn read_input(options: Options) -> List<u8> {
 
 fn make(corrected: Curves, options: Options) -> Text {
   places = Queues { booth: options.booth_places, bay: options.bay_places }
+  periods = bottleneck.periods(corrected, places)
   match options.format {
-    :svg => chart.draw(corrected, options.rate else chart.average_rate(corrected))
-    :text => report.write(corrected, bottleneck.periods(corrected, places))
+    :svg => chart.draw(corrected, periods, options.rate else chart.average_rate(corrected))
+    :text => report.write(corrected, periods)
     :csv => counts_csv.write(corrected)
   }
 }

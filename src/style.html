@@ -5,6 +5,7 @@ svg { font-family: "Helvetica Neue", Helvetica, Arial, sans-serif; font-size: 13
 .heading { font-size: 15px; font-weight: bold }
 .quiet { fill: #5c6873 }
 .tick { font-size: 12px; fill: #5c6873 }
+.entry { font-size: 12px }
 .middle { text-anchor: middle }
 .end { text-anchor: end }
 .grid { stroke: #e9edf0 }
@@ -19,5 +20,13 @@ svg { font-family: "Helvetica Neue", Helvetica, Arial, sans-serif; font-size: 13
 .mark { stroke-width: 2.5 }
 .leader { stroke-dasharray: 2 3 }
 .box { fill: #fff }
+.bar { stroke: #fff; stroke-width: 0.5 }
+.flowing { fill: #eef1f4 }
+.unclear { fill: #c3cbd3 }
+.on-booth, .on-bay { fill: #fff; font-weight: bold; font-size: 12px }
+.on-flowing, .on-unclear { fill: #46525d; font-size: 12px }
+.event { stroke-width: 2 }
+.empty { stroke: #7a4fb5 }
+.warning { fill: #8a5a00 }
 text[class] { stroke: none }
 </style>
