@@ -10,8 +10,9 @@ pub type Verdict =
 // Runs from one row to a later one.
 pub data Period { from: Size, to: Size, verdict: Verdict }
 
-// `places` is how many trucks can be at each stop with none of them waiting.
-pub fn periods(curves: Curves, places: Queues) -> List<Period> {
+// `places` is how many trucks can be at each stop with none of them waiting. A period also
+// ends at each row in `cuts`.
+pub fn periods(curves: Curves, places: Queues, cuts: Set<Int> = Set()) -> List<Period> {
   // The periods cover the log, with no gap or overlap.
   claim result.size > 0
     and result[0].from == 0
@@ -20,34 +21,48 @@ pub fn periods(curves: Curves, places: Queues) -> List<Period> {
   claim every period in result { period.from < period.to < curves.points.size }
 
   // A checkpoint is only named while trucks wait for it, from a period's first reading to its last.
-  claim every period in result {
-    every row in period.from..period.to + 1 {
-      counts = curves.points[row].counts
-      (period.verdict != :held_by(:booth) or counts.gate - counts.booth > places.booth)
-        and (period.verdict != :held_by(:bay) or counts.booth - counts.bay > places.bay)
+  claim every period in result { is_fair_throughout(curves.points, period, places) }
+  claim every period in result { is_as_judged(curves.points, period, places) }
+
+  points = curves.points
+  var found = List<Period>()
+  var current = Period { from: 0, to: 1, verdict: judge(points[0], points[1], places) }
+  for row in 1..points.size - 1 {
+    invariant current.from < current.to == row and current.from == (found.last()?.to else 0)
+    invariant is_fair_throughout(points, current, places) and is_as_judged(points, current, places)
+    invariant every period in found { is_fair_throughout(points, period, places) }
+    invariant every period in found { is_as_judged(points, period, places) }
+
+    verdict = judge(points[row], points[row + 1], places)
+    if verdict == current.verdict and not cuts.has(row) {
+      current.to = row + 1
+    } else {
+      found.push(current)
+      current = Period { from: row, to: row + 1, verdict }
     }
   }
 
-  claim every period in result {
-    every row in period.from..period.to {
-      period.verdict == judge(curves.points[row], curves.points[row + 1], places)
-    }
-  }
-
-  var found = List<Period>(), from = 0
-  for row in 1..curves.points.size {
-    invariant from < row and from == (found.last()?.to else 0)
-
-    verdict = judge(curves.points[row - 1], curves.points[row], places)
-    goes_on = curves.points.get(row + 1) is some(next)
-      and judge(curves.points[row], next, places) == verdict
-    if not goes_on {
-      found.push(Period { from, to: row, verdict })
-      from = row
-    }
-  }
-
+  found.push(current)
   found
+}
+
+spec fn is_fair(verdict: Verdict, point: Point, places: Queues) -> Bool {
+  match verdict {
+    :held_by(:booth) => point.counts.gate - point.counts.booth > places.booth
+    :held_by(:bay) => point.counts.booth - point.counts.bay > places.bay
+    :unclear | :flowing => true
+  }
+}
+
+spec fn is_fair_throughout(points: [Point], period: Period, places: Queues) -> Bool {
+  period.to < points.size
+    and every row in period.from..period.to + 1 { is_fair(period.verdict, points[row], places) }
+}
+
+spec fn is_as_judged(points: [Point], period: Period, places: Queues) -> Bool {
+  period.to < points.size and every row in period.from..period.to {
+    period.verdict == judge(points[row], points[row + 1], places)
+  }
 }
 
 // Judges the time between two readings. The bay comes first: while trucks wait for it, a faster
@@ -77,18 +92,4 @@ fn waits(point: Point, stop: Stop, places: Queues) -> Bool {
 
 fn surely_waits(point: Point, stop: Stop, places: Queues) -> Bool {
   waits(point, stop, places) and point.least_queues.at(stop) > places.at(stop)
-}
-
-// The trucks an hour that passed a stop while it was the bottleneck, or none if it never was. It
-// had work throughout, so that's its capacity.
-pub fn capacity(curves: Curves, among: [Period], stop: Stop) -> F64? {
-  var trucks = 0, seconds = 0
-  for period in among {
-    if period.verdict != :held_by(stop) { continue }
-    trucks += curves.points[period.to].counts.at(stop.checkpoint)
-      - curves.points[period.from].counts.at(stop.checkpoint)
-    seconds += curves.elapsed(period.to) - curves.elapsed(period.from)
-  }
-
-  if seconds == 0 { none } else { F64(trucks) * 3600.0 / F64(seconds) }
 }

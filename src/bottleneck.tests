@@ -1,3 +1,4 @@
+import ./capacity
 import ./checkpoints { Checkpoint }
 import ./logs { Step, curves_of, true_counts }
 
@@ -19,8 +20,8 @@ test "the bottleneck moves with the queue" {
 test "capacity is the slope while a checkpoint is the bottleneck" {
   jam = curves_of(moving_jam)
   found = periods(jam, one_each)
-  expect capacity(jam, found, :booth) == 18.0 and capacity(jam, found, :bay) == 12.0
-  expect capacity(jam, found[..2], :bay) is none
+  expect capacity.average(jam, found, :booth) == 18.0 and capacity.average(jam, found, :bay) == 12.0
+  expect capacity.average(jam, found[..2], :bay) is none
 }
 
 test "with trucks waiting for both, the bay is named" {

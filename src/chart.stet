@@ -37,6 +37,7 @@ pub fn draw(curves: Curves, periods: [Period], rate: F64) -> Text {
       "The same, less {wording.rate(rate)}",
       "A curve rises while its checkpoint is faster than that. A wait slants down.",
     ),
+    slope_key(tilted),
     callouts.draw(curves, plain, tilted),
     strips.draw(curves, periods, tilted, tilted.bottom() + 28.0),
   ]
@@ -96,6 +97,32 @@ fn list(heading: Str, entries: [Entry], edit y: F64) -> Html {
 
 fn widest(texts: [Text]) -> F64 {
   plot.text_width(texts.max_by(text => text.size) else panic("there's an entry"), 12.0)
+}
+
+// A fan of lines that shows what each rate looks like in the tilted panel.
+fn slope_key(tilted: Panel) -> Html {
+  length = 84.0
+  hub = Spot { x: key_left, y: (tilted.top + tilted.bottom()) / 2.0 }
+  slope_per_rate = tilted.y.pixels_per_unit() / tilted.x.pixels_per_unit() / 3600.0
+  step = plot.round_step(max(0.4 / slope_per_rate.abs(), 0.1))
+  middle = (tilted.rate / step).round()
+
+  var parts: List<Html> = [
+    label("key", Spot { ..hub, y: hub.y - length - 20.0 }, "Slope, trucks an hour"),
+  ]
+  var last_y = F64.infinity()
+  for notch in -3..=3 {
+    rate = (middle + F64(notch)) * step
+    slope = (rate - tilted.rate) * slope_per_rate
+    run = length / (1.0 + slope * slope).sqrt()
+    tip = Spot { x: hub.x + run, y: hub.y + run * slope }
+    if rate < 0.0 or last_y - tip.y < 13.0 { continue }  // Steep lines crowd their labels.
+    parts.push(segment("slope", hub, tip))
+    parts.push(label("tick rate", Spot { x: tip.x + 5.0, y: tip.y + 4.0 }, wording.rate(rate)))
+    last_y = tip.y
+  }
+
+  Html.join(parts)
 }
 
 fn legend(top: F64) -> Html {

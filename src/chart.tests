@@ -94,3 +94,12 @@ test "the chart lists every correction, inside the page" (log: WildLog) {
   bottom = numbers(svg, "paper", "height")[0]
   expect numbers(svg, "entry", "y").all(y => y < bottom)
 }
+
+test "the slope key's lines are parallel to curves of those rates" {
+  svg = chart_of(curves_of(["0,0,0,yes", "17,15,15,", "33,30,30,", "50,45,45,"]), 90.0)
+  line = texts(svg, "tick rate").find("100/h") else panic("the key has 100/h")
+  rise = numbers(svg, "slope", "y2")[line] - numbers(svg, "slope", "y1")[line]
+  run = numbers(svg, "slope", "x2")[line] - numbers(svg, "slope", "x1")[line]
+  gate = heights(svg, :gate)[1]
+  expect (rise / run - (gate[3] - gate[0]) / (right - left)).abs() < 0.005
+}

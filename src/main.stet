@@ -3,6 +3,7 @@ import cli
 import io
 import system
 import ./bottleneck
+import ./capacity
 import ./chart
 import ./checkpoints { Queues }
 import ./counts_csv
@@ -43,7 +44,8 @@ fn read_input(options: Options) -> List<u8> {
 
 fn make(corrected: Curves, options: Options) -> Text {
   places = Queues { booth: options.booth_places, bay: options.bay_places }
-  periods = bottleneck.periods(corrected, places)
+  cuts = capacity.changes(corrected, bottleneck.periods(corrected, places))
+  periods = bottleneck.periods(corrected, places, cuts)
   match options.format {
     :svg => chart.draw(corrected, periods, options.rate else chart.average_rate(corrected))
     :text => report.write(corrected, periods)

@@ -1,5 +1,6 @@
 // Writes the findings as plain text.
 import ./bottleneck { Period }
+import ./capacity
 import ./checkpoints { Stop }
 import ./curves { Curves }
 import ./gaps
@@ -14,7 +15,7 @@ pub fn write(curves: Curves, periods: [Period]) -> Text {
     wait else wording.no_wait,
   ]
   for stop in Stop.all {
-    if bottleneck.capacity(curves, periods, stop) is some(rate) {
+    if capacity.average(curves, periods, stop) is some(rate) {
       lines.push("{stop.checkpoint.title} as the bottleneck: {wording.rate(rate)} on average")
     }
   }

@@ -9,6 +9,7 @@ svg { font-family: "Helvetica Neue", Helvetica, Arial, sans-serif; font-size: 13
 .middle { text-anchor: middle }
 .end { text-anchor: end }
 .grid { stroke: #e9edf0 }
+.slope { stroke: #5c6873 }
 .frame { fill: none; stroke: #b9c2ca }
 .gate { fill: #33414e; stroke: #33414e }
 .booth { fill: #c75b00; stroke: #c75b00 }

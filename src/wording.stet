@@ -1,6 +1,7 @@
 // Puts the findings into words, so that the report and the chart say the same.
 import time
 import ./bottleneck { Period }
+import ./capacity
 import ./curves { Curves }
 import ./gaps { Wait }
 
@@ -62,7 +63,7 @@ pub fn period_entry(curves: Curves, period: Period) -> Entry {
 // How fast the bottleneck worked in a period that has one.
 pub fn pace(curves: Curves, period: Period) -> Text {
   :held_by(stop) = period.verdict else panic("the period has a bottleneck")
-  rate(bottleneck.capacity(curves, [period], stop) else panic("a period takes time"))
+  rate(capacity.average(curves, [period], stop) else panic("a period takes time"))
 }
 
 pub fn rate(per_hour: F64) -> Text { "{per_hour.to_fixed(1).trim_suffix(".0")}/h" }

@@ -1,0 +1,25 @@
+import ./checkpoints { Queues }
+import ./logs { curves_of }
+
+// Returns the booth's rate in each of its periods, when it passes these trucks from a long queue.
+fn booth_rates(steps: [Int]) -> List<F64> {
+  var rows: List<Text> = ["0,0,0,yes", "999,0,0,"], passed = 0
+  for step in steps {
+    passed += step
+    rows.push("999,{passed},{passed},")
+  }
+
+  jam = curves_of(rows)
+  places = Queues { booth: 1, bay: 1 }
+  periods = bottleneck.periods(jam, places, changes(jam, bottleneck.periods(jam, places)))
+  periods.filter_map(period => average(jam, [period], :booth))
+}
+
+test "a period is split where the capacity changes" {
+  expect booth_rates([4, 4, 4, 4, 10, 10, 10, 10]) == [24.0, 60.0]
+  expect booth_rates([10, 10, 10, 0, 0, 0, 10, 10, 10]) == [60.0, 0.0, 60.0]
+}
+
+test "ordinary unevenness doesn't split a period" {
+  expect booth_rates([7, 9, 6, 10, 8, 9, 7, 8]) == [48.0]
+}
