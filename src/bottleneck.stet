@@ -4,7 +4,7 @@ import ./curves { Curves, Point }
 
 pub type Verdict =
   | held_by(Stop)
-  | unclear  // The curves show trucks waiting, but drift could account for them.
+  | unclear  // The curves show trucks waiting, but a counter's error could account for them.
   | flowing
 
 // Runs from one row to a later one.

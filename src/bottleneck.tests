@@ -72,3 +72,10 @@ test "trucks really were waiting, whenever the counters drifted" (
     }
   }
 }
+
+test "a count that was only estimated doesn't get a checkpoint blamed" {
+  // Every truck passes straight through, in a rush at the start, while one counter reads 0.
+  booth_out: List<Text> = ["0,50,0,yes", "30,0,30,", "30,0,30,", "30,80,30,yes"]
+  bay_out: List<Text> = ["0,0,50,yes", "30,30,0,", "30,30,0,", "30,30,80,yes"]
+  expect verdicts(each(booth_out, bay_out))[1] == (1, 2, :unclear)
+}

@@ -1,6 +1,6 @@
 // The corrected counts, and the corrections that lead to them from the readings.
 import ./checkpoints { Checkpoint, Counts, Queues, all_equal, none_fell, zero }
-import ./counter { Fault }
+import ./counter { Fault, Mended }
 import ./drift { Sample }
 import ./readings { Log, Reading }
 import ./stamps { Style }
@@ -24,7 +24,7 @@ pub data Correction { checkpoint: Checkpoint, trucks: Int, reason: Reason }
 pub data Point {
   reading: Reading,
   counts: Counts,
-  least_queues: Queues,
+  least_queues: Queues,  // The trucks that were surely at each stop, given the counters' faults.
   corrections: List<Correction>,
 }
 
@@ -114,11 +114,20 @@ pub fn correct(log: Log) -> Curves {
     corrections = explain(before, now, :gate, gate[row].fault, row == 0)
       + explain(before, now, :booth, booth[row].fault, row == 0)
       + explain(before, now, :bay, bay[row].fault, row == 0)
-    points.push(Point { reading, counts, least_queues: leveled[row].least_queues, corrections })
+    least_queues = measured(leveled[row].least_queues, gate[row], booth[row], bay[row])
+    points.push(Point { reading, counts, least_queues, corrections })
     before = now
   }
 
   Curves { points, style: log.style }
+}
+
+// A misreading is replaced by a guess, which is no evidence of a queue on either side of it.
+fn measured(queues: Queues, gate: Mended, booth: Mended, bay: Mended) -> Queues {
+  Queues {
+    booth: if gate.fault == :misread or booth.fault == :misread { 0 } else { queues.booth },
+    bay: if booth.fault == :misread or bay.fault == :misread { 0 } else { queues.bay },
+  }
 }
 
 // Holds back a count that's ahead of the one before it.

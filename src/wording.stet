@@ -53,7 +53,7 @@ pub fn corrections(curves: Curves) -> List<Entry> {
 pub fn period_entry(curves: Curves, period: Period) -> Entry {
   what: Text = match period.verdict {
     :held_by(stop) => "{stop.checkpoint.title}, averaging {pace(curves, period)}"
-    :unclear => "Unclear: the queue is within the counters' drift"
+    :unclear => "Unclear: the queue may be a counter's error"
     :flowing => "No standing queue"
   }
 
