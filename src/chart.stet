@@ -34,7 +34,7 @@ pub fn draw(curves: Curves, periods: [Period], rate: F64) -> Text {
     legend(plain.top),
     tilted.draw(
       curves,
-      "The same, less {wording.rate(rate)}",
+      "The same, tilted by subtracting {rate} trucks an hour",
       "A curve rises while its checkpoint is faster than that. A wait slants down.",
     ),
     slope_key(tilted),

@@ -68,9 +68,9 @@ test "the report" with scenarios {
       Paperwork booth as the bottleneck: 18/h on average
 
       What held things up
-      06:00 to 06:10  No standing queue
+      06:00 to 06:10  No bottleneck seen
       06:10 to 06:30  Paperwork booth, averaging 18/h
-      06:30 to 06:40  No standing queue
+      06:30 to 06:40  No bottleneck seen
 
       Corrections (each also applies to the counter's later readings)
       06:00  gate -100 (starting value)

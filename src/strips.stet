@@ -36,13 +36,19 @@ fn bar(curves: Curves, period: Period, above: Panel, top: F64) -> Html {
   (names, pace): (List<Text>, Text) = match period.verdict {
     :held_by(stop) => ([stop.checkpoint.title, stop.short_title], wording.pace(curves, period))
     :unclear => (["Unclear", "?"], "")
-    :flowing => (["No standing queue", "None"], "")
+    :flowing => (["No bottleneck seen", "None"], "")
   }
 
   class = class_of(period.verdict)
   var parts: List<Html> = [
     rectangle("bar {class}", Spot { x: start, y: top }, Spot { x: end, y: top + bar_height }),
   ]
+  if end - start >= 8.0 {
+    parts.push(
+      segment("divider", Spot { x: start, y: top }, Spot { x: start, y: top + bar_height })
+    )
+  }
+
   if names.first_where(name => plot.text_width(name, 13.0) <= end - start) is some(name) {
     x = (start + end) / 2.0
     if pace.is_empty() or plot.text_width(pace, 13.0) > end - start {

@@ -21,7 +21,8 @@ svg { font-family: "Helvetica Neue", Helvetica, Arial, sans-serif; font-size: 13
 .mark { stroke-width: 2.5 }
 .leader { stroke-dasharray: 2 3 }
 .box { fill: #fff }
-.bar { stroke: #fff; stroke-width: 0.5 }
+.bar { stroke: none }
+.divider { stroke: #fff }
 .flowing { fill: #eef1f4 }
 .unclear { fill: #c3cbd3 }
 .on-booth, .on-bay { fill: #fff; font-weight: bold; font-size: 12px }

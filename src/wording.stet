@@ -54,7 +54,7 @@ pub fn period_entry(curves: Curves, period: Period) -> Entry {
   what: Text = match period.verdict {
     :held_by(stop) => "{stop.checkpoint.title}, averaging {pace(curves, period)}"
     :unclear => "Unclear: the queue may be a counter's error"
-    :flowing => "No standing queue"
+    :flowing => "No bottleneck seen"
   }
 
   Entry { when: "{time_of_row(curves, period.from)} to {time_of_row(curves, period.to)}", what }
