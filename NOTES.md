@@ -18,3 +18,34 @@
 5. Counters that agree and count properly are left alone, apart from where they start.
 6. A checkpoint is called the bottleneck only while trucks are actually waiting for it.
 7. No queue is larger than the one labeled largest, and no wait longer than the one labeled longest.
+
+## Other rules
+Corrections:
+- A reading that's out of line with two neighbors that agree is a misreading, and is replaced by a
+  straight line between them. So is a run of zeros after which the counter carries on. If either of
+  two readings could be the wrong one, the earlier is replaced.
+- Otherwise, a counter that falls by more than half has restarted from 0, and one that falls by less
+  counted no trucks since the reading before.
+- Between two empty times, each counter is scaled to the agreed total, in proportion to its own
+  counts. One that counted nothing follows its neighbor.
+- Before the first empty time and after the last, drift is unknown and left in. Bottlenecks are
+  still named there, and the chart and the report carry a warning.
+- A count that's still ahead of the one before it is held back. The earlier one is never raised.
+- Counts start so that the bay's is 0. That shift is listed as a correction too.
+
+Findings:
+- The largest queue and the longest wait are for the whole yard, from the gate to past the bay. Of
+  equal queues, the first is labeled.
+- Trucks are taken to keep their order, and to pass evenly between readings, so a wait is only as
+  exact as the readings are frequent. One that the log's start or end cuts off is "at least" so long.
+- A checkpoint is named between two readings only if trucks wait for it at both.
+- A period is "unclear" if the measured drift could account for the waiting trucks, or if they rest
+  on a misreading.
+- A bottleneck's period is split where its curve strays from a straight line by more than 3 trucks
+  and more than the square root of the trucks that it passed. Each part gets its own rate.
+
+Input and output:
+- Columns are found by name, in any order or case, and others are ignored. A blank count is refused.
+- `empty` also takes y, true and 1, and no, n, false and 0.
+- Times with offsets are shown in the first row's offset. Fractions of a second are dropped.
+- `--out` may not be the input file.
