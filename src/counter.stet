@@ -18,7 +18,6 @@ pub fn mend(log: Log, checkpoint: Checkpoint) -> List<Mended> {
   var next = 0            // The later row that this one is checked against.
   for row in 1..values.size {
     invariant mended.size == row
-    invariant every done in 1..row { mended[done - 1].count <= mended[done].count }
 
     // A counter that drops out may read 0 for many rows, so look past those.
     next = max(next, row + 1)

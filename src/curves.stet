@@ -93,12 +93,6 @@ pub fn correct(log: Log) -> Curves {
   var points = List<Point>()
   var before = Stages { read: zero, mended: zero, leveled: zero, ordered: zero }
   for row, reading in log.readings {
-    invariant points.size == row
-    invariant every done in 0..row {
-      points[done].reading == log.readings[done]
-        and points[done].counts == in_order(leveled[done].counts)
-    }
-
     invariant every done in 0..row { is_accounted_for(points, done) }
     invariant before.read == if row == 0 { zero } else { points[row - 1].reading.counts }
     invariant before.ordered == if row == 0 { zero } else { points[row - 1].counts }

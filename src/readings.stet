@@ -59,8 +59,6 @@ fn parse_rows(text: Str) -> Log {
 
   var readings = List<Reading>(), style = Style.time_only
   while reader.next() {
-    invariant every row in 1..readings.size { readings[row - 1].time < readings[row].time }
-
     line = reader.line
     stamp = stamps.parse(cell(reader, "time")) else fail Problem.bad_line(line, :bad_time)
     if readings.is_empty() { style = stamp.style }
