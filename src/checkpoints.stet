@@ -12,6 +12,9 @@ pub data Counts { gate: Int, booth: Int, bay: Int }
 pub const zero = Counts { gate: 0, booth: 0, bay: 0 }
 
 pub fn Counts.at(self, checkpoint: Checkpoint) -> Int {
+  // The claim that every correction is listed reads its counts through this.
+  claim result == [@gate, @booth, @bay][Int(checkpoint)]
+
   match checkpoint {
     :gate => @gate
     :booth => @booth
