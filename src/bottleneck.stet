@@ -24,6 +24,13 @@ pub fn periods(curves: Curves, places: Queues, cuts: Set<Int> = Set()) -> List<P
   claim every period in result { is_fair_throughout(curves.points, period, places) }
   claim every period in result { is_as_judged(curves.points, period, places) }
 
+  // A checkpoint that could be named is only passed over for one with at least as many waiting.
+  claim every period in result {
+    every row in period.from..period.to {
+      hides_no_longer_queue(period.verdict, curves.points[row], curves.points[row + 1], places)
+    }
+  }
+
   points = curves.points
   var found = List<Period>()
   var current = Period { from: 0, to: 1, verdict: judge(points[0], points[1], places) }
@@ -46,6 +53,21 @@ pub fn periods(curves: Curves, places: Queues, cuts: Set<Int> = Set()) -> List<P
   found
 }
 
+spec fn beyond_places(point: Point, stop: Stop, places: Queues) -> Int {
+  match stop {
+    :booth => point.counts.gate - point.counts.booth - places.booth
+    :bay => point.counts.booth - point.counts.bay - places.bay
+  }
+}
+
+spec fn is_sure(point: Point, stop: Stop, places: Queues) -> Bool {
+  beyond_places(point, stop, places) > 0 and point.least_queues.at(stop) > places.at(stop)
+}
+
+spec fn could_be_named(before: Point, after: Point, stop: Stop, places: Queues) -> Bool {
+  is_sure(before, stop, places) and is_sure(after, stop, places)
+}
+
 spec fn is_fair(verdict: Verdict, point: Point, places: Queues) -> Bool {
   match verdict {
     :held_by(:booth) => point.counts.gate - point.counts.booth > places.booth
@@ -57,6 +79,22 @@ spec fn is_fair(verdict: Verdict, point: Point, places: Queues) -> Bool {
 spec fn is_fair_throughout(points: [Point], period: Period, places: Queues) -> Bool {
   period.to < points.size
     and every row in period.from..period.to + 1 { is_fair(period.verdict, points[row], places) }
+}
+
+// On a tie, it's the booth that's passed over.
+spec fn hides_no_longer_queue(
+  verdict: Verdict,
+  before: Point,
+  after: Point,
+  places: Queues,
+) -> Bool {
+  at_booth = beyond_places(before, :booth, places) + beyond_places(after, :booth, places)
+  at_bay = beyond_places(before, :bay, places) + beyond_places(after, :bay, places)
+  match verdict {
+    :held_by(:booth) => at_booth > at_bay or not could_be_named(before, after, :bay, places)
+    :held_by(:bay) => at_bay >= at_booth or not could_be_named(before, after, :booth, places)
+    :unclear | :flowing => every stop: Stop { not could_be_named(before, after, stop, places) }
+  }
 }
 
 spec fn is_as_judged(points: [Point], period: Period, places: Queues) -> Bool {
