@@ -1,14 +1,7 @@
 # Notes
 
 ## Open questions
-- **Can the gate be the bottleneck?** No counter stands before the gate, so nothing shows trucks
-  waiting for it. For now it's never named.
-- **Is a truck that's being served "waiting"?** For naming a bottleneck, no. The largest queue and
-  the longest wait do include it, since they're the gaps that the chart shows.
-- **Which checkpoint is named when trucks wait for both?** For now the bay: it sets the pace at
-  which trucks leave, and its queue may be what blocks the booth.
-- **Which counter is right when they disagree?** For now the one whose total lies between the
-  other two.
+None.
 
 ## Rules that must always hold
 1. Corrected counts are whole numbers that never fall.
@@ -17,7 +10,8 @@
 4. Every correction is listed: the readings plus the listed corrections give the corrected counts.
 5. Counters that agree and count properly are left alone, apart from where they start.
 6. A checkpoint is called the bottleneck only while trucks are actually waiting for it.
-7. No queue is larger than the one labeled largest, and no wait longer than the one labeled longest.
+7. Where both checkpoints could be named, the one with fewer trucks waiting never is.
+8. No queue is larger than the one labeled largest, and no wait longer than the one labeled longest.
 
 ## Other rules
 Corrections:
@@ -26,8 +20,9 @@ Corrections:
   two readings could be the wrong one, the earlier is replaced.
 - Otherwise, a counter that falls by more than half has restarted from 0, and one that falls by less
   counted no trucks since the reading before.
-- Between two empty times, each counter is scaled to the agreed total, in proportion to its own
-  counts. One that counted nothing follows its neighbor.
+- When the counters disagree between two empty times, the one whose total lies between the other
+  two wins. Each counter is scaled to that total, in proportion to its own counts. One that counted
+  nothing follows its neighbor.
 - Before the first empty time and after the last, drift is unknown and left in. Bottlenecks are
   still named there, and the chart and the report carry a warning.
 - A count that's still ahead of the one before it is held back. The earlier one is never raised.
@@ -38,7 +33,13 @@ Findings:
   equal queues, the first is labeled.
 - Trucks are taken to keep their order, and to pass evenly between readings, so a wait is only as
   exact as the readings are frequent. One that the log's start or end cuts off is "at least" so long.
+- The gate is never named as the bottleneck, since no counter stands before it.
+- The trucks waiting for a checkpoint are those that the corrected counts show there, less its
+  places, so one that's being served isn't waiting. The largest queue and the longest wait do
+  include it, since they're the gaps that the chart shows.
 - A checkpoint is named between two readings only if trucks wait for it at both.
+- Where both could be named, each one's waiting trucks at the two readings are added up, and the one
+  with more is named. A tie goes to the bay. A queue that may be a counter's error doesn't compete.
 - A period is "unclear" if the measured drift could account for the waiting trucks, or if they rest
   on a misreading.
 - A bottleneck's period is split where its curve strays from a straight line by more than 3 trucks

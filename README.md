@@ -18,7 +18,8 @@ give one. The chart reads best with a day or a few; examples/day.csv is a made-u
 
 A checkpoint is named as the bottleneck only while more trucks are there than it has places for.
 Each has one place, so with three bays pass `--bay-places 3`, and likewise `--booth-places`. Add a
-place for each truck that's usually still driving there.
+place for each truck that's usually still driving there. Where both could be named, it's the one
+with more trucks waiting, or the bay on a tie.
 
 It exits with 1 for a mistake in the readings, 2 for a wrong option or a file that can't be read,
 and 3 if the output can't be written.

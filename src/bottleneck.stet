@@ -103,8 +103,7 @@ spec fn is_as_judged(points: [Point], period: Period, places: Queues) -> Bool {
   }
 }
 
-// Judges the time between two readings. The bay comes first: while trucks wait for it, a faster
-// booth wouldn't get any of them out sooner.
+// Judges the time between two readings.
 fn judge(before: Point, after: Point, places: Queues) -> Verdict {
   // Some checkpoint is named whenever trucks are surely waiting for one.
   claim (result is :held_by(_)) == any stop: Stop {
@@ -113,7 +112,11 @@ fn judge(before: Point, after: Point, places: Queues) -> Verdict {
 
   holds_bay = surely_waits(before, :bay, places) and surely_waits(after, :bay, places)
   holds_booth = surely_waits(before, :booth, places) and surely_waits(after, :booth, places)
-  if holds_bay {
+  if holds_bay and holds_booth {
+    at_bay = waiting(before, :bay, places) + waiting(after, :bay, places)
+    at_booth = waiting(before, :booth, places) + waiting(after, :booth, places)
+    :held_by(if at_booth > at_bay { :booth } else { :bay })
+  } else if holds_bay {
     :held_by(:bay)
   } else if holds_booth {
     :held_by(:booth)
@@ -124,9 +127,12 @@ fn judge(before: Point, after: Point, places: Queues) -> Verdict {
   }
 }
 
-fn waits(point: Point, stop: Stop, places: Queues) -> Bool {
-  point.counts.queue(stop) > places.at(stop)
+// The trucks that the corrected counts show at a stop, less its places.
+fn waiting(point: Point, stop: Stop, places: Queues) -> Int {
+  point.counts.queue(stop) - places.at(stop)
 }
+
+fn waits(point: Point, stop: Stop, places: Queues) -> Bool { waiting(point, stop, places) > 0 }
 
 fn surely_waits(point: Point, stop: Stop, places: Queues) -> Bool {
   waits(point, stop, places) and point.least_queues.at(stop) > places.at(stop)

@@ -24,8 +24,18 @@ test "capacity is the slope while a checkpoint is the bottleneck" {
   expect capacity.average(jam, found[..2], :bay) is none
 }
 
-test "with trucks waiting for both, the bay is named" {
-  expect verdicts(["0,0,0,yes", "30,2,0,", "30,4,1,"])[1] == (1, 2, :held_by(:bay))
+test "with trucks waiting for both, the one with more is named, and the bay on a tie" {
+  expect verdicts(["0,0,0,yes", "30,2,0,", "30,4,1,"])[1] == (1, 2, :held_by(:booth))
+  expect verdicts(["0,0,0,yes", "11,5,0,", "15,10,5,"])[1] == (1, 2, :held_by(:booth))
+  expect verdicts(["0,0,0,yes", "11,5,0,", "14,10,5,"])[1] == (1, 2, :held_by(:bay))
+}
+
+test "a queue that may be a counter's error doesn't compete, however long it is" {
+  // The first has a gate that counts 60 too many, and the second a bay that counts 60 too few.
+  at_booth: List<Text> = ["0,0,0,yes", "60,10,7,", "70,20,17,", "160,100,100,yes"]
+  at_bay: List<Text> = ["0,0,0,yes", "53,50,0,", "63,60,4,", "100,100,40,yes"]
+  expect verdicts(at_booth)[1] == (1, 2, :held_by(:bay))
+  expect verdicts(at_bay)[1] == (1, 2, :held_by(:booth))
 }
 
 test "trucks that are being served aren't waiting" {

@@ -81,6 +81,8 @@ test "the report" with scenarios {
       """
     expect not run_command("in.csv -f text --booth-places 4").stdout.contains("Paperwork booth")
     expect run_command("in.csv -f text --bay-places 0").stdout
+      .contains("06:10 to 06:30  Paperwork booth")
+    expect run_command("in.csv -f text --bay-places 0 --booth-places 4").stdout
       .contains("06:10 to 06:20  Inspection bay")
   })
 }
