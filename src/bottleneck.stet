@@ -24,10 +24,17 @@ pub fn periods(curves: Curves, places: Queues, cuts: Set<Int> = Set()) -> List<P
   claim every period in result { is_fair_throughout(curves.points, period, places) }
   claim every period in result { is_as_judged(curves.points, period, places) }
 
+  // Nor is it named for a queue that may be a counter's error, such as one within the allowance.
+  claim every period in result {
+    every row in period.from..period.to {
+      if period.verdict is :held_by(stop) { could_be_named(curves.points, row, stop, places) }
+    }
+  }
+
   // A checkpoint that could be named is only passed over for one with at least as many waiting.
   claim every period in result {
     every row in period.from..period.to {
-      hides_no_longer_queue(period.verdict, curves.points[row], curves.points[row + 1], places)
+      hides_no_longer_queue(period.verdict, curves.points, row, places)
     }
   }
 
@@ -60,12 +67,33 @@ spec fn beyond_places(point: Point, stop: Stop, places: Queues) -> Int {
   }
 }
 
-spec fn is_sure(point: Point, stop: Stop, places: Queues) -> Bool {
-  beyond_places(point, stop, places) > 0 and point.least_queues.at(stop) > places.at(stop)
+// Whether `row` lies outside the empty times, and `mark` is the nearest of them.
+spec fn is_outside(points: [Point], row: Int, mark: Int) -> Bool {
+  0 <= mark < points.size
+    and points[mark].reading.is_empty
+    and row != mark
+    and every other in 0..points.size {
+      if points[other].reading.is_empty {
+        if row < mark { mark <= other } else { other <= mark }
+      }
+    }
 }
 
-spec fn could_be_named(before: Point, after: Point, stop: Stop, places: Queues) -> Bool {
-  is_sure(before, stop, places) and is_sure(after, stop, places)
+spec fn is_sure(points: [Point], row: Int, stop: Stop, places: Queues) -> Bool {
+  if not (0 <= row < points.size) { return false }
+  trucks = beyond_places(points[row], stop, places)
+  trucks > 0
+    and points[row].least_queues.at(stop) > places.at(stop)
+    and every mark in 0..points.size {
+      if is_outside(points, row, mark) {
+        20 * trucks > (points[row].counts.gate - points[mark].counts.gate).abs()
+      }
+    }
+}
+
+// This is about the time from `row` to the next.
+spec fn could_be_named(points: [Point], row: Int, stop: Stop, places: Queues) -> Bool {
+  is_sure(points, row, stop, places) and is_sure(points, row + 1, stop, places)
 }
 
 spec fn is_fair(verdict: Verdict, point: Point, places: Queues) -> Bool {
@@ -82,18 +110,15 @@ spec fn is_fair_throughout(points: [Point], period: Period, places: Queues) -> B
 }
 
 // On a tie, it's the booth that's passed over.
-spec fn hides_no_longer_queue(
-  verdict: Verdict,
-  before: Point,
-  after: Point,
-  places: Queues,
-) -> Bool {
+spec fn hides_no_longer_queue(verdict: Verdict, points: [Point], row: Int, places: Queues) -> Bool {
+  if not (0 <= row < points.size - 1) { return false }
+  (before, after) = (points[row], points[row + 1])
   at_booth = beyond_places(before, :booth, places) + beyond_places(after, :booth, places)
   at_bay = beyond_places(before, :bay, places) + beyond_places(after, :bay, places)
   match verdict {
-    :held_by(:booth) => at_booth > at_bay or not could_be_named(before, after, :bay, places)
-    :held_by(:bay) => at_bay >= at_booth or not could_be_named(before, after, :booth, places)
-    :unclear | :flowing => every stop: Stop { not could_be_named(before, after, stop, places) }
+    :held_by(:booth) => at_booth > at_bay or not could_be_named(points, row, :bay, places)
+    :held_by(:bay) => at_bay >= at_booth or not could_be_named(points, row, :booth, places)
+    :unclear | :flowing => every stop: Stop { not could_be_named(points, row, stop, places) }
   }
 }
 

@@ -89,3 +89,24 @@ test "a count that was only estimated doesn't get a checkpoint blamed" {
   bay_out: List<Text> = ["0,0,50,yes", "30,30,0,", "30,30,0,", "30,30,80,yes"]
   expect verdicts(each(booth_out, bay_out))[1] == (1, 2, :unclear)
 }
+
+// An error in one truck of 21 is at most one in 20 of what the gate shows, even if it's the gate's.
+type Rarity = Int where 21 <= it <= 60
+
+test "slight drift blames nobody in a yard with no queue, wherever it's marked empty" (
+  before: List<u8>,
+  after: List<u8>,
+  faulty: Checkpoint,
+  does_miss: Bool,
+  one_in: Rarity,
+) {
+  var rows = List<Text>(), trucks = 0
+  for row, arrivals in before + [100] + after + [100] {
+    trucks += arrivals
+    miscounted = (if does_miss { -1 } else { 1 }) * (trucks / one_in)
+    shown = Checkpoint.all.map(at => if at == faulty { trucks + miscounted } else { trucks })
+    rows.push("{shown[0]},{shown[1]},{shown[2]},{row == before.size}")
+  }
+
+  expect verdicts(rows).all(((_, _, verdict)) => verdict is :unclear | :flowing)
+}
