@@ -11,7 +11,8 @@ None.
 5. Counters that agree and count properly are left alone, apart from where they start.
 6. A checkpoint is called the bottleneck only while trucks are actually waiting for it.
 7. Where both checkpoints could be named, the one with fewer trucks waiting never is.
-8. No queue is larger than the one labeled largest, and no wait longer than the one labeled longest.
+8. Outside the empty times, no checkpoint is named for a queue within the allowance for drift.
+9. No queue is larger than the one labeled largest, and no wait longer than the one labeled longest.
 
 ## Other rules
 Corrections:
@@ -23,8 +24,8 @@ Corrections:
 - When the counters disagree between two empty times, the one whose total lies between the other
   two wins. Each counter is scaled to that total, in proportion to its own counts. One that counted
   nothing follows its neighbor.
-- Before the first empty time and after the last, drift is unknown and left in. Bottlenecks are
-  still named there, and the chart and the report carry a warning.
+- Before the first empty time and after the last, drift is unknown and left in, and the chart and
+  the report carry a warning.
 - A count that's still ahead of the one before it is held back. The earlier one is never raised.
 - Counts start so that the bay's is 0. That shift is listed as a correction too.
 
@@ -40,8 +41,13 @@ Findings:
 - A checkpoint is named between two readings only if trucks wait for it at both.
 - Where both could be named, each one's waiting trucks at the two readings are added up, and the one
   with more is named. A tie goes to the bay. A queue that may be a counter's error doesn't compete.
-- A period is "unclear" if the measured drift could account for the waiting trucks, or if they rest
-  on a misreading.
+- At a reading before the first empty time or after the last, the allowance for drift is the trucks
+  through the gate between it and the nearest empty time, by the corrected counts, divided by 20 and
+  rounded down. A checkpoint is named only if more trucks than that are waiting for it. There's no
+  allowance between two empty times.
+- A queue may be a counter's error if the measured drift could account for its waiting trucks, if
+  they're within the allowance, or if they rest on a misreading. A period with only such queues is
+  "unclear".
 - A bottleneck's period is split where its curve strays from a straight line by more than 3 trucks
   and more than the square root of the trucks that it passed. Each part gets its own rate.
 

@@ -2,6 +2,9 @@
 import ./checkpoints { Queues, Stop }
 import ./curves { Curves, Point }
 
+// Where drift can't be measured, one truck in this many may have been miscounted.
+const trucks_per_miscount = 20
+
 pub type Verdict =
   | held_by(Stop)
   | unclear  // The curves show trucks waiting, but a counter's error could account for them.
@@ -22,7 +25,7 @@ pub fn periods(curves: Curves, places: Queues, cuts: Set<Int> = Set()) -> List<P
 
   // A checkpoint is only named while trucks wait for it, from a period's first reading to its last.
   claim every period in result { is_fair_throughout(curves.points, period, places) }
-  claim every period in result { is_as_judged(curves.points, period, places) }
+  claim every period in result { is_as_judged(curves, period, places) }
 
   // Nor is it named for a queue that may be a counter's error, such as one within the allowance.
   claim every period in result {
@@ -40,14 +43,14 @@ pub fn periods(curves: Curves, places: Queues, cuts: Set<Int> = Set()) -> List<P
 
   points = curves.points
   var found = List<Period>()
-  var current = Period { from: 0, to: 1, verdict: judge(points[0], points[1], places) }
+  var current = Period { from: 0, to: 1, verdict: judge(curves, 0, places) }
   for row in 1..points.size - 1 {
     invariant current.from < current.to == row and current.from == (found.last()?.to else 0)
-    invariant is_fair_throughout(points, current, places) and is_as_judged(points, current, places)
+    invariant is_fair_throughout(points, current, places) and is_as_judged(curves, current, places)
     invariant every period in found { is_fair_throughout(points, period, places) }
-    invariant every period in found { is_as_judged(points, period, places) }
+    invariant every period in found { is_as_judged(curves, period, places) }
 
-    verdict = judge(points[row], points[row + 1], places)
+    verdict = judge(curves, row, places)
     if verdict == current.verdict and not cuts.has(row) {
       current.to = row + 1
     } else {
@@ -122,21 +125,24 @@ spec fn hides_no_longer_queue(verdict: Verdict, points: [Point], row: Int, place
   }
 }
 
-spec fn is_as_judged(points: [Point], period: Period, places: Queues) -> Bool {
-  period.to < points.size and every row in period.from..period.to {
-    period.verdict == judge(points[row], points[row + 1], places)
-  }
+spec fn is_as_judged(curves: Curves, period: Period, places: Queues) -> Bool {
+  period.to < curves.points.size
+    and every row in period.from..period.to { period.verdict == judge(curves, row, places) }
 }
 
-// Judges the time between two readings.
-fn judge(before: Point, after: Point, places: Queues) -> Verdict {
+// Judges the time from one reading to the next.
+fn judge(curves: Curves, row: Int, places: Queues) -> Verdict {
   // Some checkpoint is named whenever trucks are surely waiting for one.
   claim (result is :held_by(_)) == any stop: Stop {
-    surely_waits(before, stop, places) and surely_waits(after, stop, places)
+    surely_waits(curves, row, stop, places) and surely_waits(curves, row + 1, stop, places)
   }
 
-  holds_bay = surely_waits(before, :bay, places) and surely_waits(after, :bay, places)
-  holds_booth = surely_waits(before, :booth, places) and surely_waits(after, :booth, places)
+  before = curves.points[row]
+  after = curves.points[row + 1]
+  holds_bay =
+    surely_waits(curves, row, :bay, places) and surely_waits(curves, row + 1, :bay, places)
+  holds_booth =
+    surely_waits(curves, row, :booth, places) and surely_waits(curves, row + 1, :booth, places)
   if holds_bay and holds_booth {
     at_bay = waiting(before, :bay, places) + waiting(after, :bay, places)
     at_booth = waiting(before, :booth, places) + waiting(after, :booth, places)
@@ -159,6 +165,21 @@ fn waiting(point: Point, stop: Stop, places: Queues) -> Int {
 
 fn waits(point: Point, stop: Stop, places: Queues) -> Bool { waiting(point, stop, places) > 0 }
 
-fn surely_waits(point: Point, stop: Stop, places: Queues) -> Bool {
-  waits(point, stop, places) and point.least_queues.at(stop) > places.at(stop)
+fn surely_waits(curves: Curves, row: Int, stop: Stop, places: Queues) -> Bool {
+  claim result == is_sure(curves.points, row, stop, places)
+
+  // These are the two marks that the claim has to find.
+  prove if row < curves.first_empty { is_outside(curves.points, row, curves.first_empty) }
+  prove if row > curves.last_empty { is_outside(curves.points, row, curves.last_empty) }
+
+  point = curves.points[row]
+  waiting(point, stop, places) > drift_allowance(curves, row)
+    and point.least_queues.at(stop) > places.at(stop)
+}
+
+// How many waiting trucks could be drift that wasn't measured. It's 0 between two empty times.
+fn drift_allowance(curves: Curves, row: Int) -> Int {
+  nearest_measured = row.clamp(curves.first_empty, curves.last_empty)
+  through_gate = curves.points[row].counts.gate - curves.points[nearest_measured].counts.gate
+  through_gate.abs() / trucks_per_miscount
 }

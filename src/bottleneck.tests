@@ -110,3 +110,21 @@ test "slight drift blames nobody in a yard with no queue, wherever it's marked e
 
   expect verdicts(rows).all(((_, _, verdict)) => verdict is :unclear | :flowing)
 }
+
+test "a queue within the allowance doesn't compete" {
+  // The booth has 2 and then 30 waiting, and the bay 3 and 4. At first, 2 could be drift.
+  expect verdicts(["0,0,0,yes", "40,37,33,", "70,39,34,"])[1] == (1, 2, :held_by(:bay))
+  expect verdicts(["0,0,0,yes", "39,36,32,", "70,39,34,"])[1] == (1, 2, :held_by(:booth))
+}
+
+test "the allowance is set against the corrected counts, where the booth's is held back" {
+  expect verdicts(["0,0,0,yes", "100,120,94,", "110,130,104,"])[1] == (1, 2, :unclear)
+  expect verdicts(["0,0,0,yes", "100,120,93,", "110,130,103,"])[1] == (1, 2, :held_by(:bay))
+}
+
+test "there's no allowance between two empty times" {
+  rows: List<Text> = [
+    "0,0,0,yes", "500,498,498,", "600,598,598,", "999,999,999,yes", "999,999,999,",
+  ]
+  expect verdicts(rows)[1] == (1, 2, :held_by(:booth))
+}

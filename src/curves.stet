@@ -24,12 +24,24 @@ pub data Correction { checkpoint: Checkpoint, trucks: Int, reason: Reason }
 pub data Point {
   reading: Reading,
   counts: Counts,
-  least_queues: Queues,  // The trucks that were surely at each stop, given the counters' faults.
+  least_queues: Queues,  // The trucks that were surely at each stop, given the known faults.
   corrections: List<Correction>,
 }
 
-pub type Curves { pub readonly points: List<Point>, pub readonly style: Style }
+pub type Curves {
+  pub readonly points: List<Point>,
+  // The rows of the first empty time and the last. Drift is only measured between them.
+  pub readonly first_empty: Size,
+  pub readonly last_empty: Size,
+  pub readonly style: Style,
+}
   claim @points.size >= 2
+  claim @first_empty <= @last_empty < @points.size
+    and @points[@first_empty].reading.is_empty
+    and @points[@last_empty].reading.is_empty
+  claim every row, point in @points {
+    if point.reading.is_empty { @first_empty <= row <= @last_empty }
+  }
   claim every row in 1..@points.size { @points[row - 1].reading.time < @points[row].reading.time }
   // Corrected counts never fall.
   claim every row in 1..@points.size { none_fell(@points[row - 1].counts, @points[row].counts) }
@@ -113,7 +125,9 @@ pub fn correct(log: Log) -> Curves {
     before = now
   }
 
-  Curves { points, style: log.style }
+  first_empty = log.readings.find_where(reading => reading.is_empty) else panic("one is empty")
+  last_empty = log.readings.find_last_where(reading => reading.is_empty) else panic("one is empty")
+  Curves { points, first_empty, last_empty, style: log.style }
 }
 
 // A misreading is replaced by a guess, which is no evidence of a queue on either side of it.

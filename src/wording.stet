@@ -83,8 +83,7 @@ pub fn overview(curves: Curves) -> Text {
 
 // Warns of the parts of the log that don't lie between two empty times.
 pub fn unchecked(curves: Curves) -> Text? {
-  first = curves.points.find_where(point => point.reading.is_empty) else panic("one is empty")
-  last = curves.points.find_last_where(point => point.reading.is_empty) else panic("one is empty")
+  (first, last) = (curves.first_empty, curves.last_empty)
   var parts = List<Text>()
   if first > 0 { parts.push("before {time_of_row(curves, first)}") }
   if last < curves.points.size - 1 { parts.push("after {time_of_row(curves, last)}") }
