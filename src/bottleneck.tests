@@ -128,3 +128,50 @@ test "there's no allowance between two empty times" {
   ]
   expect verdicts(rows)[1] == (1, 2, :held_by(:booth))
 }
+
+// The claims leave open how much measured drift is allowed for. With good counters it has to be
+// none, so here every verdict follows from the true counts.
+test "with good counters, each verdict is the one that the true queues call for" (
+  steps: List<Step>,
+  start: u8,
+  is_closed: Bool,
+  booth_places: logs.Trucks,
+  bay_places: logs.Trucks,
+) {
+  // The log opens partway through the day, and may go on past the last time that it's marked empty.
+  places = Queues { booth: booth_places / 4, bay: bay_places / 4 }
+  day = true_counts(steps + [Step { gate: 0, booth: 0, bay: 0, clears: true }] + steps)
+  truth = day[min(Int(start), steps.size)..]
+  middle = truth.size - steps.size - 2
+  marks: List<Int> = if is_closed { [middle, truth.size - 1] } else { [middle] }
+  rows = List.filled_by(truth.size, row => {
+    "{truth[row].gate},{truth[row].booth},{truth[row].bay},{marks.has(row)}"
+  })
+
+  allowances = List.filled_by(truth.size, row => {
+    if is_closed and row >= middle { 0 } else { (truth[row].gate - truth[middle].gate).abs() / 20 }
+  })
+
+  booth = truth.map(counts => counts.gate - counts.booth - places.booth)
+  bay = truth.map(counts => counts.booth - counts.bay - places.bay)
+
+  for (from, to, verdict) in verdicts(rows, places) {
+    for row in from..to {
+      ends = [row, row + 1]
+      at_booth = ends.all(end => booth[end] > allowances[end])
+      at_bay = ends.all(end => bay[end] > allowances[end])
+      expected: Verdict = if at_booth
+          and not (at_bay and ends.sum(end => bay[end] - booth[end]) >= 0) {
+        :held_by(:booth)
+      } else if at_bay {
+        :held_by(:bay)
+      } else if ends.all(end => booth[end] > 0) or ends.all(end => bay[end] > 0) {
+        :unclear
+      } else {
+        :flowing
+      }
+
+      expect verdict == expected
+    }
+  }
+}
