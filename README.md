@@ -37,6 +37,19 @@ and 3 if the output can't be written.
 - `empty` is `yes` when the yard was known to be empty. At least one row needs it, and drift can
   only be corrected between two such rows.
 
+Before the first empty time and after the last, as in a log of the day so far, one truck in twenty
+may be drift. The allowance at a reading is a twentieth of the trucks through the gate between it and
+the nearest empty time, rounded down. A checkpoint is named there only if more trucks than that are
+waiting for it, and a smaller queue is called unclear.
+
+## What the counts can't settle
+
+- A full bay lane that blocks the booth looks like a slow booth.
+- Outside the empty times, a real queue within the allowance is called unclear, and worse drift can
+  still get a checkpoint blamed.
+- Between the empty times, errors that cancel out can't be seen, and can make a queue of a few
+  trucks.
+
 ## What's proved
 
 For any readings that are accepted, if the program finishes:
@@ -46,6 +59,11 @@ For any readings that are accepted, if the program finishes:
 - Each reading plus the corrections recorded up to it is exactly the corrected count.
 - The periods cover the log with no gap or overlap. At every reading of a period that names a
   checkpoint, the corrected counts show more trucks there than it has places.
+- Outside the empty times, no checkpoint is named for a queue within the allowance.
+- A checkpoint could be named between two readings if, at both, its waiting trucks exceed any
+  allowance and aren't put down to measured drift or a misreading. If just one could be, it is. If
+  both could be, it's the one with more trucks waiting over the two readings, or the bay on a tie.
+  Working out what to put down to measured drift or a misreading is only tested.
 - No reading has more trucks in the yard than the one that's picked as the largest queue.
 
 ## What's only tested
@@ -54,6 +72,9 @@ For any readings that are accepted, if the program finishes:
 - That the corrections are sensible: good counters are left alone, and bad ones are mended as
   NOTES.md says.
 - That drift doesn't get a checkpoint blamed for a queue that never existed. This is tested on
-  generated yards where one counter misses trucks, one counts some twice and one is right.
+  generated yards where one counter misses trucks, one counts some twice and one is right, and
+  outside the empty times, on yards with no queue and one counter that's off by one in 21 or less.
+- That good counters get the verdicts that the true queues call for, including which periods are
+  unclear and which have no bottleneck.
 - The longest wait, against a truck-by-truck model, and the capacities.
 - The drawing, and a year of readings at one a minute, which takes about a second and 200 MB.
