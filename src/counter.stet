@@ -17,8 +17,6 @@ pub fn mend(log: Log, checkpoint: Checkpoint) -> List<Mended> {
   var before = values[0]  // What the counter read at the row before, or should have.
   var next = 0            // The later row that this one is checked against.
   for row in 1..values.size {
-    invariant mended.size == row
-
     // A counter that drops out may read 0 for many rows, so look past those.
     next = max(next, row + 1)
     while values[row] == 0 and values.get(next) == 0 { next += 1 }

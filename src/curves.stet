@@ -105,6 +105,7 @@ pub fn correct(log: Log) -> Curves {
   var points = List<Point>()
   var before = Stages { read: zero, mended: zero, leveled: zero, ordered: zero }
   for row, reading in log.readings {
+    // Each row's corrections explain its step from the row before, so none goes unlisted.
     invariant every done in 0..row { is_accounted_for(points, done) }
     invariant before.read == if row == 0 { zero } else { points[row - 1].reading.counts }
     invariant before.ordered == if row == 0 { zero } else { points[row - 1].counts }
