@@ -23,6 +23,12 @@ pub fn periods(curves: Curves, places: Queues, cuts: Set<Int> = Set()) -> List<P
   claim every index in 1..result.size { result[index - 1].to == result[index].from }
   claim every period in result { period.from < period.to < curves.points.size }
 
+  // A period ends at every cut, and otherwise only where the verdict changes.
+  claim every period in result { is_uncut(period, cuts) }
+  claim every index in 1..result.size {
+    result[index - 1].verdict != result[index].verdict or cuts.has(result[index].from)
+  }
+
   // A checkpoint is only named while trucks wait for it, from a period's first reading to its last.
   claim every period in result { is_fair_throughout(curves.points, period, places) }
   claim every period in result { is_as_judged(curves, period, places) }
@@ -46,6 +52,8 @@ pub fn periods(curves: Curves, places: Queues, cuts: Set<Int> = Set()) -> List<P
   var current = Period { from: 0, to: 1, verdict: judge(curves, 0, places) }
   for row in 1..points.size - 1 {
     invariant current.from < current.to == row and current.from == (found.last()?.to else 0)
+    invariant is_uncut(current, cuts) and every period in found { is_uncut(period, cuts) }
+    invariant found.last()?.verdict != current.verdict or cuts.has(current.from)
 
     // The claims about who is named follow from each step's having the verdict that judge gave it.
     invariant is_fair_throughout(points, current, places) and is_as_judged(curves, current, places)
@@ -63,6 +71,10 @@ pub fn periods(curves: Curves, places: Queues, cuts: Set<Int> = Set()) -> List<P
 
   found.push(current)
   found
+}
+
+spec fn is_uncut(period: Period, cuts: Set<Int>) -> Bool {
+  every row in period.from + 1..period.to { not cuts.has(row) }
 }
 
 spec fn beyond_places(point: Point, stop: Stop, places: Queues) -> Int {

@@ -23,3 +23,17 @@ test "a period is split where the capacity changes" {
 test "ordinary unevenness doesn't split a period" {
   expect booth_rates([7, 9, 6, 10, 8, 9, 7, 8]) == [48.0]
 }
+
+test "a curve has to stray by more than 3 trucks, and more than the root of those passed" {
+  expect booth_rates([0, 6]) == [18.0]
+  expect booth_rates([0, 7]) == [0.0, 42.0]
+  expect booth_rates([40, 60]) == [300.0]
+  expect booth_rates([39, 61]) == [234.0, 366.0]
+}
+
+test "the bay's period is split by its own curve, and one with no bottleneck isn't split" {
+  jam = curves_of([
+    "0,0,0,yes", "0,0,0,", "99,99,99,", "199,199,99,", "199,199,101,", "199,199,141,",
+  ])
+  expect changes(jam, bottleneck.periods(jam, Queues { booth: 1, bay: 1 })) == Set.of([4])
+}

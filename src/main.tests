@@ -329,3 +329,36 @@ test "the allowance for drift grows backward from the first empty time" with sce
     """
   expect_findings(log, findings)
 }
+
+test "a bottleneck's period is split where its rate changes" with scenarios {
+  // A second window opens at 06:40.
+  log = """
+    time,gate,booth,bay,empty
+    06:00,0,0,0,yes
+    06:10,60,0,0,
+    06:20,60,4,4,
+    06:30,60,8,8,
+    06:40,60,12,12,
+    06:50,60,24,24,
+    07:00,60,36,36,
+    07:10,60,48,48,
+    07:20,60,60,60,yes
+    """
+  findings = """
+    06:00 to 07:20: 60 trucks through the gate
+    Largest queue: 60 trucks, at 06:10, with 60 at the booth and 0 at the bay
+    Longest wait: 1 h 10 min, truck 60, through the gate at about 06:10
+    Paperwork booth as the bottleneck: 48/h on average
+
+    What held things up
+    06:00 to 06:10  No bottleneck seen
+    06:10 to 06:40  Paperwork booth, averaging 24/h
+    06:40 to 07:10  Paperwork booth, averaging 72/h
+    07:10 to 07:20  No bottleneck seen
+
+    Corrections (each also applies to the counter's later readings)
+    None
+
+    """
+  expect_findings(log, findings)
+}
