@@ -1,5 +1,7 @@
 import ./checkpoints { Queues }
-import ./logs { WildLog, curves_of }
+import ./logs { Pause, Step, WildLog, curves_of, header, true_counts }
+import ./readings
+import ./svg { flaw_in }
 
 fn chart_of(corrected: Curves, rate: F64) -> Text {
   draw(corrected, bottleneck.periods(corrected, Queues { booth: 1, bay: 1 }), rate)
@@ -102,4 +104,29 @@ test "the slope key's lines are parallel to curves of those rates" {
   run = numbers(svg, "slope", "x2")[line] - numbers(svg, "slope", "x1")[line]
   gate = heights(svg, :gate)[1]
   expect (rise / run - (gate[3] - gate[0]) / (right - left)).abs() < 0.005
+}
+
+test "the SVG is well formed, whatever the counters do" (
+  log: WildLog,
+  pauses: List<Pause>,
+  rate: u16,
+) {
+  expect flaw_in(chart_of(curves_of(log.rows(), pauses), F64(rate))) is none
+}
+
+test "the SVG of an ordinary yard is well formed" (steps: List<Step>, pauses: List<Pause>) {
+  rows = true_counts(steps).map(at => "{at.gate},{at.booth},{at.bay},{at.gate == at.bay}")
+  yard = curves_of(rows, pauses)
+  expect flaw_in(chart_of(yard, average_rate(yard))) is none
+}
+
+test "the SVG is well formed at the limits of the times, the counts and the tilt" {
+  (first, last) = each(
+    ("06:00:00", "06:00:01"),
+    ("0000-01-01 00:00", "9999-12-31 23:59:59"),
+    ("2027-01-08T23:00:00-03:30", "2027-01-09T04:30:00Z"),
+  )
+  counts = each("0,0,0", "9999999999,0,0", "9999999999,9999999999,9999999999")
+  extreme = curves.correct(readings.parse("{header}\n{first},0,0,0,yes\n{last},{counts},\n"))
+  expect flaw_in(chart_of(extreme, each(0.0, 1_000_000.0, average_rate(extreme)))) is none
 }

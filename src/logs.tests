@@ -5,22 +5,35 @@ import ./readings { Log }
 
 pub const header = "time,gate,booth,bay,empty"
 
-// Returns a CSV with a reading every ten minutes. Each row is "gate,booth,bay,empty".
-pub fn csv_of(rows: [Text]) -> Text {
+// The seconds from one reading to the next.
+pub type Pause = Int where 1 <= it <= 100_000
+
+// Returns the seconds from the first reading to each one. They're ten minutes apart once the
+// `pauses` run out.
+pub fn times_of(rows: Int, pauses: [Pause]) -> List<Int> {
+  var times: List<Int> = [0]
+  for row in 1..rows { times.push(times[row - 1] + (pauses.get(row - 1) else 600)) }
+  times
+}
+
+// Each row is "gate,booth,bay,empty".
+pub fn csv_of(rows: [Text], pauses: [Pause] = []) -> Text {
   var text = "{header}\n"
-  for index, row in rows {
-    moment = Moment.from_seconds(1_799_388_000 + index * 600)  // From 2027-01-08 06:00.
-    text.add("{"{moment}"[..16]},{row}\n")
+  for index, seconds in times_of(rows.size, pauses) {
+    moment = Moment.from_seconds(1_799_388_000 + seconds)  // From 2027-01-08 06:00.
+    text.add("{"{moment}"[..19]},{rows[index]}\n")
   }
 
   text
 }
 
-pub fn log_of(rows: [Text]) -> Log {
-  readings.parse(csv_of(rows)) catch problem { panic("{problem.message()}") }
+pub fn log_of(rows: [Text], pauses: [Pause] = []) -> Log {
+  readings.parse(csv_of(rows, pauses)) catch problem { panic("{problem.message()}") }
 }
 
-pub fn curves_of(rows: [Text]) -> Curves { curves.correct(log_of(rows)) }
+pub fn curves_of(rows: [Text], pauses: [Pause] = []) -> Curves {
+  curves.correct(log_of(rows, pauses))
+}
 
 // A row of any log that the command accepts. The counters may do anything.
 pub data WildRow { gate: u32, booth: u32, bay: u32, is_empty: Bool }

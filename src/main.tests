@@ -1,5 +1,6 @@
 // These tests run the real main on a simulated machine.
 import server/scenarios { CommandResult, read_file, run_command }
+import ./svg { flaw_in }
 
 const morning = """
   time,gate,booth,bay,empty
@@ -87,14 +88,16 @@ test "the report" with scenarios {
   })
 }
 
-// Expects exactly this report, and a chart whose bars stand for the same periods.
+// Expects exactly this report, and a well-formed chart whose bars stand for the same periods.
 fn expect_findings(log: Str, findings: Str, options: Str = "") {
   with_tool(() => {
     expect run_command("- -f text {options}", input: log) == CommandResult { stdout: findings }
 
     periods =
       findings.split_text("\n\n").list()[1].lines()[1..].map(line => line.replace("  ", ": "))
-    bars = run_command("- {options}", input: log).stdout.lines().filter_map(line => {
+    drawn = run_command("- {options}", input: log).stdout
+    expect flaw_in(drawn) is none
+    bars = drawn.lines().filter_map(line => {
       tooltip = try line.strip_prefix("<g><title>")
       tooltip.trim_suffix("</title>").replace("&#39;", "'")
     })
