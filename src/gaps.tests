@@ -1,4 +1,4 @@
-import ./logs { Step, curves_of, true_counts }
+import ./logs { OpenDay, Pause, Step, curves_of, times_of, true_counts }
 
 test "the largest queue is the first of the largest" {
   expect largest_queue(curves_of(["0,0,0,yes", "5,1,0,", "9,4,4,", "9,9,9,yes"])) == 1
@@ -42,4 +42,63 @@ test "the longest wait matches one found truck by truck" (steps: List<Step>) {
   found =
     longest_wait(curves_of(truth.map(at => "{at.gate},{at.booth},{at.bay},{at.gate == at.bay}")))
   expect ((found?.seconds() else 0.0) - longest).abs() < 0.000_001
+}
+
+// The same for any log, with none for a truck that passes before it begins or after it ends.
+fn seen_times(counts: [Int], times: [Int], trucks: Int) -> List<F64?> {
+  var seen = List<F64?>()
+  seen.grow_by(counts[0], none)
+  for row in 1..counts.size {
+    passed = counts[row] - counts[row - 1]
+    spacing = F64(times[row] - times[row - 1]) / F64(passed)
+    for nth in 1..=passed { seen.push(F64(times[row - 1]) + F64(nth) * spacing) }
+  }
+
+  seen.grow_to(trucks, none)
+  seen
+}
+
+fn is_close(a: F64, b: F64) -> Bool { (a - b).abs() < 0.000_001 }
+
+test "in any yard, the labeled truck waited longest, and is cut off only if the log missed an end" (
+  day: OpenDay,
+  pauses: List<Pause>,
+) {
+  truth = day.true_counts()
+  times = times_of(truth.size, pauses)
+  trucks = truth[truth.size - 1].gate
+  at_gate = seen_times(truth.map(at => at.gate), times, trucks)
+  at_bay = seen_times(truth.map(at => at.bay), times, trucks)
+  waits = List.filled_by(trucks, index => Wait {
+    truck: index + 1,
+    entered: at_gate[index] else 0.0,
+    left: at_bay[index] else F64(times[times.size - 1]),
+    is_cut_off: at_gate[index] is none or at_bay[index] is none,
+  })
+
+  var longest = 0.0
+  for wait in waits { longest = max(longest, wait.left - wait.entered) }
+
+  found = longest_wait(curves_of(day.rows(), pauses))
+  expect (found is none) == is_close(longest, 0.0)
+  if found is some(wait) {
+    expected = waits[wait.truck - 1]
+    expect is_close(wait.seconds(), longest)
+    expect is_close(wait.entered, expected.entered) and is_close(wait.left, expected.left)
+    expect wait.is_cut_off == expected.is_cut_off
+  }
+}
+
+test "the trucks on each side of the log's start and end" {
+  // Truck 2 is the last that was in the yard already, and truck 3 the first that's seen to enter.
+  expect longest_wait(curves_of(["2,0,0,", "2,1,1,", "3,2,2,", "3,3,3,yes"]))
+    == Wait { truck: 2, entered: 0.0, left: 1200.0, is_cut_off: true }
+  expect longest_wait(curves_of(["2,0,0,", "3,2,2,", "3,2,2,", "3,3,3,yes"]))
+    == Wait { truck: 3, entered: 600.0, left: 1800.0, is_cut_off: false }
+
+  // Truck 1 is the last that's seen to leave, and truck 2 the first that's left in the yard.
+  expect longest_wait(curves_of(["0,0,0,yes", "1,0,0,", "2,0,0,", "2,1,1,"]))
+    == Wait { truck: 1, entered: 600.0, left: 1800.0, is_cut_off: false }
+  expect longest_wait(curves_of(["0,0,0,yes", "4,1,1,", "4,1,1,"]))
+    == Wait { truck: 2, entered: 300.0, left: 1200.0, is_cut_off: true }
 }

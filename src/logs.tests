@@ -63,3 +63,29 @@ pub fn true_counts(steps: [Step]) -> List<Counts> {
 
   history + [Counts { gate: now.gate, booth: now.gate, bay: now.gate }]
 }
+
+// A log that may begin and end with trucks in the yard, and is known to be empty once in between.
+pub data OpenDay { unlogged: Step, before: List<Step>, after: List<Step>, last: Step }
+
+pub fn OpenDay.empty_row(self) -> Int { @before.size + 1 }
+
+// As on the chart, the counts start so that the bay's is 0.
+pub fn OpenDay.true_counts(self) -> List<Counts> {
+  clearing = Step { gate: 0, booth: 0, bay: 0, clears: true }
+  whole = true_counts([@unlogged] + @before + [clearing] + @after + [@last])
+  gone = whole[1].bay
+  whole[1..whole.size - 1].map(at => Counts {
+    gate: at.gate - gone,
+    booth: at.booth - gone,
+    bay: at.bay - gone,
+  })
+}
+
+pub fn OpenDay.rows(self) -> List<Text> {
+  truth = @true_counts()
+  List.filled_by(truth.size, row => row_of(truth[row], row == @empty_row()))
+}
+
+pub fn row_of(counts: Counts, is_empty: Bool) -> Text {
+  "{counts.gate},{counts.booth},{counts.bay},{is_empty}"
+}
