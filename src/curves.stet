@@ -43,6 +43,8 @@ pub type Curves {
     if point.reading.is_empty { @first_empty <= row <= @last_empty }
   }
   claim every row in 1..@points.size { @points[row - 1].reading.time < @points[row].reading.time }
+  // Trucks are numbered from the first that's in the log.
+  claim @points[0].counts.bay == 0
   // Corrected counts never fall.
   claim every row in 1..@points.size { none_fell(@points[row - 1].counts, @points[row].counts) }
   // No checkpoint gets ahead of the one before it.

@@ -29,6 +29,7 @@ spec fn is_level(leveled: [Leveled], samples: [Sample]) -> Bool {
 pub fn level(samples: [Sample]) -> List<Leveled> {
   proved require never_fall(samples), samples.any(sample => sample.is_empty)
   claim result.size == samples.size and is_level(result, samples)
+  claim result[0].counts.gate == 0 or result[0].counts.booth == 0 or result[0].counts.bay == 0
 
   // The first stretch is counted backward from its end, which finds the trucks that were already
   // in the yard.

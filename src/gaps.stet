@@ -1,5 +1,7 @@
 // Measures the gaps between the gate's curve and the bay's: up for a queue, and across for a wait.
-import ./checkpoints { Checkpoint }
+part proofs/waits
+
+import ./checkpoints { Checkpoint, Counts }
 import ./curves { Curves, Point }
 
 pub fn trucks_in_yard(point: Point) -> Int { point.counts.gate - point.counts.bay }
@@ -32,24 +34,92 @@ pub data Wait {
 
 pub fn Wait.seconds(self) -> F64 { @left - @entered }
 
+// The milliseconds from the first reading until a truck passes, rounded down, if the trucks between
+// two readings are evenly spaced. One that passes outside the log gets the log's nearer end.
+spec fn passes_at(curves: Curves, checkpoint: Checkpoint, truck: Int) -> Int {
+  opaque
+
+  claim 0 <= result <= 400_000_000_000_000
+
+  points = curves.points
+  start = points[0].reading.time
+  row = points.find_where(point => point.counts.at(checkpoint) >= truck)
+    else return 1000 * (points[points.size - 1].reading.time - start)
+  if row == 0 { return 0 }
+
+  (before, after) = (points[row - 1], points[row])
+  nth = truck - before.counts.at(checkpoint)
+  trucks = after.counts.at(checkpoint) - before.counts.at(checkpoint)
+  1000 * (before.reading.time - start)
+    + nth * (1000 * (after.reading.time - before.reading.time)) / trucks
+}
+
+spec fn milliseconds_in_yard(curves: Curves, truck: Int) -> Int {
+  passes_at(curves, :bay, truck) - passes_at(curves, :gate, truck)
+}
+
+// This leaves room for the floats' rounding, in a log of any length.
+spec fn is_about(seconds: F64, milliseconds: Int) -> Bool {
+  0 <= milliseconds <= 400_000_000_000_000
+    and 0.0 <= seconds <= 1e12
+    and (seconds * 1000.0 - F64(milliseconds)).abs() <= 2.0
+}
+
+spec fn is_true_to_the_curves(wait: Wait, curves: Curves) -> Bool {
+  (first, last) = (curves.points[0].counts, curves.points[curves.points.size - 1].counts)
+  first.bay < wait.truck <= last.gate
+    and is_about(wait.entered, passes_at(curves, :gate, wait.truck))
+    and is_about(wait.left, passes_at(curves, :bay, wait.truck))
+    and wait.is_cut_off == not (first.gate < wait.truck <= last.bay)
+}
+
+spec fn length_of(wait: Wait?, curves: Curves) -> Int {
+  if wait is some(found) { milliseconds_in_yard(curves, found.truck) } else { 0 }
+}
+
 // Returns none if no truck was seen to wait.
 pub fn longest_wait(curves: Curves) -> Wait? {
+  claim if result is some(wait) {
+    is_true_to_the_curves(wait, curves) and wait.left > wait.entered
+  }
+
+  // No truck in the log waited more than a hundredth of a second longer.
+  claim every truck in 1..=curves.last().counts.gate {
+    milliseconds_in_yard(curves, truck) <= length_of(result, curves) + 10
+  }
+
   // Between two readings a curve is straight, so waits rise or fall steadily from one truck to the
   // next. The longest is therefore that of the first or last truck on some straight piece.
   var longest: Wait? = none
-  for point in curves.points {
+  spec var most = 0  // The exact length of the longest so far, in milliseconds.
+  for row, point in curves.points {
+    invariant stands_for(longest, most, curves)
+    invariant every done in 0..row { ends_are_within(most, curves, curves.points[done].counts) }
+
     counts = point.counts
-    for truck in [counts.bay, counts.bay + 1, counts.gate, counts.gate + 1] {
+    ends = [counts.bay, counts.bay + 1, counts.gate, counts.gate + 1]
+    spec most_before = most
+    for index, truck in ends {
+      invariant stands_for(longest, most, curves) and most >= most_before
+      invariant every done in 0..index { is_within(most, curves, ends[done]) }
+
       if not (1 <= truck <= curves.last().counts.gate) { continue }
       wait = wait_of(curves, truck)
+      proof the_longer_stands(longest, wait, most, curves)
+      spec most = max(most, milliseconds_in_yard(curves, truck))
       if wait.seconds() > (longest?.seconds() else 0.0) { longest = wait }
     }
   }
 
+  proof ends_are_enough(most, curves)
+  proof rounding_is_small(longest, most, curves)
   longest
 }
 
 fn wait_of(curves: Curves, truck: Int) -> Wait {
+  proved require 1 <= truck <= curves.last().counts.gate
+  claim result.truck == truck and is_true_to_the_curves(result, curves)
+
   Wait {
     truck,
     entered: passing_time(curves, :gate, truck),
@@ -60,13 +130,30 @@ fn wait_of(curves: Curves, truck: Int) -> Wait {
 
 // When a curve reaches this truck, or the nearer end of the log if that's outside it.
 fn passing_time(curves: Curves, checkpoint: Checkpoint, truck: Int) -> F64 {
+  claim is_about(result, passes_at(curves, checkpoint, truck))
+
   row = curves.points.partition_point(point => point.counts.at(checkpoint) < truck)
+  proof passes_on_piece(curves, checkpoint, truck, row)
   if row == 0 { return 0.0 }
   if row == curves.points.size { return F64(curves.seconds()) }
 
   before = curves.points[row - 1]
   after = curves.points[row]
   trucks = after.counts.at(checkpoint) - before.counts.at(checkpoint)
-  share = F64(truck - before.counts.at(checkpoint)) / F64(trucks)
-  F64(curves.elapsed(row - 1)) + share * F64(after.reading.time - before.reading.time)
+  partway(
+    curves.elapsed(row - 1),
+    after.reading.time - before.reading.time,
+    truck - before.counts.at(checkpoint),
+    trucks,
+  )
+}
+
+// When the `nth` passes, of `trucks` that are evenly spaced over the `seconds` after `start`.
+fn partway(start: Int, seconds: Int, nth: Int, trucks: Int) -> F64 {
+  proved require 0 <= start, 0 < seconds, start + seconds <= 400_000_000_000, 0 < nth <= trucks
+  claim is_about(result, 1000 * start + nth * (1000 * seconds) / trucks)
+
+  proof share_is_about(seconds, nth, trucks, nth * (1000 * seconds) / trucks)
+  share = F64(nth) / F64(trucks)
+  F64(start) + share * F64(seconds)
 }

@@ -1,0 +1,202 @@
+// The proof that no truck waited longer than the one that `longest_wait` picks.
+part of gaps
+
+spec fn is_within(most: Int, curves: Curves, truck: Int) -> Bool {
+  not (1 <= truck <= curves.points[curves.points.size - 1].counts.gate)
+    or milliseconds_in_yard(curves, truck) <= most
+}
+
+spec fn ends_are_within(most: Int, curves: Curves, counts: Counts) -> Bool {
+  is_within(most, curves, counts.bay)
+    and is_within(most, curves, counts.bay + 1)
+    and is_within(most, curves, counts.gate)
+    and is_within(most, curves, counts.gate + 1)
+}
+
+// The wait that the floats picked is a real one, and as long as `most` but for their rounding.
+spec fn stands_for(longest: Wait?, most: Int, curves: Curves) -> Bool {
+  opaque
+  if longest is some(wait) {
+    is_true_to_the_curves(wait, curves) and wait.seconds() > 0.0 and covers(wait.seconds(), most)
+  } else {
+    covers(0.0, most)
+  }
+}
+
+spec fn covers(seconds: F64, milliseconds: Int) -> Bool {
+  0 <= milliseconds <= 400_000_000_000_000
+    and 0.0 <= seconds <= 1e12
+    and F64(milliseconds) <= 1000.0 * seconds + 5.0
+}
+
+proof fn the_longer_stands(longest: Wait?, wait: Wait, most: Int, curves: Curves) {
+  require stands_for(longest, most, curves), is_true_to_the_curves(wait, curves)
+  claim stands_for(
+    if wait.seconds() > (longest?.seconds() else 0.0) { wait } else { longest },
+    max(most, milliseconds_in_yard(curves, wait.truck)),
+    curves,
+  )
+
+  so_far = longest?.seconds() else 0.0
+  prove covers(so_far, most)
+  covers_the_longer(
+    so_far,
+    most,
+    wait,
+    passes_at(curves, :gate, wait.truck),
+    passes_at(curves, :bay, wait.truck),
+  )
+}
+
+proof fn covers_the_longer(so_far: F64, most: Int, wait: Wait, entered: Int, left: Int) {
+  require covers(so_far, most), is_about(wait.entered, entered), is_about(wait.left, left)
+  claim covers(
+    if wait.seconds() > so_far { wait.seconds() } else { so_far },
+    max(most, left - entered),
+  )
+
+  prove F64(left - entered) <= 1000.0 * wait.seconds() + 4.7
+  prove if wait.seconds() > so_far { 1000.0 * so_far + 5.0 <= 1000.0 * wait.seconds() + 5.0 }
+  prove if wait.seconds() <= so_far { F64(left - entered) <= 1000.0 * so_far + 5.0 }
+}
+
+proof fn rounding_is_small(longest: Wait?, most: Int, curves: Curves) {
+  require stands_for(longest, most, curves)
+  claim most <= length_of(longest, curves) + 9
+
+  if longest is some(wait) {
+    covers_little_more(
+      most,
+      wait,
+      passes_at(curves, :gate, wait.truck),
+      passes_at(curves, :bay, wait.truck),
+    )
+  }
+}
+
+proof fn covers_little_more(most: Int, wait: Wait, entered: Int, left: Int) {
+  require covers(wait.seconds(), most), is_about(wait.entered, entered), is_about(wait.left, left)
+  claim most <= left - entered + 9
+}
+
+// Whether the truck passes after the reading before `row`, and by the one at `row`.
+spec fn is_on_piece(curves: Curves, checkpoint: Checkpoint, truck: Int, row: Int) -> Bool {
+  0 <= row <= curves.points.size
+    and (row == 0 or curves.points[row - 1].counts.at(checkpoint) < truck)
+    and (row == curves.points.size or truck <= curves.points[row].counts.at(checkpoint))
+}
+
+// A piece of a curve, on which truck `count + nth` passes at `start + nth * length / trucks`.
+spec data Piece { count: Int, trucks: Int, start: Int, length: Int }
+
+spec fn time_on(piece: Piece, truck: Int) -> Int {
+  if piece.trucks <= 0 { return piece.start }
+  piece.start + (truck - piece.count) * piece.length / piece.trucks
+}
+
+// The pieces before the log and after it take no time.
+spec fn piece_at(curves: Curves, checkpoint: Checkpoint, row: Int) -> Piece {
+  points = curves.points
+  if not (0 < row <= points.size) { return Piece { count: 0, trucks: 1, start: 0, length: 0 } }
+  before = points[row - 1]
+  count = before.counts.at(checkpoint)
+  start = 1000 * (before.reading.time - points[0].reading.time)
+  if row == points.size { return Piece { count, trucks: 1, start, length: 0 } }
+  Piece {
+    count,
+    trucks: points[row].counts.at(checkpoint) - count,
+    start,
+    length: 1000 * (points[row].reading.time - before.reading.time),
+  }
+}
+
+proof fn passes_on_piece(curves: Curves, checkpoint: Checkpoint, truck: Int, row: Int) {
+  require is_on_piece(curves, checkpoint, truck, row)
+  claim passes_at(curves, checkpoint, truck) == time_on(piece_at(curves, checkpoint, row), truck)
+
+  prove every earlier in 0..row { curves.points[earlier].counts.at(checkpoint) < truck }
+  prove (curves.points.find_where(point => point.counts.at(checkpoint) >= truck)
+      else curves.points.size)
+    == row
+}
+
+// Along two straight pieces, the gap across only rises or only falls. Rounding may add 1.
+proof fn gap_peaks_at_an_end(gate: Piece, bay: Piece, low: Int, truck: Int, high: Int) {
+  require gate.trucks > 0, bay.trucks > 0, gate.length >= 0, bay.length >= 0
+  require gate.count <= low, bay.count <= low, low <= truck <= high
+  claim time_on(bay, truck) - time_on(gate, truck)
+    <= max(time_on(bay, low) - time_on(gate, low), time_on(bay, high) - time_on(gate, high)) + 1
+
+  slope = bay.length * gate.trucks - gate.length * bay.trucks
+  end = if slope >= 0 { high } else { low }
+  prove truck * slope <= end * slope
+  rounds_down(gate, truck, bay.trucks)
+  rounds_down(gate, end, bay.trucks)
+  rounds_down(bay, truck, gate.trucks)
+  rounds_down(bay, end, gate.trucks)
+  scaling_keeps_order(
+    time_on(bay, truck) - time_on(gate, truck),
+    time_on(bay, end) - time_on(gate, end) + 2,
+    gate.trucks * bay.trucks,
+  )
+}
+
+proof fn rounds_down(piece: Piece, truck: Int, scale: Int) {
+  require piece.trucks > 0, piece.length >= 0, piece.count <= truck, scale > 0
+  claim (time_on(piece, truck) - piece.start) * piece.trucks * scale
+    <= (truck - piece.count) * piece.length * scale
+    < (time_on(piece, truck) - piece.start + 1) * piece.trucks * scale
+}
+
+proof fn ends_are_enough(most: Int, curves: Curves) {
+  require every row in 0..curves.points.size {
+    ends_are_within(most, curves, curves.points[row].counts)
+  }
+
+  claim every truck in 1..=curves.last().counts.gate {
+    milliseconds_in_yard(curves, truck) <= most + 1
+  } by {
+    lies_between_ends(most, curves, truck)
+  }
+}
+
+proof fn lies_between_ends(most: Int, curves: Curves, truck: Int) {
+  require every row in 0..curves.points.size {
+    ends_are_within(most, curves, curves.points[row].counts)
+  }
+
+  require 1 <= truck <= curves.last().counts.gate
+  claim milliseconds_in_yard(curves, truck) <= most + 1
+
+  points = curves.points
+  gate = points.find_where(point => point.counts.gate >= truck) else points.size
+  bay = points.find_where(point => point.counts.bay >= truck) else points.size
+  prove gate < points.size and bay > 0
+  low = max(points[bay - 1].counts.bay, if gate == 0 { 0 } else { points[gate - 1].counts.gate })
+    + 1
+  high = if bay == points.size {
+    points[gate].counts.gate
+  } else {
+    min(points[gate].counts.gate, points[bay].counts.bay)
+  }
+
+  prove points[gate].counts.gate <= curves.last().counts.gate
+  prove 1 <= low <= truck <= high
+  prove is_within(most, curves, low) and is_within(most, curves, high)
+  passes_on_piece(curves, :gate, low, gate)
+  passes_on_piece(curves, :gate, truck, gate)
+  passes_on_piece(curves, :gate, high, gate)
+  passes_on_piece(curves, :bay, low, bay)
+  passes_on_piece(curves, :bay, truck, bay)
+  passes_on_piece(curves, :bay, high, bay)
+  gap_peaks_at_an_end(piece_at(curves, :gate, gate), piece_at(curves, :bay, bay), low, truck, high)
+}
+
+proof fn share_is_about(seconds: Int, nth: Int, trucks: Int, exact: Int) {
+  require 0 < seconds <= 400_000_000_000, 0 < nth <= trucks <= Int.max_value()
+  require exact == nth * (1000 * seconds) / trucks
+  claim 0 <= exact <= 1000 * seconds and 0.0 <= F64(nth) / F64(trucks) <= 1.0
+  claim (F64(nth) / F64(trucks) * F64(seconds) * 1000.0 - F64(exact)).abs() <= 1.5
+
+  prove exact * trucks <= nth * seconds * 1000 < (exact + 1) * trucks
+}
