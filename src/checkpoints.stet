@@ -30,6 +30,15 @@ pub spec fn all_equal(counts: Counts, count: Int) -> Bool {
   counts.gate == count and counts.booth == count and counts.bay == count
 }
 
+// The trucks that have passed one checkpoint since `from`, less those that have passed the next.
+// If the yard was empty at `from`, and the counters are right, that's the queue at `now`.
+pub spec fn queue_since(from: Counts, now: Counts, stop: Stop) -> Int {
+  match stop {
+    :booth => (now.gate - from.gate) - (now.booth - from.booth)
+    :bay => (now.booth - from.booth) - (now.bay - from.bay)
+  }
+}
+
 // The checkpoints that have a counter before them, so that their queues can be seen.
 pub table Stop | before: Checkpoint | checkpoint: Checkpoint | short_title: Str {
   booth        | :gate              | :booth                 | "Booth"

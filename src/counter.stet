@@ -1,15 +1,26 @@
 // Mends the faults that show in one counter's own readings, where it goes backward.
 import ./checkpoints { Checkpoint }
-import ./readings { Log }
+import ./readings { Log, Reading }
 
 pub type Fault = misread | after_misread | restarted | fell_back
 
 // `fault` says why the count didn't move as the reading did.
 pub data Mended { count: Int, fault: Fault? = none }
 
+pub spec fn never_falls(readings: [Reading], checkpoint: Checkpoint) -> Bool {
+  every row in 1..readings.size {
+    readings[row - 1].counts.at(checkpoint) <= readings[row].counts.at(checkpoint)
+  }
+}
+
 pub fn mend(log: Log, checkpoint: Checkpoint) -> List<Mended> {
   claim result.size == log.readings.size
   claim every row in 1..result.size { result[row - 1].count <= result[row].count }
+
+  // A counter that never falls is left alone.
+  claim if never_falls(log.readings, checkpoint) {
+    every row, reading in log.readings { is_as_read(result[row], reading, checkpoint) }
+  }
 
   readings = log.readings
   values = readings.map(reading => reading.counts.at(checkpoint))
@@ -17,6 +28,12 @@ pub fn mend(log: Log, checkpoint: Checkpoint) -> List<Mended> {
   var before = values[0]  // What the counter read at the row before, or should have.
   var next = 0            // The later row that this one is checked against.
   for row in 1..values.size {
+    invariant mended.size == row
+    invariant if never_falls(readings, checkpoint) {
+      before == values[row - 1]
+        and every done in 0..row { is_as_read(mended[done], readings[done], checkpoint) }
+    }
+
     // A counter that drops out may read 0 for many rows, so look past those.
     next = max(next, row + 1)
     while values[row] == 0 and values.get(next) == 0 { next += 1 }
@@ -39,6 +56,10 @@ pub fn mend(log: Log, checkpoint: Checkpoint) -> List<Mended> {
   }
 
   mended
+}
+
+pub spec fn is_as_read(mended: Mended, reading: Reading, checkpoint: Checkpoint) -> Bool {
+  mended.count == reading.counts.at(checkpoint) and mended.fault is none
 }
 
 // A misreading is out of line with its neighbors, which agree with each other.

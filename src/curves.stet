@@ -1,7 +1,7 @@
 // The corrected counts, and the corrections that lead to them from the readings.
-import ./checkpoints { Checkpoint, Counts, Queues, all_equal, none_fell, zero }
+import ./checkpoints { Checkpoint, Counts, Queues, all_equal, none_fell, queue_since, zero }
 import ./counter { Fault, Mended }
-import ./drift { Sample }
+import ./drift { Leveled, Sample }
 import ./readings { Log, Reading }
 import ./stamps { Style }
 
@@ -87,12 +87,48 @@ spec fn listed(corrections: [Correction], checkpoint: Checkpoint) -> Int {
   })
 }
 
+// No counter falls, and counting from any empty time, none is ahead of the one before it. So they
+// all agree from one empty time to another.
+spec fn are_good(readings: [Reading]) -> Bool {
+  (every checkpoint: Checkpoint { counter.never_falls(readings, checkpoint) })
+    and every mark in readings {
+      every reading in readings {
+        if mark.is_empty {
+          queue_since(mark.counts, reading.counts, :booth) >= 0
+            and queue_since(mark.counts, reading.counts, :bay) >= 0
+        }
+      }
+    }
+}
+
+// The only corrections are to where the counters start.
+spec fn is_left_alone(points: [Point], row: Int) -> Bool {
+  0 <= row < points.size
+    and (every correction in points[row].corrections { row == 0 and correction.reason is :start })
+    and every checkpoint: Checkpoint {
+      offset(points[row], checkpoint) == offset(points[0], checkpoint)
+    }
+}
+
 // One row's counts after each stage of the work.
 data Stages { read: Counts, mended: Counts, leveled: Counts, ordered: Counts }
+
+spec fn is_only_leveled(stages: Stages) -> Bool {
+  stages.mended == stages.read and stages.ordered == stages.leveled
+}
+
+spec fn shift(stages: Stages, checkpoint: Checkpoint) -> Int {
+  stages.ordered.at(checkpoint) - stages.read.at(checkpoint)
+}
 
 pub fn correct(log: Log) -> Curves {
   claim result.points.size == log.readings.size
   claim every row, reading in log.readings { result.points[row].reading == reading }
+
+  // Good counters are left alone.
+  claim if are_good(log.readings) {
+    every row in 0..result.points.size { is_left_alone(result.points, row) }
+  }
 
   gate = counter.mend(log, :gate)
   booth = counter.mend(log, :booth)
@@ -103,34 +139,107 @@ pub fn correct(log: Log) -> Curves {
   })
 
   leveled = drift.level(samples)
+  spec is_good = are_good(log.readings)
+  prove if is_good {
+    every row, reading in log.readings { samples[row].counts == reading.counts }
+  }
 
+  prove if is_good { drift.agree(samples) }
+  prove if is_good {
+    every row in leveled { row.counts.gate >= row.counts.booth >= row.counts.bay }
+  }
+
+  prove if is_good { needs_only_a_shift(log.readings, gate, booth, bay, leveled) }
+
+  points = points_of(log.readings, gate, booth, bay, leveled)
+  first_empty = log.readings.find_where(reading => reading.is_empty) else panic("one is empty")
+  last_empty = log.readings.find_last_where(reading => reading.is_empty) else panic("one is empty")
+  Curves { points, first_empty, last_empty, style: log.style }
+}
+
+spec fn needs_only_a_shift(
+  readings: [Reading],
+  gate: [Mended],
+  booth: [Mended],
+  bay: [Mended],
+  leveled: [Leveled],
+) -> Bool {
+  readings.size == gate.size == booth.size == bay.size == leveled.size
+    and every row, reading in readings {
+      counts = leveled[row].counts
+      gate[row].count == reading.counts.gate
+        and booth[row].count == reading.counts.booth
+        and bay[row].count == reading.counts.bay
+        and counts.gate >= counts.booth >= counts.bay
+        and every checkpoint: Checkpoint {
+          counts.at(checkpoint) - reading.counts.at(checkpoint)
+            == leveled[0].counts.at(checkpoint) - readings[0].counts.at(checkpoint)
+        }
+    }
+}
+
+// Puts each row's counts in order, and lists the corrections that led to them.
+fn points_of(
+  readings: [Reading],
+  gate: [Mended],
+  booth: [Mended],
+  bay: [Mended],
+  leveled: [Leveled],
+) -> List<Point> {
+  claim result.size == readings.size and every row, point in result {
+    point.reading == readings[row] and point.counts == in_order(leveled[row].counts)
+  }
+
+  claim every row in 0..result.size { is_accounted_for(result, row) }
+  claim if needs_only_a_shift(readings, gate, booth, bay, leveled) {
+    every row in 0..result.size { is_left_alone(result, row) }
+  }
+
+  spec is_good = needs_only_a_shift(readings, gate, booth, bay, leveled)
   var points = List<Point>()
   var before = Stages { read: zero, mended: zero, leveled: zero, ordered: zero }
-  for row, reading in log.readings {
+  for row, reading in readings {
     // Each row's corrections explain its step from the row before, so none goes unlisted.
     invariant every done in 0..row { is_accounted_for(points, done) }
     invariant before.read == if row == 0 { zero } else { points[row - 1].reading.counts }
     invariant before.ordered == if row == 0 { zero } else { points[row - 1].counts }
+    invariant if is_good {
+      every done in 0..row { is_left_alone(points, done) }
+    }
+
+    invariant if is_good { is_only_leveled(before) }
+    invariant points.size == row and row <= leveled.size and every done in 0..row {
+      points[done].reading == readings[done]
+        and points[done].counts == in_order(leveled[done].counts)
+    }
 
     counts = in_order(leveled[row].counts)
     now = Stages {
       read: reading.counts,
-      mended: samples[row].counts,
+      mended: Counts { gate: gate[row].count, booth: booth[row].count, bay: bay[row].count },
       leveled: leveled[row].counts,
       ordered: counts,
+    }
+
+    prove if is_good { is_only_leveled(now) }
+    prove if is_good and row > 0 {
+      every checkpoint: Checkpoint { shift(now, checkpoint) == shift(before, checkpoint) }
     }
 
     corrections = explain(before, now, :gate, gate[row].fault, row == 0)
       + explain(before, now, :booth, booth[row].fault, row == 0)
       + explain(before, now, :bay, bay[row].fault, row == 0)
+    prove if is_good {
+      every correction in corrections { row == 0 and correction.reason is :start }
+    }
+
     least_queues = measured(leveled[row].least_queues, gate[row], booth[row], bay[row])
     points.push(Point { reading, counts, least_queues, corrections })
+    prove if is_good { is_left_alone(points, row) }
     before = now
   }
 
-  first_empty = log.readings.find_where(reading => reading.is_empty) else panic("one is empty")
-  last_empty = log.readings.find_last_where(reading => reading.is_empty) else panic("one is empty")
-  Curves { points, first_empty, last_empty, style: log.style }
+  points
 }
 
 // A misreading is replaced by a guess, which is no evidence of a queue on either side of it.
@@ -164,6 +273,16 @@ fn explain(
           - before.ordered.at(other)
           - (now.read.at(other) - before.read.at(other))
       }
+  }
+
+  claim if is_only_leveled(before) and is_only_leveled(now) {
+    every correction in result {
+      if is_first {
+        correction.reason is :start
+      } else {
+        shift(now, checkpoint) != shift(before, checkpoint)
+      }
+    }
   }
 
   read = now.read.at(checkpoint) - before.read.at(checkpoint)

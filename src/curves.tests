@@ -1,4 +1,4 @@
-import ./logs { Step, WildLog, log_of, true_counts }
+import ./logs { OpenDay, Step, WildLog, log_of, true_counts }
 
 fn listing(rows: [Text]) -> List<Text> {
   correct(log_of(rows)).points.map(point => point.corrections.map(each => each.text()).join("; "))
@@ -29,6 +29,14 @@ test "good counters are left alone, wherever they start" (steps: List<Step>, sta
   points = correct(log_of(rows)).points
   expect points.map(point => point.counts) == truth
   expect points[1..].all(point => point.corrections.is_empty())
+}
+
+test "good counters are left alone, even with trucks in the yard at each end of the log" (
+  day: OpenDay,
+) {
+  points = correct(log_of(day.rows())).points
+  expect points.map(point => point.counts) == day.true_counts()
+  expect points.all(point => point.corrections.is_empty())
 }
 
 test "whatever the counters do, the listed corrections lead to the counts" (log: WildLog) {

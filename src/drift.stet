@@ -1,6 +1,6 @@
 // Lines the three counters up wherever the yard was empty, and spreads their drift over the
 // readings in between.
-import ./checkpoints { Checkpoint, Counts, Queues, Stop, all_equal, none_fell, zero }
+import ./checkpoints { Checkpoint, Counts, Queues, Stop, all_equal, none_fell, queue_since, zero }
 
 // Counts that don't fall, but are each on their own counter's scale.
 pub data Sample { counts: Counts, is_empty: Bool }
@@ -26,10 +26,33 @@ spec fn is_level(leveled: [Leveled], samples: [Sample]) -> Bool {
   }
 }
 
+// Each counter counts the same trucks between any two empty times.
+pub spec fn agree(samples: [Sample]) -> Bool {
+  every from in samples {
+    every to in samples {
+      if from.is_empty and to.is_empty {
+        queue_since(from.counts, to.counts, :booth) == 0
+          and queue_since(from.counts, to.counts, :bay) == 0
+      }
+    }
+  }
+}
+
+// Each counter has been moved by the same number of trucks in every row.
+pub spec fn is_only_shifted(leveled: [Leveled], samples: [Sample]) -> Bool {
+  leveled.size <= samples.size and every row in 0..leveled.size {
+    (first, now) = (leveled[0].counts, leveled[row].counts)
+    now.gate - samples[row].counts.gate == first.gate - samples[0].counts.gate
+      and now.booth - samples[row].counts.booth == first.booth - samples[0].counts.booth
+      and now.bay - samples[row].counts.bay == first.bay - samples[0].counts.bay
+  }
+}
+
 pub fn level(samples: [Sample]) -> List<Leveled> {
   proved require never_fall(samples), samples.any(sample => sample.is_empty)
   claim result.size == samples.size and is_level(result, samples)
   claim result[0].counts.gate == 0 or result[0].counts.booth == 0 or result[0].counts.bay == 0
+  claim if agree(samples) { is_only_shifted(result, samples) }
 
   // The first stretch is counted backward from its end, which finds the trucks that were already
   // in the yard.
@@ -39,6 +62,10 @@ pub fn level(samples: [Sample]) -> List<Leveled> {
   var leveled = List<Leveled>()
   for row in 0..anchor + 1 {
     invariant leveled.size == row and is_level(leveled, samples)
+    invariant every done in 0..row {
+      leveled[done] == shifted(base, passed(samples[anchor].counts, samples[done].counts))
+    }
+
     invariant row == 0
       or leveled[row - 1] == shifted(base, passed(samples[anchor].counts, samples[row - 1].counts))
 
@@ -47,7 +74,8 @@ pub fn level(samples: [Sample]) -> List<Leveled> {
 
   for end in anchor + 1..samples.size {
     invariant 0 <= anchor < end and leveled.size == anchor + 1 and is_level(leveled, samples)
-    invariant all_equal(leveled[anchor].counts, base)
+    invariant all_equal(leveled[anchor].counts, base) and samples[anchor].is_empty
+    invariant if agree(samples) { is_only_shifted(leveled, samples) }
     invariant every row in anchor + 1..end { not samples[row].is_empty }
 
     if not samples[end].is_empty { continue }
@@ -60,6 +88,7 @@ pub fn level(samples: [Sample]) -> List<Leveled> {
   // After the last empty time, there's nothing to measure drift against.
   for row in anchor + 1..samples.size {
     invariant leveled.size == row and is_level(leveled, samples)
+    invariant if agree(samples) { is_only_shifted(leveled, samples) }
     invariant leveled[row - 1].counts
       == shifted(base, passed(samples[anchor].counts, samples[row - 1].counts)).counts
 
@@ -92,6 +121,11 @@ fn spread(base: Int, stretch: [Sample]) -> List<Leveled> {
   claim every row in 1..result.size { none_fell(result[row - 1].counts, result[row].counts) }
   claim all_equal(result[0].counts, base)
   claim all_equal(result[result.size - 1].counts, result[result.size - 1].counts.gate)
+  claim if every stop: Stop {
+    queue_since(stretch[0].counts, stretch[stretch.size - 1].counts, stop) == 0
+  } {
+    is_only_shifted(result, stretch)
+  }
 
   start = stretch[0].counts
   totals = passed(start, stretch[stretch.size - 1].counts)
@@ -121,6 +155,12 @@ fn scaled(stretch: [Sample], checkpoint: Checkpoint, agreed: Int) -> List<Int> {
     or stretch[0].counts.at(checkpoint) < stretch[stretch.size - 1].counts.at(checkpoint)
   claim result.size == stretch.size and result[0] == 0 and result[result.size - 1] == agreed
   claim every row in 1..result.size { result[row - 1] <= result[row] }
+  claim if agreed
+      == stretch[stretch.size - 1].counts.at(checkpoint) - stretch[0].counts.at(checkpoint) {
+    every row, sample in stretch {
+      result[row] == sample.counts.at(checkpoint) - stretch[0].counts.at(checkpoint)
+    }
+  }
 
   if agreed == 0 { return List.filled(stretch.size, 0) }
   start = stretch[0].counts.at(checkpoint)
