@@ -47,7 +47,7 @@ Findings:
   allowance between two empty times.
 - A queue may be a counter's error if the measured drift could account for its waiting trucks, if
   they're within the allowance, or if they rest on a misreading. A period with only such queues is
-  "unclear".
+  "unclear". Where either of two readings could be the wrong one, both count as misreadings here.
 - A bottleneck's period is split where its curve strays from a straight line by more than 3 trucks
   and more than the square root of the trucks that it passed. Each part gets its own rate.
 

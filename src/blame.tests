@@ -1,7 +1,7 @@
 // Compares the verdicts with the true queues, in generated yards whose counters go wrong.
 import ./bottleneck { Verdict }
 import ./checkpoints { Checkpoint, Counts, Queues, Stop }
-import ./logs { Step, Trucks, curves_of, row_of, true_counts }
+import ./logs { Trucks, curves_of, row_of, true_counts }
 
 // Returns the verdict on the time from each reading to the next.
 fn verdicts(rows: [Text], places: Int) -> List<Verdict> {
@@ -108,4 +108,13 @@ test "a queue is named as soon as it's one truck more than the drift could accou
     busy = if stop is :booth { "{10 + queue},10,10," } else { "{10 + queue},{10 + queue},10," }
     expect verdicts(["0,0,0,yes", busy, busy, "{last},yes"], 1)[1] == expected
   }
+}
+
+test "where either of two readings could be the wrong one, neither is evidence of a queue" {
+  // The booth's 1005 should be 1020, but it's the 1010 before it that gets replaced.
+  rows: List<Text> = [
+    "1000,1000,1000,yes", "1010,1010,1010,", "1020,1005,1020,", "1030,1027,1027,",
+    "1030,1030,1030,yes",
+  ]
+  expect verdicts(rows, 1) == [:flowing, :unclear, :unclear, :flowing]
 }

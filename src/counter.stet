@@ -4,8 +4,11 @@ import ./readings { Log, Reading }
 
 pub type Fault = misread | after_misread | restarted | fell_back
 
-// `fault` says why the count didn't move as the reading did.
-pub data Mended { count: Int, fault: Fault? = none }
+pub data Mended {
+  count: Int,
+  fault: Fault? = none,       // Why the count didn't move as the reading did.
+  is_doubtful: Bool = false,  // The count is an estimate, or a reading that may be a misreading.
+}
 
 pub spec fn never_falls(readings: [Reading], checkpoint: Checkpoint) -> Bool {
   every row in 1..readings.size {
@@ -21,6 +24,8 @@ pub fn mend(log: Log, checkpoint: Checkpoint) -> List<Mended> {
   claim if never_falls(log.readings, checkpoint) {
     every row, reading in log.readings { is_as_read(result[row], reading, checkpoint) }
   }
+
+  claim every mended in result { mended.is_doubtful or mended.fault != :misread }
 
   readings = log.readings
   values = readings.map(reading => reading.counts.at(checkpoint))
@@ -51,7 +56,11 @@ pub fn mend(log: Log, checkpoint: Checkpoint) -> List<Mended> {
       fault = :after_misread
     }
 
-    mended.push(Mended { count: mended[row - 1].count + trucks_between(before, value), fault })
+    // The reading before may have been right after all, if this one is out of line with it.
+    is_doubtful = fault == :misread
+      or (values.get(next) is some(after) and is_misread(values[row - 1], value, after))
+    count = mended[row - 1].count + trucks_between(before, value)
+    mended.push(Mended { count, fault, is_doubtful })
     before = value
   }
 
@@ -59,7 +68,7 @@ pub fn mend(log: Log, checkpoint: Checkpoint) -> List<Mended> {
 }
 
 pub spec fn is_as_read(mended: Mended, reading: Reading, checkpoint: Checkpoint) -> Bool {
-  mended.count == reading.counts.at(checkpoint) and mended.fault is none
+  mended.count == reading.counts.at(checkpoint) and mended.fault is none and not mended.is_doubtful
 }
 
 // A misreading is out of line with its neighbors, which agree with each other.

@@ -34,3 +34,9 @@ test "a counter that slips back loses no trucks that it counts later" {
   expect counts([990, 1000, 900, 905]) == [990, 1000, 1000, 1005]
   expect faults([990, 1000, 900, 905]) == [:fell_back]
 }
+
+test "the reading after a misreading is doubtful only if it could be the wrong one instead" {
+  (wrong, expected) = each((1011, true), (1015, true), (1016, false), (0, false))
+  expect mended([990, wrong, 1010, 1015]).map(row => row.is_doubtful)
+    == [false, true, expected, false]
+}

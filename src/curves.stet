@@ -242,11 +242,11 @@ fn points_of(
   points
 }
 
-// A misreading is replaced by a guess, which is no evidence of a queue on either side of it.
+// A doubtful count is no evidence of a queue on either side of it.
 fn measured(queues: Queues, gate: Mended, booth: Mended, bay: Mended) -> Queues {
   Queues {
-    booth: if gate.fault == :misread or booth.fault == :misread { 0 } else { queues.booth },
-    bay: if booth.fault == :misread or bay.fault == :misread { 0 } else { queues.bay },
+    booth: if gate.is_doubtful or booth.is_doubtful { 0 } else { queues.booth },
+    bay: if booth.is_doubtful or bay.is_doubtful { 0 } else { queues.bay },
   }
 }
 
