@@ -48,6 +48,9 @@ Findings:
 - A queue may be a counter's error if the measured drift could account for its waiting trucks, if
   they're within the allowance, or if they rest on a misreading. A period with only such queues is
   "unclear". Where either of two readings could be the wrong one, both count as misreadings here.
+- If the first or last empty time has a misreading, the queues beyond it rest on that. Only what
+  such a queue has grown since its shortest good reading is then set against the places and the
+  allowance.
 - A bottleneck's period is split where its curve strays from a straight line by more than 3 trucks
   and more than the square root of the trucks that it passed. Each part gets its own rate.
 

@@ -1,7 +1,7 @@
 // Compares the verdicts with the true queues, in generated yards whose counters go wrong.
 import ./bottleneck { Verdict }
 import ./checkpoints { Checkpoint, Counts, Queues, Stop }
-import ./logs { Trucks, curves_of, row_of, true_counts }
+import ./logs { OpenDay, Trucks, curves_of, row_of, true_counts }
 
 // Returns the verdict on the time from each reading to the next.
 fn verdicts(rows: [Text], places: Int) -> List<Verdict> {
@@ -110,6 +110,50 @@ test "a queue is named as soon as it's one truck more than the drift could accou
   }
 }
 
+// One counter gets one reading wrong, with a good one on each side.
+data Misreading { counter: Checkpoint, row: u8, error: i8 }
+
+// The counters start at 1,000. If `is_closed`, the log goes on until the yard is empty again.
+fn readings_of(day: OpenDay, is_closed: Bool) -> (List<Counts>, List<Int>) {
+  var truth = day.true_counts()
+    .map(at => Counts { gate: 1000 + at.gate, booth: 1000 + at.booth, bay: 1000 + at.bay })
+
+  if not is_closed { return (truth, [day.empty_row()]) }
+  gate = truth[truth.size - 1].gate
+  truth.push(Counts { gate, booth: gate, bay: gate })
+  (truth, [day.empty_row(), truth.size - 1])
+}
+
+// Returns the verdicts when one counter shows these `values` in place of the truth.
+fn verdicts_with(
+  truth: [Counts],
+  marks: [Int],
+  faulty: Checkpoint,
+  values: [Int],
+) -> List<Verdict> {
+  rows = List.filled_by(truth.size, row => {
+    shown = Checkpoint.all.map(at => if at == faulty { values[row] } else { truth[row].at(at) })
+    "{shown[0]},{shown[1]},{shown[2]},{marks.has(row)}"
+  })
+
+  verdicts(rows, 1)
+}
+
+test "a misreading doesn't get a checkpoint blamed" (
+  day: OpenDay,
+  is_closed: Bool,
+  misreading: Misreading,
+) {
+  (truth, marks) = readings_of(day, is_closed)
+  var values = truth.map(at => at.at(misreading.counter))
+  row = 1 + misreading.row % (truth.size - 2)
+
+  // A wrong reading that lies between its neighbors can't be told from a right one.
+  error = Int(misreading.error)
+  values[row] = if error < 0 { values[row - 1] + error } else { values[row + 1] + error + 1 }
+  expect_no_false_blame(verdicts_with(truth, marks, misreading.counter, values), truth)
+}
+
 test "where either of two readings could be the wrong one, neither is evidence of a queue" {
   // The booth's 1005 should be 1020, but it's the 1010 before it that gets replaced.
   rows: List<Text> = [
@@ -117,4 +161,44 @@ test "where either of two readings could be the wrong one, neither is evidence o
     "1030,1030,1030,yes",
   ]
   expect verdicts(rows, 1) == [:flowing, :unclear, :unclear, :flowing]
+}
+
+test "a dropout to 0 doesn't get a checkpoint blamed" (
+  day: OpenDay,
+  is_closed: Bool,
+  faulty: Checkpoint,
+  start: u8,
+  length: u8,
+) {
+  (truth, marks) = readings_of(day, is_closed)
+  var values = truth.map(at => at.at(faulty))
+  from = 1 + start % (truth.size - 2)
+  for row in from..=from + length % (truth.size - 1 - from) { values[row] = 0 }
+  expect_no_false_blame(verdicts_with(truth, marks, faulty, values), truth)
+}
+
+test "after a misreading at the last empty time, only a queue's growth is evidence" {
+  // The booth's 0 should be 100, and is replaced by 115. Nobody waits until the last two readings.
+  rows: List<Text> = [
+    "100,100,100,yes", "100,0,100,yes", "130,130,130,", "140,140,140,", "150,145,145,",
+    "159,150,150,",
+  ]
+  expect verdicts(rows, 1) == [:flowing, :flowing, :unclear, :unclear, :held_by(:booth)]
+}
+
+test "the same holds before a misreading at the first empty time" {
+  // The gate's 0 should be 150, and is replaced by 135. Trucks only wait at the first two readings.
+  rows: List<Text> = [
+    "100,91,91,", "110,105,105,", "115,115,115,", "120,120,120,", "0,150,150,yes",
+    "150,150,150,yes",
+  ]
+  expect verdicts(rows, 1) == [:held_by(:booth), :unclear, :unclear, :flowing, :flowing]
+}
+
+test "the allowance for drift comes on top of a misreading's error" {
+  // The booth's queue grows by 6 or 7 while 100 trucks come, and 5 of those may be drift.
+  (booth, expected) = each((194, Verdict.unclear), (193, Verdict.held_by(:booth)))
+  busy = "200,{booth},{booth},"
+  expect verdicts(["100,100,100,yes", "100,0,100,yes", "130,130,130,", busy, busy], 1)[3]
+    == expected
 }

@@ -98,14 +98,15 @@ spec fn is_outside(points: [Point], row: Int, mark: Int) -> Bool {
 
 spec fn is_sure(points: [Point], row: Int, stop: Stop, places: Queues) -> Bool {
   if not (0 <= row < points.size) { return false }
-  trucks = beyond_places(points[row], stop, places)
-  trucks > 0
-    and points[row].least_queues.at(stop) > places.at(stop)
-    and every mark in 0..points.size {
-      if is_outside(points, row, mark) {
-        20 * trucks > (points[row].counts.gate - points[mark].counts.gate).abs()
-      }
+  trucks = min(
+    beyond_places(points[row], stop, places),
+    points[row].least_queues.at(stop) - places.at(stop),
+  )
+  trucks > 0 and every mark in 0..points.size {
+    if is_outside(points, row, mark) {
+      20 * trucks > (points[row].counts.gate - points[mark].counts.gate).abs()
     }
+  }
 }
 
 // This is about the time from `row` to the next.
@@ -187,8 +188,9 @@ fn surely_waits(curves: Curves, row: Int, stop: Stop, places: Queues) -> Bool {
   prove if row > curves.last_empty { is_outside(curves.points, row, curves.last_empty) }
 
   point = curves.points[row]
-  waiting(point, stop, places) > drift_allowance(curves, row)
-    and point.least_queues.at(stop) > places.at(stop)
+  allowance = drift_allowance(curves, row)
+  waiting(point, stop, places) > allowance
+    and point.least_queues.at(stop) - places.at(stop) > allowance
 }
 
 // How many waiting trucks could be drift that wasn't measured. It's 0 between two empty times.

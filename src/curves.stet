@@ -2,6 +2,7 @@
 import ./checkpoints { Checkpoint, Counts, Queues, all_equal, none_fell, queue_since, zero }
 import ./counter { Fault, Mended }
 import ./drift { Leveled, Sample }
+import ./evidence
 import ./readings { Log, Reading }
 import ./stamps { Style }
 
@@ -151,9 +152,25 @@ pub fn correct(log: Log) -> Curves {
 
   prove if is_good { needs_only_a_shift(log.readings, gate, booth, bay, leveled) }
 
-  points = points_of(log.readings, gate, booth, bay, leveled)
   first_empty = log.readings.find_where(reading => reading.is_empty) else panic("one is empty")
   last_empty = log.readings.find_last_where(reading => reading.is_empty) else panic("one is empty")
+  at_booth = evidence.least_queues(
+    leveled.map(row => row.least_queues.booth),
+    gate,
+    booth,
+    first_empty,
+    last_empty,
+  )
+  at_bay = evidence.least_queues(
+    leveled.map(row => row.least_queues.bay),
+    booth,
+    bay,
+    first_empty,
+    last_empty,
+  )
+  least_queues =
+    List.filled_by(leveled.size, row => Queues { booth: at_booth[row], bay: at_bay[row] })
+  points = points_of(log.readings, gate, booth, bay, leveled, least_queues)
   Curves { points, first_empty, last_empty, style: log.style }
 }
 
@@ -185,6 +202,7 @@ fn points_of(
   booth: [Mended],
   bay: [Mended],
   leveled: [Leveled],
+  least_queues: [Queues],
 ) -> List<Point> {
   claim result.size == readings.size and every row, point in result {
     point.reading == readings[row] and point.counts == in_order(leveled[row].counts)
@@ -233,21 +251,12 @@ fn points_of(
       every correction in corrections { row == 0 and correction.reason is :start }
     }
 
-    least_queues = measured(leveled[row].least_queues, gate[row], booth[row], bay[row])
-    points.push(Point { reading, counts, least_queues, corrections })
+    points.push(Point { reading, counts, least_queues: least_queues[row], corrections })
     prove if is_good { is_left_alone(points, row) }
     before = now
   }
 
   points
-}
-
-// A doubtful count is no evidence of a queue on either side of it.
-fn measured(queues: Queues, gate: Mended, booth: Mended, bay: Mended) -> Queues {
-  Queues {
-    booth: if gate.is_doubtful or booth.is_doubtful { 0 } else { queues.booth },
-    bay: if booth.is_doubtful or bay.is_doubtful { 0 } else { queues.bay },
-  }
 }
 
 // Holds back a count that's ahead of the one before it.
