@@ -1,7 +1,9 @@
 # Notes
 
 ## Open questions
-None.
+- Outside the empty times, should a long queue still be named after a restart? The trucks that the
+  restart lost can't be measured there, and could be the whole queue. Rule 6 was put first, so a
+  real queue is unclear until it grows, or until the yard is next marked empty.
 
 ## Rules that must always hold
 1. Corrected counts are whole numbers that never fall.
@@ -48,9 +50,11 @@ Findings:
 - A queue may be a counter's error if the measured drift could account for its waiting trucks, if
   they're within the allowance, or if they rest on a misreading. A period with only such queues is
   "unclear". Where either of two readings could be the wrong one, both count as misreadings here.
-- If the first or last empty time has a misreading, the queues beyond it rest on that. Only what
-  such a queue has grown since its shortest good reading is then set against the places and the
-  allowance.
+- Outside the empty times, a fault can be carried into every queue beyond it, going away from the
+  nearest empty time. That's so of a misreading at that time, and of a restart or a fall whose lost
+  trucks would lengthen the queue: at the stop's own counter after the last empty time, or at the
+  one before it before the first. Only what the queue has grown from its shortest good reading since
+  the fault is then set against the places and the allowance. The rest may be a counter's error.
 - A bottleneck's period is split where its curve strays from a straight line by more than 3 trucks
   and more than the square root of the trucks that it passed. Each part gets its own rate.
 

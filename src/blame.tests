@@ -113,10 +113,14 @@ test "a queue is named as soon as it's one truck more than the drift could accou
 // One counter gets one reading wrong, with a good one on each side.
 data Misreading { counter: Checkpoint, row: u8, error: i8 }
 
-// The counters start at 1,000. If `is_closed`, the log goes on until the yard is empty again.
+// A counter that's back up to its old count by its next reading looks misread, whatever happened.
+// So these start far above what a drawn yard can count.
+const start = 1_000_000
+
+// If `is_closed`, the log goes on until the yard is empty again.
 fn readings_of(day: OpenDay, is_closed: Bool) -> (List<Counts>, List<Int>) {
   var truth = day.true_counts()
-    .map(at => Counts { gate: 1000 + at.gate, booth: 1000 + at.booth, bay: 1000 + at.bay })
+    .map(at => Counts { gate: start + at.gate, booth: start + at.booth, bay: start + at.bay })
 
   if not is_closed { return (truth, [day.empty_row()]) }
   gate = truth[truth.size - 1].gate
@@ -167,12 +171,12 @@ test "a dropout to 0 doesn't get a checkpoint blamed" (
   day: OpenDay,
   is_closed: Bool,
   faulty: Checkpoint,
-  start: u8,
+  first: u8,
   length: u8,
 ) {
   (truth, marks) = readings_of(day, is_closed)
   var values = truth.map(at => at.at(faulty))
-  from = 1 + start % (truth.size - 2)
+  from = 1 + first % (truth.size - 2)
   for row in from..=from + length % (truth.size - 1 - from) { values[row] = 0 }
   expect_no_false_blame(verdicts_with(truth, marks, faulty, values), truth)
 }
@@ -201,4 +205,58 @@ test "the allowance for drift comes on top of a misreading's error" {
   busy = "200,{booth},{booth},"
   expect verdicts(["100,100,100,yes", "100,0,100,yes", "130,130,130,", busy, busy], 1)[3]
     == expected
+}
+
+// A counter starts again from 0, or from somewhat below its count, partway between two readings.
+data Setback { counter: Checkpoint, row: u8, restarts: Bool, lost: Trucks }
+
+test "a counter that restarts or falls back doesn't get a checkpoint blamed" (
+  day: OpenDay,
+  is_closed: Bool,
+  setback: Setback,
+) {
+  (truth, marks) = readings_of(day, is_closed)
+  var values = truth.map(at => at.at(setback.counter))
+  row = 1 + setback.row % (truth.size - 1)
+  drop = if setback.restarts { min(values[row - 1] + setback.lost, values[row]) } else { start / 4 }
+  for later in row..values.size { values[later] -= drop }
+  expect_no_false_blame(verdicts_with(truth, marks, setback.counter, values), truth)
+}
+
+test "outside the empty times, the trucks that a restart loses aren't taken for a queue" {
+  // Nobody waits. The booth loses 10 trucks after the empty time, or else the gate does before it.
+  after: List<Text> = ["900,900,900,yes", "910,0,910,", "920,10,920,", "930,20,930,"]
+  before: List<Text> = ["900,900,900,", "910,910,910,", "920,920,920,", "0,930,930,yes"]
+  expect verdicts(after, 1) == [:flowing, :unclear, :unclear]
+  expect verdicts(before, 1) == [:unclear, :unclear, :flowing]
+}
+
+test "after a restart, a queue is named once it has grown from its shortest" {
+  // The curves show 30, 30, 10, 20 and 20 at the booth, of which 10 were lost in the restart.
+  rows: List<Text> = [
+    "900,900,900,yes", "930,0,910,", "940,10,920,", "940,30,940,", "950,30,940,", "950,30,940,",
+  ]
+  expect verdicts(rows, 1) == [:flowing, :unclear, :unclear, :unclear, :held_by(:booth)]
+}
+
+test "a restart doesn't hide a queue that it can't have caused" {
+  // The booth has a queue, and the gate restarts after the empty time or the booth before it.
+  after: List<Text> = ["900,900,900,yes", "930,910,910,", "10,920,920,", "20,930,930,"]
+  before: List<Text> = ["920,900,900,", "930,10,910,", "940,20,920,", "940,40,940,yes"]
+  expect verdicts(after, 1) == [:flowing, :held_by(:booth), :held_by(:booth)]
+  expect verdicts(before, 1) == [:held_by(:booth), :held_by(:booth), :flowing]
+}
+
+test "a long, real queue is still named at good readings, between two empty times" {
+  // The booth misreads, restarts or falls back, and has 50 or more waiting throughout.
+  booth = each([910, 99_999, 930, 940, 1000], [910, 5, 15, 25, 85], [910, 620, 630, 640, 700])
+  rows: List<Text> = [
+    "900,900,900,yes",
+    "1000,{booth[0]},910,",
+    "1000,{booth[1]},920,",
+    "1000,{booth[2]},930,",
+    "1000,{booth[3]},940,",
+    "1000,{booth[4]},1000,yes",
+  ]
+  expect verdicts(rows, 1)[3] == :held_by(:booth)
 }

@@ -10,6 +10,9 @@ pub data Mended {
   is_doubtful: Bool = false,  // The count is an estimate, or a reading that may be a misreading.
 }
 
+// Any trucks that passed between the reading before and a restart or a fall weren't counted.
+pub fn Mended.may_have_lost_trucks(self) -> Bool { @fault is some(:restarted | :fell_back) }
+
 pub spec fn never_falls(readings: [Reading], checkpoint: Checkpoint) -> Bool {
   every row in 1..readings.size {
     readings[row - 1].counts.at(checkpoint) <= readings[row].counts.at(checkpoint)

@@ -40,3 +40,8 @@ test "the reading after a misreading is doubtful only if it could be the wrong o
   expect mended([990, wrong, 1010, 1015]).map(row => row.is_doubtful)
     == [false, true, expected, false]
 }
+
+test "a restart that's caught up by the next reading can't be told from a misreading" {
+  expect counts([10, 20, 3, 26]) == [10, 20, 23, 26]
+  expect faults([10, 20, 0, 0, 26]) == [:misread, :misread, :after_misread]
+}

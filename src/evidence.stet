@@ -10,19 +10,31 @@ pub fn least_queues(
   first_empty: Int,
   last_empty: Int,
 ) -> List<Int> {
-  sightings = List.filled_by(shown.size, row => Sighting {
-    queue: shown[row],
-    is_doubtful: inward[row].is_doubtful or outward[row].is_doubtful,
-  })
+  // Counting back from an empty time, it's trucks that weren't counted in that look like a queue.
+  before = surely_there(List.filled_by(first_empty + 1, back => {
+    row = first_empty - back
+    Sighting {
+      queue: shown[row],
+      is_doubtful: inward[row].is_doubtful or outward[row].is_doubtful,
+      follows_loss: back > 0 and inward[row + 1].may_have_lost_trucks(),
+    }
+  }))
 
-  before = surely_there(sightings[..first_empty + 1].reversed())
-  after = surely_there(sightings[last_empty..])
+  after = surely_there(List.filled_by(shown.size - last_empty, on => {
+    row = last_empty + on
+    Sighting {
+      queue: shown[row],
+      is_doubtful: inward[row].is_doubtful or outward[row].is_doubtful,
+      follows_loss: on > 0 and outward[row].may_have_lost_trucks(),
+    }
+  }))
+
   List.filled_by(shown.size, row => {
     if row < first_empty {
       before[first_empty - row]
     } else if row > last_empty {
       after[row - last_empty]
-    } else if sightings[row].is_doubtful {
+    } else if inward[row].is_doubtful or outward[row].is_doubtful {
       0
     } else {
       shown[row]
@@ -30,15 +42,20 @@ pub fn least_queues(
   })
 }
 
-// The queue that one row shows. A doubtful count is no evidence of a queue on either side of it.
-data Sighting { queue: Int, is_doubtful: Bool }
+// The queue that one row shows.
+data Sighting {
+  queue: Int,
+  is_doubtful: Bool,   // A doubtful count is no evidence of a queue on either side of it.
+  follows_loss: Bool,  // Lost trucks may have been added to the queue since the sighting before.
+}
 
 // Goes away from an empty time, on a side where there's no other one to measure errors against. If
-// that time's own count is doubtful, its error is in every queue that's counted from it. But no
-// queue is below 0, so the error is at most the shortest one that's been seen since.
+// that time's own count is doubtful, or trucks are lost, the error is in every queue from then on.
+// But no queue is below 0, so the error is at most the shortest one that's been seen since.
 fn surely_there(sightings: [Sighting]) -> List<Int> {
   var least = List<Int>(), most_error: Int? = none
   for sighting in sightings {
+    if sighting.follows_loss { most_error = none }
     if sighting.is_doubtful {
       least.push(0)
       continue
