@@ -1,5 +1,7 @@
 // Lines the three counters up wherever the yard was empty, and spreads their drift over the
 // readings in between.
+part proofs/scaling
+
 import ./checkpoints { Checkpoint, Counts, Queues, Stop, all_equal, none_fell, queue_since, zero }
 
 // Counts that don't fall, but are each on their own counter's scale.
@@ -48,15 +50,91 @@ pub spec fn is_only_shifted(leveled: [Leveled], samples: [Sample]) -> Bool {
   }
 }
 
+// The trucks that the counter in the middle counted from one reading to another.
+pub spec fn middle_total(from: Counts, to: Counts) -> Int {
+  (gate, booth, bay) = (to.gate - from.gate, to.booth - from.booth, to.bay - from.bay)
+  gate + booth + bay - max(gate, max(booth, bay)) - min(gate, min(booth, bay))
+}
+
+// The queue at `now`, between two empty times, if all the trucks that were counted in too many and
+// out too few had been miscounted by then.
+pub spec fn queue_less_drift(from: Counts, now: Counts, to: Counts, stop: Stop) -> Int {
+  counted_in = to.at(stop.before) - from.at(stop.before)
+  counted_out = to.at(stop.checkpoint) - from.at(stop.checkpoint)
+  middle = middle_total(from, to)
+  queue_since(from, now, stop) - max(counted_in - middle, 0) - max(middle - counted_out, 0)
+}
+
+// The least queues are those, and the leveled counts show at least as much.
+pub spec fn allows_for_drift(leveled: Leveled, from: Counts, now: Counts, to: Counts) -> Bool {
+  opaque
+
+  (counts, least) = (leveled.counts, leveled.least_queues)
+  least.booth == queue_less_drift(from, now, to, :booth)
+    and least.bay == queue_less_drift(from, now, to, :bay)
+    and counts.gate - counts.booth >= least.booth
+    and counts.booth - counts.bay >= least.bay
+}
+
+// These rows are an empty time and the next one.
+pub spec fn is_stretch(samples: [Sample], from: Int, to: Int) -> Bool {
+  0 <= from < to < samples.size
+    and samples[from].is_empty
+    and samples[to].is_empty
+    and every row in from + 1..to { not samples[row].is_empty }
+}
+
+// This covers the stretches that are leveled so far.
+pub spec fn drift_is_allowed_for(leveled: [Leveled], samples: [Sample]) -> Bool {
+  every to in 0..leveled.size {
+    every from in 0..to {
+      if is_stretch(samples, from, to) {
+        every row in from + 1..=to {
+          allows_for_drift(
+            leveled[row],
+            samples[from].counts,
+            samples[row].counts,
+            samples[to].counts,
+          )
+        }
+      }
+    }
+  }
+}
+
+// Where there's no drift to measure, the least queues are just as counted from an empty time.
+pub spec fn is_as_counted(least: Queues, mark: Counts, now: Counts) -> Bool {
+  least.booth == queue_since(mark, now, :booth) and least.bay == queue_since(mark, now, :bay)
+}
+
 pub fn level(samples: [Sample]) -> List<Leveled> {
   proved require never_fall(samples), samples.any(sample => sample.is_empty)
   claim result.size == samples.size and is_level(result, samples)
   claim result[0].counts.gate == 0 or result[0].counts.booth == 0 or result[0].counts.bay == 0
   claim if agree(samples) { is_only_shifted(result, samples) }
+  claim drift_is_allowed_for(result, samples)
+  claim if samples.find_where(sample => sample.is_empty) is some(first) {
+    every row in 0..=first {
+      is_as_counted(result[row].least_queues, samples[first].counts, samples[row].counts)
+    }
+  }
+
+  claim if samples.find_last_where(sample => sample.is_empty) is some(last) {
+    every row in last + 1..samples.size {
+      is_as_counted(result[row].least_queues, samples[last].counts, samples[row].counts)
+    }
+  }
+
+  claim every row, sample in samples {
+    if sample.is_empty {
+      result[row].least_queues.booth <= 0 and result[row].least_queues.bay <= 0
+    }
+  }
 
   // The first stretch is counted backward from its end, which finds the trucks that were already
   // in the yard.
   var anchor = samples.find_where(sample => sample.is_empty) else panic("one is empty")
+  spec first_empty = anchor
   lead = passed(samples[0].counts, samples[anchor].counts)
   var base = max(lead.gate, max(lead.booth, lead.bay))  // Every count, at the anchor.
   var leveled = List<Leveled>()
@@ -77,6 +155,16 @@ pub fn level(samples: [Sample]) -> List<Leveled> {
     invariant all_equal(leveled[anchor].counts, base) and samples[anchor].is_empty
     invariant if agree(samples) { is_only_shifted(leveled, samples) }
     invariant every row in anchor + 1..end { not samples[row].is_empty }
+    invariant drift_is_allowed_for(leveled, samples)
+    invariant first_empty <= anchor and every row in 0..=first_empty {
+      is_as_counted(leveled[row].least_queues, samples[first_empty].counts, samples[row].counts)
+    }
+
+    invariant every row in 0..=anchor {
+      if samples[row].is_empty {
+        leveled[row].least_queues.booth <= 0 and leveled[row].least_queues.bay <= 0
+      }
+    }
 
     if not samples[end].is_empty { continue }
     stretch = spread(base, samples[anchor..end + 1])
@@ -86,8 +174,14 @@ pub fn level(samples: [Sample]) -> List<Leveled> {
   }
 
   // After the last empty time, there's nothing to measure drift against.
+  spec measured = leveled
   for row in anchor + 1..samples.size {
     invariant leveled.size == row and is_level(leveled, samples)
+    invariant every done in 0..=anchor { leveled[done] == measured[done] }
+    invariant every done in anchor + 1..row {
+      is_as_counted(leveled[done].least_queues, samples[anchor].counts, samples[done].counts)
+    }
+
     invariant if agree(samples) { is_only_shifted(leveled, samples) }
     invariant leveled[row - 1].counts
       == shifted(base, passed(samples[anchor].counts, samples[row - 1].counts)).counts
@@ -127,6 +221,18 @@ fn spread(base: Int, stretch: [Sample]) -> List<Leveled> {
     is_only_shifted(result, stretch)
   }
 
+  claim every row, sample in stretch {
+    allows_for_drift(
+      result[row],
+      stretch[0].counts,
+      sample.counts,
+      stretch[stretch.size - 1].counts,
+    )
+  }
+
+  claim result[result.size - 1].least_queues.booth <= 0
+    and result[result.size - 1].least_queues.bay <= 0
+
   start = stretch[0].counts
   totals = passed(start, stretch[stretch.size - 1].counts)
   agreed = agreed_total(totals)
@@ -147,6 +253,11 @@ fn spread(base: Int, stretch: [Sample]) -> List<Leveled> {
   })
 }
 
+// A count moves the way that its total does, and no further.
+spec fn moves_by_at_most(count: Int, moved: Int, most: Int) -> Bool {
+  min(most, 0) <= moved - count <= max(most, 0)
+}
+
 // Returns one counter's counts, stretched to run from 0 to `agreed`. A counter drifts as it counts,
 // so its error is spread over its trucks and not over time.
 fn scaled(stretch: [Sample], checkpoint: Checkpoint, agreed: Int) -> List<Int> {
@@ -155,20 +266,47 @@ fn scaled(stretch: [Sample], checkpoint: Checkpoint, agreed: Int) -> List<Int> {
     or stretch[0].counts.at(checkpoint) < stretch[stretch.size - 1].counts.at(checkpoint)
   claim result.size == stretch.size and result[0] == 0 and result[result.size - 1] == agreed
   claim every row in 1..result.size { result[row - 1] <= result[row] }
-  claim if agreed
-      == stretch[stretch.size - 1].counts.at(checkpoint) - stretch[0].counts.at(checkpoint) {
-    every row, sample in stretch {
-      result[row] == sample.counts.at(checkpoint) - stretch[0].counts.at(checkpoint)
-    }
+  claim every row, sample in stretch {
+    first = stretch[0].counts.at(checkpoint)
+    moves_by_at_most(
+      sample.counts.at(checkpoint) - first,
+      result[row],
+      agreed - (stretch[stretch.size - 1].counts.at(checkpoint) - first),
+    )
   }
 
   if agreed == 0 { return List.filled(stretch.size, 0) }
   start = stretch[0].counts.at(checkpoint)
   total = stretch[stretch.size - 1].counts.at(checkpoint) - start
-  stretch.map(sample => {
+  counts = stretch.map(sample => {
     so_far = sample.counts.at(checkpoint) - start
     so_far.mul_div(agreed, total, :half_up) else panic("the result is at most `agreed`")
   })
+
+  prove every row, sample in stretch {
+    is_nearest(counts[row], sample.counts.at(checkpoint) - start, total, agreed)
+  }
+
+  prove every row in 1..stretch.size { counts[row - 1] <= counts[row] } by {
+    nearest_keeps_order(
+      counts[row - 1],
+      stretch[row - 1].counts.at(checkpoint) - start,
+      counts[row],
+      stretch[row].counts.at(checkpoint) - start,
+      total,
+      agreed,
+    )
+  }
+
+  prove every row, sample in stretch {
+    moves_by_at_most(sample.counts.at(checkpoint) - start, counts[row], agreed - total)
+  } by {
+    nearest_moves_little(counts[row], sample.counts.at(checkpoint) - start, total, agreed)
+  }
+
+  proof nearest_moves_little(counts[0], 0, total, agreed)
+  proof nearest_moves_little(counts[counts.size - 1], total, total, agreed)
+  counts
 }
 
 // A queue looks too long if the counter before it adds trucks, or the stop's own misses them.
