@@ -88,18 +88,39 @@ spec fn listed(corrections: [Correction], checkpoint: Checkpoint) -> Int {
   })
 }
 
+// There's no misreading or restart to be seen, though the counters may miss or add trucks.
+pub spec fn only_drift(readings: [Reading]) -> Bool {
+  every checkpoint: Checkpoint { counter.never_falls(readings, checkpoint) }
+}
+
+// `row` is after the empty time `from`, and before the next one, `to`.
+pub spec fn is_between(readings: [Reading], from: Int, row: Int, to: Int) -> Bool {
+  0 <= from < row < to < readings.size
+    and readings[from].is_empty
+    and readings[to].is_empty
+    and every other in from + 1..to { not readings[other].is_empty }
+}
+
+// The curves show at least the least queues, unless holding the booth back shortens the bay's.
+pub spec fn allows_for_drift(point: Point, from: Counts, to: Counts) -> Bool {
+  (counts, least) = (point.counts, point.least_queues)
+  least.booth == drift.queue_less_drift(from, point.reading.counts, to, :booth)
+    and least.bay == drift.queue_less_drift(from, point.reading.counts, to, :bay)
+    and counts.gate - counts.booth >= least.booth
+    and counts.booth - counts.bay >= least.bay + min(least.booth, 0)
+}
+
 // No counter falls, and counting from any empty time, none is ahead of the one before it. So they
 // all agree from one empty time to another.
 spec fn are_good(readings: [Reading]) -> Bool {
-  (every checkpoint: Checkpoint { counter.never_falls(readings, checkpoint) })
-    and every mark in readings {
-      every reading in readings {
-        if mark.is_empty {
-          queue_since(mark.counts, reading.counts, :booth) >= 0
-            and queue_since(mark.counts, reading.counts, :bay) >= 0
-        }
+  only_drift(readings) and every mark in readings {
+    every reading in readings {
+      if mark.is_empty {
+        queue_since(mark.counts, reading.counts, :booth) >= 0
+          and queue_since(mark.counts, reading.counts, :bay) >= 0
       }
     }
+  }
 }
 
 // The only corrections are to where the counters start.
@@ -131,6 +152,29 @@ pub fn correct(log: Log) -> Curves {
     every row in 0..result.points.size { is_left_alone(result.points, row) }
   }
 
+  // Between two empty times, the least queues leave out just what the measured drift could account
+  // for. Outside them they leave out nothing.
+  claim if only_drift(log.readings) {
+    every row, point in result.points {
+      every from in 0..row {
+        every to in row + 1..log.readings.size {
+          if is_between(log.readings, from, row, to) {
+            allows_for_drift(point, log.readings[from].counts, log.readings[to].counts)
+          }
+        }
+      }
+    }
+  }
+
+  claim if only_drift(log.readings) {
+    every row, point in result.points {
+      mark = if row < result.first_empty { result.first_empty } else { result.last_empty }
+      if not (result.first_empty <= row <= result.last_empty) {
+        drift.is_as_counted(point.least_queues, log.readings[mark].counts, point.reading.counts)
+      }
+    }
+  }
+
   gate = counter.mend(log, :gate)
   booth = counter.mend(log, :booth)
   bay = counter.mend(log, :bay)
@@ -141,7 +185,7 @@ pub fn correct(log: Log) -> Curves {
 
   leveled = drift.level(samples)
   spec is_good = are_good(log.readings)
-  prove if is_good {
+  prove if only_drift(log.readings) {
     every row, reading in log.readings { samples[row].counts == reading.counts }
   }
 
@@ -154,6 +198,72 @@ pub fn correct(log: Log) -> Curves {
 
   first_empty = log.readings.find_where(reading => reading.is_empty) else panic("one is empty")
   last_empty = log.readings.find_last_where(reading => reading.is_empty) else panic("one is empty")
+  least_queues = least_queues_of(leveled, gate, booth, bay, first_empty, last_empty)
+  points = points_of(log.readings, gate, booth, bay, leveled, least_queues)
+  prove samples.find_where(sample => sample.is_empty) == first_empty
+  prove samples.find_last_where(sample => sample.is_empty) == last_empty
+  prove if only_drift(log.readings) {
+    evidence.is_faultless(gate) and evidence.is_faultless(booth) and evidence.is_faultless(bay)
+  }
+
+  prove if only_drift(log.readings) {
+    every row in 0..points.size { points[row].least_queues == leveled[row].least_queues }
+  }
+
+  proof drift_carries_over(log.readings, samples, leveled, points)
+  Curves { points, first_empty, last_empty, style: log.style }
+}
+
+proof fn drift_carries_over(
+  readings: [Reading],
+  samples: [Sample],
+  leveled: [Leveled],
+  points: [Point],
+) {
+  require readings.size == samples.size == leveled.size == points.size
+  require drift.drift_is_allowed_for(leveled, samples)
+  require every row, point in points {
+    point.reading == readings[row]
+      and samples[row].is_empty == readings[row].is_empty
+      and point.counts == in_order(leveled[row].counts)
+  }
+
+  claim if every row, point in points {
+    samples[row].counts == readings[row].counts and point.least_queues == leveled[row].least_queues
+  } {
+    every row, point in points {
+      every from in 0..row {
+        every to in row + 1..readings.size {
+          if is_between(readings, from, row, to) {
+            allows_for_drift(point, readings[from].counts, readings[to].counts)
+          }
+        }
+      }
+    }
+  }
+}
+
+fn least_queues_of(
+  leveled: [Leveled],
+  gate: [Mended],
+  booth: [Mended],
+  bay: [Mended],
+  first_empty: Int,
+  last_empty: Int,
+) -> List<Queues> {
+  proved require leveled.size == gate.size == booth.size == bay.size
+  proved require 0 <= first_empty <= last_empty < leveled.size
+  proved require leveled[first_empty].least_queues.booth <= 0
+    and leveled[first_empty].least_queues.bay <= 0
+  proved require leveled[last_empty].least_queues.booth <= 0
+    and leveled[last_empty].least_queues.bay <= 0
+  claim result.size == leveled.size
+  claim if evidence.is_faultless(gate)
+      and evidence.is_faultless(booth)
+      and evidence.is_faultless(bay) {
+    every row, least in result { least == leveled[row].least_queues }
+  }
+
   at_booth = evidence.least_queues(
     leveled.map(row => row.least_queues.booth),
     gate,
@@ -168,10 +278,7 @@ pub fn correct(log: Log) -> Curves {
     first_empty,
     last_empty,
   )
-  least_queues =
-    List.filled_by(leveled.size, row => Queues { booth: at_booth[row], bay: at_bay[row] })
-  points = points_of(log.readings, gate, booth, bay, leveled, least_queues)
-  Curves { points, first_empty, last_empty, style: log.style }
+  List.filled_by(leveled.size, row => Queues { booth: at_booth[row], bay: at_bay[row] })
 }
 
 spec fn needs_only_a_shift(
@@ -205,7 +312,9 @@ fn points_of(
   least_queues: [Queues],
 ) -> List<Point> {
   claim result.size == readings.size and every row, point in result {
-    point.reading == readings[row] and point.counts == in_order(leveled[row].counts)
+    point.reading == readings[row]
+      and point.counts == in_order(leveled[row].counts)
+      and point.least_queues == least_queues[row]
   }
 
   claim every row in 0..result.size { is_accounted_for(result, row) }
@@ -226,10 +335,14 @@ fn points_of(
     }
 
     invariant if is_good { is_only_leveled(before) }
-    invariant points.size == row and row <= leveled.size and every done in 0..row {
-      points[done].reading == readings[done]
-        and points[done].counts == in_order(leveled[done].counts)
-    }
+    invariant points.size == row
+      and row <= leveled.size
+      and row <= least_queues.size
+      and every done in 0..row {
+        points[done].reading == readings[done]
+          and points[done].counts == in_order(leveled[done].counts)
+          and points[done].least_queues == least_queues[done]
+      }
 
     counts = in_order(leveled[row].counts)
     now = Stages {

@@ -1,6 +1,42 @@
 // Works out how many trucks were surely at a stop, given the faults of the counters on each side.
 import ./counter { Mended }
 
+pub spec fn is_faultless(counts: [Mended]) -> Bool {
+  every mended in counts { mended.fault is none and not mended.is_doubtful }
+}
+
+spec fn is_trusted(inward: [Mended], outward: [Mended], row: Int) -> Bool {
+  0 <= row < min(inward.size, outward.size)
+    and not inward[row].is_doubtful
+    and not outward[row].is_doubtful
+}
+
+// The counter neither restarted nor fell back, from one row to a later one.
+spec fn kept_count(counter: [Mended], from: Int, to: Int) -> Bool {
+  0 <= from <= to < counter.size and every row in from + 1..=to {
+    counter[row].fault != :restarted and counter[row].fault != :fell_back
+  }
+}
+
+// `basis` is a good reading between `row` and its nearest empty time, and no fault that would add
+// to the queue lies between them. So the queue at `row` is wrong by no more than all of that at
+// `basis`.
+spec fn is_basis(
+  basis: Int,
+  row: Int,
+  inward: [Mended],
+  outward: [Mended],
+  first_empty: Int,
+  last_empty: Int,
+) -> Bool {
+  is_trusted(inward, outward, basis)
+    and if row < first_empty {
+      basis <= first_empty and kept_count(inward, row, basis)
+    } else {
+      basis >= last_empty and kept_count(outward, basis, row)
+    }
+}
+
 // `shown` is each row's queue, less any measured drift. `inward` counts the trucks that come to the
 // stop, and `outward` those that leave it.
 pub fn least_queues(
@@ -10,24 +46,84 @@ pub fn least_queues(
   first_empty: Int,
   last_empty: Int,
 ) -> List<Int> {
+  proved require shown.size == inward.size == outward.size,
+    0 <= first_empty <= last_empty < shown.size
+  claim result.size == shown.size
+  claim every row in 0..shown.size { is_trusted(inward, outward, row) or result[row] == 0 }
+  claim every row in first_empty..=last_empty {
+    if is_trusted(inward, outward, row) { result[row] == shown[row] }
+  }
+
+  // Outside the empty times, it's what the queue has grown from some basis, and none gives more.
+  claim every row in 0..shown.size {
+    if is_trusted(inward, outward, row) and not (first_empty <= row <= last_empty) {
+      any basis in 0..shown.size {
+        is_basis(basis, row, inward, outward, first_empty, last_empty)
+          and result[row] == shown[row] - max(shown[basis], 0)
+      }
+    }
+  }
+
+  claim every row in 0..shown.size {
+    every basis in 0..shown.size {
+      if is_trusted(inward, outward, row)
+          and not (first_empty <= row <= last_empty)
+          and is_basis(basis, row, inward, outward, first_empty, last_empty) {
+        result[row] >= shown[row] - max(shown[basis], 0)
+      }
+    }
+  }
+
+  // So without faults, nothing is taken off.
+  claim if is_faultless(inward)
+      and is_faultless(outward)
+      and shown[first_empty] <= 0
+      and shown[last_empty] <= 0 {
+    every row in 0..shown.size { result[row] == shown[row] }
+  }
+
   // Counting back from an empty time, it's trucks that weren't counted in that look like a queue.
-  before = surely_there(List.filled_by(first_empty + 1, back => {
+  backward = List.filled_by(first_empty + 1, back => {
     row = first_empty - back
     Sighting {
       queue: shown[row],
       is_doubtful: inward[row].is_doubtful or outward[row].is_doubtful,
       follows_loss: back > 0 and inward[row + 1].may_have_lost_trucks(),
     }
-  }))
+  })
 
-  after = surely_there(List.filled_by(shown.size - last_empty, on => {
+  forward = List.filled_by(shown.size - last_empty, on => {
     row = last_empty + on
     Sighting {
       queue: shown[row],
       is_doubtful: inward[row].is_doubtful or outward[row].is_doubtful,
       follows_loss: on > 0 and outward[row].may_have_lost_trucks(),
     }
-  }))
+  })
+
+  before = surely_there(backward)
+  after = surely_there(forward)
+  prove every back in 0..backward.size {
+    every basis in 0..backward.size {
+      if back > 0 {
+        is_earlier_basis(backward, basis, back) == is_basis(
+          first_empty - basis,
+          first_empty - back,
+          inward,
+          outward,
+          first_empty,
+          last_empty,
+        )
+      }
+    }
+  }
+
+  prove every on in 0..forward.size {
+    every basis in 0..forward.size {
+      is_earlier_basis(forward, basis, on)
+        == is_basis(last_empty + basis, last_empty + on, inward, outward, first_empty, last_empty)
+    }
+  }
 
   List.filled_by(shown.size, row => {
     if row < first_empty {
@@ -49,12 +145,48 @@ data Sighting {
   follows_loss: Bool,  // Lost trucks may have been added to the queue since the sighting before.
 }
 
+spec fn is_earlier_basis(sightings: [Sighting], basis: Int, at: Int) -> Bool {
+  0 <= basis <= at < sightings.size
+    and not sightings[basis].is_doubtful
+    and every later in basis + 1..=at { not sightings[later].follows_loss }
+}
+
+// `error` is the shortest queue at any basis of this sighting.
+spec fn is_most_error(error: Int, sightings: [Sighting], at: Int) -> Bool {
+  (any basis in 0..sightings.size {
+    is_earlier_basis(sightings, basis, at) and error == max(sightings[basis].queue, 0)
+  })
+    and every basis in 0..sightings.size {
+      if is_earlier_basis(sightings, basis, at) { error <= max(sightings[basis].queue, 0) }
+    }
+}
+
+spec fn is_discounted(least: Int, sightings: [Sighting], at: Int) -> Bool {
+  0 <= at < sightings.size
+    and if sightings[at].is_doubtful {
+      least == 0
+    } else {
+      is_most_error(sightings[at].queue - least, sightings, at)
+    }
+}
+
 // Goes away from an empty time, on a side where there's no other one to measure errors against. If
 // that time's own count is doubtful, or trucks are lost, the error is in every queue from then on.
 // But no queue is below 0, so the error is at most the shortest one that's been seen since.
 fn surely_there(sightings: [Sighting]) -> List<Int> {
+  claim result.size == sightings.size
+    and every at, least in result { is_discounted(least, sightings, at) }
+
   var least = List<Int>(), most_error: Int? = none
-  for sighting in sightings {
+  for at, sighting in sightings {
+    invariant least.size == at
+      and every done in 0..at { is_discounted(least[done], sightings, done) }
+    invariant if most_error is some(error) {
+      is_most_error(error, sightings, at - 1)
+    } else {
+      every basis in 0..at { not is_earlier_basis(sightings, basis, at - 1) }
+    }
+
     if sighting.follows_loss { most_error = none }
     if sighting.is_doubtful {
       least.push(0)
