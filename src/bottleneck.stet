@@ -110,7 +110,7 @@ spec fn is_sure(points: [Point], row: Int, stop: Stop, places: Queues) -> Bool {
 }
 
 // This is about the time from `row` to the next.
-spec fn could_be_named(points: [Point], row: Int, stop: Stop, places: Queues) -> Bool {
+pub spec fn could_be_named(points: [Point], row: Int, stop: Stop, places: Queues) -> Bool {
   is_sure(points, row, stop, places) and is_sure(points, row + 1, stop, places)
 }
 
