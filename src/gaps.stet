@@ -16,6 +16,13 @@ pub fn largest_queue(curves: Curves) -> Size? {
     }
   }
 
+  claim if result is some(row) {
+    every earlier in curves.points[..row] {
+      earlier.counts.gate - earlier.counts.bay
+        < curves.points[row].counts.gate - curves.points[row].counts.bay
+    }
+  }
+
   var largest = 0
   for row, point in curves.points {
     if trucks_in_yard(point) > trucks_in_yard(curves.points[largest]) { largest = row }

@@ -1,5 +1,7 @@
 // These tests run the real main on a simulated machine.
 import server/scenarios { CommandResult, read_file, run_command }
+import ./checkpoints { Checkpoint }
+import ./logs { WildLog }
 import ./svg { flaw_in }
 
 const morning = """
@@ -86,6 +88,59 @@ test "the report" with scenarios {
     expect run_command("in.csv -f text --bay-places 0 --booth-places 4").stdout
       .contains("06:10 to 06:20  Inspection bay")
   })
+}
+
+test "the chart is tilted by the rate that's given, or else by the gate's average" with scenarios {
+  with_tool(() => {
+    expect run_command("in.csv").stdout.contains("subtracting 15 trucks an hour")
+    expect run_command("in.csv --rate 48.5").stdout.contains("subtracting 48.5 trucks an hour")
+    expect run_command(
+      "in.csv {each("--rate=-1", "--booth-places=-1", "--bay-places=-1")}"
+    ).exit_code == 2
+  })
+}
+
+fn number(text: Str) -> Int { text.to_int() else panic("{text} isn't a whole number") }
+
+// The claims stop at the curves, so this reads the rules back from what's printed.
+test "whatever the counters do, the printed counts and corrections keep the rules" (log: WildLog)
+    with scenarios {
+  rows = log.rows()
+  input = logs.csv_of(rows)
+  with_tool(() => {
+    printed = run_command("- -f csv", input: input).stdout
+      .lines()[1..]
+      .map(line => line.split(',').map(cell => "{cell}"))
+    expect printed.size == rows.size
+    var before = [0, 0, 0], added = [0, 0, 0], listed = List<Text>()
+    for row, cells in printed {
+      given = rows[row].split(',').list()
+      counts = [number(cells[1]), number(cells[2]), number(cells[3])]
+      expect counts[0] >= counts[1] >= counts[2]
+      expect (cells[4] == "yes") == (given[3] == "true")
+      if cells[4] == "yes" { expect counts[0] == counts[2] }
+
+      for correction in corrections_in(cells[5..].join(",")) {
+        words = correction.words().list()
+        added[Int(Checkpoint.from_name(words[0]) else panic("it names one"))] += number(words[1])
+        listed.push(correction)
+      }
+
+      for at in 0..3 {
+        expect before[at] <= counts[at] == number(given[at]) + added[at]
+      }
+
+      before = counts
+    }
+
+    text = run_command("- -f text", input: input).stdout
+    reported = text.split_text("\n\n").list()[2].lines()[1..]
+    expect reported.filter_map(line => "{try line.cut_text("  ").1}") == listed
+  })
+}
+
+fn corrections_in(cell: Str) -> List<Text> {
+  cell.replace("\"", "").split_text("; ").filter(part => not part.is_empty()).map(part => "{part}")
 }
 
 // Expects exactly this report, and a well-formed chart whose bars stand for the same periods.
