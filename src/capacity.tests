@@ -37,3 +37,13 @@ test "the bay's period is split by its own curve, and one with no bottleneck isn
   ])
   expect changes(jam, bottleneck.periods(jam, Queues { booth: 1, bay: 1 })) == Set.of([4])
 }
+
+test "each part of a split period is looked at again" {
+  expect booth_rates([0, 0, 20, 20, 99, 99]) == [0.0, 120.0, 594.0]
+  expect booth_rates([99, 99, 20, 20, 0, 0]) == [594.0, 120.0, 0.0]
+}
+
+test "a steady rate that's read at uneven times doesn't split a period" {
+  jam = curves_of(["0,0,0,yes", "999,0,0,", "999,10,10,", "999,110,110,"], [60, 60, 600])
+  expect changes(jam, bottleneck.periods(jam, Queues { booth: 1, bay: 1 })).is_empty()
+}

@@ -130,3 +130,49 @@ test "the SVG is well formed at the limits of the times, the counts and the tilt
   extreme = curves.correct(readings.parse("{header}\n{first},0,0,0,yes\n{last},{counts},\n"))
   expect flaw_in(chart_of(extreme, each(0.0, 1_000_000.0, average_rate(extreme)))) is none
 }
+
+// A curve's or a gap's corners in the plain panel.
+fn corners(svg: Str, class: Str) -> List<Text> {
+  attributes(svg, class, "points")[0].words().map(corner => "{corner}")
+}
+
+fn chart_at_uneven_times() -> Text {
+  rows: List<Text> = ["0,100,0,yes", "30,120,10,", "40,0,20,", "50,150,50,yes"]
+  chart_of(curves_of(rows, [600, 1200, 1800]), 0.0)
+}
+
+// Where the grid line lies that has this label, in the plain panel.
+fn across(svg: Str, time: Str) -> F64 {
+  numbers(svg, "tick middle", "x")[texts(svg, "tick middle").find(time) else panic("it has a tick")]
+}
+
+fn up(svg: Str, count: Int) -> F64 {
+  numbers(svg, "grid", "y1")[texts(svg, "tick end").find("{count}") else panic("it has a tick")]
+}
+
+test "the curves pass through the times and counts that the axes show" {
+  svg = chart_at_uneven_times()
+  times = ["06:00", "06:10", "06:30", "07:00"]
+  (name, counts) = each(("gate", [0, 30, 40, 50]), ("bay", [0, 10, 20, 50]))
+  expect corners(svg, "curve {name}") == List.filled_by(times.size, row => {
+    "{plot.px(across(svg, times[row]))},{plot.px(up(svg, counts[row]))}"
+  })
+}
+
+test "each queue is shaded between the curves on each side of it" {
+  svg = chart_at_uneven_times()
+  (stop, before) = each(("booth", "gate"), ("bay", "booth"))
+  expect corners(svg, "gap {stop}")
+    == corners(svg, "curve {before}") + corners(svg, "curve {stop}").reversed()
+}
+
+test "the empty times and each counter's corrections are marked where they happened" {
+  svg = chart_at_uneven_times()
+  expect numbers(svg, "event empty", "x1") == [left, right]
+  expect numbers(svg, "event booth", "x1") == [left, across(svg, "06:30"), right]
+  expect numbers(svg, "event {each("gate", "bay")}", "x1").is_empty()
+}
+
+test "the average rate leaves out the trucks that were in the yard already" {
+  expect average_rate(curves_of(["0,0,0,", "5,9,9,yes"])) == 30.0
+}

@@ -45,3 +45,13 @@ test "a restart that's caught up by the next reading can't be told from a misrea
   expect counts([10, 20, 3, 26]) == [10, 20, 23, 26]
   expect faults([10, 20, 0, 0, 26]) == [:misread, :misread, :after_misread]
 }
+
+test "a restart is a fall by more than half" {
+  expect counts([990, 1000, 499, 505]) == [990, 1000, 1499, 1505]
+  expect counts([990, 1000, 500, 505]) == [990, 1000, 1000, 1005]
+}
+
+test "a misreading is replaced by a line that's straight in time" {
+  log = log_of(["1000,0,0,yes", "0,0,0,", "1040,0,0,"], [60, 180])
+  expect mend(log, :gate)[1].count == 1010
+}

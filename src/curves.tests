@@ -19,6 +19,7 @@ test "each correction has its reason" {
     "gate +100 (counter restarted); booth +1 (drift); bay -979 (misread)",
     "booth +1 (drift); bay +979 (end of misreading)",
   ]
+  expect listing(["0,0,0,yes", "9,9,9,", "9,9,9,", "9,9,7,"])[3] == "bay +2 (counter fell back)"
 }
 
 test "good counters are left alone, wherever they start" (steps: List<Step>, starts: [u32; 3]) {
