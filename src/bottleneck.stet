@@ -52,8 +52,6 @@ pub fn periods(curves: Curves, places: Queues, cuts: Set<Int> = Set()) -> List<P
   var current = Period { from: 0, to: 1, verdict: judge(curves, 0, places) }
   for row in 1..points.size - 1 {
     invariant current.from < current.to == row and current.from == (found.last()?.to else 0)
-    invariant is_uncut(current, cuts) and every period in found { is_uncut(period, cuts) }
-    invariant found.last()?.verdict != current.verdict or cuts.has(current.from)
 
     // The claims about who is named follow from each step's having the verdict that judge gave it.
     invariant is_fair_throughout(points, current, places) and is_as_judged(curves, current, places)

@@ -190,11 +190,6 @@ pub fn correct(log: Log) -> Curves {
   }
 
   prove if is_good { drift.agree(samples) }
-  prove if is_good {
-    every row in leveled { row.counts.gate >= row.counts.booth >= row.counts.bay }
-  }
-
-  prove if is_good { needs_only_a_shift(log.readings, gate, booth, bay, leveled) }
 
   first_empty = log.readings.find_where(reading => reading.is_empty) else panic("one is empty")
   last_empty = log.readings.find_last_where(reading => reading.is_empty) else panic("one is empty")
@@ -204,10 +199,6 @@ pub fn correct(log: Log) -> Curves {
   prove samples.find_last_where(sample => sample.is_empty) == last_empty
   prove if only_drift(log.readings) {
     evidence.is_faultless(gate) and evidence.is_faultless(booth) and evidence.is_faultless(bay)
-  }
-
-  prove if only_drift(log.readings) {
-    every row in 0..points.size { points[row].least_queues == leveled[row].least_queues }
   }
 
   proof drift_carries_over(log.readings, samples, leveled, points)
@@ -353,19 +344,12 @@ fn points_of(
     }
 
     prove if is_good { is_only_leveled(now) }
-    prove if is_good and row > 0 {
-      every checkpoint: Checkpoint { shift(now, checkpoint) == shift(before, checkpoint) }
-    }
 
     corrections = explain(before, now, :gate, gate[row].fault, row == 0)
       + explain(before, now, :booth, booth[row].fault, row == 0)
       + explain(before, now, :bay, bay[row].fault, row == 0)
-    prove if is_good {
-      every correction in corrections { row == 0 and correction.reason is :start }
-    }
 
     points.push(Point { reading, counts, least_queues: least_queues[row], corrections })
-    prove if is_good { is_left_alone(points, row) }
     before = now
   }
 

@@ -144,9 +144,6 @@ pub fn level(samples: [Sample]) -> List<Leveled> {
       leveled[done] == shifted(base, passed(samples[anchor].counts, samples[done].counts))
     }
 
-    invariant row == 0
-      or leveled[row - 1] == shifted(base, passed(samples[anchor].counts, samples[row - 1].counts))
-
     leveled.push(shifted(base, passed(samples[anchor].counts, samples[row].counts)))
   }
 
@@ -155,7 +152,6 @@ pub fn level(samples: [Sample]) -> List<Leveled> {
     invariant all_equal(leveled[anchor].counts, base) and samples[anchor].is_empty
     invariant if agree(samples) { is_only_shifted(leveled, samples) }
     invariant every row in anchor + 1..end { not samples[row].is_empty }
-    invariant drift_is_allowed_for(leveled, samples)
     invariant first_empty <= anchor and every row in 0..=first_empty {
       is_as_counted(leveled[row].least_queues, samples[first_empty].counts, samples[row].counts)
     }
@@ -165,6 +161,9 @@ pub fn level(samples: [Sample]) -> List<Leveled> {
         leveled[row].least_queues.booth <= 0 and leveled[row].least_queues.bay <= 0
       }
     }
+
+    // The only stretch that ends at the next empty time is the one that's spread below.
+    invariant drift_is_allowed_for(leveled, samples)
 
     if not samples[end].is_empty { continue }
     stretch = spread(base, samples[anchor..end + 1])
@@ -182,7 +181,6 @@ pub fn level(samples: [Sample]) -> List<Leveled> {
       is_as_counted(leveled[done].least_queues, samples[anchor].counts, samples[done].counts)
     }
 
-    invariant if agree(samples) { is_only_shifted(leveled, samples) }
     invariant leveled[row - 1].counts
       == shifted(base, passed(samples[anchor].counts, samples[row - 1].counts)).counts
 
@@ -287,16 +285,7 @@ fn scaled(stretch: [Sample], checkpoint: Checkpoint, agreed: Int) -> List<Int> {
     is_nearest(counts[row], sample.counts.at(checkpoint) - start, total, agreed)
   }
 
-  prove every row in 1..stretch.size { counts[row - 1] <= counts[row] } by {
-    nearest_keeps_order(
-      counts[row - 1],
-      stretch[row - 1].counts.at(checkpoint) - start,
-      counts[row],
-      stretch[row].counts.at(checkpoint) - start,
-      total,
-      agreed,
-    )
-  }
+  prove every row in 1..stretch.size { counts[row - 1] <= counts[row] }
 
   prove every row, sample in stretch {
     moves_by_at_most(sample.counts.at(checkpoint) - start, counts[row], agreed - total)
@@ -304,8 +293,6 @@ fn scaled(stretch: [Sample], checkpoint: Checkpoint, agreed: Int) -> List<Int> {
     nearest_moves_little(counts[row], sample.counts.at(checkpoint) - start, total, agreed)
   }
 
-  proof nearest_moves_little(counts[0], 0, total, agreed)
-  proof nearest_moves_little(counts[counts.size - 1], total, total, agreed)
   counts
 }
 

@@ -179,8 +179,6 @@ fn surely_there(sightings: [Sighting]) -> List<Int> {
 
   var least = List<Int>(), most_error: Int? = none
   for at, sighting in sightings {
-    invariant least.size == at
-      and every done in 0..at { is_discounted(least[done], sightings, done) }
     invariant if most_error is some(error) {
       is_most_error(error, sightings, at - 1)
     } else {

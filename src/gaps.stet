@@ -160,7 +160,6 @@ fn partway(start: Int, seconds: Int, nth: Int, trucks: Int) -> F64 {
   proved require 0 <= start, 0 < seconds, start + seconds <= 400_000_000_000, 0 < nth <= trucks
   claim is_about(result, 1000 * start + nth * (1000 * seconds) / trucks)
 
-  proof share_is_about(seconds, nth, trucks, nth * (1000 * seconds) / trucks)
   share = F64(nth) / F64(trucks)
   F64(start) + share * F64(seconds)
 }

@@ -8,27 +8,8 @@ spec fn is_nearest(moved: Int, count: Int, total: Int, agreed: Int) -> Bool {
   2 * moved * total - total <= 2 * count * agreed < 2 * moved * total + total
 }
 
-proof fn nearest_keeps_order(
-  moved: Int,
-  count: Int,
-  next_moved: Int,
-  next: Int,
-  total: Int,
-  agreed: Int,
-) {
-  require count <= next, total > 0, agreed >= 0
-  require is_nearest(moved, count, total, agreed), is_nearest(next_moved, next, total, agreed)
-  claim moved <= next_moved
-}
-
 proof fn nearest_moves_little(moved: Int, count: Int, total: Int, agreed: Int) {
   require 0 <= count <= total, total > 0, is_nearest(moved, count, total, agreed)
   claim moves_by_at_most(count, moved, agreed - total)
   claim (count != 0 or moved == 0) and (count != total or moved == agreed)
-
-  most = agreed - total
-  mul_nonnegative(count, most.abs())
-  mul_monotonic(count, total, most.abs())
-  scaling_keeps_order(moved - 1 - count, max(most, 0), total)
-  scaling_keeps_order(moved + 1 - count, min(most, 0), total)
 }

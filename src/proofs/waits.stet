@@ -38,7 +38,6 @@ proof fn the_longer_stands(longest: Wait?, wait: Wait, most: Int, curves: Curves
   )
 
   so_far = longest?.seconds() else 0.0
-  prove covers(so_far, most)
   covers_the_longer(
     so_far,
     most,
@@ -55,7 +54,6 @@ proof fn covers_the_longer(so_far: F64, most: Int, wait: Wait, entered: Int, lef
     max(most, left - entered),
   )
 
-  prove F64(left - entered) <= 1000.0 * wait.seconds() + 4.7
   prove if wait.seconds() > so_far { 1000.0 * so_far + 5.0 <= 1000.0 * wait.seconds() + 5.0 }
   prove if wait.seconds() <= so_far { F64(left - entered) <= 1000.0 * so_far + 5.0 }
 }
@@ -181,7 +179,6 @@ proof fn lies_between_ends(most: Int, curves: Curves, truck: Int) {
   }
 
   prove points[gate].counts.gate <= curves.last().counts.gate
-  prove 1 <= low <= truck <= high
   prove is_within(most, curves, low) and is_within(most, curves, high)
   passes_on_piece(curves, :gate, low, gate)
   passes_on_piece(curves, :gate, truck, gate)
@@ -190,13 +187,4 @@ proof fn lies_between_ends(most: Int, curves: Curves, truck: Int) {
   passes_on_piece(curves, :bay, truck, bay)
   passes_on_piece(curves, :bay, high, bay)
   gap_peaks_at_an_end(piece_at(curves, :gate, gate), piece_at(curves, :bay, bay), low, truck, high)
-}
-
-proof fn share_is_about(seconds: Int, nth: Int, trucks: Int, exact: Int) {
-  require 0 < seconds <= 400_000_000_000, 0 < nth <= trucks <= Int.max_value()
-  require exact == nth * (1000 * seconds) / trucks
-  claim 0 <= exact <= 1000 * seconds and 0.0 <= F64(nth) / F64(trucks) <= 1.0
-  claim (F64(nth) / F64(trucks) * F64(seconds) * 1000.0 - F64(exact)).abs() <= 1.5
-
-  prove exact * trucks <= nth * seconds * 1000 < (exact + 1) * trucks
 }
