@@ -1,4 +1,6 @@
 // The corrected counts, and the corrections that lead to them from the readings.
+part proofs/stages
+
 import ./checkpoints { Checkpoint, Counts, Queues, all_equal, none_fell, queue_since, zero }
 import ./counter { Fault, Mended }
 import ./drift { Leveled, Sample }
@@ -135,14 +137,6 @@ spec fn is_left_alone(points: [Point], row: Int) -> Bool {
 // One row's counts after each stage of the work.
 data Stages { read: Counts, mended: Counts, leveled: Counts, ordered: Counts }
 
-spec fn is_only_leveled(stages: Stages) -> Bool {
-  stages.mended == stages.read and stages.ordered == stages.leveled
-}
-
-spec fn shift(stages: Stages, checkpoint: Checkpoint) -> Int {
-  stages.ordered.at(checkpoint) - stages.read.at(checkpoint)
-}
-
 pub fn correct(log: Log) -> Curves {
   claim result.points.size == log.readings.size
   claim every row, reading in log.readings { result.points[row].reading == reading }
@@ -205,35 +199,6 @@ pub fn correct(log: Log) -> Curves {
   Curves { points, first_empty, last_empty, style: log.style }
 }
 
-proof fn drift_carries_over(
-  readings: [Reading],
-  samples: [Sample],
-  leveled: [Leveled],
-  points: [Point],
-) {
-  require readings.size == samples.size == leveled.size == points.size
-  require drift.drift_is_allowed_for(leveled, samples)
-  require every row, point in points {
-    point.reading == readings[row]
-      and samples[row].is_empty == readings[row].is_empty
-      and point.counts == in_order(leveled[row].counts)
-  }
-
-  claim if every row, point in points {
-    samples[row].counts == readings[row].counts and point.least_queues == leveled[row].least_queues
-  } {
-    every row, point in points {
-      every from in 0..row {
-        every to in row + 1..readings.size {
-          if is_between(readings, from, row, to) {
-            allows_for_drift(point, readings[from].counts, readings[to].counts)
-          }
-        }
-      }
-    }
-  }
-}
-
 fn least_queues_of(
   leveled: [Leveled],
   gate: [Mended],
@@ -270,27 +235,6 @@ fn least_queues_of(
     last_empty,
   )
   List.filled_by(leveled.size, row => Queues { booth: at_booth[row], bay: at_bay[row] })
-}
-
-spec fn needs_only_a_shift(
-  readings: [Reading],
-  gate: [Mended],
-  booth: [Mended],
-  bay: [Mended],
-  leveled: [Leveled],
-) -> Bool {
-  readings.size == gate.size == booth.size == bay.size == leveled.size
-    and every row, reading in readings {
-      counts = leveled[row].counts
-      gate[row].count == reading.counts.gate
-        and booth[row].count == reading.counts.booth
-        and bay[row].count == reading.counts.bay
-        and counts.gate >= counts.booth >= counts.bay
-        and every checkpoint: Checkpoint {
-          counts.at(checkpoint) - reading.counts.at(checkpoint)
-            == leveled[0].counts.at(checkpoint) - readings[0].counts.at(checkpoint)
-        }
-    }
 }
 
 // Puts each row's counts in order, and lists the corrections that led to them.

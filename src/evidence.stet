@@ -1,4 +1,6 @@
 // Works out how many trucks were surely at a stop, given the faults of the counters on each side.
+part proofs/sightings
+
 import ./counter { Mended }
 
 pub spec fn is_faultless(counts: [Mended]) -> Bool {
@@ -143,31 +145,6 @@ data Sighting {
   queue: Int,
   is_doubtful: Bool,   // A doubtful count is no evidence of a queue on either side of it.
   follows_loss: Bool,  // Lost trucks may have been added to the queue since the sighting before.
-}
-
-spec fn is_earlier_basis(sightings: [Sighting], basis: Int, at: Int) -> Bool {
-  0 <= basis <= at < sightings.size
-    and not sightings[basis].is_doubtful
-    and every later in basis + 1..=at { not sightings[later].follows_loss }
-}
-
-// `error` is the shortest queue at any basis of this sighting.
-spec fn is_most_error(error: Int, sightings: [Sighting], at: Int) -> Bool {
-  (any basis in 0..sightings.size {
-    is_earlier_basis(sightings, basis, at) and error == max(sightings[basis].queue, 0)
-  })
-    and every basis in 0..sightings.size {
-      if is_earlier_basis(sightings, basis, at) { error <= max(sightings[basis].queue, 0) }
-    }
-}
-
-spec fn is_discounted(least: Int, sightings: [Sighting], at: Int) -> Bool {
-  0 <= at < sightings.size
-    and if sightings[at].is_doubtful {
-      least == 0
-    } else {
-      is_most_error(sightings[at].queue - least, sightings, at)
-    }
 }
 
 // Goes away from an empty time, on a side where there's no other one to measure errors against. If
