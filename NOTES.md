@@ -33,7 +33,7 @@ Corrections:
 
 Findings:
 - The largest queue and the longest wait are for the whole yard, from the gate to past the bay. Of
-  equal queues, the first is labeled.
+  equal queues, the first is labeled. Of equal waits, any may be.
 - Trucks are taken to keep their order, and to pass evenly between readings, so a wait is only as
   exact as the readings are frequent. One that the log's start or end cuts off is "at least" so long.
 - The gate is never named as the bottleneck, since no counter stands before it.

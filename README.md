@@ -40,7 +40,8 @@ and 3 if the output can't be written.
 Before the first empty time and after the last, as in a log of the day so far, one truck in twenty
 may be drift. The allowance at a reading is a twentieth of the trucks through the gate between it and
 the nearest empty time, rounded down. A checkpoint is named there only if more trucks than that are
-waiting for it, and a smaller queue is called unclear.
+waiting for it, and a smaller queue is called unclear. So is one that may be left over from a restart
+or a misreading there, until it grows.
 
 ## What the counts can't settle
 
@@ -48,33 +49,68 @@ waiting for it, and a smaller queue is called unclear.
 - Outside the empty times, a real queue within the allowance is called unclear, and worse drift can
   still get a checkpoint blamed.
 - Between the empty times, errors that cancel out can't be seen, and can make a queue of a few
-  trucks.
+  trucks. That includes drift that two counters share, since they outvote the third.
+- A wrong reading that lies between its neighbors can't be seen, and one in the first or last row
+  can't be recognized. A counter that restarts and is back up to its old count by its next reading
+  looks misread. What these add or lose is treated as drift.
 
 ## What's proved
 
-For any readings that are accepted, if the program finishes:
+These hold for any readings that are accepted, if the program finishes. They're about the counts,
+periods and findings as they're worked out, and stop short of the text and the picture.
 
+The counts:
 - Corrected counts are whole numbers that never fall, no checkpoint is ahead of the one before it,
   and all three are equal whenever the yard was known to be empty.
 - Each reading plus the corrections recorded up to it is exactly the corrected count.
+- Good counters get no correction but their starting value. They're good if none of the three ever
+  falls, and counting from any empty time, none is ahead of the one before it.
+
+The largest queue and the longest wait:
+- The largest queue is the first reading with the most trucks in the yard.
+- No truck waited more than a hundredth of a second longer than the one that's picked, or than 0 if
+  none is. That's by the corrected counts, within the log, with trucks passing evenly and in order.
+  Its two times are right to within that, and it's "at least" just when it was in the yard at the
+  log's start or end.
+
+The bottleneck:
 - The periods cover the log with no gap or overlap. At every reading of a period that names a
   checkpoint, the corrected counts show more trucks there than it has places.
 - Outside the empty times, no checkpoint is named for a queue within the allowance.
 - A checkpoint could be named between two readings if, at both, its waiting trucks exceed any
-  allowance and aren't put down to measured drift or a misreading. If just one could be, it is. If
-  both could be, it's the one with more trucks waiting over the two readings, or the bay on a tie.
-  Working out what to put down to measured drift or a misreading is only tested.
-- No reading has more trucks in the yard than the one that's picked as the largest queue.
+  allowance, even without those that are put down to a counter's error. If just one could be, it is.
+  If both could be, it's the one with more trucks waiting over the two readings, or the bay on a tie.
+- A period ends where its verdict changes, or where a change of rate was found, and nowhere else.
+  Finding those changes, and passing them on, is only tested.
+
+What's put down to a counter's error, in a log where no counter ever falls:
+- Between two empty times, it's the trucks that the counter before the queue has over the middle
+  total, and those that the one after it is short by. Outside them, there's only the allowance.
+- Suppose that between two empty times each counter either misses trucks or adds them, but not both.
+  If the middle total is right, trucks really were waiting for any checkpoint that's named there. If
+  it's wrong, the real queue may be shorter by that error, and no more.
+- On the same terms, some checkpoint is named if, at two readings in a row, more trucks really wait
+  for one of them than twice the three counters' errors together.
+
+In a log with misreadings or restarts, two steps are proved on their own: the one that allows for
+drift, and the one that then takes off what a doubtful reading or lost trucks could account for, as
+NOTES.md says. Finding those faults, and joining the steps, is only tested.
 
 ## What's only tested
 
-- Reading the CSV, and writing the counts, corrections and findings into the three formats.
-- That the corrections are sensible: good counters are left alone, and bad ones are mended as
-  NOTES.md says.
-- That drift doesn't get a checkpoint blamed for a queue that never existed. This is tested on
-  generated yards where one counter misses trucks, one counts some twice and one is right, and
-  outside the empty times, on yards with no queue and one counter that's off by one in 21 or less.
+- Reading the CSV, and writing the counts, corrections and findings into the three formats. The
+  rules of the counts are read back from the printed CSV of generated logs, and the report has to
+  list the same corrections.
+- That bad counters are mended as NOTES.md says, and that each correction has the right reason.
+- That one misreading, dropout to 0, restart or fall gets no checkpoint blamed, inside the empty
+  times or outside. The generated yards have no drift besides, and a fault that can be recognized.
+  That a real queue is still named after such a fault has only examples.
+- That it's the right checkpoint that's named for a long queue, when all three counters drift.
+- That outside the empty times, a yard with no queue gets nobody blamed if one counter is off by one
+  in 21 or less.
 - That good counters get the verdicts that the true queues call for, including which periods are
   unclear and which have no bottleneck.
-- The longest wait, against a truck-by-truck model, and the capacities.
-- The drawing, and a year of readings at one a minute, which takes about a second and 200 MB.
+- The capacities.
+- The drawing. An XML reader has to accept the SVG of generated and extreme logs, with numbers for
+  all its coordinates. Examples check the curves against the axes, and the labels, bars and marks.
+- A year of readings at one a minute, which takes about a second and 200 MB.
