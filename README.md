@@ -79,7 +79,8 @@ The bottleneck:
 - Outside the empty times, no checkpoint is named for a queue within the allowance.
 - A checkpoint could be named between two readings if, at both, its waiting trucks exceed any
   allowance, even without those that are put down to a counter's error. If just one could be, it is.
-  If both could be, it's the one with more trucks waiting over the two readings, or the bay on a tie.
+  If both could be, it's the one with more trucks waiting over the two readings, or the bay on a
+  tie.
 - A period ends where its verdict changes, or where a change of rate was found, and nowhere else.
   Finding those changes, and passing them on, is only tested.
 
@@ -111,6 +112,7 @@ NOTES.md says. Finding those faults, and joining the steps, is only tested.
 - That good counters get the verdicts that the true queues call for, including which periods are
   unclear and which have no bottleneck.
 - The capacities.
-- The drawing. An XML reader has to accept the SVG of generated and extreme logs, with numbers for
-  all its coordinates. Examples check the curves against the axes, and the labels, bars and marks.
+- The drawing. The SVG of generated and extreme logs has to be well formed, by the tests' own strict
+  reader, with numbers for all its coordinates. Examples check the curves against the axes, and the
+  labels, bars and marks.
 - A year of readings at one a minute, which takes about a second and 200 MB.

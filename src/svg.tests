@@ -1,24 +1,60 @@
 // Checks an SVG as a viewer would read it, for other tests.
-import xml
 
 const coordinates = ["x", "y", "x1", "y1", "x2", "y2", "cx", "cy", "dx"]
 const lengths = ["width", "height", "r"]
 
-// Returns what's wrong with the SVG, or none if it's well formed and its numbers can be drawn.
+const root = "<svg xmlns='http://www.w3.org/2000/svg'"
+
+const elements = [
+  "svg", "title", "style", "g", "rect", "line", "circle", "polyline", "polygon", "text", "tspan",
+]
+
+const entities = ["amp;", "lt;", "gt;", "quot;", "#39;"]
+
+// Returns what's wrong with the SVG, or none if it's well formed and its numbers can be drawn. This
+// accepts only the part of XML that the chart needs.
 pub fn flaw_in(svg: Str) -> Text? {
-  events = xml.read_all(svg, xml.Limits {}) catch e { return "{e}" }
-  if not (events.first() is some(:open(root)) and root.name == "svg") { return "it isn't an svg" }
-  for event in events {
-    :open(tag) = event else continue
-    if tag.uri != "http://www.w3.org/2000/svg" { return "{tag.name} isn't in SVG's namespace" }
-    for attribute in tag.attributes {
-      if not is_valid(attribute.name, attribute.value) {
-        return "{tag.name} has {attribute.name}={attribute.value}"
-      }
+  body = svg.trim_end().strip_prefix(root) else return "it doesn't begin as an SVG"
+  whole = "svg{body}"
+  var open = List<Text>(), has_ended = false
+  for piece in whole.split('<') {
+    if has_ended { return "there's more after the end" }
+    (tag, some(text)) = piece.cut('>') else return "<{piece} has no >"
+    if not is_escaped(text) { return "{text} isn't escaped" }
+
+    if tag.strip_prefix("/") is some(name) {
+      if not (open.pop() is some(last) and last == name) { return "</{name}> is out of place" }
+    } else {
+      (name, attributes) = tag.trim_suffix("/").cut(' ')
+      if not elements.has(name) { return "<{name}> is unknown" }
+      if attributes is some(list) and not are_valid(list) { return "<{tag}> has a bad attribute" }
+      if not tag.ends_with("/") { open.push(name) }
     }
+
+    has_ended = open.is_empty()
+    if has_ended and not text.is_empty() { return "there's text after the end" }
   }
 
-  none
+  if has_ended { none } else { "an element is left open" }
+}
+
+fn is_escaped(text: Str) -> Bool {
+  text.bytes.all(byte => byte == '\n' or (' ' <= byte <= '~' and byte != '>'))
+    and text.split('&').list()[1..].all(after => entities.any(entity => after.starts_with(entity)))
+}
+
+// They're written as in a='1' b='2', with no name twice.
+fn are_valid(attributes: Str) -> Bool {
+  inner = attributes.strip_suffix("'") else return false
+  var seen = List<Text>()
+  for attribute in inner.split_text("' ") {
+    (name, some(value)) = attribute.cut_text("='") else return false
+    if seen.has(name) or value.has('\'') or not is_escaped(value) { return false }
+    if not is_valid(name, value) { return false }
+    seen.push(name)
+  }
+
+  true
 }
 
 fn is_valid(attribute: Str, value: Str) -> Bool {
@@ -43,9 +79,17 @@ fn are_numbers(words: [Str], count: Int) -> Bool {
 test "a broken SVG is noticed" {
   open = "<svg xmlns='http://www.w3.org/2000/svg'>"
   expect flaw_in("{open}<g><rect x='-1.5' width='0.0'/></g></svg>") is none
-  expect flaw_in("<svg></svg>") is not none
+  expect flaw_in(each("<svg></svg>", open, "{open}</svg>x")) is not none
   broken = each(
     "<g>",
+    "<g><text></g></text>",
+    "</svg><svg>",
+    "<text>1 < 2</text>",
+    "<text>&nbsp;</text>",
+    "<text>\u{1}</text>",
+    "<rect x=1/>",
+    "<rect x='1'y='2'/>",
+    "<rect class='it's'/>",
     "<text>a & b</text>",
     "<rect x='1' x='2'/>",
     "<rect x='NaN'/>",
