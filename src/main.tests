@@ -1,5 +1,5 @@
 // These tests run the real main on a simulated machine.
-import server/scenarios { CommandResult, read_file, run_command }
+import server/scenarios { CommandResult, read_file, run_command, write_file }
 import ./checkpoints { Checkpoint }
 import ./logs { WildLog }
 import ./svg { flaw_in }
@@ -46,6 +46,25 @@ test "the readings are never overwritten" with scenarios {
   with_tool(() => {
     expect run_command("in.csv -o ./in.csv") == refusal(2, "--out would overwrite the readings")
     expect read_file("in.csv") == morning
+  })
+}
+
+test "however the readings come in, they're kept, and any other file can be saved over" (
+  log: WildLog,
+  is_named: Bool,
+  format: Format,
+) with scenarios {
+  input = logs.csv_of(log.rows())
+  command = "{if is_named { "log.csv" } else { "-" }} -f {format.name}"
+  with_tool(() => {
+    write_file("log.csv", input)
+    expect run_command("{command} -o {each("log.csv", "./log.csv")}", input: input)
+      == refusal(2, "--out would overwrite the readings")
+    expect read_file("log.csv") == input
+
+    write_file("other.csv", input.replace("time", "TIME"))
+    expect run_command("{command} -o other.csv", input: input) == CommandResult {}
+    expect read_file("other.csv") == run_command(command, input: input).stdout
   })
 }
 
