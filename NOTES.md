@@ -62,4 +62,4 @@ Input and output:
 - Columns are found by name, in any order or case, and others are ignored. A blank count is refused.
 - `empty` also takes y, true and 1, and no, n, false and 0.
 - Times with offsets are shown in the first row's offset. Fractions of a second are dropped.
-- `--out` may not be the input file.
+- `--out` may not be the input file. With `-`, it may not be a file that holds the very same bytes.

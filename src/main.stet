@@ -31,15 +31,24 @@ Options is cli.Cli { file as "FILE", out as "-o --out", format as "-f --format" 
 // The ways that a run can fail. Each one holds the message for the user.
 type Failure = bad_log(Text) | bad_file(Text) | write_failed(Text)
 
-fn read_input(options: Options) -> List<u8> {
-  if options.file.path() is some(input) and options.out is some(out) {
-    if io.is_same_file(input, out.path()) {
-      fail Failure.bad_file("--out would overwrite the readings")
-    }
+fn read_input(file: cli.FileOrDash) -> List<u8> {
+  reader = io.reader_or_stdin(file.path())
+  reader.read_all()
+}
+
+// Standard input has no name to compare, so there the readings are known by their contents.
+fn is_the_input(out: Path, file: cli.FileOrDash, input: [u8]) -> Bool {
+  if file.path() is some(path) { return io.is_same_file(path, out) }
+  stat = io.stat(out) else return false
+  stat.kind is :file and stat.size == input.size and io.read(out) == input
+}
+
+fn write_output(output: Str, options: Options, input: [u8]) {
+  if options.out is some(out) and is_the_input(out.path(), options.file, input) {
+    fail Failure.bad_file("--out would overwrite the readings")
   }
 
-  reader = io.reader_or_stdin(options.file.path())
-  reader.read_all()
+  io.save_or_print(options.out?.path(), add => add(output))
 }
 
 fn make(corrected: Curves, options: Options) -> Text {
@@ -54,13 +63,11 @@ fn make(corrected: Curves, options: Options) -> Text {
 }
 
 fn run(options: Options) {
-  input = read_input(options) catch io.Error(e) { fail Failure.bad_file("{e}") }
+  input = read_input(options.file) catch io.Error(e) { fail Failure.bad_file("{e}") }
   text = input.utf8() else fail Failure.bad_log("the readings aren't UTF-8 text")
   log = readings.parse(text) catch problem { fail Failure.bad_log(problem.message()) }
   output = make(curves.correct(log), options)
-  io.save_or_print(options.out?.path(), add => add(output)) catch e {
-    fail Failure.write_failed("{e}")
-  }
+  write_output(output, options, input) catch io.Error(e) { fail Failure.write_failed("{e}") }
 }
 
 fn report_error(exit_code: u8, message: Str) -> u8 {
