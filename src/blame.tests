@@ -181,6 +181,12 @@ test "a dropout to 0 doesn't get a checkpoint blamed" (
   expect_no_false_blame(verdicts_with(truth, marks, faulty, values), truth)
 }
 
+test "nor does a dropout just after a counter has left 0" {
+  // Nobody waits, and the bay's counter reads 0 three times.
+  rows: List<Text> = ["0,0,0,yes", "10,10,10,", "20,20,0,", "30,30,0,", "40,40,0,", "50,50,50,yes"]
+  expect verdicts(rows, 1) == List.filled(5, Verdict.flowing)
+}
+
 test "after a misreading at the last empty time, only a queue's growth is evidence" {
   // The booth's 0 should be 100, and is replaced by 115. Nobody waits until the last two readings.
   rows: List<Text> = [
