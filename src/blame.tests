@@ -113,12 +113,16 @@ test "a queue is named as soon as it's one truck more than the drift could accou
 // One counter gets one reading wrong, with a good one on each side.
 data Misreading { counter: Checkpoint, row: u8, error: i8 }
 
-// A counter that's back up to its old count by its next reading looks misread, whatever happened.
-// So these start far above what a drawn yard can count.
-const start = 1_000_000
+// Where the counters start. The nearer they are to 0, the more one fault looks like another.
+table Origin | count: Int {
+  zero       | 0
+  low        | 7
+  high       | 1_000_000
+}
 
 // If `is_closed`, the log goes on until the yard is empty again.
-fn readings_of(day: OpenDay, is_closed: Bool) -> (List<Counts>, List<Int>) {
+fn readings_of(day: OpenDay, is_closed: Bool, origin: Origin) -> (List<Counts>, List<Int>) {
+  start = origin.count
   var truth = day.true_counts()
     .map(at => Counts { gate: start + at.gate, booth: start + at.booth, bay: start + at.bay })
 
@@ -148,7 +152,7 @@ test "a misreading doesn't get a checkpoint blamed" (
   is_closed: Bool,
   misreading: Misreading,
 ) {
-  (truth, marks) = readings_of(day, is_closed)
+  (truth, marks) = readings_of(day, is_closed, :high)
   var values = truth.map(at => at.at(misreading.counter))
   row = 1 + misreading.row % (truth.size - 2)
 
@@ -170,13 +174,15 @@ test "where either of two readings could be the wrong one, neither is evidence o
 test "a dropout to 0 doesn't get a checkpoint blamed" (
   day: OpenDay,
   is_closed: Bool,
+  origin: Origin,
   faulty: Checkpoint,
   first: u8,
   length: u8,
 ) {
-  (truth, marks) = readings_of(day, is_closed)
+  (truth, marks) = readings_of(day, is_closed, origin)
   var values = truth.map(at => at.at(faulty))
   from = 1 + first % (truth.size - 2)
+  if values[from - 1] == 0 { return }  // The counter would only seem to be slow to start.
   for row in from..=from + length % (truth.size - 1 - from) { values[row] = 0 }
   expect_no_false_blame(verdicts_with(truth, marks, faulty, values), truth)
 }
@@ -221,10 +227,10 @@ test "a counter that restarts or falls back doesn't get a checkpoint blamed" (
   is_closed: Bool,
   setback: Setback,
 ) {
-  (truth, marks) = readings_of(day, is_closed)
+  (truth, marks) = readings_of(day, is_closed, :high)
   var values = truth.map(at => at.at(setback.counter))
   row = 1 + setback.row % (truth.size - 1)
-  drop = if setback.restarts { min(values[row - 1] + setback.lost, values[row]) } else { start / 4 }
+  drop = if setback.restarts { min(values[row - 1] + setback.lost, values[row]) } else { 250_000 }
   for later in row..values.size { values[later] -= drop }
   expect_no_false_blame(verdicts_with(truth, marks, setback.counter, values), truth)
 }

@@ -24,6 +24,21 @@ test "a dropout to 0 is bridged" {
   expect faults([1000, 0, 0, 1020]) == [:misread, :misread, :after_misread]
 }
 
+test "a longer dropout changes only the zeros, wherever the counter starts" (
+  earlier: List<u8>,
+  last: u8,
+  length: u8,
+  trucks: u8,
+) {
+  good = ([0] + earlier).sorted().map(n => min(Int(n), last)) + [Int(last) + 1]
+  zeros = 2 + length % 5
+  after = Int(last) + 1 + trucks
+  rows = mended(good + List.filled(zeros, 0) + [after])
+  expect rows[..good.size].map(row => row.count) == good
+  expect rows.last()?.count == after
+  expect rows[good.size..good.size + zeros].all(row => row.is_doubtful)
+}
+
 test "a counter that restarts carries on from where it was" {
   expect counts([990, 1000, 3, 9]) == [990, 1000, 1003, 1009]
   expect counts([990, 1000, 0, 0, 4]) == [990, 1000, 1000, 1000, 1004]
