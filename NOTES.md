@@ -20,7 +20,8 @@
 Corrections:
 - A reading that's out of line with two neighbors that agree is a misreading, and is replaced by a
   straight line between them. So is a run of zeros after which the counter carries on. If either of
-  two readings could be the wrong one, the earlier is replaced.
+  two readings could be the wrong one, the earlier is replaced, unless the later begins such a run
+  of two or more.
 - Otherwise, a counter that falls by more than half has restarted from 0, and one that falls by less
   counted no trucks since the reading before.
 - When the counters disagree between two empty times, the one whose total lies between the other

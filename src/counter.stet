@@ -47,7 +47,9 @@ pub fn mend(log: Log, checkpoint: Checkpoint) -> List<Mended> {
     while values[row] == 0 and values.get(next) == 0 { next += 1 }
 
     var value = values[row], fault: Fault? = none
-    if values.get(next) is some(after) and is_misread(before, value, after) {
+    if values.get(next) is some(after)
+        and is_misread(before, value, after)
+        and not is_before_dropout(values, row) {
       start = readings[row - 1].time
       share =
         (after - before).mul_div(readings[row].time - start, readings[next].time - start, :half_up)
@@ -77,6 +79,16 @@ pub spec fn is_as_read(mended: Mended, reading: Reading, checkpoint: Checkpoint)
 // A misreading is out of line with its neighbors, which agree with each other.
 fn is_misread(before: Int, value: Int, after: Int) -> Bool {
   before <= after and not (before <= value <= after)
+}
+
+// A counter's first count above 0 looks out of line if zeros follow it. But if there are several,
+// and it then carries on from that count, it's the zeros that are wrong.
+fn is_before_dropout(values: [Int], row: Int) -> Bool {
+  later = values[row + 1..]
+  values[row] > 0
+    and later.find_where(value => value > 0) is some(zeros)
+    and zeros >= 2
+    and later[zeros] >= values[row]
 }
 
 // A counter that falls more than halfway is taken to have started again from 0.
