@@ -243,6 +243,14 @@ test "outside the empty times, the trucks that a restart loses aren't taken for 
   expect verdicts(before, 1) == [:unclear, :unclear, :flowing]
 }
 
+test "nor are those that pass while a counter is down, before it starts again from 0" {
+  // Nobody waits. The bay's counter misses 35 trucks.
+  rows: List<Text> = [
+    "900,900,900,yes", "910,910,0,", "920,920,0,", "930,930,0,", "940,940,5,", "950,950,15,",
+  ]
+  expect verdicts(rows, 1) == [:flowing, :unclear, :unclear, :unclear, :unclear]
+}
+
 test "after a restart, a queue is named once it has grown from its shortest" {
   // The curves show 30, 30, 10, 20 and 20 at the booth, of which 10 were lost in the restart.
   rows: List<Text> = [
