@@ -235,6 +235,26 @@ test "a counter that restarts or falls back doesn't get a checkpoint blamed" (
   expect_no_false_blame(verdicts_with(truth, marks, setback.counter, values), truth)
 }
 
+// A counter reads 0 for a while, which may be to the end of the log, and then counts on from there.
+data Outage { counter: Checkpoint, first: u8, length: u8, lost: Trucks }
+
+test "a counter that's down for a while doesn't get a checkpoint blamed" (
+  day: OpenDay,
+  is_closed: Bool,
+  outage: Outage,
+) {
+  (truth, marks) = readings_of(day, is_closed, :high)
+  var values = truth.map(at => at.at(outage.counter))
+  from = 1 + outage.first % (truth.size - 1)
+  back = from + 1 + outage.length % (truth.size - from)
+  restart = min(values[back - 1] + outage.lost, values[min(back, values.size - 1)])
+  for row in from..values.size {
+    values[row] = if row < back { 0 } else { values[row] - restart }
+  }
+
+  expect_no_false_blame(verdicts_with(truth, marks, outage.counter, values), truth)
+}
+
 test "outside the empty times, the trucks that a restart loses aren't taken for a queue" {
   // Nobody waits. The booth loses 10 trucks after the empty time, or else the gate does before it.
   after: List<Text> = ["900,900,900,yes", "910,0,910,", "920,10,920,", "930,20,930,"]
