@@ -8,10 +8,10 @@ pub data Mended {
   count: Int,
   fault: Fault? = none,       // Why the count didn't move as the reading did.
   is_doubtful: Bool = false,  // The count is an estimate, or a reading that may be a misreading.
-}
 
-// Any trucks that passed between the reading before and a restart or a fall weren't counted.
-pub fn Mended.may_have_lost_trucks(self) -> Bool { @fault is some(:restarted | :fell_back) }
+  // The counter fell or was down, so trucks may have passed uncounted since the reading before.
+  is_interrupted: Bool = false,
+}
 
 pub spec fn never_falls(readings: [Reading], checkpoint: Checkpoint) -> Bool {
   every row in 1..readings.size {
@@ -29,16 +29,21 @@ pub fn mend(log: Log, checkpoint: Checkpoint) -> List<Mended> {
   }
 
   claim every mended in result { mended.is_doubtful or mended.fault != :misread }
+  claim every mended in result {
+    if mended.fault is some(:restarted | :fell_back) { mended.is_interrupted }
+  }
 
   readings = log.readings
   values = readings.map(reading => reading.counts.at(checkpoint))
   var mended: List<Mended> = [Mended { count: values[0] }]
   var before = values[0]  // What the counter read at the row before, or should have.
   var next = 0            // The later row that this one is checked against.
+  var is_down = false     // The counter has fallen to 0, and hasn't counted since.
   for row in 1..values.size {
     invariant mended.size == row
     invariant if never_falls(readings, checkpoint) {
       before == values[row - 1]
+        and not is_down
         and every done in 0..row { is_as_read(mended[done], readings[done], checkpoint) }
     }
 
@@ -65,7 +70,8 @@ pub fn mend(log: Log, checkpoint: Checkpoint) -> List<Mended> {
     is_doubtful = fault == :misread
       or (values.get(next) is some(after) and is_misread(values[row - 1], value, after))
     count = mended[row - 1].count + trucks_between(before, value)
-    mended.push(Mended { count, fault, is_doubtful })
+    mended.push(Mended { count, fault, is_doubtful, is_interrupted: value < before or is_down })
+    is_down = value == 0 and (is_down or values[row - 1] > 0)
     before = value
   }
 
@@ -73,7 +79,7 @@ pub fn mend(log: Log, checkpoint: Checkpoint) -> List<Mended> {
 }
 
 pub spec fn is_as_read(mended: Mended, reading: Reading, checkpoint: Checkpoint) -> Bool {
-  mended.count == reading.counts.at(checkpoint) and mended.fault is none and not mended.is_doubtful
+  mended == Mended { count: reading.counts.at(checkpoint) }
 }
 
 // A misreading is out of line with its neighbors, which agree with each other.

@@ -4,7 +4,7 @@ part proofs/sightings
 import ./counter { Mended }
 
 pub spec fn is_faultless(counts: [Mended]) -> Bool {
-  every mended in counts { mended.fault is none and not mended.is_doubtful }
+  every mended in counts { mended == Mended { count: mended.count } }
 }
 
 spec fn is_trusted(inward: [Mended], outward: [Mended], row: Int) -> Bool {
@@ -13,11 +13,9 @@ spec fn is_trusted(inward: [Mended], outward: [Mended], row: Int) -> Bool {
     and not outward[row].is_doubtful
 }
 
-// The counter neither restarted nor fell back, from one row to a later one.
+// The counter neither fell nor was down, from one row to a later one.
 spec fn kept_count(counter: [Mended], from: Int, to: Int) -> Bool {
-  0 <= from <= to < counter.size and every row in from + 1..=to {
-    counter[row].fault != :restarted and counter[row].fault != :fell_back
-  }
+  0 <= from <= to < counter.size and every row in from + 1..=to { not counter[row].is_interrupted }
 }
 
 // `basis` is a good reading between `row` and its nearest empty time, and no fault that would add
@@ -90,7 +88,7 @@ pub fn least_queues(
     Sighting {
       queue: shown[row],
       is_doubtful: inward[row].is_doubtful or outward[row].is_doubtful,
-      follows_loss: back > 0 and inward[row + 1].may_have_lost_trucks(),
+      follows_loss: back > 0 and inward[row + 1].is_interrupted,
     }
   })
 
@@ -99,7 +97,7 @@ pub fn least_queues(
     Sighting {
       queue: shown[row],
       is_doubtful: inward[row].is_doubtful or outward[row].is_doubtful,
-      follows_loss: on > 0 and outward[row].may_have_lost_trucks(),
+      follows_loss: on > 0 and outward[row].is_interrupted,
     }
   })
 
