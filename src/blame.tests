@@ -271,6 +271,13 @@ test "nor are those that pass while a counter is down, before it starts again fr
   expect verdicts(rows, 1) == [:flowing, :unclear, :unclear, :unclear, :unclear]
 }
 
+test "nor are those of a fall or a restart that looks like a misreading" {
+  // Nobody waits. The bay's counter drops 15 trucks, or restarts and loses 17 or 20.
+  bay = each([1000, 1010, 1005, 1015, 1025, 1035], [0, 10, 3, 13, 23, 33], [0, 10, 20, 10, 20, 30])
+  rows = List.filled_by(bay.size, row => "{10 * row},{10 * row},{bay[row]},{row == 0}")
+  expect verdicts(rows, 1).last() == :unclear
+}
+
 test "after a restart, a queue is named once it has grown from its shortest" {
   // The curves show 30, 30, 10, 20 and 20 at the booth, of which 10 were lost in the restart.
   rows: List<Text> = [
