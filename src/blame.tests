@@ -220,18 +220,26 @@ test "the allowance for drift comes on top of a misreading's error" {
 }
 
 // A counter starts again from 0, or from somewhat below its count, partway between two readings.
-data Setback { counter: Checkpoint, row: u8, restarts: Bool, lost: Trucks }
+data Setback { counter: Checkpoint, row: u8, restarts: Bool, lost: Trucks, is_slight: Bool }
 
 test "a counter that restarts or falls back doesn't get a checkpoint blamed" (
   day: OpenDay,
   is_closed: Bool,
+  origin: Origin,
   setback: Setback,
 ) {
-  (truth, marks) = readings_of(day, is_closed, :high)
+  (truth, marks) = readings_of(day, is_closed, origin)
   var values = truth.map(at => at.at(setback.counter))
   row = 1 + setback.row % (truth.size - 1)
-  drop = if setback.restarts { min(values[row - 1] + setback.lost, values[row]) } else { 250_000 }
+  drop = if setback.restarts {
+    min(values[row - 1] + setback.lost, values[row])
+  } else {
+    fall = if setback.is_slight { 1 + setback.lost } else { 250_000 }
+    values[row] - values[row - 1] + min(fall, values[row - 1] / 2)
+  }
+
   for later in row..values.size { values[later] -= drop }
+  if values[row] >= values[row - 1] { return }  // Nothing shows, so this is just drift.
   expect_no_false_blame(verdicts_with(truth, marks, setback.counter, values), truth)
 }
 
@@ -241,11 +249,13 @@ data Outage { counter: Checkpoint, first: u8, length: u8, lost: Trucks }
 test "a counter that's down for a while doesn't get a checkpoint blamed" (
   day: OpenDay,
   is_closed: Bool,
+  origin: Origin,
   outage: Outage,
 ) {
-  (truth, marks) = readings_of(day, is_closed, :high)
+  (truth, marks) = readings_of(day, is_closed, origin)
   var values = truth.map(at => at.at(outage.counter))
   from = 1 + outage.first % (truth.size - 1)
+  if values[from - 1] == 0 { return }  // The counter would only seem to be slow to start.
   back = from + 1 + outage.length % (truth.size - from)
   restart = min(values[back - 1] + outage.lost, values[min(back, values.size - 1)])
   for row in from..values.size {
@@ -292,6 +302,30 @@ test "a restart doesn't hide a queue that it can't have caused" {
   before: List<Text> = ["920,900,900,", "930,10,910,", "940,20,920,", "940,40,940,yes"]
   expect verdicts(after, 1) == [:flowing, :held_by(:booth), :held_by(:booth)]
   expect verdicts(before, 1) == [:held_by(:booth), :held_by(:booth), :flowing]
+}
+
+test "a wild reading or a dropout doesn't hide a queue, outside the empty times" (
+  day: OpenDay,
+  faulty: Checkpoint,
+  first: u8,
+  wild: Wild,
+) {
+  (truth, marks) = readings_of(day, false, :high)
+  var values = truth.map(at => at.at(faulty))
+  expected = verdicts_with(truth, marks, faulty, values)
+  from = 1 + first % (truth.size - 2)
+  to = min(from + wild.rows, truth.size - 1)
+  if from <= marks[0] < to { return }  // Every queue would be counted from an estimate.
+  for row in from..to { values[row] = wild.value }
+  for row, verdict in verdicts_with(truth, marks, faulty, values) {
+    if row + 1 < from or row >= to { expect verdict == expected[row] }
+  }
+}
+
+table Wild | value: Int | rows: Int {
+  too_low  | 1234       | 1
+  too_high | 9_999_999  | 1
+  dropout  | 0          | 3
 }
 
 test "a long, real queue is still named at good readings, between two empty times" {
