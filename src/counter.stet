@@ -11,6 +11,10 @@ pub data Mended {
 
   // The counter fell or was down, so trucks may have passed uncounted since the reading before.
   is_interrupted: Bool = false,
+
+  // How far the readings fell, if this one is a misreading. The counter may have really fallen
+  // instead, and would then be short by at least this many from here on.
+  fall: Int? = none,
 }
 
 pub spec fn never_falls(readings: [Reading], checkpoint: Checkpoint) -> Bool {
@@ -51,10 +55,11 @@ pub fn mend(log: Log, checkpoint: Checkpoint) -> List<Mended> {
     next = max(next, row + 1)
     while values[row] == 0 and values.get(next) == 0 { next += 1 }
 
-    var value = values[row], fault: Fault? = none
+    var value = values[row], fault: Fault? = none, fall: Int? = none
     if values.get(next) is some(after)
         and is_misread(before, value, after)
         and not is_before_dropout(values, row) {
+      fall = if value > after { value - after } else { mended[row - 1].fall else (before - value) }
       start = readings[row - 1].time
       share =
         (after - before).mul_div(readings[row].time - start, readings[next].time - start, :half_up)
@@ -70,7 +75,8 @@ pub fn mend(log: Log, checkpoint: Checkpoint) -> List<Mended> {
     is_doubtful = fault == :misread
       or (values.get(next) is some(after) and is_misread(values[row - 1], value, after))
     count = mended[row - 1].count + trucks_between(before, value)
-    mended.push(Mended { count, fault, is_doubtful, is_interrupted: value < before or is_down })
+    is_interrupted = value < before or is_down
+    mended.push(Mended { count, fault, is_doubtful, is_interrupted, fall })
     is_down = value == 0 and (is_down or values[row - 1] > 0)
     before = value
   }

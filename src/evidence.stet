@@ -13,9 +13,20 @@ spec fn is_trusted(inward: [Mended], outward: [Mended], row: Int) -> Bool {
     and not outward[row].is_doubtful
 }
 
-// The counter neither fell nor was down, from one row to a later one.
-spec fn kept_count(counter: [Mended], from: Int, to: Int) -> Bool {
-  0 <= from <= to < counter.size and every row in from + 1..=to { not counter[row].is_interrupted }
+// If a misreading was really a fall, the trucks that it lost are in the queue just beyond it. So a
+// much shorter queue rules that out. Asking for only half of them leaves room for drift.
+fn could_hide_a_fall(queue: Int, beside: Mended) -> Bool {
+  beside.fall is some(fall) and 2 * queue >= fall
+}
+
+// Counting back from an empty time, it's trucks that weren't counted in that look like a queue.
+fn may_lose_after(row: Int, shown: [Int], inward: [Mended]) -> Bool {
+  inward[row + 1].is_interrupted or could_hide_a_fall(shown[row], inward[row + 1])
+}
+
+// Counting on from one, it's those that weren't counted out.
+fn may_lose_before(row: Int, shown: [Int], outward: [Mended]) -> Bool {
+  outward[row].is_interrupted or could_hide_a_fall(shown[row], outward[row - 1])
 }
 
 // `basis` is a good reading between `row` and its nearest empty time, and no fault that would add
@@ -24,16 +35,20 @@ spec fn kept_count(counter: [Mended], from: Int, to: Int) -> Bool {
 spec fn is_basis(
   basis: Int,
   row: Int,
+  shown: [Int],
   inward: [Mended],
   outward: [Mended],
   first_empty: Int,
   last_empty: Int,
 ) -> Bool {
   is_trusted(inward, outward, basis)
+    and shown.size == inward.size == outward.size
     and if row < first_empty {
-      basis <= first_empty and kept_count(inward, row, basis)
+      0 <= row <= basis <= first_empty
+        and every at in row..basis { not may_lose_after(at, shown, inward) }
     } else {
-      basis >= last_empty and kept_count(outward, basis, row)
+      last_empty <= basis <= row < shown.size
+        and every at in basis + 1..=row { not may_lose_before(at, shown, outward) }
     }
 }
 
@@ -58,7 +73,7 @@ pub fn least_queues(
   claim every row in 0..shown.size {
     if is_trusted(inward, outward, row) and not (first_empty <= row <= last_empty) {
       any basis in 0..shown.size {
-        is_basis(basis, row, inward, outward, first_empty, last_empty)
+        is_basis(basis, row, shown, inward, outward, first_empty, last_empty)
           and result[row] == shown[row] - max(shown[basis], 0)
       }
     }
@@ -68,7 +83,7 @@ pub fn least_queues(
     every basis in 0..shown.size {
       if is_trusted(inward, outward, row)
           and not (first_empty <= row <= last_empty)
-          and is_basis(basis, row, inward, outward, first_empty, last_empty) {
+          and is_basis(basis, row, shown, inward, outward, first_empty, last_empty) {
         result[row] >= shown[row] - max(shown[basis], 0)
       }
     }
@@ -82,13 +97,12 @@ pub fn least_queues(
     every row in 0..shown.size { result[row] == shown[row] }
   }
 
-  // Counting back from an empty time, it's trucks that weren't counted in that look like a queue.
   backward = List.filled_by(first_empty + 1, back => {
     row = first_empty - back
     Sighting {
       queue: shown[row],
       is_doubtful: inward[row].is_doubtful or outward[row].is_doubtful,
-      follows_loss: back > 0 and inward[row + 1].is_interrupted,
+      follows_loss: back > 0 and may_lose_after(row, shown, inward),
     }
   })
 
@@ -97,7 +111,7 @@ pub fn least_queues(
     Sighting {
       queue: shown[row],
       is_doubtful: inward[row].is_doubtful or outward[row].is_doubtful,
-      follows_loss: on > 0 and outward[row].is_interrupted,
+      follows_loss: on > 0 and may_lose_before(row, shown, outward),
     }
   })
 
@@ -109,6 +123,7 @@ pub fn least_queues(
         is_earlier_basis(backward, basis, back) == is_basis(
           first_empty - basis,
           first_empty - back,
+          shown,
           inward,
           outward,
           first_empty,
@@ -120,8 +135,15 @@ pub fn least_queues(
 
   prove every on in 0..forward.size {
     every basis in 0..forward.size {
-      is_earlier_basis(forward, basis, on)
-        == is_basis(last_empty + basis, last_empty + on, inward, outward, first_empty, last_empty)
+      is_earlier_basis(forward, basis, on) == is_basis(
+        last_empty + basis,
+        last_empty + on,
+        shown,
+        inward,
+        outward,
+        first_empty,
+        last_empty,
+      )
     }
   }
 
