@@ -288,6 +288,15 @@ test "nor are those of a fall or a restart that looks like a misreading" {
   expect verdicts(rows, 1).last() == :unclear
 }
 
+test "the trucks that a restart is credited with aren't taken for a queue" {
+  // Nobody waits. The gate's first reading is wrong, or its counter is swapped for a used one, or
+  // it comes back from a dropout a little behind.
+  gate =
+    each([99_999, 1010, 1020, 1030, 1040], [1000, 1010, 400, 410, 420], [1000, 0, 0, 990, 1000])
+  rows = List.filled_by(gate.size, row => "{gate[row]},{10 * row},{10 * row},{row == 0}")
+  expect verdicts(rows, 1).last() == :unclear
+}
+
 test "after a restart, a queue is named once it has grown from its shortest" {
   // The curves show 30, 30, 10, 20 and 20 at the booth, of which 10 were lost in the restart.
   rows: List<Text> = [
