@@ -243,6 +243,25 @@ test "a counter that restarts or falls back doesn't get a checkpoint blamed" (
   expect_no_false_blame(verdicts_with(truth, marks, setback.counter, values), truth)
 }
 
+// A counter shows any value at all in one row, and either recovers or counts on from that value.
+data Jolt { counter: Checkpoint, row: u8, value: u32, recovers: Bool }
+
+test "no fault that makes one counter fall gets a checkpoint blamed" (
+  day: OpenDay,
+  is_closed: Bool,
+  origin: Origin,
+  jolt: Jolt,
+) {
+  (truth, marks) = readings_of(day, is_closed, origin)
+  var values = truth.map(at => at.at(jolt.counter))
+  row = jolt.row % truth.size
+  error = jolt.value - values[row]
+  end = if jolt.recovers { row + 1 } else { values.size }
+  for wrong in row..end { values[wrong] += error }
+  if values.is_sorted() { return }  // Nothing shows, so this is just drift.
+  expect_no_false_blame(verdicts_with(truth, marks, jolt.counter, values), truth)
+}
+
 // A counter reads 0 for a while, which may be to the end of the log, and then counts on from there.
 data Outage { counter: Checkpoint, first: u8, length: u8, lost: Trucks }
 
