@@ -57,6 +57,8 @@ Findings:
   one before it before the first. Only what the queue has grown from its shortest good reading since
   the fault is then set against the places and the allowance. The rest may be a counter's error.
 - A counter that restarts at 0 may be down, and losing trucks, until it next reads more than 0.
+- What a counter first reads after a restart is counted as trucks, but may not be. Outside the empty
+  times, where they lengthen a queue, they may be a counter's error until a shorter one is seen.
 - A misreading may really have been a fall or a restart. Outside the empty times it's allowed for as
   one, unless the queue just beyond it is less than half of what the reading fell by.
 - A bottleneck's period is split where its curve strays from a straight line by more than 3 trucks

@@ -316,6 +316,13 @@ test "the trucks that a restart is credited with aren't taken for a queue" {
   expect verdicts(rows, 1).last() == :unclear
 }
 
+test "those trucks are only taken off a queue until it's been seen to be shorter" {
+  // The gate restarts and reads 5. The booth's queue is then 5 or 0, and later 6.
+  (booth, expected) = each((900, Verdict.unclear), (905, Verdict.held_by(:booth)))
+  rows: List<Text> = ["900,900,900,yes", "5,{booth},900,", "11,905,905,", "11,905,905,"]
+  expect verdicts(rows, 1)[2] == expected
+}
+
 test "after a restart, a queue is named once it has grown from its shortest" {
   // The curves show 30, 30, 10, 20 and 20 at the booth, of which 10 were lost in the restart.
   rows: List<Text> = [

@@ -12,6 +12,9 @@ pub data Mended {
   // The counter fell or was down, so trucks may have passed uncounted since the reading before.
   is_interrupted: Bool = false,
 
+  // The trucks so far that were only counted on the assumption that it had started again from 0.
+  assumed: Int = 0,
+
   // How far the readings fell, if this one is a misreading. The counter may have really fallen
   // instead, and would then be short by at least this many from here on.
   fall: Int? = none,
@@ -74,9 +77,11 @@ pub fn mend(log: Log, checkpoint: Checkpoint) -> List<Mended> {
     // The reading before may have been right after all, if this one is out of line with it.
     is_doubtful = fault == :misread
       or (values.get(next) is some(after) and is_misread(values[row - 1], value, after))
-    count = mended[row - 1].count + trucks_between(before, value)
+    trucks = trucks_between(before, value)
+    count = mended[row - 1].count + trucks
     is_interrupted = value < before or is_down
-    mended.push(Mended { count, fault, is_doubtful, is_interrupted, fall })
+    assumed = mended[row - 1].assumed + if is_interrupted { trucks } else { 0 }
+    mended.push(Mended { count, fault, is_doubtful, is_interrupted, assumed, fall })
     is_down = value == 0 and (is_down or values[row - 1] > 0)
     before = value
   }

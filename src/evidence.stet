@@ -29,9 +29,8 @@ fn may_lose_before(row: Int, shown: [Int], outward: [Mended]) -> Bool {
   outward[row].is_interrupted or could_hide_a_fall(shown[row], outward[row - 1])
 }
 
-// `basis` is a good reading between `row` and its nearest empty time, and no fault that would add
-// to the queue lies between them. So the queue at `row` is wrong by no more than all of that at
-// `basis`.
+// `basis` is a good reading between `row` and its nearest empty time, and no trucks that would add
+// to the queue can have been lost between them.
 spec fn is_basis(
   basis: Int,
   row: Int,
@@ -50,6 +49,20 @@ spec fn is_basis(
       last_empty <= basis <= row < shown.size
         and every at in basis + 1..=row { not may_lose_before(at, shown, outward) }
     }
+}
+
+// The queue at `row` is wrong by no more than all of that at its basis, and the trucks that were
+// assumed between the two.
+spec fn growth(basis: Int, row: Int, shown: [Int], inward: [Mended], outward: [Mended]) -> Int {
+  rows = min(shown.size, min(inward.size, outward.size))
+  if not (0 <= basis < rows and 0 <= row < rows) { return 0 }
+  assumed = if row < basis {
+    outward[basis].assumed - outward[row].assumed
+  } else {
+    inward[row].assumed - inward[basis].assumed
+  }
+
+  shown[row] - max(shown[basis], 0) - assumed
 }
 
 // `shown` is each row's queue, less any measured drift. `inward` counts the trucks that come to the
@@ -74,7 +87,7 @@ pub fn least_queues(
     if is_trusted(inward, outward, row) and not (first_empty <= row <= last_empty) {
       any basis in 0..shown.size {
         is_basis(basis, row, shown, inward, outward, first_empty, last_empty)
-          and result[row] == shown[row] - max(shown[basis], 0)
+          and result[row] == growth(basis, row, shown, inward, outward)
       }
     }
   }
@@ -84,7 +97,7 @@ pub fn least_queues(
       if is_trusted(inward, outward, row)
           and not (first_empty <= row <= last_empty)
           and is_basis(basis, row, shown, inward, outward, first_empty, last_empty) {
-        result[row] >= shown[row] - max(shown[basis], 0)
+        result[row] >= growth(basis, row, shown, inward, outward)
       }
     }
   }
@@ -103,6 +116,7 @@ pub fn least_queues(
       queue: shown[row],
       is_doubtful: inward[row].is_doubtful or outward[row].is_doubtful,
       follows_loss: back > 0 and may_lose_after(row, shown, inward),
+      assumed: outward[first_empty].assumed - outward[row].assumed,
     }
   })
 
@@ -112,6 +126,7 @@ pub fn least_queues(
       queue: shown[row],
       is_doubtful: inward[row].is_doubtful or outward[row].is_doubtful,
       follows_loss: on > 0 and may_lose_before(row, shown, outward),
+      assumed: inward[row].assumed - inward[last_empty].assumed,
     }
   })
 
@@ -163,13 +178,15 @@ pub fn least_queues(
 // The queue that one row shows.
 data Sighting {
   queue: Int,
-  is_doubtful: Bool,   // A doubtful count is no evidence of a queue on either side of it.
+  is_doubtful: Bool,  // A doubtful count is no evidence of a queue on either side of it.
   follows_loss: Bool,  // Lost trucks may have been added to the queue since the sighting before.
+  assumed: Int,  // The trucks that restarts have added to it since the empty time, perhaps wrongly.
 }
 
 // Goes away from an empty time, on a side where there's no other one to measure errors against. If
 // that time's own count is doubtful, or trucks are lost, the error is in every queue from then on.
-// But no queue is below 0, so the error is at most the shortest one that's been seen since.
+// But no queue is below 0, so the error is at most any one that's been seen since, plus the trucks
+// that were assumed after that.
 fn surely_there(sightings: [Sighting]) -> List<Int> {
   claim result.size == sightings.size
     and every at, least in result { is_discounted(least, sightings, at) }
@@ -183,6 +200,10 @@ fn surely_there(sightings: [Sighting]) -> List<Int> {
     }
 
     if sighting.follows_loss { most_error = none }
+    if most_error is some(error) {
+      most_error = error + sighting.assumed - sightings[at - 1].assumed
+    }
+
     if sighting.is_doubtful {
       least.push(0)
       continue

@@ -7,13 +7,18 @@ spec fn is_earlier_basis(sightings: [Sighting], basis: Int, at: Int) -> Bool {
     and every later in basis + 1..=at { not sightings[later].follows_loss }
 }
 
-// `error` is the shortest queue at any basis of this sighting.
+spec fn error_from(sightings: [Sighting], basis: Int, at: Int) -> Int {
+  if not (0 <= basis <= at < sightings.size) { return 0 }
+  max(sightings[basis].queue, 0) + sightings[at].assumed - sightings[basis].assumed
+}
+
+// `error` is the tightest bound that any basis of this sighting gives.
 spec fn is_most_error(error: Int, sightings: [Sighting], at: Int) -> Bool {
   (any basis in 0..sightings.size {
-    is_earlier_basis(sightings, basis, at) and error == max(sightings[basis].queue, 0)
+    is_earlier_basis(sightings, basis, at) and error == error_from(sightings, basis, at)
   })
     and every basis in 0..sightings.size {
-      if is_earlier_basis(sightings, basis, at) { error <= max(sightings[basis].queue, 0) }
+      if is_earlier_basis(sightings, basis, at) { error <= error_from(sightings, basis, at) }
     }
 }
 
