@@ -47,3 +47,14 @@ test "a steady rate that's read at uneven times doesn't split a period" {
   jam = curves_of(["0,0,0,yes", "999,0,0,", "999,10,10,", "999,110,110,"], [60, 60, 600])
   expect changes(jam, bottleneck.periods(jam, Queues { booth: 1, bay: 1 })).is_empty()
 }
+
+test "a queue that lasts three weeks is split at every opening and closing" {
+  // The booth is shut for 12 hours, and then passes 60 trucks an hour for 12.
+  rows = List.filled_by(43, half_day => {
+    passed = 720 * (half_day / 2)
+    "20000,{passed},{passed},"
+  })
+
+  jam = curves_of(["0,0,0,yes"] + rows, List.filled(43, 43_200))
+  expect changes(jam, bottleneck.periods(jam, Queues { booth: 1, bay: 1 })).size == 41
+}
