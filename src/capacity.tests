@@ -58,3 +58,28 @@ test "a queue that lasts three weeks is split at every opening and closing" {
   jam = curves_of(["0,0,0,yes"] + rows, List.filled(43, 43_200))
   expect changes(jam, bottleneck.periods(jam, Queues { booth: 1, bay: 1 })).size == 41
 }
+
+// The trucks that pass at each reading of a cycle, which is repeated.
+data Routine { first: u8, rest: List<u8>, repeats: u8 }
+
+test "no period is left whose curve strays from a straight line" (routine: Routine) {
+  cycle = [routine.first] + routine.rest.first_items(5)
+  var passed: List<Int> = [0]
+  for _ in 0..=routine.repeats % 40 {
+    for trucks in cycle { passed.push(passed[passed.size - 1] + 10 * Int(trucks)) }
+  }
+
+  jam = curves_of(["0,0,0,yes"] + passed.map(count => "9999999,{count},{count},"))
+  places = Queues { booth: 1, bay: 1 }
+  periods = bottleneck.periods(jam, places, changes(jam, bottleneck.periods(jam, places)))
+  for period in periods {
+    if period.verdict != :held_by(:booth) { continue }
+    counts = passed[period.from - 1..period.to]
+    (steps, trucks) = (counts.size - 1, counts[counts.size - 1] - counts[0])
+    for step, count in counts {
+      // This is the distance from the line, multiplied by `steps` to keep it whole.
+      strays = ((count - counts[0]) * steps - trucks * step).abs()
+      expect strays * strays <= max(trucks, 9) * steps * steps
+    }
+  }
+}
