@@ -307,6 +307,14 @@ test "nor are those of a fall or a restart that looks like a misreading" {
   expect verdicts(rows, 1).last() == :unclear
 }
 
+test "a misreading is taken for a fall if the queue beyond it is at least half as long" {
+  // The bay's reading falls by 20, and its queue is then 10 or 9.
+  (bay, expected) = each((110, Verdict.unclear), (111, Verdict.held_by(:bay)))
+  after = "120,120,{bay},"
+  rows: List<Text> = ["100,100,100,yes", "110,110,100,", "115,115,80,", after, after]
+  expect verdicts(rows, 1).last() == expected
+}
+
 test "the trucks that a restart is credited with aren't taken for a queue" {
   // Nobody waits. The gate's first reading is wrong, or its counter is swapped for a used one, or
   // it comes back from a dropout a little behind.

@@ -49,6 +49,9 @@ pub table Stop | before: Checkpoint | checkpoint: Checkpoint | short_title: Str 
 pub data Queues { booth: Int, bay: Int }
 
 pub fn Queues.at(self, stop: Stop) -> Int {
+  // The claims about who is named read the places and the least queues through this.
+  claim result == [@booth, @bay][Int(stop)]
+
   match stop {
     :booth => @booth
     :bay => @bay

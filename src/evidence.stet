@@ -13,20 +13,10 @@ spec fn is_trusted(inward: [Mended], outward: [Mended], row: Int) -> Bool {
     and not outward[row].is_doubtful
 }
 
-// If a misreading was really a fall, the trucks that it lost are in the queue just beyond it. So a
-// much shorter queue rules that out. Asking for only half of them leaves room for drift.
-fn could_hide_a_fall(queue: Int, beside: Mended) -> Bool {
-  beside.fall is some(fall) and 2 * queue >= fall
-}
-
-// Counting back from an empty time, it's trucks that weren't counted in that look like a queue.
-fn may_lose_after(row: Int, shown: [Int], inward: [Mended]) -> Bool {
-  inward[row + 1].is_interrupted or could_hide_a_fall(shown[row], inward[row + 1])
-}
-
-// Counting on from one, it's those that weren't counted out.
-fn may_lose_before(row: Int, shown: [Int], outward: [Mended]) -> Bool {
-  outward[row].is_interrupted or could_hide_a_fall(shown[row], outward[row - 1])
+// The counter didn't fall at `step`, and `queue` is too short for a misreading `beside` it to have
+// been a fall.
+spec fn kept_count(step: Mended, beside: Mended, queue: Int) -> Bool {
+  not step.is_interrupted and if beside.fall is some(fall) { 2 * queue < fall } else { true }
 }
 
 // `basis` is a good reading between `row` and its nearest empty time, and no trucks that would add
@@ -44,10 +34,10 @@ spec fn is_basis(
     and shown.size == inward.size == outward.size
     and if row < first_empty {
       0 <= row <= basis <= first_empty
-        and every at in row..basis { not may_lose_after(at, shown, inward) }
+        and every at in row..basis { kept_count(inward[at + 1], inward[at + 1], shown[at]) }
     } else {
-      last_empty <= basis <= row < shown.size
-        and every at in basis + 1..=row { not may_lose_before(at, shown, outward) }
+      0 <= last_empty <= basis <= row < shown.size
+        and every at in basis + 1..=row { kept_count(outward[at], outward[at - 1], shown[at]) }
     }
 }
 
@@ -162,6 +152,21 @@ pub fn least_queues(
     }
   }
 
+  // These put what's known of the sightings in terms of rows, which keeps the proof quick.
+  prove every row in 0..first_empty {
+    every basis in row..=first_empty {
+      growth(basis, row, shown, inward, outward)
+        == shown[row] - error_from(backward, first_empty - basis, first_empty - row)
+    }
+  }
+
+  prove every row in last_empty..shown.size {
+    every basis in last_empty..=row {
+      growth(basis, row, shown, inward, outward)
+        == shown[row] - error_from(forward, basis - last_empty, row - last_empty)
+    }
+  }
+
   List.filled_by(shown.size, row => {
     if row < first_empty {
       before[first_empty - row]
@@ -173,6 +178,22 @@ pub fn least_queues(
       shown[row]
     }
   })
+}
+
+// If a misreading was really a fall, the trucks that it lost are in the queue just beyond it. So a
+// much shorter queue rules that out. Asking for only half of them leaves room for drift.
+fn could_hide_a_fall(queue: Int, beside: Mended) -> Bool {
+  beside.fall is some(fall) and 2 * queue >= fall
+}
+
+// Counting back from an empty time, it's trucks that weren't counted in that look like a queue.
+fn may_lose_after(row: Int, shown: [Int], inward: [Mended]) -> Bool {
+  inward[row + 1].is_interrupted or could_hide_a_fall(shown[row], inward[row + 1])
+}
+
+// Counting on from one, it's those that weren't counted out.
+fn may_lose_before(row: Int, shown: [Int], outward: [Mended]) -> Bool {
+  outward[row].is_interrupted or could_hide_a_fall(shown[row], outward[row - 1])
 }
 
 // The queue that one row shows.

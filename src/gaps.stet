@@ -91,7 +91,7 @@ pub fn longest_wait(curves: Curves) -> Wait? {
   }
 
   // No truck in the log waited more than a hundredth of a second longer.
-  claim every truck in 1..=curves.last().counts.gate {
+  claim every truck in 1..=curves.points[curves.points.size - 1].counts.gate {
     milliseconds_in_yard(curves, truck) <= length_of(result, curves) + 10
   }
 
