@@ -1,9 +1,23 @@
 # Notes
 
 ## Open questions
-- Outside the empty times, should a long queue still be named after a restart? The trucks that the
-  restart lost can't be measured there, and could be the whole queue. Rule 6 was put first, so a
-  real queue is unclear until it grows, or until the yard is next marked empty.
+- Should the booth be named while the bay's counter shows that its trucks have left? If the booth's
+  counter sticks, as in `10,10,10`, `20,10,20`, `30,10,30`, the bay is held back and the booth is
+  named at 0/h, against rule 6. That's so outside the empty times, and between them if the counter
+  catches up. It's left as one of the limits that the owner set out. The alternative is to call the
+  booth's queue unclear while the bay is ahead, which would also hide some real ones.
+- Should two counters that restart still outvote the third? If the booth loses 20 trucks in a
+  restart, and the gate later loses 20 before the next empty time, the booth is named in between
+  with nobody waiting. The middle counter wins, as the owner ruled. The alternative is to distrust
+  the total of any counter that fell, when judging queues.
+- Outside the empty times, should a long queue still be named after a restart, or a misreading that
+  may have been one? The trucks that were lost can't be measured there, and could be the whole
+  queue. Rule 6 was put first, so a real queue is unclear until it grows, or until the yard is next
+  marked empty.
+- Should an "at least" wait be rounded down? It's rounded like any other, so it can overstate by
+  30 s. The owner's own example has "at least 6 h 10 min" for 6 h 9 min 36 s, so that was kept.
+- Should the largest queue and the longest wait be marked when they fall in an unclear period? They
+  follow the corrected counts, so a wrong first reading can make a "largest queue" of 1,000 trucks.
 
 ## Rules that must always hold
 1. Corrected counts are whole numbers that never fall.
@@ -65,7 +79,8 @@ Findings:
   and more than the square root of the trucks that it passed. Each part gets its own rate.
 
 Input and output:
-- Columns are found by name, in any order or case, and others are ignored. A blank count is refused.
+- Columns are found by name, in any order or case, and others are ignored, though no two may share a
+  name. A blank count is refused.
 - `empty` also takes y, true and 1, and no, n, false and 0.
 - Times with offsets are shown in the first row's offset. Fractions of a second are dropped.
 - `--out` may not be the input file. With `-`, it may not be a file that holds the very same bytes.

@@ -50,9 +50,13 @@ or a misreading there, until it grows.
   still get a checkpoint blamed.
 - Between the empty times, errors that cancel out can't be seen, and can make a queue of a few
   trucks. That includes drift that two counters share, since they outvote the third.
-- A wrong reading that lies between its neighbors can't be seen, and one in the first or last row
-  can't be recognized. A counter that restarts and is back up to its old count by its next reading
-  looks misread. What these add or lose is treated as drift.
+- The false queue can be long if the errors are large: a counter that sticks and then catches up,
+  or faults that lose trucks at two counters.
+- A wrong reading is only noticed if it makes its counter fall. One that lies between its neighbors,
+  or is too low in the first row or too high in the last, is treated as drift. So is a jump upward.
+- A fall doesn't always show which fault it was. A small one, or a restart that soon catches up, is
+  mended as a misreading, and a first reading that's far too high as a restart. The verdicts allow
+  for that, but the curves, the largest queue and the longest wait can be wrong.
 
 ## What's proved
 
@@ -94,8 +98,9 @@ What's put down to a counter's error, in a log where no counter ever falls:
   for one of them than twice the three counters' errors together.
 
 In a log with misreadings or restarts, two steps are proved on their own: the one that allows for
-drift, and the one that then takes off what a doubtful reading or lost trucks could account for, as
-NOTES.md says. Finding those faults, and joining the steps, is only tested.
+drift, and the one that then takes off what a doubtful reading, lost trucks or a restart's first
+reading could account for, as NOTES.md says. Finding and measuring those faults, and joining the
+steps, is only tested.
 
 ## What's only tested
 
@@ -103,16 +108,18 @@ NOTES.md says. Finding those faults, and joining the steps, is only tested.
   rules of the counts are read back from the printed CSV of generated logs, and the report has to
   list the same corrections.
 - That bad counters are mended as NOTES.md says, and that each correction has the right reason.
-- That one misreading, dropout to 0, restart or fall gets no checkpoint blamed, inside the empty
-  times or outside. The generated yards have no drift besides, and a fault that can be recognized.
-  That a real queue is still named after such a fault has only examples.
+- That one misreading, dropout to 0, outage, restart or fall gets no checkpoint blamed, inside the
+  empty times or outside. The generated yards have no drift besides, and a fault that makes its
+  counter fall. A wild reading or a dropout has to leave the verdicts away from it as they were.
+  That a real queue is still named after the other faults has only examples.
 - That it's the right checkpoint that's named for a long queue, when all three counters drift.
 - That outside the empty times, a yard with no queue gets nobody blamed if one counter is off by one
   in 21 or less.
 - That good counters get the verdicts that the true queues call for, including which periods are
   unclear and which have no bottleneck.
-- The capacities.
+- The capacities, and that no period is left with a clear change of rate in it.
+- That `--out` never replaces the readings.
 - The drawing. The SVG of generated and extreme logs has to be well formed, by the tests' own strict
   reader, with numbers for all its coordinates. Examples check the curves against the axes, and the
   labels, bars and marks.
-- A year of readings at one a minute, which takes about a second and 200 MB.
+- A year of readings at one a minute, which takes about a second and 250 MB.
