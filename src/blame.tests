@@ -384,3 +384,12 @@ test "a long, real queue is still named at good readings, between two empty time
   ]
   expect verdicts(rows, 1)[3] == :held_by(:booth)
 }
+
+test "the booth isn't blamed for trucks that the bay has counted out" {
+  // Nobody waits. The booth's counter sticks, and then catches up or counts on from where it was.
+  stuck: List<Text> = ["0,0,0,yes", "10,10,10,", "20,10,20,", "30,10,30,"]
+  expect verdicts(stuck + ["40,10,40,", "50,50,50,yes"], 1)
+    == [:flowing, :flowing, :unclear, :unclear, :flowing]
+  expect verdicts(stuck + ["45,25,45,", "65,45,65,"], 1)
+    == [:flowing, :flowing, :unclear, :unclear, :unclear]
+}
