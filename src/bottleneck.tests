@@ -175,3 +175,28 @@ test "with good counters, each verdict is the one that the true queues call for"
     }
   }
 }
+
+// Whatever all three counters count between two readings, in a log where none of them falls.
+test "the booth is only named for trucks beyond those that the bay is listed as held back by" (
+  counted: List<Step>,
+) {
+  var now = checkpoints.zero, rows: List<Text> = ["0,0,0,yes", "0,0,0,"]
+  for step in counted {
+    now.gate += step.gate
+    now.booth += step.booth
+    now.bay += step.bay
+    rows.push(logs.row_of(now, step.clears))
+  }
+
+  yard = curves_of(rows)
+  for period in periods(yard, one_each) {
+    if period.verdict != :held_by(:booth) { continue }
+    for row in period.from..=period.to {
+      held_back = -yard.points[..=row]
+        .flat_map(point => point.corrections)
+        .filter(each => each.checkpoint is :bay and each.reason is :held_back | :released)
+        .sum(each => each.trucks)
+      expect yard.points[row].counts.queue(:booth) - held_back > 1
+    }
+  }
+}
