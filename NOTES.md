@@ -1,11 +1,6 @@
 # Notes
 
 ## Open questions
-- Should the booth be named while the bay's counter shows that its trucks have left? If the booth's
-  counter sticks, as in `10,10,10`, `20,10,20`, `30,10,30`, the bay is held back and the booth is
-  named at 0/h, against rule 6. That's so outside the empty times, and between them if the counter
-  catches up. It's left as one of the limits that the owner set out. The alternative is to call the
-  booth's queue unclear while the bay is ahead, which would also hide some real ones.
 - Should two counters that restart still outvote the third? If the booth loses 20 trucks in a
   restart, and the gate later loses 20 before the next empty time, the booth is named in between
   with nobody waiting. The middle counter wins, as the owner ruled. The alternative is to distrust
@@ -29,6 +24,7 @@
 7. Where both checkpoints could be named, the one with fewer trucks waiting never is.
 8. Outside the empty times, no checkpoint is named for a queue within the allowance for drift.
 9. No queue is larger than the one labeled largest, and no wait longer than the one labeled longest.
+10. The booth is never named on the strength of trucks that the bay's count was held back by.
 
 ## Other rules
 Corrections:
@@ -65,6 +61,9 @@ Findings:
 - A queue may be a counter's error if the measured drift could account for its waiting trucks, if
   they're within the allowance, or if they rest on a misreading. A period with only such queues is
   "unclear". Where either of two readings could be the wrong one, both count as misreadings here.
+- Where the bay's count is held back, all the trucks that it stands held back by are taken off those
+  waiting for the booth. Unless more than any allowance are left, the queue may be a counter's
+  error. This is a test of its own, and isn't added to the measured errors.
 - Outside the empty times, a fault can be carried into every queue beyond it, going away from the
   nearest empty time. That's so of a misreading at that time, and of a restart or a fall whose lost
   trucks would lengthen the queue: at the stop's own counter after the last empty time, or at the

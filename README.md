@@ -50,8 +50,9 @@ or a misreading there, until it grows.
   still get a checkpoint blamed.
 - Between the empty times, errors that cancel out can't be seen, and can make a queue of a few
   trucks. That includes drift that two counters share, since they outvote the third.
-- The false queue can be long if the errors are large: a counter that sticks and then catches up,
-  or faults that lose trucks at two counters.
+- A stuck bay counter looks like a stopped bay.
+- A stuck booth counter can put the bay's real queue down to the booth.
+- A false queue can be long if faults lose trucks at two counters.
 - A wrong reading is only noticed if it makes its counter fall. One that lies between its neighbors,
   or is too low in the first row or too high in the last, is treated as drift. So is a jump upward.
 - A fall doesn't always show which fault it was. A small one, or a restart that soon catches up, is

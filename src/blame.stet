@@ -124,7 +124,8 @@ proof fn is_near_the_truth(
   require curves.allows_for_drift(point, readings[stretch.from].counts, readings[stretch.to].counts)
   claim every stop: Stop {
     real = truth.at(stop.before) - truth.at(stop.checkpoint)
-    shown = point.counts.at(stop.before) - point.counts.at(stop.checkpoint)
+    held_back = if stop is :booth { point.bay_held_back } else { 0 }
+    shown = point.counts.at(stop.before) - point.counts.at(stop.checkpoint) - held_back
     least = point.least_queues.at(stop)
     least <= real + middle_error(readings, stretch)
       and min(least, shown) >= real - 2 * total_error(readings, stretch)

@@ -40,6 +40,15 @@ pub fn periods(curves: Curves, places: Queues, cuts: Set<Int> = Set()) -> List<P
     }
   }
 
+  // The booth is never named on the strength of trucks that the bay's count was held back by.
+  claim every period in result {
+    every point in curves.points[period.from..=period.to] {
+      if period.verdict == :held_by(:booth) {
+        point.counts.gate - point.counts.booth - point.bay_held_back > places.booth
+      }
+    }
+  }
+
   // A checkpoint that could be named is only passed over for one with at least as many waiting.
   claim every period in result {
     every row in period.from..period.to {
@@ -96,8 +105,9 @@ spec fn is_outside(points: [Point], row: Int, mark: Int) -> Bool {
 
 spec fn is_sure(points: [Point], row: Int, stop: Stop, places: Queues) -> Bool {
   if not (0 <= row < points.size) { return false }
+  held_back = if stop is :booth { points[row].bay_held_back } else { 0 }
   trucks = min(
-    beyond_places(points[row], stop, places),
+    beyond_places(points[row], stop, places) - held_back,
     points[row].least_queues.at(stop) - places.at(stop),
   )
   trucks > 0 and every mark in 0..points.size {
@@ -187,7 +197,10 @@ fn surely_waits(curves: Curves, row: Int, stop: Stop, places: Queues) -> Bool {
 
   point = curves.points[row]
   allowance = drift_allowance(curves, row)
-  waiting(point, stop, places) > allowance
+
+  // Trucks that the bay has counted out have left, though the booth's counter may have missed them.
+  gone = if stop is :booth { point.bay_held_back } else { 0 }
+  waiting(point, stop, places) - gone > allowance
     and point.least_queues.at(stop) - places.at(stop) > allowance
 }
 

@@ -200,3 +200,17 @@ test "the booth is only named for trucks beyond those that the bay is listed as 
     }
   }
 }
+
+test "the trucks that the bay is held back by come off the booth's queue before the allowance" {
+  // The booth has 9 waiting, 5 may be drift, and the bay is held back by 4 or 3.
+  (bay, expected) = each((94, Verdict.unclear), (93, Verdict.held_by(:booth)))
+  expect verdicts(["0,0,0,yes", "100,90,{bay},", "100,90,{bay},"])[1] == (1, 2, expected)
+}
+
+test "those trucks aren't added to the measured drift" {
+  // The gate adds 5 trucks. The booth has 6 waiting as read, and 5 once that drift is spread. The
+  // bay is held back by 4 or 5.
+  (bay, expected) = each((17, Verdict.held_by(:booth)), (18, Verdict.unclear))
+  busy = "20,13,{bay},"
+  expect verdicts(["0,0,0,yes", busy, busy, "105,100,100,yes"])[1] == (1, 2, expected)
+}

@@ -28,6 +28,7 @@ pub data Point {
   reading: Reading,
   counts: Counts,
   least_queues: Queues,  // The trucks that were surely at each stop, given the known faults.
+  bay_held_back: Int,    // The trucks that the bay's count stands held back by.
   corrections: List<Correction>,
 }
 
@@ -60,6 +61,8 @@ pub type Curves {
   }
   // Every correction is listed.
   claim every row in 0..@points.size { is_accounted_for(@points, row) }
+  // The bay stands held back by all that it's listed as held back by, and not yet released from.
+  claim every row in 0..@points.size { is_held_as_listed(@points, row) }
 
 pub fn Curves.first(self) -> read Point { @points[0] }
 pub fn Curves.last(self) -> read Point { @points[@points.size - 1] }
@@ -90,6 +93,20 @@ spec fn listed(corrections: [Correction], checkpoint: Checkpoint) -> Int {
   })
 }
 
+spec fn is_held_as_listed(points: [Point], row: Int) -> Bool {
+  0 <= row < points.size
+    and points[row].bay_held_back >= 0
+    and points[row].bay_held_back + listed_holds(points[row].corrections)
+      == if row == 0 { 0 } else { points[row - 1].bay_held_back }
+}
+
+spec fn listed_holds(corrections: [Correction]) -> Int {
+  corrections.sum(correction => {
+    is_hold = correction.checkpoint is :bay and correction.reason is :held_back | :released
+    if is_hold { correction.trucks } else { 0 }
+  })
+}
+
 // There's no misreading or restart to be seen, though the counters may miss or add trucks.
 pub spec fn only_drift(readings: [Reading]) -> Bool {
   every checkpoint: Checkpoint { counter.never_falls(readings, checkpoint) }
@@ -104,12 +121,15 @@ pub spec fn is_between(readings: [Reading], from: Int, row: Int, to: Int) -> Boo
 }
 
 // The curves show at least the least queues, unless holding the booth back shortens the bay's.
+// The booth's is still there without the trucks that the bay is held back by, unless the bay's
+// least queue is below 0.
 pub spec fn allows_for_drift(point: Point, from: Counts, to: Counts) -> Bool {
   (counts, least) = (point.counts, point.least_queues)
   least.booth == drift.queue_less_drift(from, point.reading.counts, to, :booth)
     and least.bay == drift.queue_less_drift(from, point.reading.counts, to, :bay)
     and counts.gate - counts.booth >= least.booth
     and counts.booth - counts.bay >= least.bay + min(least.booth, 0)
+    and counts.gate - counts.booth - point.bay_held_back >= least.booth + min(least.bay, 0)
 }
 
 // No counter falls, and counting from any empty time, none is ahead of the one before it. So they
@@ -250,9 +270,11 @@ fn points_of(
     point.reading == readings[row]
       and point.counts == in_order(leveled[row].counts)
       and point.least_queues == least_queues[row]
+      and point.bay_held_back == leveled[row].counts.bay - point.counts.bay
   }
 
   claim every row in 0..result.size { is_accounted_for(result, row) }
+  claim every row in 0..result.size { is_held_as_listed(result, row) }
   claim if needs_only_a_shift(readings, gate, booth, bay, leveled) {
     every row in 0..result.size { is_left_alone(result, row) }
   }
@@ -263,6 +285,8 @@ fn points_of(
   for row, reading in readings {
     // Each row's corrections explain its step from the row before, so none goes unlisted.
     invariant every done in 0..row { is_accounted_for(points, done) }
+    invariant every done in 0..row { is_held_as_listed(points, done) }
+    invariant before.leveled == if row == 0 { zero } else { leveled[row - 1].counts }
     invariant before.read == if row == 0 { zero } else { points[row - 1].reading.counts }
     invariant before.ordered == if row == 0 { zero } else { points[row - 1].counts }
     invariant if is_good {
@@ -277,6 +301,7 @@ fn points_of(
         points[done].reading == readings[done]
           and points[done].counts == in_order(leveled[done].counts)
           and points[done].least_queues == least_queues[done]
+          and points[done].bay_held_back == leveled[done].counts.bay - points[done].counts.bay
       }
 
     counts = in_order(leveled[row].counts)
@@ -293,7 +318,14 @@ fn points_of(
       + explain(before, now, :booth, booth[row].fault, row == 0)
       + explain(before, now, :bay, bay[row].fault, row == 0)
 
-    points.push(Point { reading, counts, least_queues: least_queues[row], corrections })
+    points.push(Point {
+      reading,
+      counts,
+      least_queues: least_queues[row],
+      bay_held_back: now.leveled.bay - counts.bay,
+      corrections,
+    })
+
     before = now
   }
 
@@ -324,6 +356,13 @@ fn explain(
           - (now.read.at(other) - before.read.at(other))
       }
   }
+
+  claim listed_holds(result)
+    == if checkpoint is :bay {
+      now.ordered.bay - now.leveled.bay - (before.ordered.bay - before.leveled.bay)
+    } else {
+      0
+    }
 
   claim if is_only_leveled(before) and is_only_leveled(now) {
     every correction in result {

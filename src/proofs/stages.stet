@@ -42,6 +42,7 @@ proof fn drift_carries_over(
     point.reading == readings[row]
       and samples[row].is_empty == readings[row].is_empty
       and point.counts == in_order(leveled[row].counts)
+      and point.bay_held_back == leveled[row].counts.bay - point.counts.bay
   }
 
   claim if every row, point in points {
