@@ -416,3 +416,11 @@ test "however the booth's counter keeps count, it isn't blamed for trucks that h
     if verdict == :held_by(:booth) { expect truth[row..=row + 1].all(at => at.gate - at.bay > 1) }
   }
 }
+
+test "two counters that restart don't outvote the good one" {
+  // Nobody waits. The bay's counter loses 20 trucks, and the booth's does at the closing reading.
+  rows: List<Text> = [
+    "1000,1000,1000,yes", "1030,1030,10,", "1045,1045,25,", "1090,1090,70,", "1120,10,100,yes",
+  ]
+  expect verdicts(rows, 1) == [:flowing, :unclear, :unclear, :flowing]
+}
