@@ -1,7 +1,7 @@
 // Compares the verdicts with the true queues, in generated yards whose counters go wrong.
 import ./bottleneck { Verdict }
 import ./checkpoints { Checkpoint, Counts, Queues, Stop }
-import ./logs { OpenDay, Trucks, curves_of, row_of, true_counts }
+import ./logs { OpenDay, Step, Trucks, curves_of, row_of, true_counts }
 
 // Returns the verdict on the time from each reading to the next.
 fn verdicts(rows: [Text], places: Int) -> List<Verdict> {
@@ -423,4 +423,57 @@ test "two counters that restart don't outvote the good one" {
     "1000,1000,1000,yes", "1030,1030,10,", "1045,1045,25,", "1090,1090,70,", "1120,10,100,yes",
   ]
   expect verdicts(rows, 1) == [:flowing, :unclear, :unclear, :flowing]
+}
+
+// A counter starts again from 0 just before a row, and loses up to this many of the trucks since
+// the row before.
+data Restart { counter: Checkpoint, row: u8, lost: Trucks }
+
+// Returns the rows of a yard that's only marked empty at its start and end, or none if either
+// restart isn't listed as a restart or a fall.
+fn rows_with(truth: [Counts], origin: Origin, restarts: [Restart; 2]) -> List<Text>? {
+  row_for = restarts.map(restart => 1 + restart.row % (truth.size - 1))
+  var shown = [origin.count; 3], rows: List<Text> = []
+  for row, counts in truth {
+    for index, at in Checkpoint.all {
+      passed = counts.at(at) - truth[max(row - 1, 0)].at(at)
+      shown[index] += passed
+      for which, restart in restarts {
+        if restart.counter == at and row_for[which] == row {
+          shown[index] = max(passed - restart.lost, 0)
+        }
+      }
+    }
+
+    rows.push("{shown[0]},{shown[1]},{shown[2]},{row == 0 or row == truth.size - 1}")
+  }
+
+  points = curves_of(rows).points
+  for which, restart in restarts {
+    is_listed = points[row_for[which]].corrections.any(each => {
+      each.checkpoint == restart.counter and each.reason is :fault(:restarted | :fell_back)
+    })
+
+    if not is_listed { return none }
+  }
+
+  rows
+}
+
+test "two listed restarts between two empty times don't get a checkpoint blamed" (
+  steps: List<Step>,
+  origin: Origin,
+  restarts: [Restart; 2],
+) {
+  truth = true_counts(steps)
+  rows = rows_with(truth, origin, restarts) else return
+  expect_no_false_blame(verdicts(rows, 1), truth)
+}
+
+test "nor do they at any two rows of a busy yard where nobody waits" {
+  truth = [0, 12, 15, 27, 30, 42].map(trucks => Counts { gate: trucks, booth: trucks, bay: trucks })
+  first = Restart { counter: each(Checkpoint.all), row: u8(each(0..5)), lost: 8 }
+  second = Restart { counter: each(Checkpoint.all), row: u8(each(0..5)), lost: each(3, 8, 12) }
+  rows = rows_with(truth, :high, [first, second]) else return
+  expect_no_false_blame(verdicts(rows, 1), truth)
 }
