@@ -1,10 +1,6 @@
 # Notes
 
 ## Open questions
-- Should two counters that restart still outvote the third? If the booth loses 20 trucks in a
-  restart, and the gate later loses 20 before the next empty time, the booth is named in between
-  with nobody waiting. The middle counter wins, as the owner ruled. The alternative is to distrust
-  the total of any counter that fell, when judging queues.
 - Outside the empty times, should a long queue still be named after a restart, or a misreading that
   may have been one? The trucks that were lost can't be measured there, and could be the whole
   queue. Rule 6 was put first, so a real queue is unclear until it grows, or until the yard is next
@@ -25,6 +21,8 @@
 8. Outside the empty times, no checkpoint is named for a queue within the allowance for drift.
 9. No queue is larger than the one labeled largest, and no wait longer than the one labeled longest.
 10. The booth is never named on the strength of trucks that the bay's count was held back by.
+11. Between two empty times, if the only errors are two restarts, each listed as a restart or a
+    fall, no checkpoint is named with nobody waiting.
 
 ## Other rules
 Corrections:
@@ -64,6 +62,11 @@ Findings:
 - Where the bay's count is held back, all the trucks that it stands held back by are taken off those
   waiting for the booth. Unless more than any allowance are left, the queue may be a counter's
   error. This is a test of its own, and isn't added to the measured errors.
+- Where two or more counters restarted or fell back between the same two empty times, each queue
+  there is also judged with the largest of the three totals as the true one. What the checkpoint's
+  own counter is short of it may be a counter's error. It's taken off the queue before any drift is
+  spread, and isn't added to the measured errors. A fall counts at the reading that shows it, so
+  one at an empty time belongs to the stretch that ends there. A misreading doesn't count.
 - Outside the empty times, a fault can be carried into every queue beyond it, going away from the
   nearest empty time. That's so of a misreading at that time, and of a restart or a fall whose lost
   trucks would lengthen the queue: at the stop's own counter after the last empty time, or at the

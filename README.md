@@ -52,7 +52,8 @@ or a misreading there, until it grows.
   trucks. That includes drift that two counters share, since they outvote the third.
 - A stuck bay counter looks like a stopped bay.
 - A stuck booth counter can put the bay's real queue down to the booth.
-- A false queue can be long if faults lose trucks at two counters.
+- A false queue can remain if all three counters lose trucks, or if one of two restarts isn't
+  recognized.
 - A wrong reading is only noticed if it makes its counter fall. One that lies between its neighbors,
   or is too low in the first row or too high in the last, is treated as drift. So is a jump upward.
 - A fall doesn't always show which fault it was. A small one, or a restart that soon catches up, is

@@ -475,5 +475,32 @@ test "nor do they at any two rows of a busy yard where nobody waits" {
   first = Restart { counter: each(Checkpoint.all), row: u8(each(0..5)), lost: 8 }
   second = Restart { counter: each(Checkpoint.all), row: u8(each(0..5)), lost: each(3, 8, 12) }
   rows = rows_with(truth, :high, [first, second]) else return
-  expect_no_false_blame(verdicts(rows, 1), truth)
+  expect verdicts(rows, 1).all(verdict => verdict is :unclear | :flowing)
+}
+
+test "after two falls, a queue is named once it's more than its counter is short of the most" {
+  // The bay restarts, and is 5 short of the gate. The booth restarts or falls back. The bay's queue
+  // is 7 or 6 as read.
+  (bay, expected) = each((13, Verdict.held_by(:bay)), (14, Verdict.unclear))
+  busy = "520,520,{bay},"
+  rows: List<Text> = ["500,500,500,yes", busy, busy, "555,555,50,", "560,{each(0, 500)},55,yes"]
+  expect verdicts(rows, 1)[1] == expected
+}
+
+test "only the falls of two counters, between the same two empty times, make the largest total count" {
+  // The bay has 5 waiting. It and the booth count 60 between the last two empty times, and the gate
+  // counts 70. The bay restarts there each time.
+  (booth, expected) = each(
+    ([900, 900, 920, 920, 950, 10], Verdict.unclear),  // It restarts at the closing reading,
+    ([900, 0, 20, 20, 50, 60], Verdict.held_by(:bay)),  // or at the opening one,
+    ([900, 900, 920, 920, 9999, 960], Verdict.held_by(:bay)),  // or misreads.
+  )
+  (gate, bay) = ([0, 0, 20, 20, 50, 70], [900, 900, 14, 14, 50, 60])
+  rows = List.filled_by(6, row => "{gate[row]},{booth[row]},{bay[row]},{row is 0 | 1 | 5}")
+  expect verdicts(rows, 1)[2] == expected
+}
+
+test "one counter that falls twice is still outvoted" {
+  rows: List<Text> = ["0,0,900,yes", "20,20,14,", "20,20,14,", "50,50,50,", "70,60,10,yes"]
+  expect verdicts(rows, 1)[1] == :held_by(:bay)
 }

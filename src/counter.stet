@@ -20,6 +20,9 @@ pub data Mended {
   fall: Int? = none,
 }
 
+// The counter restarted or fell back at this reading. A misreading doesn't count.
+pub fn Mended.fell(self) -> Bool { @fault is some(:restarted | :fell_back) }
+
 pub spec fn never_falls(readings: [Reading], checkpoint: Checkpoint) -> Bool {
   every row in 1..readings.size {
     readings[row - 1].counts.at(checkpoint) <= readings[row].counts.at(checkpoint)

@@ -195,6 +195,7 @@ pub fn correct(log: Log) -> Curves {
   samples = List.filled_by(log.readings.size, row => Sample {
     counts: Counts { gate: gate[row].count, booth: booth[row].count, bay: bay[row].count },
     is_empty: log.readings[row].is_empty,
+    fell: [gate[row].fell(), booth[row].fell(), bay[row].fell()],
   })
 
   leveled = drift.level(samples)

@@ -5,7 +5,11 @@ part proofs/scaling
 import ./checkpoints { Checkpoint, Counts, Queues, Stop, all_equal, none_fell, queue_since, zero }
 
 // Counts that don't fall, but are each on their own counter's scale.
-pub data Sample { counts: Counts, is_empty: Bool }
+pub data Sample {
+  counts: Counts,
+  is_empty: Bool,
+  fell: [Bool; 3] = [false; 3],  // Whether each counter restarted or fell back at this reading.
+}
 
 pub data Leveled {
   counts: Counts,
@@ -56,6 +60,25 @@ pub spec fn middle_total(from: Counts, to: Counts) -> Int {
   gate + booth + bay - max(gate, max(booth, bay)) - min(gate, min(booth, bay))
 }
 
+// The trucks that the counter with the most counted.
+pub spec fn largest_total(from: Counts, to: Counts) -> Int {
+  max(to.gate - from.gate, max(to.booth - from.booth, to.bay - from.bay))
+}
+
+// The counter restarted or fell back after row `from`, and by row `to`.
+pub spec fn fell_in(samples: [Sample], from: Int, to: Int, checkpoint: Checkpoint) -> Bool {
+  0 <= from
+    and to < samples.size
+    and any row in from + 1..=to { samples[row].fell[Int(checkpoint)] }
+}
+
+pub spec fn two_fell(samples: [Sample], from: Int, to: Int) -> Bool {
+  gate = fell_in(samples, from, to, :gate)
+  booth = fell_in(samples, from, to, :booth)
+  bay = fell_in(samples, from, to, :bay)
+  (gate and booth) or (gate and bay) or (booth and bay)
+}
+
 // The queue at `now`, between two empty times, if all the trucks that were counted in too many and
 // out too few had been miscounted by then.
 pub spec fn queue_less_drift(from: Counts, now: Counts, to: Counts, stop: Stop) -> Int {
@@ -65,13 +88,33 @@ pub spec fn queue_less_drift(from: Counts, now: Counts, to: Counts, stop: Stop) 
   queue_since(from, now, stop) - max(counted_in - middle, 0) - max(middle - counted_out, 0)
 }
 
+// Where two counters fell, a queue also has to do without the trucks that the stop's own counter is
+// short of the largest total.
+pub spec fn sure_queue(
+  from: Counts,
+  now: Counts,
+  to: Counts,
+  stop: Stop,
+  did_two_fall: Bool,
+) -> Int {
+  less_drift = queue_less_drift(from, now, to, stop)
+  short = largest_total(from, to) - (to.at(stop.checkpoint) - from.at(stop.checkpoint))
+  if did_two_fall { min(less_drift, queue_since(from, now, stop) - short) } else { less_drift }
+}
+
 // The least queues are those, and the leveled counts show at least as much.
-pub spec fn allows_for_drift(leveled: Leveled, from: Counts, now: Counts, to: Counts) -> Bool {
+pub spec fn allows_for_drift(
+  leveled: Leveled,
+  from: Counts,
+  now: Counts,
+  to: Counts,
+  did_two_fall: Bool,
+) -> Bool {
   opaque
 
   (counts, least) = (leveled.counts, leveled.least_queues)
-  least.booth == queue_less_drift(from, now, to, :booth)
-    and least.bay == queue_less_drift(from, now, to, :bay)
+  least.booth == sure_queue(from, now, to, :booth, did_two_fall)
+    and least.bay == sure_queue(from, now, to, :bay, did_two_fall)
     and counts.gate - counts.booth >= least.booth
     and counts.booth - counts.bay >= least.bay
 }
@@ -95,6 +138,7 @@ pub spec fn drift_is_allowed_for(leveled: [Leveled], samples: [Sample]) -> Bool 
             samples[from].counts,
             samples[row].counts,
             samples[to].counts,
+            two_fell(samples, from, to),
           )
         }
       }
@@ -225,6 +269,7 @@ fn spread(base: Int, stretch: [Sample]) -> List<Leveled> {
       stretch[0].counts,
       sample.counts,
       stretch[stretch.size - 1].counts,
+      two_fell(stretch, 0, stretch.size - 1),
     )
   }
 
@@ -235,6 +280,14 @@ fn spread(base: Int, stretch: [Sample]) -> List<Leveled> {
   totals = passed(start, stretch[stretch.size - 1].counts)
   agreed = agreed_total(totals)
 
+  // Two counters that lost trucks would outvote the good one, so the queues are then judged by the
+  // largest total. That takes off at least as much as the agreed one does, so it covers both.
+  trusted = if counters_that_fell(stretch) >= 2 {
+    max(totals.gate, max(totals.booth, totals.bay))
+  } else {
+    agreed
+  }
+
   // A counter that counted nothing has no shape of its own, so it takes its neighbor's.
   gate = scaled(stretch, if totals.gate > 0 { :gate } else { :booth }, agreed)
   booth = scaled(stretch, if totals.booth > 0 { :booth } else { :gate }, agreed)
@@ -244,11 +297,16 @@ fn spread(base: Int, stretch: [Sample]) -> List<Leveled> {
     Leveled {
       counts: Counts { gate: base + gate[row], booth: base + booth[row], bay: base + bay[row] },
       least_queues: Queues {
-        booth: least_queue(:booth, so_far, totals),
-        bay: least_queue(:bay, so_far, totals),
+        booth: least_queue(:booth, so_far, totals, trusted),
+        bay: least_queue(:bay, so_far, totals, trusted),
       },
     }
   })
+}
+
+// A fall at the first reading belongs to the stretch before.
+fn counters_that_fell(stretch: [Sample]) -> Int {
+  Checkpoint.all.count(checkpoint => stretch[1..].any(sample => sample.fell[Int(checkpoint)]))
 }
 
 // A count moves the way that its total does, and no further.
@@ -297,9 +355,8 @@ fn scaled(stretch: [Sample], checkpoint: Checkpoint, agreed: Int) -> List<Int> {
 }
 
 // A queue looks too long if the counter before it adds trucks, or the stop's own misses them.
-fn least_queue(stop: Stop, so_far: Counts, totals: Counts) -> Int {
-  agreed = agreed_total(totals)
-  added = max(totals.at(stop.before) - agreed, 0)
-  missed = max(agreed - totals.at(stop.checkpoint), 0)
+fn least_queue(stop: Stop, so_far: Counts, totals: Counts, trusted: Int) -> Int {
+  added = max(totals.at(stop.before) - trusted, 0)
+  missed = max(trusted - totals.at(stop.checkpoint), 0)
   so_far.queue(stop) - added - missed
 }

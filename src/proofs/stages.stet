@@ -46,7 +46,9 @@ proof fn drift_carries_over(
   }
 
   claim if every row, point in points {
-    samples[row].counts == readings[row].counts and point.least_queues == leveled[row].least_queues
+    samples[row].counts == readings[row].counts
+      and samples[row].fell == [false; 3]
+      and point.least_queues == leveled[row].least_queues
   } {
     every row, point in points {
       every from in 0..row {
