@@ -43,6 +43,9 @@ pub fn mend(log: Log, checkpoint: Checkpoint) -> List<Mended> {
     if mended.fault is some(:restarted | :fell_back) { mended.is_interrupted }
   }
 
+  // A step with no fault is counted as read, and a fall is credited with no more than it reads.
+  claim every row in 1..result.size { is_step_credited(result, log.readings, checkpoint, row) }
+
   readings = log.readings
   values = readings.map(reading => reading.counts.at(checkpoint))
   var mended: List<Mended> = [Mended { count: values[0] }]
@@ -51,6 +54,7 @@ pub fn mend(log: Log, checkpoint: Checkpoint) -> List<Mended> {
   var is_down = false     // The counter has fallen to 0, and hasn't counted since.
   for row in 1..values.size {
     invariant mended.size == row
+    invariant every done in 1..row { is_step_credited(mended, readings, checkpoint, done) }
     invariant if never_falls(readings, checkpoint) {
       before == values[row - 1]
         and not is_down
@@ -94,6 +98,22 @@ pub fn mend(log: Log, checkpoint: Checkpoint) -> List<Mended> {
 
 pub spec fn is_as_read(mended: Mended, reading: Reading, checkpoint: Checkpoint) -> Bool {
   mended == Mended { count: reading.counts.at(checkpoint) }
+}
+
+pub spec fn is_step_credited(
+  mended: [Mended],
+  readings: [Reading],
+  checkpoint: Checkpoint,
+  row: Int,
+) -> Bool {
+  if not (0 < row < min(mended.size, readings.size)) { return false }
+  (before, now) = (readings[row - 1].counts.at(checkpoint), readings[row].counts.at(checkpoint))
+  trucks = mended[row].count - mended[row - 1].count
+  match mended[row].fault {
+    none => trucks == now - before
+    some(:restarted | :fell_back) => trucks <= max(now, 0)
+    some(:misread | :after_misread) => true
+  }
 }
 
 // A misreading is out of line with its neighbors, which agree with each other.

@@ -1,7 +1,7 @@
 // The corrected counts, and the corrections that lead to them from the readings.
 part proofs/stages
 
-import ./checkpoints { Checkpoint, Counts, Queues, all_equal, none_fell, queue_since, zero }
+import ./checkpoints { Checkpoint, Counts, Queues, Stop, all_equal, none_fell, queue_since, zero }
 import ./counter { Fault, Mended }
 import ./drift { Leveled, Sample }
 import ./evidence
@@ -132,6 +132,28 @@ pub spec fn allows_for_drift(point: Point, from: Counts, to: Counts) -> Bool {
     and counts.gate - counts.booth - point.bay_held_back >= least.booth + min(least.bay, 0)
 }
 
+// Between two empty times, no least queue is more than is sure from the mended counts' totals.
+pub spec fn allow_for_totals(points: [Point], samples: [Sample]) -> Bool {
+  points.size == samples.size and every to in 0..samples.size {
+    every from in 0..to {
+      if drift.is_stretch(samples, from, to) {
+        every row in from + 1..=to {
+          every stop: Stop {
+            sure = drift.sure_queue(
+              samples[from].counts,
+              samples[row].counts,
+              samples[to].counts,
+              stop,
+              drift.two_fell(samples, from, to),
+            )
+            points[row].least_queues.at(stop) <= max(sure, 0)
+          }
+        }
+      }
+    }
+  }
+}
+
 // No counter falls, and counting from any empty time, none is ahead of the one before it. So they
 // all agree from one empty time to another.
 spec fn are_good(readings: [Reading]) -> Bool {
@@ -189,15 +211,18 @@ pub fn correct(log: Log) -> Curves {
     }
   }
 
+  // Whatever the faults, they leave out at least what the mended counts' totals could account for.
+  claim if counter.mend(log, :gate) returns at_gate
+      and counter.mend(log, :booth) returns at_booth
+      and counter.mend(log, :bay) returns at_bay
+      and samples_of(log.readings, at_gate, at_booth, at_bay) returns mended {
+    allow_for_totals(result.points, mended)
+  }
+
   gate = counter.mend(log, :gate)
   booth = counter.mend(log, :booth)
   bay = counter.mend(log, :bay)
-  samples = List.filled_by(log.readings.size, row => Sample {
-    counts: Counts { gate: gate[row].count, booth: booth[row].count, bay: bay[row].count },
-    is_empty: log.readings[row].is_empty,
-    fell: [gate[row].fell(), booth[row].fell(), bay[row].fell()],
-  })
-
+  samples = samples_of(log.readings, gate, booth, bay)
   leveled = drift.level(samples)
   spec is_good = are_good(log.readings)
   prove if only_drift(log.readings) {
@@ -217,7 +242,21 @@ pub fn correct(log: Log) -> Curves {
   }
 
   proof drift_carries_over(log.readings, samples, leveled, points)
+  proof totals_carry_over(samples, leveled, points, first_empty, last_empty)
   Curves { points, first_empty, last_empty, style: log.style }
+}
+
+pub fn samples_of(
+  readings: [Reading],
+  gate: [Mended],
+  booth: [Mended],
+  bay: [Mended],
+) -> List<Sample> {
+  List.filled_by(readings.size, row => Sample {
+    counts: Counts { gate: gate[row].count, booth: booth[row].count, bay: bay[row].count },
+    is_empty: readings[row].is_empty,
+    fell: [gate[row].fell(), booth[row].fell(), bay[row].fell()],
+  })
 }
 
 fn least_queues_of(
@@ -239,6 +278,12 @@ fn least_queues_of(
       and evidence.is_faultless(booth)
       and evidence.is_faultless(bay) {
     every row, least in result { least == leveled[row].least_queues }
+  }
+
+  claim every row in first_empty..=last_empty {
+    every stop: Stop {
+      result[row].at(stop) <= max(leveled[row].least_queues.at(stop), 0)
+    }
   }
 
   at_booth = evidence.least_queues(

@@ -61,3 +61,25 @@ proof fn drift_carries_over(
     }
   }
 }
+
+proof fn totals_carry_over(
+  samples: [Sample],
+  leveled: [Leveled],
+  points: [Point],
+  first_empty: Int,
+  last_empty: Int,
+) {
+  require samples.size == leveled.size == points.size, 0 <= first_empty <= last_empty < points.size
+  require drift.drift_is_allowed_for(leveled, samples)
+  require every row, sample in samples {
+    if sample.is_empty { first_empty <= row <= last_empty }
+  }
+
+  require every row in first_empty..=last_empty {
+    every stop: Stop {
+      points[row].least_queues.at(stop) <= max(leveled[row].least_queues.at(stop), 0)
+    }
+  }
+
+  claim allow_for_totals(points, samples)
+}
