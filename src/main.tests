@@ -335,8 +335,8 @@ test "a counter that misses trucks after the last empty time doesn't get the boo
     """
   findings = """
     06:00 to 18:00: 250 trucks through the gate
-    Largest queue: 5 trucks, at 12:00, with 5 at the booth and 0 at the bay
-    Longest wait: at least 6 h 10 min, truck 246, through the gate at about 11:50
+    Largest queue: 5 trucks, at 12:00, with 5 at the booth and 0 at the bay (may be a counter's error)
+    Longest wait: at least 6 h 10 min, truck 246, through the gate at about 11:50 (may be a counter's error)
     Drift after 06:00 couldn't be measured, so a queue there may be a counter's error.
 
     What held things up
@@ -364,7 +364,7 @@ test "the allowance for drift grows from the last empty time" with scenarios {
   findings = """
     06:00 to 12:00: 260 trucks through the gate
     Largest queue: 4 trucks, at 11:30, with 4 at the booth and 0 at the bay
-    Longest wait: 35 min, truck 256, through the gate at about 11:25
+    Longest wait: 35 min, truck 256, through the gate at about 11:25 (may be a counter's error)
     Paperwork booth as the bottleneck: 38/h on average
     Drift after 10:00 couldn't be measured, so a queue there may be a counter's error.
 
@@ -390,8 +390,8 @@ test "the allowance for drift grows backward from the first empty time" with sce
     """
   findings = """
     06:00 to 08:00: 80 trucks through the gate
-    Largest queue: 4 trucks, at 06:00, with 0 at the booth and 4 at the bay
-    Longest wait: at least 6 min, truck 4, already in the yard at 06:00
+    Largest queue: 4 trucks, at 06:00, with 0 at the booth and 4 at the bay (may be a counter's error)
+    Longest wait: at least 6 min, truck 4, already in the yard at 06:00 (may be a counter's error)
     Inspection bay as the bottleneck: 40/h on average
     Drift before 08:00 couldn't be measured, so a queue there may be a counter's error.
 
@@ -435,6 +435,273 @@ test "a bottleneck's period is split where its rate changes" with scenarios {
 
     Corrections (each also applies to the counter's later readings)
     None
+
+    """
+  expect_findings(log, findings)
+}
+
+test "a stuck booth counter isn't blamed, and the headlines that it makes are marked"
+    with scenarios {
+  log = """
+    time,gate,booth,bay,empty
+    06:00,0,0,0,yes
+    06:10,10,10,10,
+    06:20,20,10,20,
+    06:30,30,10,30,
+    06:40,40,10,40,
+    06:50,50,50,50,yes
+    """
+  findings = """
+    06:00 to 06:50: 50 trucks through the gate
+    Largest queue: 30 trucks, at 06:40, with 30 at the booth and 0 at the bay (may be a counter's error)
+    Longest wait: 29 min, truck 11, through the gate at about 06:11 (may be a counter's error)
+
+    What held things up
+    06:00 to 06:20  No bottleneck seen
+    06:20 to 06:40  Unclear: the queue may be a counter's error
+    06:40 to 06:50  No bottleneck seen
+
+    Corrections (each also applies to the counter's later readings)
+    06:20  bay -10 (ahead, held back)
+    06:30  bay -10 (ahead, held back)
+    06:40  bay -10 (ahead, held back)
+    06:50  bay +30 (no longer ahead)
+
+    """
+  expect_findings(log, findings)
+}
+
+test "the same holds if the counter stays behind, after the last empty time" with scenarios {
+  log = """
+    time,gate,booth,bay,empty
+    06:00,0,0,0,yes
+    06:10,10,10,10,
+    06:20,20,10,20,
+    06:30,30,10,30,
+    06:40,45,25,45,
+    06:50,65,45,65,
+    """
+  findings = """
+    06:00 to 06:50: 65 trucks through the gate
+    Largest queue: 20 trucks, at 06:30, with 20 at the booth and 0 at the bay (may be a counter's error)
+    Longest wait: 20 min, truck 11, through the gate at about 06:11 (may be a counter's error)
+    Drift after 06:00 couldn't be measured, so a queue there may be a counter's error.
+
+    What held things up
+    06:00 to 06:20  No bottleneck seen
+    06:20 to 06:50  Unclear: the queue may be a counter's error
+
+    Corrections (each also applies to the counter's later readings)
+    06:20  bay -10 (ahead, held back)
+    06:30  bay -10 (ahead, held back)
+
+    """
+  expect_findings(log, findings)
+}
+
+test "a booth that has really stopped is named, and the headlines aren't marked" with scenarios {
+  log = """
+    time,gate,booth,bay,empty
+    06:00,0,0,0,yes
+    06:10,10,10,10,
+    06:20,20,10,10,
+    06:30,30,10,10,
+    06:40,40,10,10,
+    06:50,50,50,50,yes
+    """
+  findings = """
+    06:00 to 06:50: 50 trucks through the gate
+    Largest queue: 30 trucks, at 06:40, with 30 at the booth and 0 at the bay
+    Longest wait: 29 min, truck 11, through the gate at about 06:11
+    Paperwork booth as the bottleneck: 0/h on average
+
+    What held things up
+    06:00 to 06:20  No bottleneck seen
+    06:20 to 06:40  Paperwork booth, averaging 0/h
+    06:40 to 06:50  No bottleneck seen
+
+    Corrections (each also applies to the counter's later readings)
+    None
+
+    """
+  expect_findings(log, findings)
+}
+
+test "the booth is still named while trucks are left beyond those that the bay is held back by"
+    with scenarios {
+  log = """
+    time,gate,booth,bay,empty
+    06:00,0,0,0,yes
+    06:10,30,10,12,
+    06:20,40,33,35,
+    06:30,50,44,46,
+    """
+  findings = """
+    06:00 to 06:30: 50 trucks through the gate
+    Largest queue: 20 trucks, at 06:10, with 20 at the booth and 0 at the bay
+    Longest wait: 8 min 42 s, truck 30, through the gate at about 06:10
+    Paperwork booth as the bottleneck: 138/h on average
+    Drift after 06:00 couldn't be measured, so a queue there may be a counter's error.
+
+    What held things up
+    06:00 to 06:10  No bottleneck seen
+    06:10 to 06:20  Paperwork booth, averaging 138/h
+    06:20 to 06:30  Unclear: the queue may be a counter's error
+
+    Corrections (each also applies to the counter's later readings)
+    06:10  bay -2 (ahead, held back)
+
+    """
+  expect_findings(log, findings, "--booth-places 2")
+}
+
+test "two restarts don't get the bay blamed" with scenarios {
+  log = """
+    time,gate,booth,bay,empty
+    06:00,1000,1000,1000,yes
+    06:10,1030,1030,10,
+    06:20,1045,1045,25,
+    06:30,1090,1090,70,
+    06:40,1120,10,100,yes
+    """
+  findings = """
+    06:00 to 06:40: 100 trucks through the gate
+    Largest queue: 15 trucks, at 06:10, with 0 at the booth and 15 at the bay (may be a counter's error)
+    Longest wait: 10 min, truck 25, through the gate at about 06:10 (may be a counter's error)
+
+    What held things up
+    06:00 to 06:10  No bottleneck seen
+    06:10 to 06:30  Unclear: the queue may be a counter's error
+    06:30 to 06:40  No bottleneck seen
+
+    Corrections (each also applies to the counter's later readings)
+    06:00  gate -1000 (starting value)
+    06:00  booth -1000 (starting value)
+    06:00  bay -1000 (starting value)
+    06:10  gate -5 (drift)
+    06:10  booth -5 (ahead, held back)
+    06:10  bay +1000 (counter restarted)
+    06:20  gate -2 (drift)
+    06:20  booth -2 (ahead, held back)
+    06:30  gate -8 (drift)
+    06:30  booth -8 (ahead, held back)
+    06:40  gate -5 (drift)
+    06:40  booth +1090 (counter restarted)
+    06:40  booth +15 (no longer ahead)
+
+    """
+  expect_findings(log, findings)
+}
+
+test "after two restarts, a queue that outgrows the lost trucks is named" with scenarios {
+  log = """
+    time,gate,booth,bay,empty
+    06:00,500,500,500,yes
+    06:10,510,510,4,
+    06:20,521,521,14,
+    06:30,540,540,24,
+    06:40,551,551,38,
+    06:50,560,4,55,yes
+    """
+  findings = """
+    06:00 to 06:50: 55 trucks through the gate
+    Largest queue: 13 trucks, at 06:30, with 0 at the booth and 13 at the bay
+    Longest wait: 9 min 17 s, truck 37, through the gate at about 06:30
+    Inspection bay as the bottleneck: 72/h on average
+
+    What held things up
+    06:00 to 06:10  No bottleneck seen
+    06:10 to 06:20  Unclear: the queue may be a counter's error
+    06:20 to 06:40  Inspection bay, averaging 72/h
+    06:40 to 06:50  No bottleneck seen
+
+    Corrections (each also applies to the counter's later readings)
+    06:00  gate -500 (starting value)
+    06:00  booth -500 (starting value)
+    06:00  bay -500 (starting value)
+    06:10  gate -1 (drift)
+    06:10  booth -1 (ahead, held back)
+    06:10  bay +500 (counter restarted)
+    06:20  gate -1 (drift)
+    06:20  booth -1 (ahead, held back)
+    06:30  gate -1 (drift)
+    06:30  booth -1 (ahead, held back)
+    06:40  gate -1 (drift)
+    06:40  booth -1 (ahead, held back)
+    06:50  gate -1 (drift)
+    06:50  booth +551 (counter restarted)
+    06:50  booth +4 (no longer ahead)
+
+    """
+  expect_findings(log, findings)
+}
+
+test "after just one restart, the middle total still decides" with scenarios {
+  log = """
+    time,gate,booth,bay,empty
+    06:00,500,500,500,yes
+    06:10,510,510,3,
+    06:20,521,521,14,
+    06:30,540,540,24,
+    06:40,570,560,55,yes
+    """
+  findings = """
+    06:00 to 06:40: 60 trucks through the gate
+    Largest queue: 8 trucks, at 06:30, with 0 at the booth and 8 at the bay
+    Longest wait: 6 min 40 s, truck 3, through the gate at about 06:03
+    Inspection bay as the bottleneck: 69/h on average
+
+    What held things up
+    06:00 to 06:10  No bottleneck seen
+    06:10 to 06:30  Inspection bay, averaging 69/h
+    06:30 to 06:40  No bottleneck seen
+
+    Corrections (each also applies to the counter's later readings)
+    06:00  gate -500 (starting value)
+    06:00  booth -500 (starting value)
+    06:00  bay -500 (starting value)
+    06:10  gate -1 (drift)
+    06:10  booth -1 (ahead, held back)
+    06:10  bay +500 (counter restarted)
+    06:20  gate -2 (drift)
+    06:20  booth -2 (ahead, held back)
+    06:20  bay +1 (drift)
+    06:30  gate -3 (drift)
+    06:30  booth -3 (ahead, held back)
+    06:30  bay +1 (drift)
+    06:40  gate -4 (drift)
+    06:40  booth +6 (no longer ahead)
+    06:40  bay +3 (drift)
+
+    """
+  expect_findings(log, findings)
+}
+
+test "a wait that's exactly half in an unclear period isn't marked" with scenarios {
+  log = """
+    time,gate,booth,bay,empty
+    06:00,0,0,0,yes
+    06:10,60,10,10,
+    06:20,60,20,20,
+    06:30,999,30,30,
+    06:40,60,40,40,
+    06:50,60,60,60,yes
+    """
+  findings = """
+    06:00 to 06:50: 60 trucks through the gate
+    Largest queue: 50 trucks, at 06:10, with 50 at the booth and 0 at the bay
+    Longest wait: 40 min, truck 60, through the gate at about 06:10
+    Paperwork booth as the bottleneck: 60/h on average
+
+    What held things up
+    06:00 to 06:10  No bottleneck seen
+    06:10 to 06:20  Paperwork booth, averaging 60/h
+    06:20 to 06:40  Unclear: the queue may be a counter's error
+    06:40 to 06:50  No bottleneck seen
+
+    Corrections (each also applies to the counter's later readings)
+    06:30  gate -939 (misread)
+    06:40  gate +939 (end of misreading)
 
     """
   expect_findings(log, findings)
