@@ -1,0 +1,86 @@
+// Checks which headlines the report and the chart mark, against a plain model of the owner's rule.
+import ./bottleneck { Period, Verdict }
+import ./capacity
+import ./chart
+import ./checkpoints { Checkpoint, Queues, zero }
+import ./curves { Curves }
+import ./gaps
+import ./logs { Pause, Step, WildLog, curves_of, row_of }
+import ./report
+
+const mark = "(may be a counter's error)"
+
+// `verdicts` are those on the time from each reading to the next.
+fn model_queue(verdicts: [Verdict], row: Int) -> Bool {
+  beside = verdicts[max(row - 1, 0)..min(row + 1, verdicts.size)]
+  beside.has(:unclear) and not beside.any(verdict => verdict is :held_by(_))
+}
+
+// The seconds until a truck passes, as a numerator and a denominator.
+fn model_time(yard: Curves, checkpoint: Checkpoint, truck: Int) -> (i128, i128) {
+  counts = yard.points.map(point => point.counts.at(checkpoint))
+  row = counts.find_where(count => count >= truck) else return (yard.seconds(), 1)
+  if row == 0 { return (0, 1) }
+  (ahead, behind) = (i128(truck - counts[row - 1]), i128(counts[row] - truck))
+  (behind * yard.elapsed(row - 1) + ahead * yard.elapsed(row), ahead + behind)
+}
+
+fn model_wait(yard: Curves, verdicts: [Verdict], truck: Int) -> Bool {
+  (gate, bay) = (model_time(yard, :gate, truck), model_time(yard, :bay, truck))
+  (entered, left, second) = (gate.0 * bay.1, bay.0 * gate.1, gate.1 * bay.1)
+  var unclear = i128(0)
+  for row, verdict in verdicts {
+    inside = min(left, second * yard.elapsed(row + 1)) - max(entered, second * yard.elapsed(row))
+    if verdict is :unclear and inside > 0 { unclear += inside }
+  }
+
+  2 * unclear > left - entered
+}
+
+// Whether the chart has the mark among the lines of text that follow this box.
+fn is_marked_in(svg: Str, box: Str) -> Bool {
+  (_, some(rest)) = svg.replace("&#39;", "'").cut_text("<rect class='box {box}'") else return false
+  lines = rest.lines()[1..]
+  end = lines.find_where(line => not line.starts_with("<text")) else panic("the chart goes on")
+  lines[..end].any(line => line.ends_with(">{mark}</text>"))
+}
+
+// Returns whether the largest queue and the longest wait are marked, having checked both formats.
+fn checked_marks(yard: Curves) -> (Bool, Bool) {
+  places = Queues { booth: 1, bay: 1 }
+  cuts = capacity.changes(yard, bottleneck.periods(yard, places))
+  periods = bottleneck.periods(yard, places, cuts)
+  verdicts = periods.flat_map(period => List.filled(period.to - period.from, period.verdict))
+  queue = gaps.largest_queue(yard) is some(row) and model_queue(verdicts, row)
+  wait = gaps.longest_wait(yard) is some(longest) and model_wait(yard, verdicts, longest.truck)
+
+  text = report.write(yard, periods)
+  lines = text.lines()
+  expect (lines[1].ends_with(" {mark}"), lines[2].ends_with(" {mark}")) == (queue, wait)
+  svg = chart.draw(yard, periods, 0.0)
+  expect (is_marked_in(svg, "queue"), is_marked_in(svg, "wait")) == (queue, wait)
+  (queue, wait)
+}
+
+test "headlines are marked in just the owner's cases, whatever the counters count" (
+  first: Step,
+  counted: List<Step>,
+  pauses: List<Pause>,
+  is_even: Bool,
+) {
+  // Readings that are evenly spaced make ties. The log may begin and end with trucks in the yard.
+  var now = zero, rows: List<Text> = [row_of(zero, first.clears)]
+  has_empty = first.clears or counted.any(step => step.clears)
+  for index, step in [first] + counted {
+    now.gate += step.gate
+    now.booth += step.booth
+    now.bay += step.bay
+    rows.push(row_of(now, if index == 0 { not has_empty } else { step.clears }))
+  }
+
+  _ = checked_marks(curves_of(rows, if is_even { [] } else { pauses }))
+}
+
+test "and however they jump about" (log: WildLog, pauses: List<Pause>) {
+  _ = checked_marks(curves_of(log.rows(), pauses))
+}
