@@ -1,14 +1,7 @@
 # Notes
 
 ## Open questions
-- Outside the empty times, should a long queue still be named after a restart, or a misreading that
-  may have been one? The trucks that were lost can't be measured there, and could be the whole
-  queue. Rule 6 was put first, so a real queue is unclear until it grows, or until the yard is next
-  marked empty.
-- Should an "at least" wait be rounded down? It's rounded like any other, so it can overstate by
-  30 s. The owner's own example has "at least 6 h 10 min" for 6 h 9 min 36 s, so that was kept.
-- Should the largest queue and the longest wait be marked when they fall in an unclear period? They
-  follow the corrected counts, so a wrong first reading can make a "largest queue" of 1,000 trucks.
+None.
 
 ## Rules that must always hold
 1. Corrected counts are whole numbers that never fall.
@@ -23,6 +16,7 @@
 10. The booth is never named on the strength of trucks that the bay's count was held back by.
 11. Between two empty times, if the only errors are two restarts, each listed as a restart or a
     fall, no checkpoint is named with nobody waiting.
+12. The chart and the report mark a headline as doubtful in just the cases that README.md gives.
 
 ## Other rules
 Corrections:
@@ -44,7 +38,11 @@ Findings:
 - The largest queue and the longest wait are for the whole yard, from the gate to past the bay. Of
   equal queues, the first is labeled. Of equal waits, any may be.
 - Trucks are taken to keep their order, and to pass evenly between readings, so a wait is only as
-  exact as the readings are frequent. One that the log's start or end cuts off is "at least" so long.
+  exact as the readings are frequent. One that the log's start or end cuts off is "at least" so long,
+  and is rounded like any other, so it can overstate by 30 s.
+- Whether more than half of a wait is unclear goes by its exact times, and by just the part that's
+  in the log. Exactly half isn't marked.
+- On the chart, a doubtful label's mark is a third line in its box.
 - The gate is never named as the bottleneck, since no counter stands before it.
 - The trucks waiting for a checkpoint are those that the corrected counts show there, less its
   places, so one that's being served isn't waiting. The largest queue and the longest wait do
@@ -72,6 +70,7 @@ Findings:
   trucks would lengthen the queue: at the stop's own counter after the last empty time, or at the
   one before it before the first. Only what the queue has grown from its shortest good reading since
   the fault is then set against the places and the allowance. The rest may be a counter's error.
+  So after a restart or a slight misreading there, a real queue is unclear until it grows.
 - A counter that restarts at 0 may be down, and losing trucks, until it next reads more than 0.
 - What a counter first reads after a restart is counted as trucks, but may not be. Outside the empty
   times, where they lengthen a queue, they may be a counter's error until a shorter one is seen.

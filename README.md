@@ -43,6 +43,13 @@ the nearest empty time, rounded down. A checkpoint is named there only if more t
 waiting for it, and a smaller queue is called unclear. So is one that may be left over from a restart
 or a misreading there, until it grows.
 
+## Doubtful headlines
+
+In the report and on the chart, a headline ends with `(may be a counter's error)` in two cases:
+- The largest queue's reading is in an unclear period, and in no period that names a checkpoint. A
+  period includes both its ends.
+- More than half of the longest wait lies in unclear periods.
+
 ## What the counts can't settle
 
 - A full bay lane that blocks the booth looks like a slow booth.

@@ -1,24 +1,29 @@
 // Marks the largest queue and the longest wait on the panels, and labels them.
 import markup
+import ./bottleneck { Period }
 import ./curves { Curves }
 import ./gaps
 import ./panel { Panel, left, right }
 import ./plot { Spot, label, px, rectangle, segment }
 import ./wording { Label }
 
-// The labels have a band of their own above the curves, so that they never hide one.
-pub const band_height = 56.0
 const spacing = 10.0
+const plain_box_height = 46.0
+const line_height = 16.0
 
 // One end of a gap, before a panel places it.
 data End { seconds: F64, count: Int }
 
 // `from` is the end on the gate's curve.
-data Callout { class: Text, words: Label, from: End, to: End }
+pub type Callout { class: Text, words: Label, from: End, to: End }
+
+// The labels have a band of their own above the curves, so that they never hide one.
+pub fn band_height(found: [Callout]) -> F64 {
+  spacing + box_height(found.any(callout => callout.words.is_doubtful))
+}
 
 // Marks both panels, and puts the labels at the top of the tilted one.
-pub fn draw(curves: Curves, plain: Panel, tilted: Panel) -> Html {
-  found = callouts(curves).sorted_by(callout => callout.from.seconds)
+pub fn draw(found: [Callout], plain: Panel, tilted: Panel) -> Html {
   if found.is_empty() {
     return label(
       "quiet",
@@ -32,8 +37,9 @@ pub fn draw(curves: Curves, plain: Panel, tilted: Panel) -> Html {
   lefts = place(targets.map(target => target.x), widths)
   var parts = List<Html>()
   for index, callout in found {
-    corner = Spot { x: lefts[index], y: tilted.top + spacing }
-    far = Spot { x: corner.x + widths[index], y: tilted.top + band_height }
+    // Both boxes stand on the foot of the band, so that neither's leader can cross the other.
+    far = Spot { x: lefts[index] + widths[index], y: tilted.top + band_height(found) }
+    corner = Spot { x: lefts[index], y: far.y - box_height(callout.words.is_doubtful) }
     target = targets[index]
     parts.append([
       mark(plain, callout),
@@ -51,18 +57,23 @@ pub fn draw(curves: Curves, plain: Panel, tilted: Panel) -> Html {
       ),
       label("tick", Spot { x: corner.x + 10.0, y: corner.y + 37.0 }, callout.words.detail),
     ])
+    if callout.words.is_doubtful {
+      at = Spot { x: corner.x + 10.0, y: corner.y + 37.0 + line_height }
+      parts.push(label("tick warning", at, wording.doubt))
+    }
   }
 
   Html.join(parts)
 }
 
-fn callouts(curves: Curves) -> List<Callout> {
+// Returns them from left to right.
+pub fn find(curves: Curves, periods: [Period]) -> List<Callout> {
   var found = List<Callout>()
   if gaps.largest_queue(curves) is some(row) {
     seconds = F64(curves.elapsed(row))
     found.push(Callout {
       class: "queue",
-      words: wording.largest_queue(curves, row),
+      words: wording.largest_queue(curves, periods, row),
       from: End { seconds, count: curves.points[row].counts.gate },
       to: End { seconds, count: curves.points[row].counts.bay },
     })
@@ -71,13 +82,13 @@ fn callouts(curves: Curves) -> List<Callout> {
   if gaps.longest_wait(curves) is some(wait) {
     found.push(Callout {
       class: "wait",
-      words: wording.longest_wait(curves, wait),
+      words: wording.longest_wait(curves, periods, wait),
       from: End { seconds: wait.entered, count: wait.truck },
       to: End { seconds: wait.left, count: wait.truck },
     })
   }
 
-  found
+  found.sorted_by(callout => callout.from.seconds)
 }
 
 fn mark(on: Panel, callout: Callout) -> Html {
@@ -89,6 +100,12 @@ fn mark(on: Panel, callout: Callout) -> Html {
   "{segment("mark {callout.class}", from, to)}{dots}"
 }
 
+// A doubt takes a line of its own, since two longer labels might not fit side by side.
+fn box_height(is_doubtful: Bool) -> F64 {
+  plain_box_height + if is_doubtful { line_height } else { 0.0 }
+}
+
+// The detail is always longer than a doubt.
 fn box_width(words: Label) -> F64 {
   20.0 + max(plot.text_width(words.headline, 15.0), plot.text_width(words.detail, 11.0))
 }

@@ -21,8 +21,9 @@ pub fn average_rate(curves: Curves) -> F64 {
 }
 
 pub fn draw(curves: Curves, periods: [Period], rate: F64) -> Text {
+  headlines = callouts.find(curves, periods)
   plain = Panel(curves, 0.0, 116.0, 366.0)
-  tilted = Panel(curves, rate, 430.0, 830.0, headroom: callouts.band_height)
+  tilted = Panel(curves, rate, 430.0, 830.0, headroom: callouts.band_height(headlines))
   var parts: List<Html> = [
     label("title", Spot { x: left, y: 44.0 }, "Border queue curves"),
     label("quiet", Spot { x: left, y: 66.0 }, wording.overview(curves)),
@@ -38,7 +39,7 @@ pub fn draw(curves: Curves, periods: [Period], rate: F64) -> Text {
       "A curve rises while its checkpoint is faster than that. A wait slants down.",
     ),
     slope_key(tilted),
-    callouts.draw(curves, plain, tilted),
+    callouts.draw(headlines, plain, tilted),
     strips.draw(curves, periods, tilted, tilted.bottom() + 28.0),
   ]
 

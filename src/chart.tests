@@ -176,3 +176,63 @@ test "the empty times and each counter's corrections are marked where they happe
 test "the average rate leaves out the trucks that were in the yard already" {
   expect average_rate(curves_of(["0,0,0,", "5,9,9,yes"])) == 30.0
 }
+
+data Area { left: F64, top: F64, right: F64, bottom: F64 }
+
+// Checks the lines of text that follow a label's box, and returns the box.
+fn checked_box(svg: Str, name: Str) -> Area? {
+  class = "box {name}"
+  (x, y) = (try numbers(svg, class, "x").first(), numbers(svg, class, "y")[0])
+  box = Area {
+    left: x,
+    top: y,
+    right: x + numbers(svg, class, "width")[0],
+    bottom: y + numbers(svg, class, "height")[0],
+  }
+
+  after = svg[svg.find_bytes("<text class='heading {name}'") else panic("it has a heading")..]
+  var above = box.top
+  for line in after.lines() {
+    if not line.starts_with("<text") { break }
+    kind = line.split('\'').list()[1]
+    size = if kind.starts_with("heading") { 15.0 } else { 11.0 }
+    (start, baseline) = (numbers(line, kind, "x")[0], numbers(line, kind, "y")[0])
+    words = texts(line, kind)[0].replace("&#39;", "'")
+    expect box.left < start and start + plot.text_width(words, size) < box.right
+    expect above < baseline - size
+    above = baseline + 3.0  // The tails of letters hang below the baseline.
+  }
+
+  expect above < box.bottom
+  box
+}
+
+fn expect_clear_labels(svg: Str) {
+  boxes = ["queue", "wait"].filter_map(name => checked_box(svg, name))
+  if boxes is [one, other] { expect one.right < other.left or other.right < one.left }
+  for box in boxes {
+    expect left < box.left and box.right < right and numbers(svg, "frame", "y")[1] < box.top
+    for checkpoint in Checkpoint.all { expect heights(svg, checkpoint)[1].all(y => y > box.bottom) }
+  }
+}
+
+test "the labels stay inside their boxes, clear of each other and of the curves" (
+  log: WildLog,
+  pauses: List<Pause>,
+  rate: u16,
+) {
+  expect_clear_labels(chart_of(curves_of(log.rows(), pauses), F64(rate)))
+}
+
+test "so do the longest labels, with both of them marked" {
+  rows = [
+    "2027-01-08 06:00:01,0,0,0,yes",
+    "2027-01-09 06:00:01,9999999999,5000000000,0,",
+    "2027-01-10 06:00:01,0,0,0,",
+    "2927-01-11 06:00:01,0,0,0,",
+    "2927-01-12 06:00:01,9999999999,9999999999,9999999999,yes",
+  ]
+  svg = chart_of(curves.correct(readings.parse("{header}\n{rows.join("\n")}\n")), 0.0)
+  expect texts(svg, "tick warning").size == 2
+  expect_clear_labels(svg)
+}

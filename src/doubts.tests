@@ -1,10 +1,7 @@
 // Checks which headlines the report and the chart mark, against a plain model of the owner's rule.
-import ./bottleneck { Period, Verdict }
 import ./capacity
 import ./chart
 import ./checkpoints { Checkpoint, Queues, zero }
-import ./curves { Curves }
-import ./gaps
 import ./logs { Pause, Step, WildLog, curves_of, row_of }
 import ./report
 
@@ -83,4 +80,23 @@ test "headlines are marked in just the owner's cases, whatever the counters coun
 
 test "and however they jump about" (log: WildLog, pauses: List<Pause>) {
   _ = checked_marks(curves_of(log.rows(), pauses))
+}
+
+test "a wait that's exactly half unclear isn't marked, wherever it falls between the readings" {
+  // Every truck is in the yard for the middle period, and for one more period's length around it.
+  trucks = each(7, 11, 13, 9_999_999_999)
+  (middle, expected) = each((600, false), (599, true))
+  rows: List<Text> = [
+    "0,0,0,yes",
+    "{trucks},0,0,",
+    "{trucks},0,0,",
+    "{trucks},{trucks},{trucks},yes",
+  ]
+  periods = [
+    Period { from: 0, to: 1, verdict: :unclear },
+    Period { from: 1, to: 2, verdict: :flowing },
+    Period { from: 2, to: 3, verdict: :unclear },
+  ]
+  yard = curves_of(rows, [600, middle, 600])
+  for truck in 1..=7 { expect is_wait_doubtful(yard, periods, truck) == expected }
 }

@@ -129,37 +129,56 @@ fn wait_of(curves: Curves, truck: Int) -> Wait {
 
   Wait {
     truck,
-    entered: passing_time(curves, :gate, truck),
-    left: passing_time(curves, :bay, truck),
+    entered: passing(curves, :gate, truck).time(),
+    left: passing(curves, :bay, truck).time(),
     is_cut_off: truck <= curves.first().counts.gate or truck > curves.last().counts.bay,
   }
 }
 
+// A truck passes as the `nth` of `trucks` that are evenly spaced over the `seconds` after `start`.
+pub data Passing { start: Int, seconds: Int, nth: Int, trucks: Int }
+
+spec fn is_in_range(at: Passing) -> Bool {
+  0 <= at.start
+    and 0 <= at.seconds
+    and at.start + at.seconds <= 400_000_000_000
+    and 0 < at.nth <= at.trucks
+}
+
+spec fn milliseconds_until(at: Passing) -> Int {
+  if at.trucks <= 0 { 0 } else { 1000 * at.start + at.nth * (1000 * at.seconds) / at.trucks }
+}
+
 // When a curve reaches this truck, or the nearer end of the log if that's outside it.
-fn passing_time(curves: Curves, checkpoint: Checkpoint, truck: Int) -> F64 {
-  claim is_about(result, passes_at(curves, checkpoint, truck))
+pub fn passing(curves: Curves, checkpoint: Checkpoint, truck: Int) -> Passing {
+  claim is_in_range(result) and milliseconds_until(result) == passes_at(curves, checkpoint, truck)
 
   row = curves.points.partition_point(point => point.counts.at(checkpoint) < truck)
   proof passes_on_piece(curves, checkpoint, truck, row)
-  if row == 0 { return 0.0 }
-  if row == curves.points.size { return F64(curves.seconds()) }
+  if row == 0 or row == curves.points.size {
+    return Passing {
+      start: if row == 0 { 0 } else { curves.seconds() },
+      seconds: 0,
+      nth: 1,
+      trucks: 1,
+    }
+  }
 
   before = curves.points[row - 1]
   after = curves.points[row]
-  trucks = after.counts.at(checkpoint) - before.counts.at(checkpoint)
-  partway(
-    curves.elapsed(row - 1),
-    after.reading.time - before.reading.time,
-    truck - before.counts.at(checkpoint),
-    trucks,
-  )
+  Passing {
+    start: curves.elapsed(row - 1),
+    seconds: after.reading.time - before.reading.time,
+    nth: truck - before.counts.at(checkpoint),
+    trucks: after.counts.at(checkpoint) - before.counts.at(checkpoint),
+  }
 }
 
-// When the `nth` passes, of `trucks` that are evenly spaced over the `seconds` after `start`.
-fn partway(start: Int, seconds: Int, nth: Int, trucks: Int) -> F64 {
-  proved require 0 <= start, 0 < seconds, start + seconds <= 400_000_000_000, 0 < nth <= trucks
-  claim is_about(result, 1000 * start + nth * (1000 * seconds) / trucks)
+// In seconds from the first reading.
+fn Passing.time(self) -> F64 {
+  proved require is_in_range(self)
+  claim is_about(result, milliseconds_until(self))
 
-  share = F64(nth) / F64(trucks)
-  F64(start) + share * F64(seconds)
+  share = F64(@nth) / F64(@trucks)
+  F64(@start) + share * F64(@seconds)
 }

@@ -7,8 +7,10 @@ import ./gaps
 import ./wording { Label }
 
 pub fn write(curves: Curves, periods: [Period]) -> Text {
-  queue = gaps.largest_queue(curves).map(row => sentence(wording.largest_queue(curves, row)))
-  wait = gaps.longest_wait(curves).map(longest => sentence(wording.longest_wait(curves, longest)))
+  queue =
+    gaps.largest_queue(curves).map(row => sentence(wording.largest_queue(curves, periods, row)))
+  wait = gaps.longest_wait(curves)
+    .map(longest => sentence(wording.longest_wait(curves, periods, longest)))
   var lines: List<Text> = [
     wording.overview(curves),
     queue else wording.no_queue,
@@ -28,7 +30,10 @@ pub fn write(curves: Curves, periods: [Period]) -> Text {
   lines.join("\n") + "\n"
 }
 
-fn sentence(label: Label) -> Text { "{label.headline}, {label.detail}" }
+fn sentence(label: Label) -> Text {
+  plain = "{label.headline}, {label.detail}"
+  if label.is_doubtful { "{plain} {wording.doubt}" } else { plain }
+}
 
 fn section(heading: Str, entries: [wording.Entry]) -> List<Text> {
   var lines: List<Text> = ["", heading]

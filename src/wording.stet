@@ -3,20 +3,25 @@ import time
 import ./bottleneck { Period }
 import ./capacity
 import ./curves { Curves }
+import ./doubts
 import ./gaps { Wait }
 
 // A headline, and the detail that goes with it.
-pub data Label { headline: Text, detail: Text }
+pub data Label { headline: Text, detail: Text, is_doubtful: Bool }
 
-pub fn largest_queue(curves: Curves, row: Int) -> Label {
+// What a doubtful label ends with.
+pub const doubt = "(may be a counter's error)"
+
+pub fn largest_queue(curves: Curves, periods: [Period], row: Int) -> Label {
   point = curves.points[row]
   Label {
     headline: "Largest queue: {trucks(gaps.trucks_in_yard(point))}",
     detail: "at {time_of_row(curves, row)}, with {point.counts.queue(:booth)} at the booth and {point.counts.queue(:bay)} at the bay",
+    is_doubtful: doubts.is_queue_doubtful(periods, row),
   }
 }
 
-pub fn longest_wait(curves: Curves, wait: Wait) -> Label {
+pub fn longest_wait(curves: Curves, periods: [Period], wait: Wait) -> Label {
   entered = curves.first().reading.time + whole(wait.entered)
   when = if wait.truck <= curves.first().counts.gate {
     "already in the yard at {time_of_row(curves, 0)}"
@@ -24,7 +29,11 @@ pub fn longest_wait(curves: Curves, wait: Wait) -> Label {
     "through the gate at about {time_in(curves, entered - entered.floor_mod(60))}"
   }
 
-  Label { headline: "Longest wait: {length_of(wait)}", detail: "truck {wait.truck}, {when}" }
+  Label {
+    headline: "Longest wait: {length_of(wait)}",
+    detail: "truck {wait.truck}, {when}",
+    is_doubtful: doubts.is_wait_doubtful(curves, periods, wait.truck),
+  }
 }
 
 pub fn length_of(wait: Wait) -> Text {

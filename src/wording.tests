@@ -1,3 +1,4 @@
+import ./checkpoints { Queues }
 import ./logs { curves_of, header }
 import ./readings
 
@@ -23,8 +24,11 @@ test "a log that doesn't start and end empty gets a warning" {
 
 test "a wait that the log cuts off is only a lower bound" {
   early = curves_of(["5,5,5,", "5,6,6,yes"])
-  expect longest_wait(early, gaps.longest_wait(early) else panic("a truck waits")) == Label {
-    headline: "Longest wait: at least 10 min",
-    detail: "truck 1, already in the yard at 06:00",
-  }
+  periods = bottleneck.periods(early, Queues { booth: 1, bay: 1 })
+  expect longest_wait(early, periods, gaps.longest_wait(early) else panic("a truck waits"))
+    == Label {
+      headline: "Longest wait: at least 10 min",
+      detail: "truck 1, already in the yard at 06:00",
+      is_doubtful: false,
+    }
 }
