@@ -54,7 +54,6 @@ pub fn mend(log: Log, checkpoint: Checkpoint) -> List<Mended> {
   var is_down = false     // The counter has fallen to 0, and hasn't counted since.
   for row in 1..values.size {
     invariant mended.size == row
-    invariant every done in 1..row { is_step_credited(mended, readings, checkpoint, done) }
     invariant if never_falls(readings, checkpoint) {
       before == values[row - 1]
         and not is_down

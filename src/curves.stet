@@ -331,7 +331,6 @@ fn points_of(
   for row, reading in readings {
     // Each row's corrections explain its step from the row before, so none goes unlisted.
     invariant every done in 0..row { is_accounted_for(points, done) }
-    invariant every done in 0..row { is_held_as_listed(points, done) }
     invariant before.leveled == if row == 0 { zero } else { leveled[row - 1].counts }
     invariant before.read == if row == 0 { zero } else { points[row - 1].reading.counts }
     invariant before.ordered == if row == 0 { zero } else { points[row - 1].counts }

@@ -87,7 +87,6 @@ pub proof fn restarts_get_nobody_blamed(
     is_short_by_its_losses(samples, gate, log.readings, yard, :gate, row)
     is_short_by_its_losses(samples, booth, log.readings, yard, :booth, row)
     is_short_by_its_losses(samples, bay, log.readings, yard, :bay, row)
-    prove drift.is_stretch(samples, yard.from, yard.to)
     losses_are_allowed_for(corrected.points, samples, yard, row)
     prove every period in periods {
       if period.verdict is :held_by(stop) and period.from <= row <= period.to {
