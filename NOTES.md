@@ -1,7 +1,11 @@
 # Notes
 
 ## Open questions
-None.
+- Should a counter that's still down after an empty time count as having restarted in the next
+  stretch too? If the bay's falls to 0 at or before an empty time, loses trucks after it, and the
+  booth's then restarts, the two still outvote the gate, and the bay can be named with nobody
+  waiting, against rule 6. The owner's rule is for falls between the same two empty times, so this
+  stays as it was. Counting it would also make some real queues unclear.
 
 ## Rules that must always hold
 1. Corrected counts are whole numbers that never fall.
@@ -38,8 +42,8 @@ Findings:
 - The largest queue and the longest wait are for the whole yard, from the gate to past the bay. Of
   equal queues, the first is labeled. Of equal waits, any may be.
 - Trucks are taken to keep their order, and to pass evenly between readings, so a wait is only as
-  exact as the readings are frequent. One that the log's start or end cuts off is "at least" so long,
-  and is rounded like any other, so it can overstate by 30 s.
+  exact as the readings are frequent. One that the log's start or end cuts off is "at least" so
+  long, and is rounded like any other, so it can overstate by 30 s.
 - Whether more than half of a wait is unclear goes by its exact times, and by just the part that's
   in the log. Exactly half isn't marked.
 - On the chart, a doubtful label's mark is a third line in its box.

@@ -43,6 +43,10 @@ the nearest empty time, rounded down. A checkpoint is named there only if more t
 waiting for it, and a smaller queue is called unclear. So is one that may be left over from a restart
 or a misreading there, until it grows.
 
+A queue is also unclear if it's the booth's and rests on trucks that the bay has already counted
+out, or if it could be the trucks that were lost when two counters restarted or fell back between
+the same two empty times.
+
 ## Doubtful headlines
 
 In the report and on the chart, a headline ends with `(may be a counter's error)` in two cases:
@@ -60,12 +64,15 @@ In the report and on the chart, a headline ends with `(may be a counter's error)
 - A stuck bay counter looks like a stopped bay.
 - A stuck booth counter can put the bay's real queue down to the booth.
 - A false queue can remain if all three counters lose trucks, or if one of two restarts isn't
-  recognized.
+  recognized. So can one from a counter that's still down after an empty time, if another restarts
+  before the next.
 - A wrong reading is only noticed if it makes its counter fall. One that lies between its neighbors,
   or is too low in the first row or too high in the last, is treated as drift. So is a jump upward.
 - A fall doesn't always show which fault it was. A small one, or a restart that soon catches up, is
   mended as a misreading, and a first reading that's far too high as a restart. The verdicts allow
   for that, but the curves, the largest queue and the longest wait can be wrong.
+- A headline without the mark can still be a counter's error. A false queue that shows at just one
+  reading, for instance, makes no period unclear.
 
 ## What's proved
 
@@ -90,10 +97,12 @@ The bottleneck:
 - The periods cover the log with no gap or overlap. At every reading of a period that names a
   checkpoint, the corrected counts show more trucks there than it has places.
 - Outside the empty times, no checkpoint is named for a queue within the allowance.
+- The booth is never named on the strength of trucks that the bay's count stands held back by, which
+  are what its recorded holds and releases add up to.
 - A checkpoint could be named between two readings if, at both, its waiting trucks exceed any
-  allowance, even without those that are put down to a counter's error. If just one could be, it is.
-  If both could be, it's the one with more trucks waiting over the two readings, or the bay on a
-  tie.
+  allowance, even without those that are put down to a counter's error. The booth's also have to
+  exceed it without those that the bay is held back by. If just one could be named, it is. If both
+  could be, it's the one with more trucks waiting over the two readings, or the bay on a tie.
 - A period ends where its verdict changes, or where a change of rate was found, and nowhere else.
   Finding those changes, and passing them on, is only tested.
 
@@ -106,10 +115,17 @@ What's put down to a counter's error, in a log where no counter ever falls:
 - On the same terms, some checkpoint is named if, at two readings in a row, more trucks really wait
   for one of them than twice the three counters' errors together.
 
-In a log with misreadings or restarts, two steps are proved on their own: the one that allows for
-drift, and the one that then takes off what a doubtful reading, lost trucks or a restart's first
-reading could account for, as NOTES.md says. Finding and measuring those faults, and joining the
-steps, is only tested.
+In a log with misreadings or restarts:
+- Suppose that between two empty times the only errors are restarts from 0, of one counter or two,
+  and each is recognized as a restart or a fall. Then trucks really were waiting for any checkpoint
+  that's named there.
+- Otherwise, two steps are proved on their own. One allows for drift, and for the largest total
+  where two counters fell. The other then takes off what a doubtful reading, lost trucks or a
+  restart's first reading could account for, as NOTES.md says. Finding and measuring those faults
+  is only tested, and so is joining the steps outside the empty times.
+
+The test of whether the largest queue is doubtful follows the rule above, for any reading and
+periods. Giving it the right ones is only tested.
 
 ## What's only tested
 
@@ -121,6 +137,10 @@ steps, is only tested.
   empty times or outside. The generated yards have no drift besides, and a fault that makes its
   counter fall. A wild reading or a dropout has to leave the verdicts away from it as they were.
   That a real queue is still named after the other faults has only examples.
+- That the booth is only named while trucks are really in the yard, however its counter sticks or
+  runs on, if the other two are right.
+- Whether the longest wait is doubtful, and that the report and the chart mark just the doubtful
+  headlines. Generated logs are compared with a model of both rules.
 - That it's the right checkpoint that's named for a long queue, when all three counters drift.
 - That outside the empty times, a yard with no queue gets nobody blamed if one counter is off by one
   in 21 or less.
@@ -130,5 +150,6 @@ steps, is only tested.
 - That `--out` never replaces the readings.
 - The drawing. The SVG of generated and extreme logs has to be well formed, by the tests' own strict
   reader, with numbers for all its coordinates. Examples check the curves against the axes, and the
-  labels, bars and marks.
+  labels, bars and marks. In generated logs, the two labels have to stay inside their boxes, by an
+  estimate of the text's width, and clear of each other and of the curves.
 - A year of readings at one a minute, which takes about a second and 250 MB.
