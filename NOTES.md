@@ -1,11 +1,9 @@
 # Notes
 
 ## Open questions
-- Should a counter that's still down after an empty time count as having restarted in the next
-  stretch too? If the bay's falls to 0 at or before an empty time, loses trucks after it, and the
-  booth's then restarts, the two still outvote the gate, and the bay can be named with nobody
-  waiting, against rule 6. The owner's rule is for falls between the same two empty times, so this
-  stays as it was. Counting it would also make some real queues unclear.
+- Should a log with offsets that lies within one day take `--from "2027-01-08 06:30"`? Its report
+  shows that time as `06:30`, and the log writes it with an offset, so by the owner's words it's
+  another form, and is refused. The same words are taken once the log runs into a second day.
 
 ## Rules that must always hold
 1. Corrected counts are whole numbers that never fall.
@@ -17,10 +15,15 @@
 7. Where both checkpoints could be named, the one with fewer trucks waiting never is.
 8. Outside the empty times, no checkpoint is named for a queue within the allowance for drift.
 9. No queue is larger than the one labeled largest, and no wait longer than the one labeled longest.
+   In a window, that's among its readings, and the trucks that are in the yard during it.
 10. The booth is never named on the strength of trucks that the bay's count was held back by.
 11. Between two empty times, if the only errors are two restarts, each listed as a restart or a
     fall, no checkpoint is named with nobody waiting.
 12. The chart and the report mark a headline as doubtful in just the cases that README.md gives.
+13. A window never changes a corrected count, a verdict or a truck's wait.
+14. In any window, the readings plus the listed corrections give the corrected counts.
+15. Before rounding, the days' trucks, held minutes and truck-hours add up to the whole window's,
+    with nothing dropped or counted twice.
 
 ## Other rules
 Corrections:
@@ -68,7 +71,8 @@ Findings:
   there is also judged with the largest of the three totals as the true one. What the checkpoint's
   own counter is short of it may be a counter's error. It's taken off the queue before any drift is
   spread, and isn't added to the measured errors. A fall counts at the reading that shows it, so
-  one at an empty time belongs to the stretch that ends there. A misreading doesn't count.
+  one at an empty time belongs to the stretch that ends there. A misreading doesn't count, and nor
+  does a counter that's still down after an empty time.
 - Outside the empty times, a fault can be carried into every queue beyond it, going away from the
   nearest empty time. That's so of a misreading at that time, and of a restart or a fall whose lost
   trucks would lengthen the queue: at the stop's own counter after the last empty time, or at the
@@ -82,6 +86,20 @@ Findings:
   one, unless the queue just beyond it is less than half of what the reading fell by.
 - A bottleneck's period is split where its curve strays from a straight line by more than 3 trucks
   and more than the square root of the trucks that it passed. Each part gets its own rate.
+
+Windows:
+- A time alone, like `06:30`, is taken for a dated log only if the whole log is on one day.
+- A window's end can move into a later day, so `--day` can show more than 24 hours.
+- The tilt is subtracted from the window's first reading on, so both panels start at its counts.
+- A sum that's brought forward gets a tick in the chart's rows of corrections, as a starting value
+  does.
+
+Figures by day:
+- A row's window runs from its date's first reading in the window to the first reading of a later
+  date, or else to the window's end. So a queue or a wait at midnight can show in both days' rows.
+- A queue's waiting trucks at a reading go under unclear all together or not at all. They count
+  whether or not their checkpoint is named, and whatever the verdict on the period.
+- The wait is rounded from its exact length. The report's can be a second less at an exact half.
 
 Input and output:
 - Columns are found by name, in any order or case, and others are ignored, though no two may share a
