@@ -1,18 +1,20 @@
 // Writes the corrected counts in the form of the input, with each row's corrections beside them.
 import csv
 import ./curves { Curves }
+import ./windows { Window }
 
-pub fn write(curves: Curves) -> Text {
+pub fn write(curves: Curves, window: Window) -> Text {
   var writer = csv.Writer.for_programs(',', line_ending: :lf)
   writer.write_row(["time", "gate", "booth", "bay", "empty", "corrections"])
-  for point in curves.points {
+  for row in window.from..=window.to {
+    point = curves.points[row]
     writer.write_row([
       point.reading.time_as_written,
       "{point.counts.gate}",
       "{point.counts.booth}",
       "{point.counts.bay}",
       if point.reading.is_empty { "yes" } else { "" },
-      point.corrections.map(correction => correction.text()).join("; "),
+      window.corrections(curves, row).map(correction => correction.text()).join("; "),
     ])
   }
 

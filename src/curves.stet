@@ -8,7 +8,7 @@ import ./evidence
 import ./readings { Log, Reading }
 import ./stamps { Style }
 
-pub type Reason = start | fault(Fault) | drift | held_back | released
+pub type Reason = start | fault(Fault) | drift | held_back | released | brought_forward
 
 pub table Reason.text(self) -> Str {
   :start                 => "starting value"
@@ -19,6 +19,7 @@ pub table Reason.text(self) -> Str {
   :drift                 => "drift"
   :held_back             => "ahead, held back"
   :released              => "no longer ahead"
+  :brought_forward       => "brought forward"
 }
 
 // Trucks to add to a counter's reading, and to all of its later ones.
@@ -81,11 +82,11 @@ spec fn is_accounted_for(points: [Point], row: Int) -> Bool {
   }
 }
 
-spec fn offset(point: Point, checkpoint: Checkpoint) -> Int {
+pub spec fn offset(point: Point, checkpoint: Checkpoint) -> Int {
   point.counts.at(checkpoint) - point.reading.counts.at(checkpoint)
 }
 
-spec fn listed(corrections: [Correction], checkpoint: Checkpoint) -> Int {
+pub spec fn listed(corrections: [Correction], checkpoint: Checkpoint) -> Int {
   corrections.sum(correction => if correction.checkpoint == checkpoint {
     correction.trucks
   } else {

@@ -2,6 +2,7 @@
 import ./checkpoints { Counts, zero }
 import ./curves { Curves }
 import ./readings { Log }
+import ./windows { Window }
 
 pub const header = "time,gate,booth,bay,empty"
 
@@ -88,4 +89,13 @@ pub fn OpenDay.rows(self) -> List<Text> {
 
 pub fn row_of(counts: Counts, is_empty: Bool) -> Text {
   "{counts.gate},{counts.booth},{counts.bay},{is_empty}"
+}
+
+// Picks any window of a log, whatever its length.
+pub data Ends { start: u16, length: u16 }
+
+pub fn Ends.window_in(self, yard: Curves) -> Window {
+  steps = yard.points.size - 1
+  from = Int(@start) % steps
+  Window { from, to: from + 1 + Int(@length) % (steps - from) }
 }

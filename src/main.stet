@@ -10,6 +10,7 @@ import ./counts_csv
 import ./curves { Curves }
 import ./readings
 import ./report
+import ./windows
 
 // Charts the trucks that have passed a border yard's gate, paperwork booth and inspection bay.
 // FILE is a CSV with the columns time, gate, booth, bay and empty.
@@ -55,10 +56,11 @@ fn make(corrected: Curves, options: Options) -> Text {
   places = Queues { booth: options.booth_places, bay: options.bay_places }
   cuts = capacity.changes(corrected, bottleneck.periods(corrected, places))
   periods = bottleneck.periods(corrected, places, cuts)
+  window = windows.whole(corrected)
   match options.format {
     :svg => chart.draw(corrected, periods, options.rate else chart.average_rate(corrected))
     :text => report.write(corrected, periods)
-    :csv => counts_csv.write(corrected)
+    :csv => counts_csv.write(corrected, window)
   }
 }
 

@@ -1,0 +1,42 @@
+// The part of the log that's shown. It's only a choice of rows, so that the counts and the verdicts
+// stay the whole log's.
+import ./checkpoints { Checkpoint }
+import ./curves { Correction, Curves, Point, listed, offset }
+
+// Runs from one row to a later one, and includes both.
+pub data Window { from: Size, to: Size } where from < to
+
+pub fn whole(curves: Curves) -> Window {
+  claim result.from == 0 and result.to == curves.points.size - 1
+
+  Window { from: 0, to: curves.points.size - 1 }
+}
+
+// The corrections to list at one of the window's rows.
+pub fn Window.corrections(self, curves: Curves, row: Int) -> List<Correction> {
+  require @from <= row <= @to < curves.points.size
+
+  // Starting from none, they change each count's distance from its reading by just what's listed.
+  claim every checkpoint: Checkpoint {
+    before = if row == @from { 0 } else { offset(curves.points[row - 1], checkpoint) }
+    offset(curves.points[row], checkpoint) == before + listed(result, checkpoint)
+  }
+
+  own = curves.points[row].corrections
+  if row > @from or row == 0 { return own }
+  before = curves.points[row - 1]
+  brought_forward(before, :gate)
+    + brought_forward(before, :booth)
+    + brought_forward(before, :bay)
+    + own
+}
+
+// A counter's corrections up to a point add up to how far its count is from its reading there.
+fn brought_forward(point: Point, checkpoint: Checkpoint) -> List<Correction> {
+  trucks = point.counts.at(checkpoint) - point.reading.counts.at(checkpoint)
+  if trucks == 0 {
+    []
+  } else {
+    [Correction { checkpoint, trucks, reason: :brought_forward }]
+  }
+}
