@@ -5,6 +5,7 @@ import ./curves { Curves }
 import ./gaps
 import ./panel { Panel, left, right }
 import ./plot { Spot, label, px, rectangle, segment }
+import ./windows
 import ./wording { Label }
 
 const spacing = 10.0
@@ -69,7 +70,7 @@ pub fn draw(found: [Callout], plain: Panel, tilted: Panel) -> Html {
 // Returns them from left to right.
 pub fn find(curves: Curves, periods: [Period]) -> List<Callout> {
   var found = List<Callout>()
-  if gaps.largest_queue(curves) is some(row) {
+  if gaps.largest_queue(curves, windows.whole(curves)) is some(row) {
     seconds = F64(curves.elapsed(row))
     found.push(Callout {
       class: "queue",
@@ -79,7 +80,7 @@ pub fn find(curves: Curves, periods: [Period]) -> List<Callout> {
     })
   }
 
-  if gaps.longest_wait(curves) is some(wait) {
+  if gaps.longest_wait(curves, windows.whole(curves)) is some(wait) {
     found.push(Callout {
       class: "wait",
       words: wording.longest_wait(curves, periods, wait),

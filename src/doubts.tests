@@ -4,6 +4,7 @@ import ./chart
 import ./checkpoints { Checkpoint, Queues, zero }
 import ./logs { Pause, Step, WildLog, curves_of, row_of }
 import ./report
+import ./windows
 
 const mark = "(may be a counter's error)"
 
@@ -48,8 +49,10 @@ fn checked_marks(yard: Curves) -> (Bool, Bool) {
   cuts = capacity.changes(yard, bottleneck.periods(yard, places))
   periods = bottleneck.periods(yard, places, cuts)
   verdicts = periods.flat_map(period => List.filled(period.to - period.from, period.verdict))
-  queue = gaps.largest_queue(yard) is some(row) and model_queue(verdicts, row)
-  wait = gaps.longest_wait(yard) is some(longest) and model_wait(yard, verdicts, longest.truck)
+  window = windows.whole(yard)
+  queue = gaps.largest_queue(yard, window) is some(row) and model_queue(verdicts, row)
+  wait =
+    gaps.longest_wait(yard, window) is some(longest) and model_wait(yard, verdicts, longest.truck)
 
   text = report.write(yard, periods)
   lines = text.lines()

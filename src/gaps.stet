@@ -3,29 +3,34 @@ part proofs/waits
 
 import ./checkpoints { Checkpoint, Counts }
 import ./curves { Curves, Point }
+import ./windows { Window }
 
 pub fn trucks_in_yard(point: Point) -> Int { point.counts.gate - point.counts.bay }
 
-// Returns the first row with the most trucks in the yard, or none if it was always empty.
-pub fn largest_queue(curves: Curves) -> Size? {
-  claim (result is none) == curves.points.all(point => point.counts.gate == point.counts.bay)
+// Returns the window's first row with the most trucks in the yard, or none if it was always empty.
+pub fn largest_queue(curves: Curves, window: Window) -> Size? {
+  require window.to < curves.points.size
+  claim (result is none) == every row in window.from..=window.to {
+    curves.points[row].counts.gate == curves.points[row].counts.bay
+  }
+
   claim if result is some(row) {
-    row < curves.points.size and every point in curves.points {
-      point.counts.gate - point.counts.bay
+    window.from <= row <= window.to and every other in window.from..=window.to {
+      curves.points[other].counts.gate - curves.points[other].counts.bay
         <= curves.points[row].counts.gate - curves.points[row].counts.bay
     }
   }
 
   claim if result is some(row) {
-    every earlier in curves.points[..row] {
-      earlier.counts.gate - earlier.counts.bay
+    every earlier in window.from..row {
+      curves.points[earlier].counts.gate - curves.points[earlier].counts.bay
         < curves.points[row].counts.gate - curves.points[row].counts.bay
     }
   }
 
-  var largest = 0
-  for row, point in curves.points {
-    if trucks_in_yard(point) > trucks_in_yard(curves.points[largest]) { largest = row }
+  var largest = window.from
+  for row in window.from + 1..window.to + 1 {
+    if trucks_in_yard(curves.points[row]) > trucks_in_yard(curves.points[largest]) { largest = row }
   }
 
   if trucks_in_yard(curves.points[largest]) > 0 { largest } else { none }
@@ -84,33 +89,48 @@ spec fn length_of(wait: Wait?, curves: Curves) -> Int {
   if wait is some(found) { milliseconds_in_yard(curves, found.truck) } else { 0 }
 }
 
-// Returns none if no truck was seen to wait.
-pub fn longest_wait(curves: Curves) -> Wait? {
+// The trucks that are in the yard at some time in a window are those after `gone`, up to `last`.
+data Trucks { gone: Int, last: Int }
+
+fn trucks_of(curves: Curves, window: Window) -> Trucks {
+  Trucks { gone: curves.points[window.from].counts.bay, last: curves.points[window.to].counts.gate }
+}
+
+// Each wait counts in full, even where it runs past the window. Returns none if none of the
+// window's trucks was seen to wait.
+pub fn longest_wait(curves: Curves, window: Window) -> Wait? {
+  require window.to < curves.points.size
   claim if result is some(wait) {
-    is_true_to_the_curves(wait, curves) and wait.left > wait.entered
+    is_true_to_the_curves(wait, curves)
+      and wait.left > wait.entered
+      and curves.points[window.from].counts.bay < wait.truck <= curves.points[window.to].counts.gate
   }
 
-  // No truck in the log waited more than a hundredth of a second longer.
-  claim every truck in 1..=curves.points[curves.points.size - 1].counts.gate {
+  // None of those trucks waited more than a hundredth of a second longer.
+  claim every truck in curves.points[window.from].counts.bay + 1
+      ..=curves.points[window.to].counts.gate {
     milliseconds_in_yard(curves, truck) <= length_of(result, curves) + 10
   }
 
   // Between two readings a curve is straight, so waits rise or fall steadily from one truck to the
   // next. The longest is therefore that of the first or last truck on some straight piece.
+  trucks = trucks_of(curves, window)
   var longest: Wait? = none
   spec var most = 0  // The exact length of the longest so far, in milliseconds.
   for row, point in curves.points {
     invariant stands_for(longest, most, curves)
-    invariant every done in 0..row { ends_are_within(most, curves, curves.points[done].counts) }
+    invariant every done in 0..row {
+      ends_are_within(most, curves, trucks, curves.points[done].counts)
+    }
 
     counts = point.counts
     ends = [counts.bay, counts.bay + 1, counts.gate, counts.gate + 1]
     spec most_before = most
     for index, truck in ends {
       invariant stands_for(longest, most, curves) and most >= most_before
-      invariant every done in 0..index { is_within(most, curves, ends[done]) }
+      invariant every done in 0..index { is_within(most, curves, trucks, ends[done]) }
 
-      if not (1 <= truck <= curves.last().counts.gate) { continue }
+      if not (trucks.gone < truck <= trucks.last) { continue }
       wait = wait_of(curves, truck)
       proof the_longer_stands(longest, wait, most, curves)
       spec most = max(most, milliseconds_in_yard(curves, truck))
@@ -118,7 +138,7 @@ pub fn longest_wait(curves: Curves) -> Wait? {
     }
   }
 
-  proof ends_are_enough(most, curves)
+  proof ends_are_enough(most, curves, window)
   proof rounding_is_small(longest, most, curves)
   longest
 }

@@ -1,24 +1,27 @@
-import ./logs { OpenDay, Pause, Step, curves_of, times_of, true_counts }
+import ./logs { Ends, OpenDay, Pause, Step, curves_of, times_of, true_counts }
+
+fn queue_in(yard: Curves) -> Size? { largest_queue(yard, windows.whole(yard)) }
+fn wait_in(yard: Curves) -> Wait? { longest_wait(yard, windows.whole(yard)) }
 
 test "the largest queue is the first of the largest" {
-  expect largest_queue(curves_of(["0,0,0,yes", "5,1,0,", "9,4,4,", "9,9,9,yes"])) == 1
+  expect queue_in(curves_of(["0,0,0,yes", "5,1,0,", "9,4,4,", "9,9,9,yes"])) == 1
 }
 
 test "a wait is read across the curves" {
-  expect longest_wait(curves_of(["0,0,0,yes", "4,0,0,", "4,4,1,", "4,4,4,yes"]))
+  expect wait_in(curves_of(["0,0,0,yes", "4,0,0,", "4,4,1,", "4,4,4,yes"]))
     == Wait { truck: 4, entered: 600.0, left: 1800.0, is_cut_off: false }
 }
 
 test "a truck that's in the yard at either end of the log can have the longest wait" {
-  expect longest_wait(curves_of(["0,0,0,yes", "1,0,0,", "1,0,0,"]))
+  expect wait_in(curves_of(["0,0,0,yes", "1,0,0,", "1,0,0,"]))
     == Wait { truck: 1, entered: 600.0, left: 1200.0, is_cut_off: true }
-  expect longest_wait(curves_of(["5,5,5,", "5,5,5,", "5,6,6,yes"]))
+  expect wait_in(curves_of(["5,5,5,", "5,5,5,", "5,6,6,yes"]))
     == Wait { truck: 1, entered: 0.0, left: 1200.0, is_cut_off: true }
 }
 
 test "a yard where nobody waits has no queue and no wait" {
   quiet = curves_of(["0,0,0,yes", each("0,0,0,", "7,7,7,")])
-  expect largest_queue(quiet) is none and longest_wait(quiet) is none
+  expect queue_in(quiet) is none and wait_in(quiet) is none
 }
 
 // The time at which each truck passes, if those between two readings are evenly spaced.
@@ -39,8 +42,7 @@ test "the longest wait matches one found truck by truck" (steps: List<Step>) {
   var longest = 0.0
   for truck, time in entered { longest = max(longest, left[truck] - time) }
 
-  found =
-    longest_wait(curves_of(truth.map(at => "{at.gate},{at.booth},{at.bay},{at.gate == at.bay}")))
+  found = wait_in(curves_of(truth.map(at => "{at.gate},{at.booth},{at.bay},{at.gate == at.bay}")))
   expect ((found?.seconds() else 0.0) - longest).abs() < 0.000_001
 }
 
@@ -60,9 +62,10 @@ fn seen_times(counts: [Int], times: [Int], trucks: Int) -> List<F64?> {
 
 fn is_close(a: F64, b: F64) -> Bool { (a - b).abs() < 0.000_001 }
 
-test "in any yard, the labeled truck waited longest, and is cut off only if the log missed an end" (
+test "in any window, the labeled truck waited longest, and is cut off only if the log missed an end" (
   day: OpenDay,
   pauses: List<Pause>,
+  ends: Ends,
 ) {
   truth = day.true_counts()
   times = times_of(truth.size, pauses)
@@ -77,12 +80,16 @@ test "in any yard, the labeled truck waited longest, and is cut off only if the 
   })
 
   var longest = 0.0
-  for wait in waits { longest = max(longest, wait.left - wait.entered) }
+  yard = curves_of(day.rows(), pauses)
+  window = each(windows.whole(yard), ends.window_in(yard))
+  among = waits[truth[window.from].bay..truth[window.to].gate]
+  for wait in among { longest = max(longest, wait.left - wait.entered) }
 
-  found = longest_wait(curves_of(day.rows(), pauses))
+  found = longest_wait(yard, window)
   expect (found is none) == is_close(longest, 0.0)
   if found is some(wait) {
     expected = waits[wait.truck - 1]
+    expect among.has(expected)
     expect is_close(wait.seconds(), longest)
     expect is_close(wait.entered, expected.entered) and is_close(wait.left, expected.left)
     expect wait.is_cut_off == expected.is_cut_off
@@ -91,14 +98,25 @@ test "in any yard, the labeled truck waited longest, and is cut off only if the 
 
 test "the trucks on each side of the log's start and end" {
   // Truck 2 is the last that was in the yard already, and truck 3 the first that's seen to enter.
-  expect longest_wait(curves_of(["2,0,0,", "2,1,1,", "3,2,2,", "3,3,3,yes"]))
+  expect wait_in(curves_of(["2,0,0,", "2,1,1,", "3,2,2,", "3,3,3,yes"]))
     == Wait { truck: 2, entered: 0.0, left: 1200.0, is_cut_off: true }
-  expect longest_wait(curves_of(["2,0,0,", "3,2,2,", "3,2,2,", "3,3,3,yes"]))
+  expect wait_in(curves_of(["2,0,0,", "3,2,2,", "3,2,2,", "3,3,3,yes"]))
     == Wait { truck: 3, entered: 600.0, left: 1800.0, is_cut_off: false }
 
   // Truck 1 is the last that's seen to leave, and truck 2 the first that's left in the yard.
-  expect longest_wait(curves_of(["0,0,0,yes", "1,0,0,", "2,0,0,", "2,1,1,"]))
+  expect wait_in(curves_of(["0,0,0,yes", "1,0,0,", "2,0,0,", "2,1,1,"]))
     == Wait { truck: 1, entered: 600.0, left: 1800.0, is_cut_off: false }
-  expect longest_wait(curves_of(["0,0,0,yes", "4,1,1,", "4,1,1,"]))
+  expect wait_in(curves_of(["0,0,0,yes", "4,1,1,", "4,1,1,"]))
     == Wait { truck: 2, entered: 300.0, left: 1200.0, is_cut_off: true }
+}
+
+test "a window's queue goes by its own readings, and its wait counts in full" {
+  yard = curves_of(["0,0,0,yes", "9,0,0,", "9,8,8,", "10,8,8,", "10,10,10,yes", "10,10,10,"])
+  expect largest_queue(yard, Window { from: 2, to: 3 }) == 3
+  expect longest_wait(yard, Window { from: 2, to: 3 })
+    == Wait { truck: 9, entered: 600.0, left: 2100.0, is_cut_off: false }
+
+  // Truck 10 is past the bay at this window's first reading.
+  expect largest_queue(yard, Window { from: 4, to: 5 }) is none
+  expect longest_wait(yard, Window { from: 4, to: 5 }) is none
 }

@@ -4,12 +4,13 @@ import ./capacity
 import ./checkpoints { Stop }
 import ./curves { Curves }
 import ./gaps
+import ./windows
 import ./wording { Label }
 
 pub fn write(curves: Curves, periods: [Period]) -> Text {
-  queue =
-    gaps.largest_queue(curves).map(row => sentence(wording.largest_queue(curves, periods, row)))
-  wait = gaps.longest_wait(curves)
+  queue = gaps.largest_queue(curves, windows.whole(curves))
+    .map(row => sentence(wording.largest_queue(curves, periods, row)))
+  wait = gaps.longest_wait(curves, windows.whole(curves))
     .map(longest => sentence(wording.longest_wait(curves, periods, longest)))
   var lines: List<Text> = [
     wording.overview(curves),

@@ -1,6 +1,7 @@
 import ./checkpoints { Queues }
 import ./logs { curves_of, header }
 import ./readings
+import ./windows
 
 expect [0, 59, 60, 90, 629, 630, 3570, 4320].map(seconds => duration(seconds))
   == ["0 s", "59 s", "1 min", "1 min 30 s", "10 min", "11 min", "1 h 0 min", "1 h 12 min"]
@@ -25,7 +26,11 @@ test "a log that doesn't start and end empty gets a warning" {
 test "a wait that the log cuts off is only a lower bound" {
   early = curves_of(["5,5,5,", "5,6,6,yes"])
   periods = bottleneck.periods(early, Queues { booth: 1, bay: 1 })
-  expect longest_wait(early, periods, gaps.longest_wait(early) else panic("a truck waits"))
+  expect longest_wait(
+    early,
+    periods,
+    gaps.longest_wait(early, windows.whole(early)) else panic("a truck waits"),
+  )
     == Label {
       headline: "Longest wait: at least 10 min",
       detail: "truck 1, already in the yard at 06:00",

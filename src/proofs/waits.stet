@@ -1,16 +1,15 @@
 // The proof that no truck waited longer than the one that `longest_wait` picks.
 part of gaps
 
-spec fn is_within(most: Int, curves: Curves, truck: Int) -> Bool {
-  not (1 <= truck <= curves.points[curves.points.size - 1].counts.gate)
-    or milliseconds_in_yard(curves, truck) <= most
+spec fn is_within(most: Int, curves: Curves, trucks: Trucks, truck: Int) -> Bool {
+  not (trucks.gone < truck <= trucks.last) or milliseconds_in_yard(curves, truck) <= most
 }
 
-spec fn ends_are_within(most: Int, curves: Curves, counts: Counts) -> Bool {
-  is_within(most, curves, counts.bay)
-    and is_within(most, curves, counts.bay + 1)
-    and is_within(most, curves, counts.gate)
-    and is_within(most, curves, counts.gate + 1)
+spec fn ends_are_within(most: Int, curves: Curves, trucks: Trucks, counts: Counts) -> Bool {
+  is_within(most, curves, trucks, counts.bay)
+    and is_within(most, curves, trucks, counts.bay + 1)
+    and is_within(most, curves, trucks, counts.gate)
+    and is_within(most, curves, trucks, counts.gate + 1)
 }
 
 // The wait that the floats picked is a real one, and as long as `most` but for their rounding.
@@ -147,24 +146,26 @@ proof fn rounds_down(piece: Piece, truck: Int, scale: Int) {
     < (time_on(piece, truck) - piece.start + 1) * piece.trucks * scale
 }
 
-proof fn ends_are_enough(most: Int, curves: Curves) {
+proof fn ends_are_enough(most: Int, curves: Curves, window: Window) {
+  require window.to < curves.points.size
   require every row in 0..curves.points.size {
-    ends_are_within(most, curves, curves.points[row].counts)
+    ends_are_within(most, curves, trucks_of(curves, window), curves.points[row].counts)
   }
 
-  claim every truck in 1..=curves.last().counts.gate {
+  claim every truck in trucks_of(curves, window).gone + 1..=trucks_of(curves, window).last {
     milliseconds_in_yard(curves, truck) <= most + 1
   } by {
-    lies_between_ends(most, curves, truck)
+    lies_between_ends(most, curves, window, truck)
   }
 }
 
-proof fn lies_between_ends(most: Int, curves: Curves, truck: Int) {
+proof fn lies_between_ends(most: Int, curves: Curves, window: Window, truck: Int) {
+  require window.to < curves.points.size
   require every row in 0..curves.points.size {
-    ends_are_within(most, curves, curves.points[row].counts)
+    ends_are_within(most, curves, trucks_of(curves, window), curves.points[row].counts)
   }
 
-  require 1 <= truck <= curves.last().counts.gate
+  require trucks_of(curves, window).gone < truck <= trucks_of(curves, window).last
   claim milliseconds_in_yard(curves, truck) <= most + 1
 
   points = curves.points
@@ -179,8 +180,9 @@ proof fn lies_between_ends(most: Int, curves: Curves, truck: Int) {
     min(points[gate].counts.gate, points[bay].counts.bay)
   }
 
-  prove points[gate].counts.gate <= curves.last().counts.gate
-  prove is_within(most, curves, low) and is_within(most, curves, high)
+  trucks = trucks_of(curves, window)
+  prove trucks.gone <= points[bay - 1].counts.bay and points[gate].counts.gate <= trucks.last
+  prove is_within(most, curves, trucks, low) and is_within(most, curves, trucks, high)
   passes_on_piece(curves, :gate, low, gate)
   passes_on_piece(curves, :gate, truck, gate)
   passes_on_piece(curves, :gate, high, gate)
