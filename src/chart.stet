@@ -7,6 +7,7 @@ import ./curves { Curves }
 import ./panel { Panel, left, right }
 import ./plot { Spot, label, rectangle, segment }
 import ./strips
+import ./windows
 import ./wording { Entry }
 
 const style: Html = embed "style.html"
@@ -21,12 +22,13 @@ pub fn average_rate(curves: Curves) -> F64 {
 }
 
 pub fn draw(curves: Curves, periods: [Period], rate: F64) -> Text {
+  window = windows.whole(curves)
   headlines = callouts.find(curves, periods)
   plain = Panel(curves, 0.0, 116.0, 366.0)
   tilted = Panel(curves, rate, 430.0, 830.0, headroom: callouts.band_height(headlines))
   var parts: List<Html> = [
     label("title", Spot { x: left, y: 44.0 }, "Border queue curves"),
-    label("quiet", Spot { x: left, y: 66.0 }, wording.overview(curves)),
+    label("quiet", Spot { x: left, y: 66.0 }, wording.overview(curves, window)),
     plain.draw(
       curves,
       "Trucks past each checkpoint",
@@ -44,7 +46,7 @@ pub fn draw(curves: Curves, periods: [Period], rate: F64) -> Text {
   ]
 
   var y = tilted.bottom() + 28.0 + strips.height
-  if wording.unchecked(curves) is some(warning) {
+  if wording.unchecked(curves, window) is some(warning) {
     y += 26.0
     parts.push(label("warning", Spot { x: left, y }, warning))
   }
@@ -56,7 +58,7 @@ pub fn draw(curves: Curves, periods: [Period], rate: F64) -> Text {
       edit y,
     )
   )
-  parts.push(list(wording.corrections_heading, wording.corrections(curves), edit y))
+  parts.push(list(wording.corrections_heading, wording.corrections(curves, window), edit y))
   height = plot.whole(y) + 36
   page: Html = """
     <svg xmlns='http://www.w3.org/2000/svg' width='{width}' height='{height}' viewBox='0 0 {width} {height}'>

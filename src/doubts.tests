@@ -54,7 +54,7 @@ fn checked_marks(yard: Curves) -> (Bool, Bool) {
   wait =
     gaps.longest_wait(yard, window) is some(longest) and model_wait(yard, verdicts, longest.truck)
 
-  text = report.write(yard, periods)
+  text = report.write(yard, periods, window)
   lines = text.lines()
   expect (lines[1].ends_with(" {mark}"), lines[2].ends_with(" {mark}")) == (queue, wait)
   svg = chart.draw(yard, periods, 0.0)

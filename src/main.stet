@@ -59,7 +59,7 @@ fn make(corrected: Curves, options: Options) -> Text {
   window = windows.whole(corrected)
   match options.format {
     :svg => chart.draw(corrected, periods, options.rate else chart.average_rate(corrected))
-    :text => report.write(corrected, periods)
+    :text => report.write(corrected, periods, window)
     :csv => counts_csv.write(corrected, window)
   }
 }

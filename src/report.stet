@@ -4,30 +4,32 @@ import ./capacity
 import ./checkpoints { Stop }
 import ./curves { Curves }
 import ./gaps
-import ./windows
+import ./windows { Window }
 import ./wording { Label }
 
-pub fn write(curves: Curves, periods: [Period]) -> Text {
-  queue = gaps.largest_queue(curves, windows.whole(curves))
+// `periods` are the whole log's, since those decide what's doubtful.
+pub fn write(curves: Curves, periods: [Period], window: Window) -> Text {
+  shown = window.cut(periods)
+  queue = gaps.largest_queue(curves, window)
     .map(row => sentence(wording.largest_queue(curves, periods, row)))
-  wait = gaps.longest_wait(curves, windows.whole(curves))
+  wait = gaps.longest_wait(curves, window)
     .map(longest => sentence(wording.longest_wait(curves, periods, longest)))
   var lines: List<Text> = [
-    wording.overview(curves),
+    wording.overview(curves, window),
     queue else wording.no_queue,
     wait else wording.no_wait,
   ]
   for stop in Stop.all {
-    if capacity.average(curves, periods, stop) is some(rate) {
+    if capacity.average(curves, shown, stop) is some(rate) {
       lines.push("{stop.checkpoint.title} as the bottleneck: {wording.rate(rate)} on average")
     }
   }
 
-  if wording.unchecked(curves) is some(warning) { lines.push(warning) }
+  if wording.unchecked(curves, window) is some(warning) { lines.push(warning) }
   lines.append(
-    section(wording.periods_heading, periods.map(period => wording.period_entry(curves, period)))
+    section(wording.periods_heading, shown.map(period => wording.period_entry(curves, period)))
   )
-  lines.append(section(wording.corrections_heading, wording.corrections(curves)))
+  lines.append(section(wording.corrections_heading, wording.corrections(curves, window)))
   lines.join("\n") + "\n"
 }
 

@@ -1,5 +1,6 @@
 // The part of the log that's shown. It's only a choice of rows, so that the counts and the verdicts
 // stay the whole log's.
+import ./bottleneck { Period }
 import ./checkpoints { Checkpoint }
 import ./curves { Correction, Curves, Point, listed, offset }
 
@@ -10,6 +11,25 @@ pub fn whole(curves: Curves) -> Window {
   claim result.from == 0 and result.to == curves.points.size - 1
 
   Window { from: 0, to: curves.points.size - 1 }
+}
+
+pub fn Window.through_gate(self, curves: Curves) -> Int {
+  curves.points[@to].counts.gate - curves.points[@from].counts.gate
+}
+
+// Whether the window reaches into the time before the first empty time, or that after the last.
+pub fn Window.starts_unmeasured(self, curves: Curves) -> Bool { @from < curves.first_empty }
+pub fn Window.ends_unmeasured(self, curves: Curves) -> Bool { @to > curves.last_empty }
+
+// Returns the parts of the periods that lie in the window.
+pub fn Window.cut(self, periods: [Period]) -> List<Period> {
+  var parts = List<Period>()
+  for period in periods {
+    part = Period { ..period, from: max(period.from, @from), to: min(period.to, @to) }
+    if part.from < part.to { parts.push(part) }
+  }
+
+  parts
 }
 
 // The corrections to list at one of the window's rows.

@@ -5,6 +5,7 @@ import ./capacity
 import ./curves { Curves }
 import ./doubts
 import ./gaps { Wait }
+import ./windows { Window }
 
 // A headline, and the detail that goes with it.
 pub data Label { headline: Text, detail: Text, is_doubtful: Bool }
@@ -48,10 +49,10 @@ pub const corrections_heading = "Corrections (each also applies to the counter's
 // One line of a list.
 pub data Entry { when: Text, what: Text }
 
-pub fn corrections(curves: Curves) -> List<Entry> {
+pub fn corrections(curves: Curves, window: Window) -> List<Entry> {
   var entries = List<Entry>()
-  for row, point in curves.points {
-    for correction in point.corrections {
+  for row in window.from..=window.to {
+    for correction in window.corrections(curves, row) {
       entries.push(Entry { when: time_of_row(curves, row), what: correction.text() })
     }
   }
@@ -77,25 +78,24 @@ pub fn pace(curves: Curves, period: Period) -> Text {
 
 pub fn rate(per_hour: F64) -> Text { "{per_hour.to_fixed(1).trim_suffix(".0")}/h" }
 
-pub fn overview(curves: Curves) -> Text {
-  first = curves.first()
+pub fn overview(curves: Curves, window: Window) -> Text {
   day = if curves.style is :time_only or spans_days(curves) {
     ""
   } else {
-    "{date_of(first.reading.time)}, "
+    "{date_of(curves.first().reading.time)}, "
   }
 
   zone = if curves.style is :zoned(offset) { " (UTC{offset_text(offset)})" } else { "" }
-  span = "{time_of_row(curves, 0)} to {time_of_row(curves, curves.points.size - 1)}"
-  "{day}{span}{zone}: {trucks(curves.last().counts.gate - first.counts.gate)} through the gate"
+  span = "{time_of_row(curves, window.from)} to {time_of_row(curves, window.to)}"
+  "{day}{span}{zone}: {trucks(window.through_gate(curves))} through the gate"
 }
 
-// Warns of the parts of the log that don't lie between two empty times.
-pub fn unchecked(curves: Curves) -> Text? {
+// Warns of the parts of the log that don't lie between two empty times, if the window shows any.
+pub fn unchecked(curves: Curves, window: Window) -> Text? {
   (first, last) = (curves.first_empty, curves.last_empty)
   var parts = List<Text>()
-  if first > 0 { parts.push("before {time_of_row(curves, first)}") }
-  if last < curves.points.size - 1 { parts.push("after {time_of_row(curves, last)}") }
+  if window.starts_unmeasured(curves) { parts.push("before {time_of_row(curves, first)}") }
+  if window.ends_unmeasured(curves) { parts.push("after {time_of_row(curves, last)}") }
   if parts.is_empty() { return none }
   "Drift {parts.join(" and ")} couldn't be measured, so a queue there may be a counter's error."
 }
