@@ -5,7 +5,7 @@ import ./curves { Curves }
 import ./gaps
 import ./panel { Panel, left, right }
 import ./plot { Spot, label, px, rectangle, segment }
-import ./windows
+import ./windows { Window }
 import ./wording { Label }
 
 const spacing = 10.0
@@ -68,9 +68,9 @@ pub fn draw(found: [Callout], plain: Panel, tilted: Panel) -> Html {
 }
 
 // Returns them from left to right.
-pub fn find(curves: Curves, periods: [Period]) -> List<Callout> {
+pub fn find(curves: Curves, periods: [Period], window: Window) -> List<Callout> {
   var found = List<Callout>()
-  if gaps.largest_queue(curves, windows.whole(curves)) is some(row) {
+  if gaps.largest_queue(curves, window) is some(row) {
     seconds = F64(curves.elapsed(row))
     found.push(Callout {
       class: "queue",
@@ -80,12 +80,14 @@ pub fn find(curves: Curves, periods: [Period]) -> List<Callout> {
     })
   }
 
-  if gaps.longest_wait(curves, windows.whole(curves)) is some(wait) {
+  if gaps.longest_wait(curves, window) is some(wait) {
+    // A wait that runs past the window is drawn up to its edge.
+    (start, end) = (F64(curves.elapsed(window.from)), F64(curves.elapsed(window.to)))
     found.push(Callout {
       class: "wait",
       words: wording.longest_wait(curves, periods, wait),
-      from: End { seconds: wait.entered, count: wait.truck },
-      to: End { seconds: wait.left, count: wait.truck },
+      from: End { seconds: max(wait.entered, start), count: wait.truck },
+      to: End { seconds: min(wait.left, end), count: wait.truck },
     })
   }
 

@@ -7,7 +7,7 @@ import ./curves { Curves }
 import ./panel { Panel, left, right }
 import ./plot { Spot, label, rectangle, segment }
 import ./strips
-import ./windows
+import ./windows { Window }
 import ./wording { Entry }
 
 const style: Html = embed "style.html"
@@ -16,16 +16,17 @@ const line_height = 17.0
 const key_left = right + 20.0
 
 // The gate's trucks an hour, to one decimal place. Subtracting it levels the curves.
-pub fn average_rate(curves: Curves) -> F64 {
-  trucks = curves.last().counts.gate - curves.first().counts.gate
-  (F64(trucks) * 36_000.0 / F64(curves.seconds())).round() / 10.0
+pub fn average_rate(curves: Curves, window: Window) -> F64 {
+  seconds = curves.elapsed(window.to) - curves.elapsed(window.from)
+  (F64(window.through_gate(curves)) * 36_000.0 / F64(seconds)).round() / 10.0
 }
 
-pub fn draw(curves: Curves, periods: [Period], rate: F64) -> Text {
-  window = windows.whole(curves)
-  headlines = callouts.find(curves, periods)
-  plain = Panel(curves, 0.0, 116.0, 366.0)
-  tilted = Panel(curves, rate, 430.0, 830.0, headroom: callouts.band_height(headlines))
+// `periods` are the whole log's, since those decide what's doubtful.
+pub fn draw(curves: Curves, periods: [Period], window: Window, rate: F64) -> Text {
+  shown = window.cut(periods)
+  headlines = callouts.find(curves, periods, window)
+  plain = Panel(curves, window, 0.0, 116.0, 366.0)
+  tilted = Panel(curves, window, rate, 430.0, 830.0, headroom: callouts.band_height(headlines))
   var parts: List<Html> = [
     label("title", Spot { x: left, y: 44.0 }, "Border queue curves"),
     label("quiet", Spot { x: left, y: 66.0 }, wording.overview(curves, window)),
@@ -42,7 +43,7 @@ pub fn draw(curves: Curves, periods: [Period], rate: F64) -> Text {
     ),
     slope_key(tilted),
     callouts.draw(headlines, plain, tilted),
-    strips.draw(curves, periods, tilted, tilted.bottom() + 28.0),
+    strips.draw(curves, shown, tilted, tilted.bottom() + 28.0),
   ]
 
   var y = tilted.bottom() + 28.0 + strips.height
@@ -52,11 +53,7 @@ pub fn draw(curves: Curves, periods: [Period], rate: F64) -> Text {
   }
 
   parts.push(
-    list(
-      wording.periods_heading,
-      periods.map(period => wording.period_entry(curves, period)),
-      edit y,
-    )
+    list(wording.periods_heading, shown.map(period => wording.period_entry(curves, period)), edit y)
   )
   parts.push(list(wording.corrections_heading, wording.corrections(curves, window), edit y))
   height = plot.whole(y) + 36

@@ -1,11 +1,17 @@
 import ./checkpoints { Queues }
-import ./logs { Pause, Step, WildLog, curves_of, header, true_counts }
+import ./logs { Ends, Pause, Step, WildLog, curves_of, header, true_counts }
 import ./readings
 import ./svg { flaw_in }
 
-fn chart_of(corrected: Curves, rate: F64) -> Text {
-  draw(corrected, bottleneck.periods(corrected, Queues { booth: 1, bay: 1 }), rate)
+fn chart_in(corrected: Curves, window: Window, rate: F64) -> Text {
+  draw(corrected, bottleneck.periods(corrected, Queues { booth: 1, bay: 1 }), window, rate)
 }
+
+fn chart_of(corrected: Curves, rate: F64) -> Text {
+  chart_in(corrected, windows.whole(corrected), rate)
+}
+
+fn whole_rate(corrected: Curves) -> F64 { average_rate(corrected, windows.whole(corrected)) }
 
 // Returns an attribute's value from each element of this class.
 fn attributes(svg: Str, class: Str, name: Str) -> List<Text> {
@@ -28,7 +34,7 @@ fn heights(svg: Str, checkpoint: Checkpoint) -> List<List<F64>> {
 
 test "the tilt flattens a steady flow, and magnifies a small queue" {
   steady = curves_of(["0,0,0,yes", "100,100,98,", "200,200,200,yes"])
-  expect average_rate(steady) == 600.0
+  expect whole_rate(steady) == 600.0
   svg = chart_of(steady, 600.0)
   gate = heights(svg, :gate)
   bay = heights(svg, :bay)
@@ -39,7 +45,7 @@ test "the tilt flattens a steady flow, and magnifies a small queue" {
 
 test "any log is drawn inside the panels" (log: WildLog, rate: u16?) {
   wild = curves_of(log.rows())
-  svg = chart_of(wild, rate.map(given => F64(given)) else average_rate(wild))
+  svg = chart_of(wild, rate.map(given => F64(given)) else whole_rate(wild))
   expect not svg.contains("NaN") and not svg.contains("inf")
   tops = numbers(svg, "frame", "y")
   sizes = numbers(svg, "frame", "height")
@@ -117,7 +123,7 @@ test "the SVG is well formed, whatever the counters do" (
 test "the SVG of an ordinary yard is well formed" (steps: List<Step>, pauses: List<Pause>) {
   rows = true_counts(steps).map(at => "{at.gate},{at.booth},{at.bay},{at.gate == at.bay}")
   yard = curves_of(rows, pauses)
-  expect flaw_in(chart_of(yard, average_rate(yard))) is none
+  expect flaw_in(chart_of(yard, whole_rate(yard))) is none
 }
 
 test "the SVG is well formed at the limits of the times, the counts and the tilt" {
@@ -128,7 +134,7 @@ test "the SVG is well formed at the limits of the times, the counts and the tilt
   )
   counts = each("0,0,0", "9999999999,0,0", "9999999999,9999999999,9999999999")
   extreme = curves.correct(readings.parse("{header}\n{first},0,0,0,yes\n{last},{counts},\n"))
-  expect flaw_in(chart_of(extreme, each(0.0, 1_000_000.0, average_rate(extreme)))) is none
+  expect flaw_in(chart_of(extreme, each(0.0, 1_000_000.0, whole_rate(extreme)))) is none
 }
 
 // A curve's or a gap's corners in the plain panel.
@@ -174,7 +180,7 @@ test "the empty times and each counter's corrections are marked where they happe
 }
 
 test "the average rate leaves out the trucks that were in the yard already" {
-  expect average_rate(curves_of(["0,0,0,", "5,9,9,yes"])) == 30.0
+  expect whole_rate(curves_of(["0,0,0,", "5,9,9,yes"])) == 30.0
 }
 
 data Area { left: F64, top: F64, right: F64, bottom: F64 }
@@ -235,4 +241,70 @@ test "so do the longest labels, with both of them marked" {
   svg = chart_of(curves.correct(readings.parse("{header}\n{rows.join("\n")}\n")), 0.0)
   expect texts(svg, "tick warning").size == 2
   expect_clear_labels(svg)
+}
+
+// Truck 40 waits longest, from 06:10 to 06:50.
+fn slow_booth() -> Curves {
+  curves_of(
+    ["7,0,0,yes", "47,0,0,", "47,10,10,", "49,20,20,", "57,30,30,", "57,40,40,", "57,50,50,yes"],
+    [600, 600, 600, 600, 600, 60],
+  )
+}
+
+test "a window's axes and tilt fit its own readings" {
+  window = Window { from: 2, to: 4 }
+  expect average_rate(slow_booth(), window) == 30.0
+  svg = chart_in(slow_booth(), window, 30.0)
+  expect (across(svg, "06:20"), across(svg, "06:40")) == (left, right)
+  expect corners(svg, "curve bay")
+    == [("06:20", 10), ("06:30", 20), ("06:40", 30)].map(((time, count)) => {
+      "{plot.px(across(svg, time))},{plot.px(up(svg, count))}"
+    })
+
+  // The tilted panel's ticks follow the plain one's. Its curves run from 10 to 40.
+  expect texts(svg, "tick end")
+    == ["10", "20", "30", "40", "50", "10", "15", "20", "25", "30", "35", "40"]
+  expect heights(svg, :gate)[1][0] == heights(svg, :gate)[1][2]
+  expect numbers(svg, "bar booth", "x") == [left]
+    and numbers(svg, "bar booth", "width") == [right - left]
+  expect numbers(svg, "event empty", "x1").is_empty() and numbers(svg, "event gate", "x1") == [left]
+  expect texts(svg, "entry") == ["Paperwork booth, averaging 60/h", "gate -7 (brought forward)"]
+}
+
+test "a wait that runs past the window is drawn up to the edge, and labeled in full" {
+  (from, to, start, end) =
+    each((2, 4, "06:20", "06:40"), (0, 3, "06:10", "06:30"), (3, 6, "06:30", "06:50"))
+  svg = chart_in(slow_booth(), Window { from, to }, 0.0)
+  expect numbers(svg, "mark wait", "x1") == [across(svg, start), across(svg, start)]
+  expect numbers(svg, "mark wait", "x2") == [across(svg, end), across(svg, end)]
+  expect texts(svg, "heading wait") == ["Longest wait: 40 min"]
+  expect texts(svg, "tick").has("truck 40, through the gate at about 06:10")
+}
+
+test "any window's chart is well formed, with its curves and marks inside the panels" (
+  log: WildLog,
+  pauses: List<Pause>,
+  ends: Ends,
+  rate: u16?,
+) {
+  wild = curves_of(log.rows(), pauses)
+  window = ends.window_in(wild)
+  svg = chart_in(wild, window, rate.map(given => F64(given)) else average_rate(wild, window))
+  expect flaw_in(svg) is none
+  expect_clear_labels(svg)
+  (tops, sizes) = (numbers(svg, "frame", "y"), numbers(svg, "frame", "height"))
+  for checkpoint in Checkpoint.all {
+    for index, curve in heights(svg, checkpoint) {
+      expect curve.all(y => tops[index] <= y <= tops[index] + sizes[index])
+    }
+  }
+
+  for class in ["mark queue", "mark wait"] {
+    for end in [1, 2] {
+      expect numbers(svg, class, "x{end}").all(x => left <= x <= right)
+      for index, y in numbers(svg, class, "y{end}") {
+        expect tops[index] <= y <= tops[index] + sizes[index]
+      }
+    }
+  }
 }

@@ -2,7 +2,7 @@
 import ./capacity
 import ./chart
 import ./checkpoints { Checkpoint, Queues, zero }
-import ./logs { Pause, Step, WildLog, curves_of, row_of }
+import ./logs { Ends, Pause, Step, WildLog, curves_of, row_of }
 import ./report
 import ./windows
 
@@ -44,12 +44,13 @@ fn is_marked_in(svg: Str, box: Str) -> Bool {
 }
 
 // Returns whether the largest queue and the longest wait are marked, having checked both formats.
-fn checked_marks(yard: Curves) -> (Bool, Bool) {
+// In a window, it's still the whole log's verdicts that decide.
+fn checked_marks(yard: Curves, ends: Ends) -> (Bool, Bool) {
   places = Queues { booth: 1, bay: 1 }
   cuts = capacity.changes(yard, bottleneck.periods(yard, places))
   periods = bottleneck.periods(yard, places, cuts)
   verdicts = periods.flat_map(period => List.filled(period.to - period.from, period.verdict))
-  window = windows.whole(yard)
+  window = each(windows.whole(yard), ends.window_in(yard))
   queue = gaps.largest_queue(yard, window) is some(row) and model_queue(verdicts, row)
   wait =
     gaps.longest_wait(yard, window) is some(longest) and model_wait(yard, verdicts, longest.truck)
@@ -57,7 +58,7 @@ fn checked_marks(yard: Curves) -> (Bool, Bool) {
   text = report.write(yard, periods, window)
   lines = text.lines()
   expect (lines[1].ends_with(" {mark}"), lines[2].ends_with(" {mark}")) == (queue, wait)
-  svg = chart.draw(yard, periods, 0.0)
+  svg = chart.draw(yard, periods, window, 0.0)
   expect (is_marked_in(svg, "queue"), is_marked_in(svg, "wait")) == (queue, wait)
   (queue, wait)
 }
@@ -67,6 +68,7 @@ test "headlines are marked in just the owner's cases, whatever the counters coun
   counted: List<Step>,
   pauses: List<Pause>,
   is_even: Bool,
+  ends: Ends,
 ) {
   // Readings that are evenly spaced make ties. The log may begin and end with trucks in the yard.
   var now = zero, rows: List<Text> = [row_of(zero, first.clears)]
@@ -78,11 +80,11 @@ test "headlines are marked in just the owner's cases, whatever the counters coun
     rows.push(row_of(now, if index == 0 { not has_empty } else { step.clears }))
   }
 
-  _ = checked_marks(curves_of(rows, if is_even { [] } else { pauses }))
+  _ = checked_marks(curves_of(rows, if is_even { [] } else { pauses }), ends)
 }
 
-test "and however they jump about" (log: WildLog, pauses: List<Pause>) {
-  _ = checked_marks(curves_of(log.rows(), pauses))
+test "and however they jump about" (log: WildLog, pauses: List<Pause>, ends: Ends) {
+  _ = checked_marks(curves_of(log.rows(), pauses), ends)
 }
 
 test "a wait that's exactly half unclear isn't marked, wherever it falls between the readings" {

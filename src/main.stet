@@ -58,7 +58,12 @@ fn make(corrected: Curves, options: Options) -> Text {
   periods = bottleneck.periods(corrected, places, cuts)
   window = windows.whole(corrected)
   match options.format {
-    :svg => chart.draw(corrected, periods, options.rate else chart.average_rate(corrected))
+    :svg => chart.draw(
+      corrected,
+      periods,
+      window,
+      options.rate else chart.average_rate(corrected, window),
+    )
     :text => report.write(corrected, periods, window)
     :csv => counts_csv.write(corrected, window)
   }

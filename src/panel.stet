@@ -3,29 +3,41 @@ import markup
 import ./checkpoints { Checkpoint, Stop }
 import ./curves { Curves }
 import ./plot { Scale, Spot, label, px, rectangle, segment }
+import ./windows { Window }
 import ./wording
 
 pub const left = 80.0
 pub const right = 1020.0
 
 pub data Panel {
-  x: Scale,  // From seconds since the first reading.
+  window: Window,
+  x: Scale,  // From seconds since the log's first reading.
   y: Scale,
   top: F64,
-  rate: F64,  // The trucks an hour that are subtracted.
+  rate: F64,  // The trucks an hour that are subtracted, from the window's start on.
 }
 
 // The curves leave `headroom` pixels free below the top.
-pub fn Panel.new(curves: Curves, rate: F64, top: F64, bottom: F64, headroom: F64 = 0.0) -> Panel {
+pub fn Panel.new(
+  curves: Curves,
+  window: Window,
+  rate: F64,
+  top: F64,
+  bottom: F64,
+  headroom: F64 = 0.0,
+) -> Panel {
   var low = F64.infinity(), high = -F64.infinity()
-  for row, point in curves.points {
-    seconds = F64(curves.elapsed(row))
+  (start, end) = (F64(curves.elapsed(window.from)), F64(curves.elapsed(window.to)))
+  for row in window.from..=window.to {
+    point = curves.points[row]
+    seconds = F64(curves.elapsed(row)) - start
     low = min(low, tilted(point.counts.bay, seconds, rate))
     high = max(high, tilted(point.counts.gate, seconds, rate))
   }
 
   Panel {
-    x: Scale { low: 0.0, high: F64(curves.seconds()), start: left, end: right },
+    window,
+    x: Scale { low: start, high: end, start: left, end: right },
     y: plot.padded_scale(low, high, bottom, top + headroom),
     top,
     rate,
@@ -37,7 +49,7 @@ fn tilted(count: Int, seconds: F64, rate: F64) -> F64 { F64(count) - rate * seco
 pub fn Panel.bottom(self) -> F64 { @y.start }
 
 pub fn Panel.spot(self, seconds: F64, count: Int) -> Spot {
-  Spot { x: @x.pixel(seconds), y: @y.pixel(tilted(count, seconds, @rate)) }
+  Spot { x: @x.pixel(seconds), y: @y.pixel(tilted(count, seconds - @x.low, @rate)) }
 }
 
 pub fn Panel.draw(self, curves: Curves, title: Str, caption: Str) -> Html {
@@ -61,7 +73,8 @@ pub fn Panel.draw(self, curves: Curves, title: Str, caption: Str) -> Html {
 }
 
 fn Panel.line(self, curves: Curves, checkpoint: Checkpoint) -> List<Spot> {
-  plot.thinned(List.filled_by(curves.points.size, row => {
+  plot.thinned(List.filled_by(@window.to - @window.from + 1, index => {
+    row = @window.from + index
     @spot(F64(curves.elapsed(row)), curves.points[row].counts.at(checkpoint))
   }))
 }
@@ -74,9 +87,9 @@ fn Panel.grid(self, curves: Curves) -> List<Html> {
     parts.push(label("tick end", Spot { x: left - 8.0, y: y + 4.0 }, tick_text(tick)))
   }
 
-  start = curves.first().reading.time
-  for tick in plot.time_ticks(start, curves.last().reading.time, 12) {
-    x = @x.pixel(F64(tick - start))
+  (first, last) = (curves.points[@window.from], curves.points[@window.to])
+  for tick in plot.time_ticks(first.reading.time, last.reading.time, 12) {
+    x = @x.pixel(F64(tick - curves.first().reading.time))
     is_new_day = tick % plot.day == 0 and wording.spans_days(curves)
     text = if is_new_day { "{wording.date_of(tick)}" } else { wording.time_of_day(tick) }
     parts.push(segment("grid", Spot { x, y: @top }, Spot { x, y: @bottom() }))

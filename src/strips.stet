@@ -2,7 +2,7 @@
 import markup
 import ./bottleneck { Period, Verdict }
 import ./checkpoints { Checkpoint }
-import ./curves { Curves, Point }
+import ./curves { Curves }
 import ./panel { Panel, right }
 import ./plot { Spot, label, rectangle, segment }
 import ./wording
@@ -16,12 +16,14 @@ pub fn draw(curves: Curves, periods: [Period], above: Panel, top: F64) -> Html {
   parts.push(label("key", Spot { x: right + 20.0, y: top + 24.0 }, "Bottleneck"))
 
   var y = top + bar_height + 8.0
-  parts.push(marks(curves, above, y, "empty", "Yard known empty", point => point.reading.is_empty))
+  parts.push(
+    marks(curves, above, y, "empty", "Yard known empty", row => curves.points[row].reading.is_empty)
+  )
   for checkpoint in Checkpoint.all {
     y += row_height
     parts.push(
-      marks(curves, above, y, checkpoint.name, "Corrected at the {checkpoint.name}", point => {
-        point.corrections.any(correction => correction.checkpoint == checkpoint)
+      marks(curves, above, y, checkpoint.name, "Corrected at the {checkpoint.name}", row => {
+        above.window.corrections(curves, row).any(correction => correction.checkpoint == checkpoint)
       })
     )
   }
@@ -78,7 +80,7 @@ fn marks(
   top: F64,
   class: Str,
   name: Str,
-  is_marked: fn(Point) -> Bool,
+  is_marked: fn(Int) -> Bool,
 ) -> Html {
   middle = top + row_height / 2.0
   var parts: List<Html> = [
@@ -86,9 +88,9 @@ fn marks(
     label("tick", Spot { x: right + 20.0, y: middle + 4.0 }, name),
   ]
   var last_x: F64? = none
-  for row, point in curves.points {
+  for row in above.window.from..=above.window.to {
     x = above.x.pixel(F64(curves.elapsed(row))).round()
-    if not is_marked(point) or last_x == x { continue }
+    if not is_marked(row) or last_x == x { continue }
     parts.push(segment("event {class}", Spot { x, y: middle - 5.0 }, Spot { x, y: middle + 5.0 }))
     last_x = x
   }
