@@ -2,7 +2,9 @@
 import cli
 import io
 import system
+import time
 import ./bottleneck
+import ./bounds
 import ./capacity
 import ./chart
 import ./checkpoints { Queues }
@@ -10,7 +12,7 @@ import ./counts_csv
 import ./curves { Curves }
 import ./readings
 import ./report
-import ./windows
+import ./windows { Window }
 
 // Charts the trucks that have passed a border yard's gate, paperwork booth and inspection bay.
 // FILE is a CSV with the columns time, gate, booth, bay and empty.
@@ -21,16 +23,26 @@ data Options {
   rate: Rate?,               // trucks an hour to tilt the chart by, in place of the gate's average
   booth_places: Places = 1,  // trucks that can be at the booth, or driving to it, with none waiting
   bay_places: Places = 1,    // the same for the bay
-}
+  from: Text?,               // show only the readings from this time on
+  to: Text?,                 // show only the readings up to this time
+  day: time.Date?,           // show only this day, from midnight to midnight
+} where day is none or (from is none and to is none), "--day can't be used with --from or --to"
 
 type Places = Int where it >= 0, "can't be negative"
 type Format = svg | text | csv
 type Rate = F64 where 0.0 <= it <= 1_000_000.0, "must be from 0 to 1,000,000"
 
-Options is cli.Cli { file as "FILE", out as "-o --out", format as "-f --format" }
+Options is cli.Cli {
+  file as "FILE",
+  out as "-o --out",
+  format as "-f --format",
+  from as "--from TIME",
+  to as "--to TIME",
+  day as "--day DATE"
+}
 
 // The ways that a run can fail. Each one holds the message for the user.
-type Failure = bad_log(Text) | bad_file(Text) | write_failed(Text)
+type Failure = bad_log(Text) | bad_file(Text) | bad_window(Text) | write_failed(Text)
 
 fn read_input(file: cli.FileOrDash) -> List<u8> {
   reader = io.reader_or_stdin(file.path())
@@ -52,11 +64,15 @@ fn write_output(output: Str, options: Options, input: [u8]) {
   io.save_or_print(options.out?.path(), add => add(output))
 }
 
-fn make(corrected: Curves, options: Options) -> Text {
+fn window_of(corrected: Curves, options: Options) -> Window {
+  if options.day is some(day) { return bounds.of_day(corrected, day) }
+  bounds.of_times(corrected, options.from, options.to)
+}
+
+fn make(corrected: Curves, window: Window, options: Options) -> Text {
   places = Queues { booth: options.booth_places, bay: options.bay_places }
   cuts = capacity.changes(corrected, bottleneck.periods(corrected, places))
   periods = bottleneck.periods(corrected, places, cuts)
-  window = windows.whole(corrected)
   match options.format {
     :svg => chart.draw(
       corrected,
@@ -73,7 +89,9 @@ fn run(options: Options) {
   input = read_input(options.file) catch io.Error(e) { fail Failure.bad_file("{e}") }
   text = input.utf8() else fail Failure.bad_log("the readings aren't UTF-8 text")
   log = readings.parse(text) catch problem { fail Failure.bad_log(problem.message()) }
-  output = make(curves.correct(log), options)
+  corrected = curves.correct(log)
+  window = window_of(corrected, options) catch problem { fail Failure.bad_window(problem.message) }
+  output = make(corrected, window, options)
   write_output(output, options, input) catch io.Error(e) { fail Failure.write_failed("{e}") }
 }
 
@@ -86,7 +104,7 @@ fn main() -> u8 {
   run(options) catch failure {
     return match failure {
       :bad_log(message) => report_error(1, message)
-      :bad_file(message) => report_error(2, message)
+      :bad_file(message) | :bad_window(message) => report_error(2, message)
       :write_failed(message) => report_error(3, message)
     }
   }

@@ -13,6 +13,21 @@ pub fn whole(curves: Curves) -> Window {
   Window { from: 0, to: curves.points.size - 1 }
 }
 
+// Each time moves to the first reading at or after it, or else to the last. Returns none if that
+// leaves fewer than two readings.
+pub fn between(curves: Curves, start: Int, end: Int) -> Window? {
+  (from, to) = (row_at(curves, start), row_at(curves, end))
+  if from < to { Window { from, to } } else { none }
+}
+
+fn row_at(curves: Curves, at: Int) -> Size {
+  claim result < curves.points.size
+  claim every row in 0..result { curves.points[row].reading.time < at }
+  claim curves.points[result].reading.time >= at or result == curves.points.size - 1
+
+  min(curves.points.partition_point(point => point.reading.time < at), curves.points.size - 1)
+}
+
 pub fn Window.through_gate(self, curves: Curves) -> Int {
   curves.points[@to].counts.gate - curves.points[@from].counts.gate
 }
