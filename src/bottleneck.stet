@@ -182,13 +182,14 @@ fn judge(curves: Curves, row: Int, places: Queues) -> Verdict {
 }
 
 // The trucks that the corrected counts show at a stop, less its places.
-fn waiting(point: Point, stop: Stop, places: Queues) -> Int {
+pub fn waiting(point: Point, stop: Stop, places: Queues) -> Int {
   point.counts.queue(stop) - places.at(stop)
 }
 
 fn waits(point: Point, stop: Stop, places: Queues) -> Bool { waiting(point, stop, places) > 0 }
 
-fn surely_waits(curves: Curves, row: Int, stop: Stop, places: Queues) -> Bool {
+// Whether trucks wait at a reading, however much of the queue may be a counter's error.
+pub fn surely_waits(curves: Curves, row: Int, stop: Stop, places: Queues) -> Bool {
   claim result == is_sure(curves.points, row, stop, places)
 
   // These are the two marks that the claim has to find.
