@@ -155,6 +155,20 @@ fn wait_of(curves: Curves, truck: Int) -> Wait {
   }
 }
 
+// A truck's wait to the nearest second. This is worked out in whole numbers, so that an exact half
+// always rounds up.
+pub fn whole_seconds(curves: Curves, truck: Int) -> Int {
+  (entered, left) = (passing(curves, :gate, truck), passing(curves, :bay, truck))
+
+  // These are in halves of 1 / `left.trucks` s. All else is whole, so rounding one changes no
+  // answer.
+  second = 2 * i128(left.trucks)
+  to_leave = 2 * i128(left.nth) * left.seconds
+  to_enter = (i128(entered.nth) * entered.seconds).mul_div(second, entered.trucks, :ceiling)
+    else panic("it's within the log")
+  left.start - entered.start + Int((to_leave - to_enter + second / 2).floor_div(second))
+}
+
 // A truck passes as the `nth` of `trucks` that are evenly spaced over the `seconds` after `start`.
 pub data Passing { start: Int, seconds: Int, nth: Int, trucks: Int }
 

@@ -10,6 +10,7 @@ import ./chart
 import ./checkpoints { Queues }
 import ./counts_csv
 import ./curves { Curves }
+import ./days
 import ./readings
 import ./report
 import ./windows { Window }
@@ -19,7 +20,7 @@ import ./windows { Window }
 data Options {
   file: cli.FileOrDash,      // the counter readings, or - for standard input
   out: cli.File?,            // save to this file in place of printing
-  format: Format = :svg,     // the chart, a report, or the corrected counts
+  format: Format = :svg,     // the chart, a report, the corrected counts, or figures by day
   rate: Rate?,               // trucks an hour to tilt the chart by, in place of the gate's average
   booth_places: Places = 1,  // trucks that can be at the booth, or driving to it, with none waiting
   bay_places: Places = 1,    // the same for the bay
@@ -29,7 +30,7 @@ data Options {
 } where day is none or (from is none and to is none), "--day can't be used with --from or --to"
 
 type Places = Int where it >= 0, "can't be negative"
-type Format = svg | text | csv
+type Format = svg | text | csv | days
 type Rate = F64 where 0.0 <= it <= 1_000_000.0, "must be from 0 to 1,000,000"
 
 Options is cli.Cli {
@@ -82,6 +83,7 @@ fn make(corrected: Curves, window: Window, options: Options) -> Text {
     )
     :text => report.write(corrected, periods, window)
     :csv => counts_csv.write(corrected, window)
+    :days => days.write(corrected, periods, places, window)
   }
 }
 
