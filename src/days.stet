@@ -19,9 +19,11 @@ const header: List<Text> = [
 pub fn write(curves: Curves, periods: [Period], places: Queues, window: Window) -> Text {
   var writer = csv.Writer.for_programs(',', line_ending: :lf)
   writer.write_row(header)
-  for day in split(curves, window) {
+  days = split(curves, window)
+  waits = gaps.longest_waits(curves, days)
+  for index, day in days {
     queue = gaps.largest_queue(curves, day)
-    wait = gaps.longest_wait(curves, day)
+    wait = waits[index]
     waiting = totals.waiting(curves, places, day)
     start = curves.points[day.from].reading.time
     writer.write_row([

@@ -96,51 +96,61 @@ fn trucks_of(curves: Curves, window: Window) -> Trucks {
   Trucks { gone: curves.points[window.from].counts.bay, last: curves.points[window.to].counts.gate }
 }
 
+// The wait is a true one of the window's trucks, and none of them waited more than a hundredth of a
+// second longer.
+spec fn is_longest(longest: Wait?, curves: Curves, window: Window) -> Bool {
+  if window.to >= curves.points.size { return false }
+  (first, last) = (curves.points[window.from].counts, curves.points[window.to].counts)
+  (if longest is some(wait) {
+    is_true_to_the_curves(wait, curves)
+      and wait.left > wait.entered
+      and first.bay < wait.truck <= last.gate
+  })
+    and every truck in first.bay + 1..=last.gate {
+      milliseconds_in_yard(curves, truck) <= length_of(longest, curves) + 10
+    }
+}
+
 // Each wait counts in full, even where it runs past the window. Returns none if none of the
 // window's trucks was seen to wait.
 pub fn longest_wait(curves: Curves, window: Window) -> Wait? {
   require window.to < curves.points.size
-  claim if result is some(wait) {
-    is_true_to_the_curves(wait, curves)
-      and wait.left > wait.entered
-      and curves.points[window.from].counts.bay < wait.truck <= curves.points[window.to].counts.gate
-  }
+  claim is_longest(result, curves, window)
 
-  // None of those trucks waited more than a hundredth of a second longer.
-  claim every truck in curves.points[window.from].counts.bay + 1
-      ..=curves.points[window.to].counts.gate {
-    milliseconds_in_yard(curves, truck) <= length_of(result, curves) + 10
-  }
+  longest_waits(curves, [window])[0]
+}
+
+// The same for windows that follow each other. A truck in a long backlog belongs to many of them,
+// so its wait is only worked out once for them all.
+pub fn longest_waits(curves: Curves, among: [Window]) -> List<Wait?> {
+  require every window in among { window.to < curves.points.size }
+  require every at in 1..among.size { among[at - 1].to <= among[at].from }
+  claim result.size == among.size
+  claim every at, window in among { is_longest(result[at], curves, window) }
 
   // Between two readings a curve is straight, so waits rise or fall steadily from one truck to the
   // next. The longest is therefore that of the first or last truck on some straight piece.
-  trucks = trucks_of(curves, window)
-  var longest: Wait? = none
-  spec var most = 0  // The exact length of the longest so far, in milliseconds.
-  for row, point in curves.points {
-    invariant stands_for(longest, most, curves)
-    invariant every done in 0..row {
-      ends_are_within(most, curves, trucks, curves.points[done].counts)
-    }
-
+  trucks = among.map(window => trucks_of(curves, window))
+  var longest = List<Wait?>.filled(among.size, none)
+  for point in curves.points {
     counts = point.counts
-    ends = [counts.bay, counts.bay + 1, counts.gate, counts.gate + 1]
-    spec most_before = most
-    for index, truck in ends {
-      invariant stands_for(longest, most, curves) and most >= most_before
-      invariant every done in 0..index { is_within(most, curves, trucks, ends[done]) }
-
-      if not (trucks.gone < truck <= trucks.last) { continue }
-      wait = wait_of(curves, truck)
-      proof the_longer_stands(longest, wait, most, curves)
-      spec most = max(most, milliseconds_in_yard(curves, truck))
-      if wait.seconds() > (longest?.seconds() else 0.0) { longest = wait }
+    for truck in [counts.bay, counts.bay + 1, counts.gate, counts.gate + 1] {
+      offer(edit longest, curves, trucks, truck)
     }
   }
 
-  proof ends_are_enough(most, curves, window)
-  proof rounding_is_small(longest, most, curves)
   longest
+}
+
+// Makes this truck's wait the longest of each window that has the truck, and no wait as long.
+fn offer(edit longest: List<Wait?>, curves: Curves, trucks: [Trucks], truck: Int) {
+  first = trucks.partition_point(window => window.last < truck)
+  end = trucks.partition_point(window => window.gone < truck)
+  if first >= end { return }
+  wait = wait_of(curves, truck)
+  for at in first..end {
+    if wait.seconds() > (longest[at]?.seconds() else 0.0) { longest[at] = wait }
+  }
 }
 
 fn wait_of(curves: Curves, truck: Int) -> Wait {

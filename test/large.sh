@@ -28,7 +28,20 @@ grep -q '^Longest wait: 1 h 0 min' report
 "$PROGRAM" year.csv -f csv > counts.csv
 [ "$(wc -l < counts.csv)" -eq 525601 ]
 
+"$PROGRAM" year.csv -f text --day 2027-07-01 > day
+grep -q '^2027-07-01 00:00 to 2027-07-02 00:00: 360 trucks through the gate' day
+grep -q 'booth +181 (brought forward)' day
+
+"$PROGRAM" year.csv -f days > days.csv
+[ "$(grep -c '^2027-..-..,360,120,60,' days.csv)" = 365 ]
+
 # The curves are thinned to what the page can show, but the corrections aren't.
 "$PROGRAM" year.csv -o year.svg
 [ "$(grep -c 'booth +1 (drift)' year.svg)" = 365 ]
 [ "$(wc -c < year.svg)" -lt 2000000 ]
+
+# In a backlog that lasts all year, each day's longest wait is among most of the year's trucks.
+awk -F, 'NR == 1 { print; next }
+  { n = NR - 2; print $1 "," 6 * n "," 4 * n "," 3 * n "," (n == 0 ? "yes" : "") }' year.csv > backlog.csv
+"$PROGRAM" backlog.csv -f days > days.csv
+grep -q '^2027-12-31,8634,1576797,262800,1439,0,25176696.03,12588336.03,0.00,' days.csv
