@@ -21,6 +21,7 @@ pub fn write(curves: Curves, periods: [Period], places: Queues, window: Window) 
   writer.write_row(header)
   days = split(curves, window)
   waits = gaps.longest_waits(curves, days)
+  unclear = doubts.unclear_seconds(curves, periods)
   for index, day in days {
     queue = gaps.largest_queue(curves, day)
     wait = waits[index]
@@ -36,7 +37,7 @@ pub fn write(curves: Curves, periods: [Period], places: Queues, window: Window) 
       hours(waiting.booth),
       hours(waiting.bay),
       hours(waiting.unclear),
-      notes(curves, periods, day, queue, wait).join("; "),
+      notes(curves, periods, unclear, day, queue, wait).join("; "),
     ])
   }
 
@@ -61,11 +62,18 @@ fn day_number(curves: Curves, row: Int) -> Int {
   curves.points[row].reading.time.floor_div(plot.day)
 }
 
-fn notes(curves: Curves, periods: [Period], day: Window, queue: Size?, wait: Wait?) -> List<Text> {
+fn notes(
+  curves: Curves,
+  periods: [Period],
+  unclear: [Int],
+  day: Window,
+  queue: Size?,
+  wait: Wait?,
+) -> List<Text> {
   var found = List<Text>()
   if queue is some(row) and doubts.is_queue_doubtful(periods, row) { found.push("queue doubtful") }
   if wait is some(longest) {
-    if doubts.is_wait_doubtful(curves, periods, longest.truck) { found.push("wait doubtful") }
+    if doubts.is_wait_doubtful(curves, unclear, longest.truck) { found.push("wait doubtful") }
     if longest.is_cut_off { found.push("wait cut off") }
   }
 

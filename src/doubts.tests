@@ -103,5 +103,7 @@ test "a wait that's exactly half unclear isn't marked, wherever it falls between
     Period { from: 2, to: 3, verdict: :unclear },
   ]
   yard = curves_of(rows, [600, middle, 600])
-  for truck in 1..=7 { expect is_wait_doubtful(yard, periods, truck) == expected }
+  for truck in 1..=7 {
+    expect is_wait_doubtful(yard, unclear_seconds(yard, periods), truck) == expected
+  }
 }

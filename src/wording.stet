@@ -33,7 +33,11 @@ pub fn longest_wait(curves: Curves, periods: [Period], wait: Wait) -> Label {
   Label {
     headline: "Longest wait: {length_of(wait)}",
     detail: "truck {wait.truck}, {when}",
-    is_doubtful: doubts.is_wait_doubtful(curves, periods, wait.truck),
+    is_doubtful: doubts.is_wait_doubtful(
+      curves,
+      doubts.unclear_seconds(curves, periods),
+      wait.truck,
+    ),
   }
 }
 
