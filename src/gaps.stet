@@ -1,7 +1,7 @@
 // Measures the gaps between the gate's curve and the bay's: up for a queue, and across for a wait.
 part proofs/waits
 
-import ./checkpoints { Checkpoint, Counts }
+import ./checkpoints { Checkpoint, Counts, none_fell }
 import ./curves { Curves, Point }
 import ./windows { Window }
 
@@ -132,11 +132,24 @@ pub fn longest_waits(curves: Curves, among: [Window]) -> List<Wait?> {
   // next. The longest is therefore that of the first or last truck on some straight piece.
   trucks = among.map(window => trucks_of(curves, window))
   var longest = List<Wait?>.filled(among.size, none)
-  for point in curves.points {
-    counts = point.counts
-    for truck in [counts.bay, counts.bay + 1, counts.gate, counts.gate + 1] {
-      offer(edit longest, curves, trucks, truck)
+  proof windows_rise(curves, among, trucks)
+  proof none_is_fit(curves)
+  for row, point in curves.points {
+    invariant are_fit(longest, curves, trucks)
+    invariant every at in 0..trucks.size {
+      every done in 0..row {
+        outlasts_ends(longest[at], curves, trucks[at], curves.points[done].counts)
+      }
     }
+
+    offer(edit longest, curves, trucks, point.counts.bay)
+    offer(edit longest, curves, trucks, point.counts.bay + 1)
+    offer(edit longest, curves, trucks, point.counts.gate)
+    offer(edit longest, curves, trucks, point.counts.gate + 1)
+  }
+
+  prove every at, window in among { is_longest(longest[at], curves, window) } by {
+    outlasting_the_ends_is_enough(longest[at], curves, window)
   }
 
   longest
@@ -144,11 +157,27 @@ pub fn longest_waits(curves: Curves, among: [Window]) -> List<Wait?> {
 
 // Makes this truck's wait the longest of each window that has the truck, and no wait as long.
 fn offer(edit longest: List<Wait?>, curves: Curves, trucks: [Trucks], truck: Int) {
+  proved require rise(trucks, curves), are_fit(longest, curves, trucks)
+  claim are_fit(longest, curves, trucks)
+  claim every at in 0..trucks.size {
+    takes_in(longest[at], (old longest)[at], curves, trucks[at], truck)
+  }
+
   first = trucks.partition_point(window => window.last < truck)
   end = trucks.partition_point(window => window.gone < truck)
   if first >= end { return }
   wait = wait_of(curves, truck)
   for at in first..end {
+    invariant are_fit(longest, curves, trucks)
+    invariant every other in 0..trucks.size {
+      if first <= other < at {
+        takes_in(longest[other], (old longest)[other], curves, trucks[other], truck)
+      } else {
+        identical(longest[other], (old longest)[other])
+      }
+    }
+
+    proof the_longer_takes_in(longest[at], wait, curves, trucks[at])
     if wait.seconds() > (longest[at]?.seconds() else 0.0) { longest[at] = wait }
   }
 }

@@ -1,4 +1,4 @@
-// The proof that no truck waited longer than the one that `longest_wait` picks.
+// The proof that no truck waited longer than the one that `longest_waits` picks.
 part of gaps
 
 spec fn is_within(most: Int, curves: Curves, trucks: Trucks, truck: Int) -> Bool {
@@ -28,13 +28,103 @@ spec fn covers(seconds: F64, milliseconds: Int) -> Bool {
     and F64(milliseconds) <= 1000.0 * seconds + 5.0
 }
 
+// Each window's trucks begin and end no earlier than those of the windows before it.
+spec fn rise(trucks: [Trucks], curves: Curves) -> Bool {
+  every at, window in trucks {
+    0 <= window.gone
+      and window.last <= curves.points[curves.points.size - 1].counts.gate
+      and every earlier in 0..at {
+        trucks[earlier].gone <= window.gone and trucks[earlier].last <= window.last
+      }
+  }
+}
+
+proof fn counts_rise(curves: Curves, from: Int, to: Int) {
+  require 0 <= from <= to < curves.points.size
+  claim none_fell(curves.points[from].counts, curves.points[to].counts)
+
+  if from < to { counts_rise(curves, from, to - 1) }
+}
+
+proof fn windows_rise(curves: Curves, among: [Window], trucks: [Trucks]) {
+  require every window in among { window.to < curves.points.size }
+  require every at in 1..among.size { among[at - 1].to <= among[at].from }
+  require trucks.size == among.size
+    and every at, window in among { trucks[at] == trucks_of(curves, window) }
+  claim rise(trucks, curves)
+}
+
+// The longest so far is a real wait, of one of the window's trucks.
+spec fn is_fit(longest: Wait?, curves: Curves, trucks: Trucks) -> Bool {
+  stands_for(longest, 0, curves)
+    and if longest is some(wait) { trucks.gone < wait.truck <= trucks.last }
+}
+
+spec fn are_fit(longest: [Wait?], curves: Curves, trucks: [Trucks]) -> Bool {
+  longest.size == trucks.size
+    and every at in 0..trucks.size { is_fit(longest[at], curves, trucks[at]) }
+}
+
+proof fn none_is_fit(curves: Curves) { claim stands_for(none, 0, curves) }
+
+spec fn outlasts(longest: Wait?, curves: Curves, trucks: Trucks, truck: Int) -> Bool {
+  not (trucks.gone < truck <= trucks.last)
+    or stands_for(longest, max(milliseconds_in_yard(curves, truck), 0), curves)
+}
+
+spec fn outlasts_ends(longest: Wait?, curves: Curves, trucks: Trucks, counts: Counts) -> Bool {
+  outlasts(longest, curves, trucks, counts.bay)
+    and outlasts(longest, curves, trucks, counts.bay + 1)
+    and outlasts(longest, curves, trucks, counts.gate)
+    and outlasts(longest, curves, trucks, counts.gate + 1)
+}
+
+// `now` outlasts this truck, and all that `before` did.
+spec fn takes_in(now: Wait?, before: Wait?, curves: Curves, trucks: Trucks, truck: Int) -> Bool {
+  outlasts(now, curves, trucks, truck) and every other: Int {
+    if outlasts(before, curves, trucks, other) { outlasts(now, curves, trucks, other) }
+  }
+}
+
+spec fn longer(longest: Wait?, wait: Wait) -> Wait? {
+  if wait.seconds() > (longest?.seconds() else 0.0) { wait } else { longest }
+}
+
+proof fn the_longer_takes_in(longest: Wait?, wait: Wait, curves: Curves, trucks: Trucks) {
+  require is_fit(longest, curves, trucks), is_true_to_the_curves(wait, curves)
+  require trucks.gone < wait.truck <= trucks.last
+  claim is_fit(longer(longest, wait), curves, trucks)
+  claim takes_in(longer(longest, wait), longest, curves, trucks, wait.truck)
+
+  the_longer_stands(longest, wait, 0, curves)
+  prove every most: Int {
+    if stands_for(longest, most, curves) { stands_for(longer(longest, wait), most, curves) }
+  } by {
+    if stands_for(longest, most, curves) { the_longer_stands(longest, wait, most, curves) }
+  }
+}
+
+proof fn outlasting_the_ends_is_enough(longest: Wait?, curves: Curves, window: Window) {
+  require window.to < curves.points.size, is_fit(longest, curves, trucks_of(curves, window))
+  require every row in 0..curves.points.size {
+    outlasts_ends(longest, curves, trucks_of(curves, window), curves.points[row].counts)
+  }
+
+  claim is_longest(longest, curves, window)
+
+  prove every most: Int {
+    if stands_for(longest, most, curves) { most <= length_of(longest, curves) + 9 }
+  } by {
+    if stands_for(longest, most, curves) { rounding_is_small(longest, most, curves) }
+  }
+
+  ends_are_enough(length_of(longest, curves) + 9, curves, window)
+}
+
 proof fn the_longer_stands(longest: Wait?, wait: Wait, most: Int, curves: Curves) {
   require stands_for(longest, most, curves), is_true_to_the_curves(wait, curves)
-  claim stands_for(
-    if wait.seconds() > (longest?.seconds() else 0.0) { wait } else { longest },
-    max(most, milliseconds_in_yard(curves, wait.truck)),
-    curves,
-  )
+  claim stands_for(longer(longest, wait), most, curves)
+  claim stands_for(longer(longest, wait), max(milliseconds_in_yard(curves, wait.truck), 0), curves)
 
   so_far = longest?.seconds() else 0.0
   covers_the_longer(
@@ -181,6 +271,13 @@ proof fn lies_between_ends(most: Int, curves: Curves, window: Window, truck: Int
   }
 
   trucks = trucks_of(curves, window)
+  if window.from < bay {
+    counts_rise(curves, window.from, bay - 1)
+  } else {
+    counts_rise(curves, bay, window.from)
+  }
+
+  counts_rise(curves, gate, window.to)
   prove trucks.gone <= points[bay - 1].counts.bay and points[gate].counts.gate <= trucks.last
   prove is_within(most, curves, trucks, low) and is_within(most, curves, trucks, high)
   passes_on_piece(curves, :gate, low, gate)
