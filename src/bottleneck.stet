@@ -84,7 +84,7 @@ spec fn is_uncut(period: Period, cuts: Set<Int>) -> Bool {
   every row in period.from + 1..period.to { not cuts.has(row) }
 }
 
-spec fn beyond_places(point: Point, stop: Stop, places: Queues) -> Int {
+pub spec fn beyond_places(point: Point, stop: Stop, places: Queues) -> Int {
   match stop {
     :booth => point.counts.gate - point.counts.booth - places.booth
     :bay => point.counts.booth - point.counts.bay - places.bay
@@ -103,7 +103,7 @@ spec fn is_outside(points: [Point], row: Int, mark: Int) -> Bool {
     }
 }
 
-spec fn is_sure(points: [Point], row: Int, stop: Stop, places: Queues) -> Bool {
+pub spec fn is_sure(points: [Point], row: Int, stop: Stop, places: Queues) -> Bool {
   if not (0 <= row < points.size) { return false }
   held_back = if stop is :booth { points[row].bay_held_back } else { 0 }
   trucks = min(

@@ -1,7 +1,7 @@
 // Writes a CSV with a row of figures for each date.
 import csv
 import ./bottleneck { Period }
-import ./checkpoints { Queues }
+import ./checkpoints { Queues, Stop }
 import ./curves { Curves }
 import ./doubts
 import ./gaps { Wait }
@@ -44,8 +44,81 @@ pub fn write(curves: Curves, periods: [Period], places: Queues, window: Window) 
   writer.take_text()
 }
 
+// The days run from one row to another, with no gap or overlap.
+spec fn covers(days: [Window], from: Int, to: Int) -> Bool {
+  days.size > 0
+    and days[0].from == from
+    and days[days.size - 1].to == to
+    and every at in 1..days.size { days[at - 1].to == days[at].from }
+}
+
+spec fn date_at(curves: Curves, row: Int) -> Int {
+  if 0 <= row < curves.points.size { curves.points[row].reading.time.floor_div(86_400) } else { 0 }
+}
+
+spec fn is_one_date(curves: Curves, from: Int, to: Int) -> Bool {
+  every row in from..to { date_at(curves, row) == date_at(curves, from) }
+}
+
+// The days' trucks, held seconds and waiting add up to the window's. Each is claimed, where it's
+// worked out, to be the growth of one of these running totals.
+pub proof fn days_add_up(
+  curves: Curves,
+  periods: [Period],
+  places: Queues,
+  window: Window,
+  stop: Stop,
+  column: totals.Column,
+) {
+  require window.to < curves.points.size
+
+  claim if split(curves, window) returns days {
+    adds_up(days, window, row => windows.gate_at(curves, row))
+      and adds_up(days, window, row => totals.held_until(curves, periods, stop, row))
+      and adds_up(days, window, row => totals.waited_until(column, curves, places, row))
+  }
+
+  if split(curves, window) returns days {
+    growth_adds_up(days, window.from, window.to, row => windows.gate_at(curves, row))
+    growth_adds_up(
+      days,
+      window.from,
+      window.to,
+      row => totals.held_until(curves, periods, stop, row),
+    )
+    growth_adds_up(
+      days,
+      window.from,
+      window.to,
+      row => totals.waited_until(column, curves, places, row),
+    )
+  }
+}
+
+spec fn adds_up(days: [Window], window: Window, running: fn(Int) -> Int) -> Bool {
+  days.sum(day => running(day.to) - running(day.from)) == running(window.to) - running(window.from)
+}
+
+proof fn growth_adds_up(days: [Window], from: Int, to: Int, running: fn(Int) -> Int) {
+  require covers(days, from, to)
+  claim days.sum(day => running(day.to) - running(day.from)) == running(to) - running(from)
+
+  if days.size > 1 {
+    growth_adds_up(days[..days.size - 1], from, days[days.size - 1].from, running)
+  }
+}
+
 // The time between two readings belongs to the date on which it starts.
 fn split(curves: Curves, window: Window) -> List<Window> {
+  require window.to < curves.points.size
+  claim covers(result, window.from, window.to)
+
+  // Each date has one window, with all the steps that start on it.
+  claim every day in result { is_one_date(curves, day.from, day.to) }
+  claim every at in 1..result.size {
+    date_at(curves, result[at - 1].from) < date_at(curves, result[at].from)
+  }
+
   var days = List<Window>(), from = window.from
   for row in window.from + 1..window.to {
     if day_number(curves, row) != day_number(curves, from) {

@@ -16,19 +16,41 @@ pub fn whole(curves: Curves) -> Window {
 // Each time moves to the first reading at or after it, or else to the last. Returns none if that
 // leaves fewer than two readings.
 pub fn between(curves: Curves, start: Int, end: Int) -> Window? {
+  claim if result is some(window) {
+    moves_to(curves, start, window.from) and moves_to(curves, end, window.to)
+  }
+
+  claim if result is none {
+    every from in 0..curves.points.size {
+      every to in from + 1..curves.points.size {
+        not (moves_to(curves, start, from) and moves_to(curves, end, to))
+      }
+    }
+  }
+
   (from, to) = (row_at(curves, start), row_at(curves, end))
   if from < to { Window { from, to } } else { none }
 }
 
+spec fn moves_to(curves: Curves, at: Int, row: Int) -> Bool {
+  0 <= row < curves.points.size
+    and (curves.points[row].reading.time >= at or row == curves.points.size - 1)
+    and every earlier in 0..row { curves.points[earlier].reading.time < at }
+}
+
 fn row_at(curves: Curves, at: Int) -> Size {
-  claim result < curves.points.size
-  claim every row in 0..result { curves.points[row].reading.time < at }
-  claim curves.points[result].reading.time >= at or result == curves.points.size - 1
+  claim moves_to(curves, at, result)
 
   min(curves.points.partition_point(point => point.reading.time < at), curves.points.size - 1)
 }
 
+pub spec fn gate_at(curves: Curves, row: Int) -> Int {
+  if 0 <= row < curves.points.size { curves.points[row].counts.gate } else { 0 }
+}
+
 pub fn Window.through_gate(self, curves: Curves) -> Int {
+  claim result == gate_at(curves, @to) - gate_at(curves, @from)
+
   curves.points[@to].counts.gate - curves.points[@from].counts.gate
 }
 
@@ -36,8 +58,28 @@ pub fn Window.through_gate(self, curves: Curves) -> Int {
 pub fn Window.starts_unmeasured(self, curves: Curves) -> Bool { @from < curves.first_empty }
 pub fn Window.ends_unmeasured(self, curves: Curves) -> Bool { @to > curves.last_empty }
 
+// `part` has the period's verdict, for just those of its steps that are in the window.
+spec fn is_part_of(part: Period, period: Period, window: Window) -> Bool {
+  part.verdict == period.verdict
+    and part.from < part.to
+    and part.from == max(period.from, window.from)
+    and part.to == min(period.to, window.to)
+}
+
 // Returns the parts of the periods that lie in the window.
 pub fn Window.cut(self, periods: [Period]) -> List<Period> {
+  // No verdict is changed or made up, and no period is split afresh.
+  claim every part in result {
+    any period in periods { is_part_of(part, period, self) }
+  }
+
+  // Nor is any left out.
+  claim every period in periods {
+    if max(period.from, @from) < min(period.to, @to) {
+      any part in result { is_part_of(part, period, self) }
+    }
+  }
+
   var parts = List<Period>()
   for period in periods {
     part = Period { ..period, from: max(period.from, @from), to: min(period.to, @to) }
