@@ -133,7 +133,6 @@ pub fn longest_waits(curves: Curves, among: [Window]) -> List<Wait?> {
   trucks = among.map(window => trucks_of(curves, window))
   var longest = List<Wait?>.filled(among.size, none)
   proof windows_rise(curves, among, trucks)
-  proof none_is_fit(curves)
   for row, point in curves.points {
     invariant are_fit(longest, curves, trucks)
     invariant every at in 0..trucks.size {
@@ -169,6 +168,8 @@ fn offer(edit longest: List<Wait?>, curves: Curves, trucks: [Trucks], truck: Int
   wait = wait_of(curves, truck)
   for at in first..end {
     invariant are_fit(longest, curves, trucks)
+
+    // The windows that are done have taken the truck in, and the others are as they were.
     invariant every other in 0..trucks.size {
       if first <= other < at {
         takes_in(longest[other], (old longest)[other], curves, trucks[other], truck)

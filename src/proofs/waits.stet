@@ -65,8 +65,6 @@ spec fn are_fit(longest: [Wait?], curves: Curves, trucks: [Trucks]) -> Bool {
     and every at in 0..trucks.size { is_fit(longest[at], curves, trucks[at]) }
 }
 
-proof fn none_is_fit(curves: Curves) { claim stands_for(none, 0, curves) }
-
 spec fn outlasts(longest: Wait?, curves: Curves, trucks: Trucks, truck: Int) -> Bool {
   not (trucks.gone < truck <= trucks.last)
     or stands_for(longest, max(milliseconds_in_yard(curves, truck), 0), curves)
@@ -96,7 +94,6 @@ proof fn the_longer_takes_in(longest: Wait?, wait: Wait, curves: Curves, trucks:
   claim is_fit(longer(longest, wait), curves, trucks)
   claim takes_in(longer(longest, wait), longest, curves, trucks, wait.truck)
 
-  the_longer_stands(longest, wait, 0, curves)
   prove every most: Int {
     if stands_for(longest, most, curves) { stands_for(longer(longest, wait), most, curves) }
   } by {
@@ -261,7 +258,6 @@ proof fn lies_between_ends(most: Int, curves: Curves, window: Window, truck: Int
   points = curves.points
   gate = points.find_where(point => point.counts.gate >= truck) else points.size
   bay = points.find_where(point => point.counts.bay >= truck) else points.size
-  prove gate < points.size and bay > 0
   low = max(points[bay - 1].counts.bay, if gate == 0 { 0 } else { points[gate - 1].counts.gate })
     + 1
   high = if bay == points.size {
