@@ -201,7 +201,7 @@ pub fn surely_waits(curves: Curves, row: Int, stop: Stop, places: Queues) -> Boo
 
   // Trucks that the bay has counted out have left, though the booth's counter may have missed them.
   gone = if stop is :booth { point.bay_held_back } else { 0 }
-  waiting(point, stop, places) - gone > allowance
+  waiting(point, stop, places) > allowance + gone
     and point.least_queues.at(stop) - places.at(stop) > allowance
 }
 

@@ -22,6 +22,13 @@ test "spare places at one checkpoint take nothing off the other's waiting" {
     == [30, 0, 0]
 }
 
+test "nobody waits if there are any number of places, even while the bay is held back" {
+  yard = curves_of(["0,0,0,yes", "10,10,30,", "10,10,30,"])
+  places = Queues { booth: Int.max_value(), bay: Int.max_value() }
+  expect bottleneck.periods(yard, places) == [Period { from: 0, to: 2, verdict: :flowing }]
+  expect waiting(yard, places, windows.whole(yard)) == Waiting { booth: 0, bay: 0, unclear: 0 }
+}
+
 test "all of a queue is unclear where it may be a counter's error, and the other queue isn't" {
   // Within the allowance.
   expect minutes_of(["0,0,0,yes", "100,94,80,"]) == [0, 65, 25]
