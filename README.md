@@ -12,17 +12,20 @@ bottleneck, and lists every correction that was made to the counters.
     ./border-queue examples/day.csv --rate 48 -o day.svg  # tilted by 48 trucks an hour
     ./border-queue examples/day.csv -f text               # the findings and corrections
     ./border-queue examples/day.csv -f csv                # the corrected counts
+    ./border-queue examples/day.csv -f days               # a row of figures for each date
+    ./border-queue examples/day.csv --from 13:00 --to 17:00 -o shift.svg
 
 Without `-o` it prints, and `-` reads standard input. The tilt is the gate's average rate unless you
-give one. The chart reads best with a day or a few; examples/day.csv is a made-up day.
+give one. The chart reads best with a day or a few, so give a longer log a window. examples/day.csv
+is a made-up day.
 
 A checkpoint is named as the bottleneck only while more trucks are there than it has places for.
 Each has one place, so with three bays pass `--bay-places 3`, and likewise `--booth-places`. Add a
 place for each truck that's usually still driving there. Where both could be named, it's the one
 with more trucks waiting, or the bay on a tie.
 
-It exits with 1 for a mistake in the readings, 2 for a wrong option or a file that can't be read,
-and 3 if the output can't be written.
+It exits with 1 for a mistake in the readings, 2 for a wrong option or window or a file that can't
+be read, and 3 if the output can't be written.
 
 ## The readings
 
@@ -47,12 +50,45 @@ A queue is also unclear if it's the booth's and rests on trucks that the bay has
 out, or if it could be the trucks that were lost when two counters restarted or fell back between
 the same two empty times.
 
+## One day or shift
+
+`--from TIME` and `--to TIME`, alone or together, limit every format to a window. Write TIME like
+the log's times, or as the report shows them. `--day 2027-01-05` runs from that midnight to the next
+on the report's clock. It needs a dated log, and can't be used with the other two. Each end moves to
+the first reading at or after it, or else to the last. Both are included, and they have to differ.
+
+The whole log is still corrected and judged, so the counts, truck numbers and verdicts stay the
+same, and so does the way that times are written.
+- The trucks through the gate and the largest queue go by the window's readings.
+- The longest wait is among the trucks above the bay's count at the window's start, up to the gate's
+  at its end. It counts in full, and the chart draws it up to the edge.
+- Periods are cut at the window's ends. Rates, and the chart's axes and tilt, are for what's shown.
+- The drift warning names only the unmeasured stretches that the window reaches into.
+- Earlier corrections are listed at the first reading, as one sum for each counter unless it's 0,
+  like `gate -500 (brought forward)`.
+
+## Figures by day
+
+`-f days` writes a CSV. The time between two readings belongs to the date on which it starts, and
+each date that has any in the window gets a row. Exact halves round up.
+
+| Column | What it holds |
+|-|-|
+| `date` | Blank for an undated log. |
+| `trucks`, `largest_queue`, `longest_wait_min` | What the report would give for that row's window, or 0. The wait is rounded to the second, and then to the minute. |
+| `booth_held_min`, `bay_held_min` | How long each checkpoint is named as the bottleneck. |
+| `booth_truck_hours`, `bay_truck_hours` | The trucks beyond its places at each reading, for half the time to each neighboring reading in the row's window. |
+| `unclear_truck_hours` | The same, for a queue that may be a counter's error at that reading. It's left out of the other two. |
+| `notes` | Whichever of `queue doubtful`, `wait doubtful`, `wait cut off` and `drift unmeasured` that report would show. |
+
 ## Doubtful headlines
 
 In the report and on the chart, a headline ends with `(may be a counter's error)` in two cases:
 - The largest queue's reading is in an unclear period, and in no period that names a checkpoint. A
   period includes both its ends.
 - More than half of the longest wait lies in unclear periods.
+
+In a window, it's still the whole log's periods that decide.
 
 ## What the counts can't settle
 
@@ -86,7 +122,7 @@ The counts:
 - Good counters get no correction but their starting value. They're good if none of the three ever
   falls, and counting from any empty time, none is ahead of the one before it.
 
-The largest queue and the longest wait:
+The largest queue and the longest wait, among the readings and the trucks of the log or any window:
 - The largest queue is the first reading with the most trucks in the yard.
 - No truck waited more than a hundredth of a second longer than the one that's picked, or than 0 if
   none is. That's by the corrected counts, within the log, with trucks passing evenly and in order.
@@ -124,12 +160,25 @@ In a log with misreadings or restarts:
   restart's first reading could account for, as NOTES.md says. Finding and measuring those faults
   is only tested, and so is joining the steps outside the empty times.
 
+Windows and days:
+- Each end of a window moves to the first reading at or after its time, or else to the last, and
+  there's a window whenever those differ. Reading the times is only tested.
+- In any window, each reading plus the corrections listed up to it, with those brought forward, is
+  exactly the whole log's corrected count.
+- A window's periods are the parts of the log's that lie in it, with the same verdicts, and none is
+  left out. That they're listed once each, in order, is only tested.
+- The days cover the window with no gap or overlap, and each has all the time that starts on one
+  date.
+- Before rounding, the days' trucks, held time and truck-hours add up to the whole window's. Each
+  waiting truck at a reading is in just one column, which is unclear unless its queue passes the
+  tests for naming a checkpoint at that reading.
+
 The test of whether the largest queue is doubtful follows the rule above, for any reading and
 periods. Giving it the right ones is only tested.
 
 ## What's only tested
 
-- Reading the CSV, and writing the counts, corrections and findings into the three formats. The
+- Reading the CSV, and writing the counts, corrections and findings into the four formats. The
   rules of the counts are read back from the printed CSV of generated logs, and the report has to
   list the same corrections.
 - That bad counters are mended as NOTES.md says, and that each correction has the right reason.
@@ -147,9 +196,14 @@ periods. Giving it the right ones is only tested.
 - That good counters get the verdicts that the true queues call for, including which periods are
   unclear and which have no bottleneck.
 - The capacities, and that no period is left with a clear change of rate in it.
+- The rounding, the notes and the cells of the figures by day. For generated logs and windows, each
+  row is compared with the report for its window, and with a model of the totals.
+- A window's rates and drift warning, and that its CSV has the same rows as the whole log's.
 - That `--out` never replaces the readings.
 - The drawing. The SVG of generated and extreme logs has to be well formed, by the tests' own strict
   reader, with numbers for all its coordinates. Examples check the curves against the axes, and the
   labels, bars and marks. In generated logs, the two labels have to stay inside their boxes, by an
-  estimate of the text's width, and clear of each other and of the curves.
-- A year of readings at one a minute, which takes about a second and 250 MB.
+  estimate of the text's width, and clear of each other and of the curves. Any window's curves and
+  marks have to stay inside the panels.
+- A year of readings at one a minute, which takes about a second and 270 MB in any format, even
+  with a backlog that lasts all year.
