@@ -206,4 +206,4 @@ periods. Giving it the right ones is only tested.
   estimate of the text's width, and clear of each other and of the curves. Any window's curves and
   marks have to stay inside the panels.
 - A year of readings at one a minute, which takes about a second and 270 MB in any format, even
-  with a backlog that lasts all year.
+  with a backlog that lasts all year. A chart that lists very many corrections takes more.
