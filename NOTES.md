@@ -1,9 +1,12 @@
 # Notes
 
 ## Open questions
-- Should a log with offsets that lies within one day take `--from "2027-01-08 06:30"`? Its report
-  shows that time as `06:30`, and the log writes it with an offset, so by the owner's words it's
-  another form, and is refused. The same words are taken once the log runs into a second day.
+- May `--bridge` name a checkpoint across a blip in which it couldn't be named? The ticket joins any
+  short period between two with the same verdict. But "bay, no bottleneck, bay" would then call the
+  bay the bottleneck while nobody waits for it, against SPEC.md and rule 6. Bridging an unclear blip,
+  or the other checkpoint's, can break rules 6, 7, 8, 10 and 11. The ticket doesn't lift those, so
+  such a blip stays in the list, and a day can have well over ten lines. To get fewer, the
+  simplified list would have to be exempt from those rules, or say something like "mostly the bay".
 
 ## Rules that must always hold
 1. Corrected counts are whole numbers that never fall.
@@ -24,6 +27,10 @@
 14. In any window, the readings plus the listed corrections give the corrected counts.
 15. Before rounding, the days' trucks, held minutes and truck-hours add up to the whole window's,
     with nothing dropped or counted twice.
+16. The periods shown cover the window, in order, with no gap or overlap, bridged or not.
+17. Bridging gives no time in a period of MINUTES or longer a different verdict.
+18. With `--bridge 0`, no period is joined to another.
+19. Rules 6, 7, 8, 10 and 11 hold of the bridged periods too.
 
 ## Other rules
 Corrections:
@@ -87,7 +94,16 @@ Findings:
 - A bottleneck's period is split where its curve strays from a straight line by more than 3 trucks
   and more than the square root of the trucks that it passed. Each part gets its own rate.
 
+Bridging:
+- An interruption is only bridged into a checkpoint's period if that checkpoint could be named all
+  through it, and never has fewer trucks waiting than another that could. So a tie that went to the
+  bay can be bridged into the booth's period. One that's left can still be the neighbor of the next.
+- Parts that were split by their rates are periods like any others. A short one between two more is
+  bridged, but two neighbors aren't joined just for having the same verdict.
+- A period's length is its whole length in the log, however little of it a window shows.
+
 Windows:
+- Any dated log takes a time like `2027-01-08 06:30`, on the report's clock.
 - A time alone, like `06:30`, is taken for a dated log only if the whole log is on one day.
 - A window's end can move into a later day, so `--day` can show more than 24 hours.
 - The tilt is subtracted from the window's first reading on, so both panels start at its counts.
