@@ -53,9 +53,10 @@ the same two empty times.
 ## One day or shift
 
 `--from TIME` and `--to TIME`, alone or together, limit every format to a window. Write TIME like
-the log's times, or as the report shows them. `--day 2027-01-05` runs from that midnight to the next
-on the report's clock. It needs a dated log, and can't be used with the other two. Each end moves to
-the first reading at or after it, or else to the last. Both are included, and they have to differ.
+the log's times, or as the report shows them. Any dated log also takes `2027-01-08 06:30`, on the
+report's clock. `--day 2027-01-05` runs from that midnight to the next on the same clock. It needs a
+dated log, and can't be used with the other two. Each end moves to the first reading at or after it,
+or else to the last. Both are included, and they have to differ.
 
 The whole log is still corrected and judged, so the counts, truck numbers and verdicts stay the
 same, and so does the way that times are written.

@@ -32,7 +32,7 @@ fn time_of(curves: Curves, text: Str) -> stamps.Time? {
   stamp = try stamps.parse(text)
   if stamp.on_clock(curves.style) is some(as_logged) { return as_logged }
   match stamp.style {
-    :dated if wording.spans_days(curves) => stamp.time
+    :dated if curves.style is :zoned(_) => stamp.time
     :time_only if not wording.spans_days(curves) => {
       midnight = wording.date_of(curves.first().reading.time).start_of_day().seconds()
       stamps.Time.of(midnight + stamp.time)

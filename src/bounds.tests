@@ -46,13 +46,14 @@ table Form.written(self) -> Str {
 }
 
 table is_taken(sample: Sample, form: Form) -> Bool {
-  :undated or :one_day or :zoned_day   | :time_alone => true
-  :one_day or :two_days or :zoned_days | :dated      => true
-  :zoned_day or :zoned_days            | :zoned      => true
-  _                                    | _           => false
+  :undated or :one_day or :zoned_day | :time_alone => true
+  :one_day or :two_days              | :dated      => true
+  :zoned_day or :zoned_days          | :dated      => true
+  :zoned_day or :zoned_days          | :zoned      => true
+  _                                  | _           => false
 }
 
-test "a time is taken as the log writes it or as the report shows it, and in no other form" {
+test "a time is taken as the log writes it, or on the report's clock, and in no other form" {
   (sample, form) = (each(Sample.all), each(Form.all))
   yard = log_at([sample.first, sample.second, sample.last])
   if is_taken(sample, form) {

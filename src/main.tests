@@ -898,3 +898,30 @@ test "an undated window's figures" with scenarios {
       == CommandResult { stdout: figures }
   })
 }
+
+test "a log with offsets that lies within one day takes a dated time" with scenarios {
+  log = """
+    time,gate,booth,bay,empty
+    2027-01-08T06:00:00+02:00,0,0,0,yes
+    2027-01-08T06:15:00+02:00,12,8,7,
+    2027-01-08T06:30:00+02:00,22,16,15,
+    2027-01-08T06:45:00+02:00,30,27,27,
+    2027-01-08T07:00:00+02:00,34,33,32,
+    2027-01-08T07:15:00+02:00,36,36,36,yes
+    """
+  findings = """
+    2027-01-08, 06:30 to 07:15 (UTC+02:00): 14 trucks through the gate
+    Largest queue: 7 trucks, at 06:30, with 6 at the booth and 1 at the bay
+    Longest wait: 10 min, truck 16, through the gate at about 06:21
+    Paperwork booth as the bottleneck: 44/h on average
+
+    What held things up
+    06:30 to 06:45  Paperwork booth, averaging 44/h
+    06:45 to 07:15  No bottleneck seen
+
+    Corrections (each also applies to the counter's later readings)
+    None
+
+    """
+  expect_findings(log, findings, "--from '2027-01-08 06:30'")
+}
