@@ -181,6 +181,19 @@ fn judge(curves: Curves, row: Int, places: Queues) -> Verdict {
   }
 }
 
+// Whether naming a stop from one reading to the next would be fair to it. That's so wherever judge
+// names it, and also for the booth on a tie.
+pub fn may_name(curves: Curves, row: Int, stop: Stop, places: Queues) -> Bool {
+  verdict = judge(curves, row, places)
+  if verdict == :held_by(stop) { return true }
+  (before, after) = (curves.points[row], curves.points[row + 1])
+  verdict is :held_by(named)
+    and surely_waits(curves, row, stop, places)
+    and surely_waits(curves, row + 1, stop, places)
+    and waiting(before, stop, places) + waiting(after, stop, places)
+      == waiting(before, named, places) + waiting(after, named, places)
+}
+
 // The trucks that the corrected counts show at a stop, less its places.
 pub fn waiting(point: Point, stop: Stop, places: Queues) -> Int {
   point.counts.queue(stop) - places.at(stop)
