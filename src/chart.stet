@@ -21,9 +21,16 @@ pub fn average_rate(curves: Curves, window: Window) -> F64 {
   (F64(window.through_gate(curves)) * 36_000.0 / F64(seconds)).round() / 10.0
 }
 
-// `periods` are the whole log's, since those decide what's doubtful.
-pub fn draw(curves: Curves, periods: [Period], window: Window, rate: F64) -> Text {
-  shown = window.cut(periods)
+// `periods` are the whole log's, since those decide what's doubtful. So are any `simplified` ones,
+// which stand in for them in the bars and the list.
+pub fn draw(
+  curves: Curves,
+  periods: [Period],
+  window: Window,
+  rate: F64,
+  simplified: [Period]? = none,
+) -> Text {
+  shown = window.cut(simplified else periods)
   headlines = callouts.find(curves, periods, window)
   plain = Panel(curves, window, 0.0, 116.0, 366.0)
   tilted = Panel(curves, window, rate, 430.0, 830.0, headroom: callouts.band_height(headlines))
@@ -52,9 +59,8 @@ pub fn draw(curves: Curves, periods: [Period], window: Window, rate: F64) -> Tex
     parts.push(label("warning", Spot { x: left, y }, warning))
   }
 
-  parts.push(
-    list(wording.periods_heading, shown.map(period => wording.period_entry(curves, period)), edit y)
-  )
+  entries = shown.map(period => wording.period_entry(curves, period))
+  parts.push(list(wording.periods_heading(simplified is not none), entries, edit y))
   parts.push(list(wording.corrections_heading, wording.corrections(curves, window), edit y))
   height = plot.whole(y) + 36
   page: Html = """

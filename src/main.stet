@@ -3,8 +3,9 @@ import cli
 import io
 import system
 import time
-import ./bottleneck
+import ./bottleneck { Period }
 import ./bounds
+import ./bridging { Minutes }
 import ./capacity
 import ./chart
 import ./checkpoints { Queues }
@@ -27,6 +28,7 @@ data Options {
   from: Text?,               // show only the readings from this time on
   to: Text?,                 // show only the readings up to this time
   day: time.Date?,           // show only this day, from midnight to midnight
+  bridge: Minutes = 0,       // simplify the periods, by bridging interruptions shorter than this
 } where day is none or (from is none and to is none), "--day can't be used with --from or --to"
 
 type Places = Int where it >= 0, "can't be negative"
@@ -39,7 +41,8 @@ Options is cli.Cli {
   format as "-f --format",
   from as "--from TIME",
   to as "--to TIME",
-  day as "--day DATE"
+  day as "--day DATE",
+  bridge as "--bridge MINUTES"
 }
 
 // The ways that a run can fail. Each one holds the message for the user.
@@ -74,14 +77,21 @@ fn make(corrected: Curves, window: Window, options: Options) -> Text {
   places = Queues { booth: options.booth_places, bay: options.bay_places }
   cuts = capacity.changes(corrected, bottleneck.periods(corrected, places))
   periods = bottleneck.periods(corrected, places, cuts)
+  simplified: List<Period>? = if options.bridge > 0 {
+    bridging.bridge(corrected, periods, places, options.bridge)
+  } else {
+    none
+  }
+
   match options.format {
     :svg => chart.draw(
       corrected,
       periods,
       window,
       options.rate else chart.average_rate(corrected, window),
+      simplified,
     )
-    :text => report.write(corrected, periods, window)
+    :text => report.write(corrected, periods, window, simplified)
     :csv => counts_csv.write(corrected, window)
     :days => days.write(corrected, periods, places, window)
   }

@@ -7,9 +7,15 @@ import ./gaps
 import ./windows { Window }
 import ./wording { Label }
 
-// `periods` are the whole log's, since those decide what's doubtful.
-pub fn write(curves: Curves, periods: [Period], window: Window) -> Text {
-  shown = window.cut(periods)
+// `periods` are the whole log's, since those decide what's doubtful. So are any `simplified` ones,
+// which stand in for them in the list alone.
+pub fn write(
+  curves: Curves,
+  periods: [Period],
+  window: Window,
+  simplified: [Period]? = none,
+) -> Text {
+  unbridged = window.cut(periods)
   queue = gaps.largest_queue(curves, window)
     .map(row => sentence(wording.largest_queue(curves, periods, row)))
   wait = gaps.longest_wait(curves, window)
@@ -20,15 +26,14 @@ pub fn write(curves: Curves, periods: [Period], window: Window) -> Text {
     wait else wording.no_wait,
   ]
   for stop in Stop.all {
-    if capacity.average(curves, shown, stop) is some(rate) {
+    if capacity.average(curves, unbridged, stop) is some(rate) {
       lines.push("{stop.checkpoint.title} as the bottleneck: {wording.rate(rate)} on average")
     }
   }
 
   if wording.unchecked(curves, window) is some(warning) { lines.push(warning) }
-  lines.append(
-    section(wording.periods_heading, shown.map(period => wording.period_entry(curves, period)))
-  )
+  entries = window.cut(simplified else periods).map(period => wording.period_entry(curves, period))
+  lines.append(section(wording.periods_heading(simplified is not none), entries))
   lines.append(section(wording.corrections_heading, wording.corrections(curves, window)))
   lines.join("\n") + "\n"
 }

@@ -47,8 +47,11 @@ pub fn length_of(wait: Wait) -> Text {
 
 pub const no_queue = "No queue was seen"
 pub const no_wait = "No wait was seen"
-pub const periods_heading = "What held things up"
 pub const corrections_heading = "Corrections (each also applies to the counter's later readings)"
+
+pub fn periods_heading(is_simplified: Bool) -> Str {
+  if is_simplified { "What held things up (simplified)" } else { "What held things up" }
+}
 
 // One line of a list.
 pub data Entry { when: Text, what: Text }
