@@ -80,6 +80,15 @@ pub fn periods(curves: Curves, places: Queues, cuts: Set<Int> = Set()) -> List<P
   found
 }
 
+// The periods run from one row to another, in order, with no gap or overlap.
+pub spec fn covers(periods: [Period], from: Int, to: Int) -> Bool {
+  periods.size > 0
+    and periods[0].from == from
+    and periods[periods.size - 1].to == to
+    and (every period in periods { from <= period.from < period.to <= to })
+    and every at in 1..periods.size { periods[at - 1].to == periods[at].from }
+}
+
 spec fn is_uncut(period: Period, cuts: Set<Int>) -> Bool {
   every row in period.from + 1..period.to { not cuts.has(row) }
 }
@@ -120,6 +129,22 @@ pub spec fn is_sure(points: [Point], row: Int, stop: Stop, places: Queues) -> Bo
 // This is about the time from `row` to the next.
 pub spec fn could_be_named(points: [Point], row: Int, stop: Stop, places: Queues) -> Bool {
   is_sure(points, row, stop, places) and is_sure(points, row + 1, stop, places)
+}
+
+// The stop could be named from `row` to the next, and no other that could has more trucks waiting.
+pub spec fn deserves_blame(points: [Point], row: Int, stop: Stop, places: Queues) -> Bool {
+  could_be_named(points, row, stop, places) and every other: Stop {
+    if could_be_named(points, row, other, places) {
+      beyond_places(points[row], other, places) + beyond_places(points[row + 1], other, places)
+        <= beyond_places(points[row], stop, places) + beyond_places(points[row + 1], stop, places)
+    }
+  }
+}
+
+pub spec fn blames_fairly(points: [Point], period: Period, places: Queues) -> Bool {
+  every row in period.from..period.to {
+    if period.verdict is :held_by(stop) { deserves_blame(points, row, stop, places) }
+  }
 }
 
 spec fn is_fair(verdict: Verdict, point: Point, places: Queues) -> Bool {
@@ -184,6 +209,8 @@ fn judge(curves: Curves, row: Int, places: Queues) -> Verdict {
 // Whether naming a stop from one reading to the next would be fair to it. That's so wherever judge
 // names it, and also for the booth on a tie.
 pub fn may_name(curves: Curves, row: Int, stop: Stop, places: Queues) -> Bool {
+  claim result == deserves_blame(curves.points, row, stop, places)
+
   verdict = judge(curves, row, places)
   if verdict == :held_by(stop) { return true }
   (before, after) = (curves.points[row], curves.points[row + 1])

@@ -1,6 +1,6 @@
 // The part of the log that's shown. It's only a choice of rows, so that the counts and the verdicts
 // stay the whole log's.
-import ./bottleneck { Period }
+import ./bottleneck { Period, covers }
 import ./checkpoints { Checkpoint }
 import ./curves { Correction, Curves, Point, listed, offset }
 
@@ -66,6 +66,10 @@ spec fn is_part_of(part: Period, period: Period, window: Window) -> Bool {
     and part.to == min(period.to, window.to)
 }
 
+spec fn covers_at_least(periods: [Period], to: Int) -> Bool {
+  periods.last() is some(last) and last.to >= to and covers(periods, 0, last.to)
+}
+
 // Returns the parts of the periods that lie in the window.
 pub fn Window.cut(self, periods: [Period]) -> List<Period> {
   // No verdict is changed or made up, and no period is split afresh.
@@ -80,8 +84,19 @@ pub fn Window.cut(self, periods: [Period]) -> List<Period> {
     }
   }
 
+  // If the periods cover the log, the parts cover the window.
+  claim if covers_at_least(periods, @to) { covers(result, @from, @to) }
+
   var parts = List<Period>()
-  for period in periods {
+  for at, period in periods {
+    invariant if covers_at_least(periods, @to) {
+      if at == 0 or periods[at - 1].to <= @from {
+        parts.size == 0
+      } else {
+        covers(parts, @from, min(periods[at - 1].to, @to))
+      }
+    }
+
     part = Period { ..period, from: max(period.from, @from), to: min(period.to, @to) }
     if part.from < part.to { parts.push(part) }
   }
