@@ -1,6 +1,7 @@
 // What the verdicts say about the real yard, when its counters drift between two empty times. This
 // has no code. It puts the other modules' claims together, in terms of the true counts.
 import ./bottleneck
+import ./bridging { Minutes }
 import ./checkpoints { Checkpoint, Counts, Queues, Stop }
 import ./curves { Point, is_between, only_drift }
 import ./drift
@@ -52,6 +53,7 @@ pub proof fn drift_gets_nobody_blamed(
   log: Log,
   places: Queues,
   cuts: Set<Int>,
+  minutes: Minutes,
   stretch: Stretch,
   row: Int,
   truth: Counts,
@@ -67,14 +69,24 @@ pub proof fn drift_gets_nobody_blamed(
     }
   }
 
+  // That's still so after bridging.
+  claim if curves.correct(log) returns corrected
+      and bottleneck.periods(corrected, places, cuts) returns periods
+      and bridging.bridge(corrected, periods, places, minutes) returns bridged {
+    every period in bridged {
+      if period.verdict is :held_by(stop) and period.from <= row <= period.to {
+        waiting(truth, stop, places) + middle_error(log.readings, stretch) > 0
+      }
+    }
+  }
+
   if curves.correct(log) returns corrected
       and bottleneck.periods(corrected, places, cuts) returns periods {
     points = corrected.points
     is_near_the_truth(points[row], log.readings, stretch, row, truth)
-    prove every period in periods {
-      if period.verdict is :held_by(stop) and period.from <= row <= period.to {
-        bottleneck.could_be_named(points, min(row, period.to - 1), stop, places)
-      }
+    bottleneck.named_only_where_sure(points, periods, places, row)
+    if bridging.bridge(corrected, periods, places, minutes) returns bridged {
+      bottleneck.named_only_where_sure(points, bridged, places, row)
     }
   }
 }

@@ -147,6 +147,25 @@ pub spec fn blames_fairly(points: [Point], period: Period, places: Queues) -> Bo
   }
 }
 
+// A period's last reading counts too, since its last step ends there.
+pub proof fn named_only_where_sure(points: [Point], among: [Period], places: Queues, row: Int) {
+  require every period in among {
+    period.from < period.to and blames_fairly(points, period, places)
+  }
+
+  claim every period in among {
+    if period.verdict is :held_by(stop) and period.from <= row <= period.to {
+      is_sure(points, row, stop, places)
+    }
+  }
+
+  prove every period in among {
+    if period.verdict is :held_by(stop) and period.from <= row <= period.to {
+      deserves_blame(points, min(row, period.to - 1), stop, places)
+    }
+  }
+}
+
 spec fn is_fair(verdict: Verdict, point: Point, places: Queues) -> Bool {
   match verdict {
     :held_by(:booth) => point.counts.gate - point.counts.booth > places.booth

@@ -1,6 +1,7 @@
 // What the verdicts say about the real yard, when counters restart between two empty times. Like
 // blame.stet, this has no code.
-import ./bottleneck
+import ./bottleneck { Period }
+import ./bridging { Minutes }
 import ./checkpoints { Checkpoint, Counts, Queues, Stop, all_equal }
 import ./counter { Mended }
 import ./curves { Point }
@@ -52,11 +53,12 @@ spec fn at_most_two_restart(
 }
 
 // If the only errors are restarts, and one counter has none, trucks really wait for a checkpoint
-// that's named.
+// that's named, before bridging and after.
 pub proof fn restarts_get_nobody_blamed(
   log: Log,
   places: Queues,
   cuts: Set<Int>,
+  minutes: Minutes,
   yard: Yard,
   row: Int,
 ) {
@@ -70,11 +72,10 @@ pub proof fn restarts_get_nobody_blamed(
       and curves.samples_of(log.readings, gate, booth, bay) returns _
       and curves.correct(log) returns corrected
       and bottleneck.periods(corrected, places, cuts) returns periods {
-    every period in periods {
-      if period.verdict is :held_by(stop) and period.from <= row <= period.to {
-        yard.truth[row].at(stop.before) - yard.truth[row].at(stop.checkpoint) > places.at(stop)
+    really_wait(periods, yard.truth[row], places, row)
+      and if bridging.bridge(corrected, periods, places, minutes) returns bridged {
+        really_wait(bridged, yard.truth[row], places, row)
       }
-    }
   }
 
   if counter.mend(log, :gate) returns gate
@@ -88,10 +89,17 @@ pub proof fn restarts_get_nobody_blamed(
     is_short_by_its_losses(samples, booth, log.readings, yard, :booth, row)
     is_short_by_its_losses(samples, bay, log.readings, yard, :bay, row)
     losses_are_allowed_for(corrected.points, samples, yard, row)
-    prove every period in periods {
-      if period.verdict is :held_by(stop) and period.from <= row <= period.to {
-        bottleneck.could_be_named(corrected.points, min(row, period.to - 1), stop, places)
-      }
+    bottleneck.named_only_where_sure(corrected.points, periods, places, row)
+    if bridging.bridge(corrected, periods, places, minutes) returns bridged {
+      bottleneck.named_only_where_sure(corrected.points, bridged, places, row)
+    }
+  }
+}
+
+spec fn really_wait(periods: [Period], truth: Counts, places: Queues, row: Int) -> Bool {
+  every period in periods {
+    if period.verdict is :held_by(stop) and period.from <= row <= period.to {
+      truth.at(stop.before) - truth.at(stop.checkpoint) > places.at(stop)
     }
   }
 }
