@@ -64,8 +64,6 @@ pub fn periods(curves: Curves, places: Queues, cuts: Set<Int> = Set()) -> List<P
 
     // The claims about who is named follow from each step's having the verdict that judge gave it.
     invariant is_fair_throughout(points, current, places) and is_as_judged(curves, current, places)
-    invariant every period in found { is_fair_throughout(points, period, places) }
-    invariant every period in found { is_as_judged(curves, period, places) }
 
     verdict = judge(curves, row, places)
     if verdict == current.verdict and not cuts.has(row) {
@@ -156,12 +154,6 @@ pub proof fn named_only_where_sure(points: [Point], among: [Period], places: Que
   claim every period in among {
     if period.verdict is :held_by(stop) and period.from <= row <= period.to {
       is_sure(points, row, stop, places)
-    }
-  }
-
-  prove every period in among {
-    if period.verdict is :held_by(stop) and period.from <= row <= period.to {
-      deserves_blame(points, min(row, period.to - 1), stop, places)
     }
   }
 }

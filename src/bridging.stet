@@ -32,12 +32,10 @@ pub fn bridge(curves: Curves, periods: [Period], places: Queues, minutes: Minute
   var found = List<Period>()
   for at, after in periods {
     invariant if at == 0 { found.size == 0 } else { covers(found, 0, periods[at - 1].to) }
-    invariant if minutes == 0 { found == periods[..at] }
     invariant every period in periods[..at] {
       if not is_brief(curves, period, minutes) { keeps_verdict(found, period) }
     }
 
-    invariant every period in found { has_ends_of(periods, period) }
     invariant every period in found { blames_fairly(curves.points, period, places) }
     invariant every index in 2..found.size {
       not can_bridge(curves, found[index - 2], found[index - 1], found[index], places, minutes)

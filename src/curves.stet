@@ -237,6 +237,8 @@ pub fn correct(log: Log) -> Curves {
   least_queues = least_queues_of(leveled, gate, booth, bay, first_empty, last_empty)
   points = points_of(log.readings, gate, booth, bay, leveled, least_queues)
   prove samples.find_where(sample => sample.is_empty) == first_empty
+
+  // The samples have the log's last empty time, as they have its first.
   prove samples.find_last_where(sample => sample.is_empty) == last_empty
   prove if only_drift(log.readings) {
     evidence.is_faultless(gate) and evidence.is_faultless(booth) and evidence.is_faultless(bay)

@@ -140,8 +140,10 @@ proof fn covers_the_longer(so_far: F64, most: Int, wait: Wait, entered: Int, lef
     max(most, left - entered),
   )
 
-  // Either this wait is the new longest, or the old one covers it too.
+  // Either this wait is the new longest,
   prove if wait.seconds() > so_far { 1000.0 * so_far + 5.0 <= 1000.0 * wait.seconds() + 5.0 }
+
+  // or the old one covers it too.
   prove if wait.seconds() <= so_far { F64(left - entered) <= 1000.0 * so_far + 5.0 }
 }
 
