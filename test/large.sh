@@ -45,3 +45,13 @@ awk -F, 'NR == 1 { print; next }
   { n = NR - 2; print $1 "," 6 * n "," 4 * n "," 3 * n "," (n == 0 ? "yes" : "") }' year.csv > backlog.csv
 "$PROGRAM" backlog.csv -f days > days.csv
 grep -q '^2027-12-31,8634,1576797,262800,1439,0,25176696.03,12588336.03,0.00,' days.csv
+
+# In a year of blips, the booth has a queue for one minute in every four.
+awk -F, 'NR == 1 { print; next }
+  { n = NR - 2; queue = n % 4 == 1 || n % 4 == 2 ? 3 : 0
+    print $1 "," 4 * n "," 4 * n - queue "," 4 * n - queue "," (queue ? "" : "yes") }' year.csv > blips.csv
+"$PROGRAM" blips.csv -f text --bridge 1440 > report
+grep -q '^Paperwork booth as the bottleneck: 240/h on average' report
+grep -q '^2027-01-01 00:00 to 2027-12-31 23:59  No bottleneck seen' report
+"$PROGRAM" blips.csv --bridge 1440 -o blips.svg
+[ "$(grep -c '^<g><title>' blips.svg)" = 1 ]
