@@ -14,6 +14,7 @@ bottleneck, and lists every correction that was made to the counters.
     ./border-queue examples/day.csv -f csv                # the corrected counts
     ./border-queue examples/day.csv -f days               # a row of figures for each date
     ./border-queue examples/day.csv --from 13:00 --to 17:00 -o shift.svg
+    ./border-queue examples/day.csv -f text --bridge 15   # a shorter list of periods
 
 Without `-o` it prints, and `-` reads standard input. The tilt is the gate's average rate unless you
 give one. The chart reads best with a day or a few, so give a longer log a window. examples/day.csv
@@ -68,6 +69,21 @@ same, and so does the way that times are written.
 - Earlier corrections are listed at the first reading, as one sum for each counter unless it's 0,
   like `gate -500 (brought forward)`.
 
+## A shorter list
+
+`--bridge MINUTES`, from 0 (the default) to 1440, simplifies the report's list of periods, and the
+chart's list and bars. A period that's shorter than MINUTES, between two with the same verdict, is
+joined to them and takes their verdict. This goes from the earliest to the latest, and a joined
+period may be bridged in its turn. Its rate is for all the time that it covers.
+
+A checkpoint is still only named while trucks wait for it. So a blip in a checkpoint's period stays
+in the list if nobody was waiting for it, if its queue may be a counter's error, or if the other
+checkpoint could be named and had more trucks waiting. A simplified "No bottleneck seen" or
+"Unclear" can include spells in which a checkpoint held things up, each shorter than MINUTES.
+
+The whole log is bridged, and then cut to any window. The headlines, their marks of doubt, the two
+checkpoints' averages, `-f csv` and `-f days` all go by the unbridged periods.
+
 ## Figures by day
 
 `-f days` writes a CSV. The time between two readings belongs to the date on which it starts, and
@@ -89,7 +105,7 @@ In the report and on the chart, a headline ends with `(may be a counter's error)
   period includes both its ends.
 - More than half of the longest wait lies in unclear periods.
 
-In a window, it's still the whole log's periods that decide.
+In a window, it's still the whole log's periods that decide, and never the bridged ones.
 
 ## What the counts can't settle
 
@@ -130,7 +146,7 @@ The largest queue and the longest wait, among the readings and the trucks of the
   Its two times are right to within that, and it's "at least" just when it was in the yard at the
   log's start or end.
 
-The bottleneck:
+The bottleneck, before any bridging:
 - The periods cover the log with no gap or overlap. At every reading of a period that names a
   checkpoint, the corrected counts show more trucks there than it has places.
 - Outside the empty times, no checkpoint is named for a queue within the allowance.
@@ -143,6 +159,15 @@ The bottleneck:
 - A period ends where its verdict changes, or where a change of rate was found, and nowhere else.
   Finding those changes, and passing them on, is only tested.
 
+Bridging:
+- The bridged periods cover the log in order, with no gap or overlap. With 0, they're unchanged.
+- A period of MINUTES or longer keeps its verdict throughout.
+- Each bridged period begins where one with its verdict began, and ends where one ended.
+- A checkpoint is only named where it could be named, as above, and never while the other could be
+  and has more trucks waiting. What's said below of trucks really waiting holds after bridging too.
+- No interruption is left, unless bridging it would break that rule. That the earliest goes first,
+  and that nothing but interruptions is bridged, is only tested.
+
 What's put down to a counter's error, in a log where no counter ever falls:
 - Between two empty times, it's the trucks that the counter before the queue has over the middle
   total, and those that the one after it is short by. Outside them, there's only the allowance.
@@ -150,7 +175,7 @@ What's put down to a counter's error, in a log where no counter ever falls:
   If the middle total is right, trucks really were waiting for any checkpoint that's named there. If
   it's wrong, the real queue may be shorter by that error, and no more.
 - On the same terms, some checkpoint is named if, at two readings in a row, more trucks really wait
-  for one of them than twice the three counters' errors together.
+  for one of them than twice the three counters' errors together. That's before any bridging.
 
 In a log with misreadings or restarts:
 - Suppose that between two empty times the only errors are restarts from 0, of one counter or two,
@@ -167,7 +192,7 @@ Windows and days:
 - In any window, each reading plus the corrections listed up to it, with those brought forward, is
   exactly the whole log's corrected count.
 - A window's periods are the parts of the log's that lie in it, with the same verdicts, and none is
-  left out. That they're listed once each, in order, is only tested.
+  left out. They cover the window in order, with no gap or overlap, bridged or not.
 - The days cover the window with no gap or overlap, and each has all the time that starts on one
   date.
 - Before rounding, the days' trucks, held time and truck-hours add up to the whole window's. Each
@@ -200,6 +225,8 @@ periods. Giving it the right ones is only tested.
 - The rounding, the notes and the cells of the figures by day. For generated logs and windows, each
   row is compared with the report for its window, and with a model of the totals.
 - A window's rates and drift warning, and that its CSV has the same rows as the whole log's.
+- That bridging joins the same periods as a slow model does, that the report and the chart show
+  them, and that it changes nothing else in any format.
 - That `--out` never replaces the readings.
 - The drawing. The SVG of generated and extreme logs has to be well formed, by the tests' own strict
   reader, with numbers for all its coordinates. Examples check the curves against the axes, and the
@@ -207,4 +234,5 @@ periods. Giving it the right ones is only tested.
   estimate of the text's width, and clear of each other and of the curves. Any window's curves and
   marks have to stay inside the panels.
 - A year of readings at one a minute, which takes about a second and 270 MB in any format, even
-  with a backlog that lasts all year. A chart that lists very many corrections takes more.
+  with a backlog that lasts all year. A chart that lists very many corrections or periods
+  takes more.
