@@ -132,6 +132,10 @@ In a window, it's still the whole log's periods that decide, and never the bridg
 These hold for any readings that are accepted, if the program finishes. They're about the counts,
 periods and findings as they're worked out, and stop short of the text and the picture.
 
+A rule is about the real yard only where it says "really". The others go by the corrected counts,
+and it isn't proved that a faulty counter's corrected counts are close to the truth. What's proved
+of a queue holds at the readings, so it may have cleared and formed again between two of them.
+
 The counts:
 - Corrected counts are whole numbers that never fall, no checkpoint is ahead of the one before it,
   and all three are equal whenever the yard was known to be empty.
@@ -150,12 +154,13 @@ The bottleneck, before any bridging:
 - The periods cover the log with no gap or overlap. At every reading of a period that names a
   checkpoint, the corrected counts show more trucks there than it has places.
 - Outside the empty times, no checkpoint is named for a queue within the allowance.
-- The booth is never named on the strength of trucks that the bay's count stands held back by, which
-  are what its recorded holds and releases add up to.
-- A checkpoint could be named between two readings if, at both, its waiting trucks exceed any
-  allowance, even without those that are put down to a counter's error. The booth's also have to
-  exceed it without those that the bay is held back by. If just one could be named, it is. If both
-  could be, it's the one with more trucks waiting over the two readings, or the bay on a tie.
+- The booth is never named for trucks that the bay has already counted out. Those are the ones that
+  the corrections list as held back at the bay.
+- A checkpoint *could be named* between two readings if, at both, more trucks wait for it than any
+  allowance. That has to be so without the trucks that are put down to a counter's error. For the
+  booth, it also has to be so without those that the bay has counted out.
+- If just one checkpoint could be named, it is. If both could be, it's the one with more trucks
+  waiting over the two readings, or the bay on a tie. If neither could be, neither is.
 - A period ends where its verdict changes, or where a change of rate was found, and nowhere else.
   Finding those changes, and passing them on, is only tested.
 
@@ -164,27 +169,27 @@ Bridging:
 - A period of MINUTES or longer keeps its verdict throughout.
 - Each bridged period begins where one with its verdict began, and ends where one ended.
 - A checkpoint is only named where it could be named, as above, and never while the other could be
-  and has more trucks waiting. What's said below of trucks really waiting holds after bridging too.
+  and has more trucks waiting.
 - No interruption is left, unless bridging it would break that rule. That the earliest goes first,
   and that nothing but interruptions is bridged, is only tested.
 
-What's put down to a counter's error, in a log where no counter ever falls:
-- Between two empty times, it's the trucks that the counter before the queue has over the middle
-  total, and those that the one after it is short by. Outside them, there's only the allowance.
+Drift, if no counter falls anywhere in the log:
+- Between two empty times, the middle one of the three counters' totals is trusted. The trucks that
+  were counted into a queue beyond that total, and those missing from the count out of it, are put
+  down to a counter's error. Outside the empty times, there's only the allowance.
 - Suppose that between two empty times each counter either misses trucks or adds them, but not both.
-  If the middle total is right, trucks really were waiting for any checkpoint that's named there. If
-  it's wrong, the real queue may be shorter by that error, and no more.
+  If the middle total is right, trucks really were waiting for any checkpoint that's named there,
+  bridged or not. If it's wrong, the real queue may be shorter by that error, and no more.
 - On the same terms, some checkpoint is named if, at two readings in a row, more trucks really wait
   for one of them than twice the three counters' errors together. That's before any bridging.
 
-In a log with misreadings or restarts:
-- Suppose that between two empty times the only errors are restarts from 0, of one counter or two,
-  and each is recognized as a restart or a fall. Then trucks really were waiting for any checkpoint
-  that's named there.
-- Otherwise, two steps are proved on their own. One allows for drift, and for the largest total
-  where two counters fell. The other then takes off what a doubtful reading, lost trucks or a
-  restart's first reading could account for, as NOTES.md says. Finding and measuring those faults
-  is only tested, and so is joining the steps outside the empty times.
+Misreadings and restarts:
+- Suppose that between two empty times the only errors are restarts from 0, of one counter or two.
+  Each is recognized as a restart or a fall, and the counter misses no trucks after the reading that
+  shows it. Then trucks really were waiting for any checkpoint that's named there, bridged or not.
+- For any other fault, only the sums that take its possible error off a queue are proved. Finding
+  and measuring a fault are only tested, and so is that a single one gets nobody blamed.
+- If any counter falls, even once, it isn't proved that a real queue gets a checkpoint named.
 
 Windows and days:
 - Each end of a window moves to the first reading at or after its time, or else to the last, and
@@ -207,7 +212,8 @@ periods. Giving it the right ones is only tested.
 - Reading the CSV, and writing the counts, corrections and findings into the four formats. The
   rules of the counts are read back from the printed CSV of generated logs, and the report has to
   list the same corrections.
-- That bad counters are mended as NOTES.md says, and that each correction has the right reason.
+- That bad counters are mended as NOTES.md says, and that each correction has the right reason. A
+  long dropout to 0 is known to be mended wrongly, which can invent a queue or hide one (REVIEWS.md).
 - That one misreading, dropout to 0, outage, restart or fall gets no checkpoint blamed, inside the
   empty times or outside. The generated yards have no drift besides, and a fault that makes its
   counter fall. A wild reading or a dropout has to leave the verdicts away from it as they were.
@@ -227,7 +233,7 @@ periods. Giving it the right ones is only tested.
 - A window's rates and drift warning, and that its CSV has the same rows as the whole log's.
 - That bridging joins the same periods as a slow model does, that the report and the chart show
   them, and that it changes nothing else in any format.
-- That `--out` never replaces the readings.
+- That `--out` doesn't replace the readings. It still can if they come through a pipe (REVIEWS.md).
 - The drawing. The SVG of generated and extreme logs has to be well formed, by the tests' own strict
   reader, with numbers for all its coordinates. Examples check the curves against the axes, and the
   labels, bars and marks. In generated logs, the two labels have to stay inside their boxes, by an
