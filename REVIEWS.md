@@ -70,3 +70,72 @@ trucks an hour pass for two hours, with no queue unless one is mentioned.
    from 00:00 to 01:00 on 8 July at +02:00 are in 7 July's row of `-f days`, which shows no offset.
 7. **A pipe that filters the log isn't guarded.** `head -100 in.csv | border-queue - -o in.csv`
    replaces in.csv with the chart.
+
+## 2027-01-09, a second look
+Two more bugs were found, and neither is mended yet. The code is the same as in the review above.
+
+### What was tried
+- The corrected counts of 20,000 logs with several faults each, against a model of NOTES.md. They
+  differ only by the long dropout's line, which is bug 1 above.
+- The verdicts of 54,000 logs with one fault each, against the true queues. Only a dropout that loses
+  trucks got a checkpoint named with nobody waiting, as in bug 2 below.
+- The order of bridging in 10,000 logs, a third of them with a bridged tie. All matched a slow model.
+- Faults planted in examples/day.csv, odd times, numbers and options, and writes that fail partway.
+- Four charts in a browser: three days, two months, a steep tilt, and an hour at a million trucks.
+- Five years at one reading a minute, and a month at one a second. The slowest took 12 s and 1.2 GB.
+
+### Bugs
+**1. One wrong reading at the gate can erase hours of a bottleneck, with no warning.**
+Drop a digit from the example day's last row, which is hours after the queue has cleared:
+
+    sed '$s/48717/4871/' examples/day.csv | border-queue - -f text
+
+- Right: the bay is named from 13:10 to 16:40, with a largest queue of 40 and a longest wait of
+  57 min, as it is if the same digit is dropped one row earlier. At the least, that time is unclear.
+  The booth's and the bay's readings still show the queue, and README.md says that a wild reading has
+  to leave the verdicts away from it as they were.
+- Seen: "11:00 to 21:00  No bottleneck seen", a largest queue of 39 and a longest wait of 50 min, with
+  no mark and no warning. `-f days` has the bay holding things up for 0 minutes in place of 210, and
+  no notes. The curves have 12 trucks pass from 11:45 to 20:55, and 236 in the last five minutes.
+  Only the corrections hint at it. They follow NOTES.md's rule for a restart.
+
+It needn't be the last row. The same findings come out if the gate reads 0 once, at 20:30, and comes
+back 8 trucks lower, as from a saved total:
+
+    awk -F, -v OFS=, 'NR > 1 { t = substr($1, 12) }
+      t == "20:30" { $2 = 0 } t > "20:30" { $2 -= 8 } 1' examples/day.csv | border-queue - -f text
+
+**2. Outside the empty times, a counter that counts nothing while it reads 0 gets a checkpoint
+blamed.** Here 60 trucks an hour pass with no queue. The bay's counter reads 0 from 06:35 to 06:55,
+as in a power cut, and then carries on from its old total:
+
+    awk 'BEGIN { print "time,gate,booth,bay,empty"
+      for (m = 0; m <= 240; m += 5) { n = 1000 + m
+        printf "%02d:%02d,%d,%d,%d,%s\n", 6 + m / 60, m % 60, n, n,
+          (m <= 30 ? n : m < 60 ? 0 : n - 25), (m ? "" : "yes") } }' | border-queue - -f text
+
+- Right: "06:35 to 10:00  Unclear", with the largest queue marked. That's the report if the counter
+  comes back from 0 instead, or if its total starts at 10. Nobody waits, so SPEC.md rules out naming
+  the bay. README.md says that one dropout or outage gets no checkpoint blamed, and that a queue left
+  over from a misreading is unclear until it grows. NOTES.md's exception, for a queue under half of
+  the fall, does cover this log, but it would cover almost any dropout of a counter in the thousands.
+- Seen: "07:00 to 10:00  Inspection bay, averaging 60/h", and an unmarked largest queue of 25. There
+  is the usual drift warning. `-f days` gives the bay 180 minutes and 73 truck-hours. Before the first
+  empty time, the same fault at the gate gets the booth named for three hours.
+
+### For the owner to decide
+These follow the written rules, but could hurt. The first three change examples/day.csv.
+1. **An outage's lost trucks are spread over the hours before it.** With the bay's counter at 0 from
+   17:05 to 19:10, its real queue from 13:10 to 16:40 is never named. The booth is named for 65 of
+   those minutes, and much of the rest is "No bottleneck seen". Neither headline is marked.
+2. **A stuck gate counter hides a queue that the other two agree on.** With the gate's reading frozen
+   from 13:30 until it catches up at 16:00, the report has "13:45 to 16:00  No bottleneck seen",
+   through the day's largest queue, with no mark. README.md lists only a stuck booth or bay.
+3. **False trucks count as sure truck-hours once a real queue joins them.** With 482100 for the gate's
+   first reading, `booth_truck_hours` is 474.42 in place of 92.17. The wait of 6 h 35 min is unmarked.
+4. **One miscounted truck can make the longest wait last all night.** In a two-day log that's marked
+   empty only at its ends, 60 trucks an hour pass from 06:00 to 20:00 with no queue, and the bay misses
+   one on the first morning. The report has "Longest wait: 10 h 1 min", with no mark or warning.
+5. **Slight drift at the gate hides a queue after the last empty time.** If the gate misses one truck
+   in fifty, ten trucks that stand at the bay for two hours, after 960 have passed, give "No queue was
+   seen", with the drift warning. README.md says that a real queue within the allowance is unclear.
