@@ -1,13 +1,7 @@
 # Notes
 
 ## Open questions
-- May `--bridge` name a checkpoint across a blip in which it couldn't be named? The ticket joins any
-  short period between two with the same verdict. But "bay, no bottleneck, bay" would then call the
-  bay the bottleneck while nobody waits for it, against SPEC.md and rule 6. Bridging an unclear blip,
-  or the other checkpoint's, can break rules 6, 7, 8, 10 and 11. The ticket doesn't lift those, so
-  such a blip stays in the list, and a day can have well over ten lines. It also means that a queue
-  which keeps clearing, in spells shorter than MINUTES, can become "No bottleneck seen". Otherwise
-  the simplified list would have to be exempt from those rules, or say "mostly the bay".
+None.
 
 ## Rules that must always hold
 1. Corrected counts are whole numbers that never fall.
