@@ -262,6 +262,33 @@ test "no fault that makes one counter fall gets a checkpoint blamed" (
   expect_no_false_blame(verdicts_with(truth, marks, jolt.counter, values), truth)
 }
 
+// A counter leaps up by more than 600 trucks, or else down to less than half of its total, and
+// counts on from there. In the second row or the last, that's the same as one wild reading.
+data Leap { counter: Checkpoint, row: u8, size: u32, is_up: Bool }
+
+test "however far a counter jumps, nobody is blamed for it, and a long queue is still named" (
+  day: OpenDay,
+  is_closed: Bool,
+  leap: Leap,
+) {
+  (truth, marks) = readings_of(day, is_closed, :high)
+  var values = truth.map(at => at.at(leap.counter))
+  jump = 1 + leap.row % (truth.size - 1)
+  lost = values[jump] - values[jump - 1]
+  lands_at = 601 + if leap.is_up { values[jump - 1] + leap.size } else { leap.size % 400_000 }
+  error = lands_at - values[jump]
+  for later in jump..values.size { values[later] += error }
+  found = verdicts_with(truth, marks, leap.counter, values)
+  expect_no_false_blame(found, truth)
+
+  // Between the empty times, all that's in doubt is the trucks that passed during the jump.
+  for row in marks[0]..marks[marks.size - 1] {
+    if Stop.all.any(stop => true_queue(truth, row, stop) > 1 + 2 * lost) {
+      expect found[row] is :held_by(_)
+    }
+  }
+}
+
 // A counter reads 0 for a while, which may be to the end of the log, and then counts on from there.
 data Outage { counter: Checkpoint, first: u8, length: u8, lost: Trucks }
 

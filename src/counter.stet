@@ -29,9 +29,20 @@ pub spec fn never_falls(readings: [Reading], checkpoint: Checkpoint) -> Bool {
   }
 }
 
+// The owner's limit on one step: up to 500 trucks, or else up to one a second.
+spec fn is_believable(trucks: Int, from: Reading, to: Reading) -> Bool {
+  trucks <= 500 or trucks <= to.time - from.time
+}
+
 pub fn mend(log: Log, checkpoint: Checkpoint) -> List<Mended> {
   claim result.size == log.readings.size
   claim every row in 1..result.size { result[row - 1].count <= result[row].count }
+
+  // Whatever the counter reads, no step counts more trucks than could have passed.
+  claim every row in 1..result.size {
+    trucks = result[row].count - result[row - 1].count
+    is_believable(trucks, log.readings[row - 1], log.readings[row])
+  }
 
   // A counter that never falls is left alone.
   claim if never_falls(log.readings, checkpoint) {
