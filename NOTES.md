@@ -8,15 +8,16 @@ None.
 2. No checkpoint gets ahead of the one before it.
 3. Whenever the yard was known to be empty, the three corrected counts are equal.
 4. Every correction is listed: the readings plus the listed corrections give the corrected counts.
-5. Counters that agree and count properly are left alone, apart from where they start.
+5. Counters that agree and count properly are left alone, apart from where they start. One that
+   jumps isn't counting properly, even if the others jump with it.
 6. A checkpoint is called the bottleneck only while trucks are actually waiting for it.
 7. Where both checkpoints could be named, the one with fewer trucks waiting never is.
 8. Outside the empty times, no checkpoint is named for a queue within the allowance for drift.
 9. No queue is larger than the one labeled largest, and no wait longer than the one labeled longest.
    In a window, that's among its readings, and the trucks that are in the yard during it.
 10. The booth is never named on the strength of trucks that the bay's count was held back by.
-11. Between two empty times, if the only errors are two restarts, each listed as a restart or a
-    fall, no checkpoint is named with nobody waiting.
+11. Between two empty times, if the only errors are two restarts or jumps, each listed as a restart,
+    a fall or a jump, no checkpoint is named with nobody waiting.
 12. The chart and the report mark a headline as doubtful in just the cases that README.md gives.
 13. A window never changes a corrected count, a verdict or a truck's wait.
 14. In any window, the readings plus the listed corrections give the corrected counts.
@@ -26,6 +27,8 @@ None.
 17. Bridging gives no time in a period of MINUTES or longer a different verdict.
 18. With `--bridge 0`, no period is joined to another.
 19. Rules 6, 7, 8, 10 and 11 hold of the bridged periods too.
+20. A jump adds no trucks, however large it is.
+21. One jump, in otherwise good counters, gets no checkpoint named while nobody waits for it.
 
 ## Other rules
 Corrections:
@@ -35,6 +38,9 @@ Corrections:
   of two or more.
 - Otherwise, a counter that falls by more than half has restarted from 0, and one that falls by less
   counted no trucks since the reading before.
+- A jump is judged as a fall, so the rules below for a fall hold for it too.
+- A counter gets at most one correction for its own faults at a reading. So where the step to or from
+  a replaced misreading is a jump, both are listed as one sum, `counter jumped`, unless that's 0.
 - When the counters disagree between two empty times, the one whose total lies between the other
   two wins. Each counter is scaled to that total, in proportion to its own counts. One that counted
   nothing follows its neighbor.

@@ -41,6 +41,10 @@ be read, and 3 if the output can't be written.
 - `empty` is `yes` when the yard was known to be empty. At least one row needs it, and drift can
   only be corrected between two such rows.
 
+Once misreadings are replaced, a step that would count more than 500 trucks, and more than one a
+second, is a jump. That includes what a restart would count. A jump counts no trucks, even if all
+three counters agree. It's listed as `counter jumped`, and is otherwise judged as a fall.
+
 Before the first empty time and after the last, as in a log of the day so far, one truck in twenty
 may be drift. The allowance at a reading is a twentieth of the trucks through the gate between it and
 the nearest empty time, rounded down. A checkpoint is named there only if more trucks than that are
@@ -119,10 +123,13 @@ In a window, it's still the whole log's periods that decide, and never the bridg
 - A false queue can remain if all three counters lose trucks, or if one of two restarts isn't
   recognized. So can one from a counter that's still down after an empty time, if another restarts
   before the next.
-- A wrong reading is only noticed if it makes its counter fall. One that lies between its neighbors,
-  or is too low in the first row or too high in the last, is treated as drift. So is a jump upward.
+- A wrong reading is only noticed if it makes its counter fall or jump. Otherwise, one that lies
+  between its neighbors, or is too low in the first row or too high in the last, is treated as drift.
+- Smaller jumps, of up to 500 trucks or up to one a second, still pass for trucks or drift. They can
+  make a false queue or hide a real one, with no mark. So can two wrong readings in a row that are
+  off by no more than that.
 - A fall doesn't always show which fault it was. A small one, or a restart that soon catches up, is
-  mended as a misreading, and a first reading that's far too high as a restart. The verdicts allow
+  mended as a misreading, and a first reading that's too high as a fall or a restart. The verdicts allow
   for that, but the curves, the largest queue and the longest wait can be wrong.
 - A headline without the mark can still be a counter's error. A false queue that shows at just one
   reading, for instance, makes no period unclear.
@@ -141,7 +148,9 @@ The counts:
   and all three are equal whenever the yard was known to be empty.
 - Each reading plus the corrections recorded up to it is exactly the corrected count.
 - Good counters get no correction but their starting value. They're good if none of the three ever
-  falls, and counting from any empty time, none is ahead of the one before it.
+  falls or jumps, and counting from any empty time, none is ahead of the one before it.
+- Before drift is spread, no step counts more than 500 trucks and more than one a second, and a step
+  that's taken for a jump counts none.
 
 The largest queue and the longest wait, among the readings and the trucks of the log or any window:
 - The largest queue is the first reading with the most trucks in the yard.
@@ -173,7 +182,7 @@ Bridging:
 - No interruption is left, unless bridging it would break that rule. That the earliest goes first,
   and that nothing but interruptions is bridged, is only tested.
 
-Drift, if no counter falls anywhere in the log:
+Drift, if no counter falls or jumps anywhere in the log:
 - Between two empty times, the middle one of the three counters' totals is trusted. The trucks that
   were counted into a queue beyond that total, and those missing from the count out of it, are put
   down to a counter's error. Outside the empty times, there's only the allowance.
@@ -183,13 +192,14 @@ Drift, if no counter falls anywhere in the log:
 - On the same terms, some checkpoint is named if, at two readings in a row, more trucks really wait
   for one of them than twice the three counters' errors together. That's before any bridging.
 
-Misreadings and restarts:
-- Suppose that between two empty times the only errors are restarts from 0, of one counter or two.
-  Each is recognized as a restart or a fall, and the counter misses no trucks after the reading that
-  shows it. Then trucks really were waiting for any checkpoint that's named there, bridged or not.
+Misreadings, restarts and jumps:
+- Suppose that between two empty times the only errors are jumps and restarts from 0, of one counter
+  or two. Each is recognized as a jump, a restart or a fall, and the counter misses no trucks after
+  the reading that shows it. Then trucks really were waiting for any checkpoint that's named there,
+  bridged or not.
 - For any other fault, only the sums that take its possible error off a queue are proved. Finding
   and measuring a fault are only tested, and so is that a single one gets nobody blamed.
-- If any counter falls, even once, it isn't proved that a real queue gets a checkpoint named.
+- If any counter falls or jumps, even once, it isn't proved that a real queue gets a checkpoint named.
 
 Windows and days:
 - Each end of a window moves to the first reading at or after its time, or else to the last, and

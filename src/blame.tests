@@ -1,11 +1,11 @@
 // Compares the verdicts with the true queues, in generated yards whose counters go wrong.
 import ./bottleneck { Verdict }
 import ./checkpoints { Checkpoint, Counts, Queues, Stop }
-import ./logs { OpenDay, Step, Trucks, curves_of, row_of, true_counts }
+import ./logs { OpenDay, Step, Trucks, curves_of, pauses_for, row_of, true_counts }
 
 // Returns the verdict on the time from each reading to the next.
-fn verdicts(rows: [Text], places: Int) -> List<Verdict> {
-  periods = bottleneck.periods(curves_of(rows), Queues { booth: places, bay: places })
+fn verdicts(rows: [Text], places: Int, pauses: [Int] = []) -> List<Verdict> {
+  periods = bottleneck.periods(curves_of(rows, pauses), Queues { booth: places, bay: places })
   periods.flat_map(period => List.filled(period.to - period.from, period.verdict))
 }
 
@@ -68,7 +68,7 @@ fn Shift.verdicts(self, places: Int) -> List<Verdict> {
   })
 
   rows = List.filled_by(shown.size, row => row_of(shown[row], row == 0 or row == shown.size - 1))
-  found = verdicts(["0,0,0,yes"] + rows + [rows[rows.size - 1]], places)
+  found = verdicts(["0,0,0,yes"] + rows + [rows[rows.size - 1]], places, [600] + pauses_for(truth))
   copy found[1..found.size - 1]
 }
 
@@ -144,7 +144,7 @@ fn verdicts_with(
     "{shown[0]},{shown[1]},{shown[2]},{marks.has(row)}"
   })
 
-  verdicts(rows, 1)
+  verdicts(rows, 1, pauses_for(truth))
 }
 
 test "a misreading doesn't get a checkpoint blamed" (
@@ -262,8 +262,8 @@ test "no fault that makes one counter fall gets a checkpoint blamed" (
   expect_no_false_blame(verdicts_with(truth, marks, jolt.counter, values), truth)
 }
 
-// A counter leaps up by more than 600 trucks, or else down to less than half of its total, and
-// counts on from there. In the second row or the last, that's the same as one wild reading.
+// A counter leaps up by more than a truck a second, or else down to less than half of its total,
+// and counts on from there. In the second row or the last, that's the same as one wild reading.
 data Leap { counter: Checkpoint, row: u8, size: u32, is_up: Bool }
 
 test "however far a counter jumps, nobody is blamed for it, and a long queue is still named" (
@@ -275,7 +275,8 @@ test "however far a counter jumps, nobody is blamed for it, and a long queue is 
   var values = truth.map(at => at.at(leap.counter))
   jump = 1 + leap.row % (truth.size - 1)
   lost = values[jump] - values[jump - 1]
-  lands_at = 601 + if leap.is_up { values[jump - 1] + leap.size } else { leap.size % 400_000 }
+  beyond = if leap.is_up { values[jump - 1] + leap.size } else { leap.size % 400_000 }
+  lands_at = beyond + pauses_for(truth)[jump - 1] + 1
   error = lands_at - values[jump]
   for later in jump..values.size { values[later] += error }
   found = verdicts_with(truth, marks, leap.counter, values)
@@ -348,7 +349,9 @@ test "the trucks that a restart is credited with aren't taken for a queue" {
   gate =
     each([99_999, 1010, 1020, 1030, 1040], [1000, 1010, 400, 410, 420], [1000, 0, 0, 990, 1000])
   rows = List.filled_by(gate.size, row => "{gate[row]},{10 * row},{10 * row},{row == 0}")
-  expect verdicts(rows, 1).last() == :unclear
+
+  // With an hour between the readings, none of those is a jump.
+  expect verdicts(rows, 1, List.filled(4, 3600)).last() == :unclear
 }
 
 test "those trucks are only taken off a queue until it's been seen to be shorter" {
@@ -475,7 +478,7 @@ fn rows_with(truth: [Counts], origin: Origin, restarts: [Restart; 2]) -> List<Te
     rows.push("{shown[0]},{shown[1]},{shown[2]},{row == 0 or row == truth.size - 1}")
   }
 
-  points = curves_of(rows).points
+  points = curves_of(rows, pauses_for(truth)).points
   for which, restart in restarts {
     is_listed = points[row_for[which]].corrections.any(each => {
       each.checkpoint == restart.counter and each.reason is :fault(:restarted | :fell_back)
@@ -494,7 +497,7 @@ test "two listed restarts between two empty times don't get a checkpoint blamed"
 ) {
   truth = true_counts(steps)
   rows = rows_with(truth, origin, restarts) else return
-  expect_no_false_blame(verdicts(rows, 1), truth)
+  expect_no_false_blame(verdicts(rows, 1, pauses_for(truth)), truth)
 }
 
 test "nor do they at any two rows of a busy yard where nobody waits" {
@@ -525,6 +528,14 @@ test "only the falls of two counters, between the same two empty times, make the
   (gate, bay) = ([0, 0, 20, 20, 50, 70], [900, 900, 14, 14, 50, 60])
   rows = List.filled_by(6, row => "{gate[row]},{booth[row]},{bay[row]},{row is 0 | 1 | 5}")
   expect verdicts(rows, 1)[2] == expected
+}
+
+test "a jump counts as one of those two falls" {
+  // Nobody waits. The bay's counter restarts and loses 20 trucks, and the booth's jumps over 30.
+  rows: List<Text> = [
+    "1000,1000,1000,yes", "1030,1030,10,", "1045,1045,25,", "1090,1090,70,", "1120,9000,100,yes",
+  ]
+  expect verdicts(rows, 1) == [:flowing, :unclear, :unclear, :flowing]
 }
 
 test "one counter that falls twice is still outvoted" {

@@ -1,11 +1,16 @@
 import ./capacity
 import ./checkpoints { Checkpoint }
-import ./logs { Step, curves_of, true_counts }
+import ./logs { Step, curves_of, pauses_for, true_counts }
 
 const one_each = Queues { booth: 1, bay: 1 }
 
-fn verdicts(rows: [Text], places: Queues = one_each) -> List<(Int, Int, Verdict)> {
-  periods(curves_of(rows), places).map(period => (Int(period.from), Int(period.to), period.verdict))
+fn verdicts(
+  rows: [Text],
+  places: Queues = one_each,
+  pauses: [Int] = [],
+) -> List<(Int, Int, Verdict)> {
+  periods(curves_of(rows, pauses), places)
+    .map(period => (Int(period.from), Int(period.to), period.verdict))
 }
 
 const moving_jam: List<Text> = [
@@ -75,7 +80,7 @@ test "trucks really were waiting, whenever the counters drifted" (
     rows.push("{shown[0]},{shown[1]},{shown[2]},{is_empty}")
   }
 
-  for period in periods(curves_of(rows), one_each) {
+  for period in periods(curves_of(rows, pauses_for(truth)), one_each) {
     for counts in truth[period.from..=period.to] {
       if period.verdict == :held_by(:booth) { expect counts.gate - counts.booth > 1 }
       if period.verdict == :held_by(:bay) { expect counts.booth - counts.bay > 1 }
@@ -155,7 +160,7 @@ test "with good counters, each verdict is the one that the true queues call for"
   booth = truth.map(counts => counts.gate - counts.booth - places.booth)
   bay = truth.map(counts => counts.booth - counts.bay - places.bay)
 
-  for (from, to, verdict) in verdicts(rows, places) {
+  for (from, to, verdict) in verdicts(rows, places, pauses_for(truth)) {
     for row in from..to {
       ends = [row, row + 1]
       at_booth = ends.all(end => booth[end] > allowances[end])

@@ -9,7 +9,7 @@ fn booth_rates(steps: [Int]) -> List<F64> {
     rows.push("999,{passed},{passed},")
   }
 
-  jam = curves_of(rows)
+  jam = curves_of(rows, [999])
   places = Queues { booth: 1, bay: 1 }
   periods = bottleneck.periods(jam, places, changes(jam, bottleneck.periods(jam, places)))
   periods.filter_map(period => average(jam, [period], :booth))
@@ -44,7 +44,7 @@ test "each part of a split period is looked at again" {
 }
 
 test "a steady rate that's read at uneven times doesn't split a period" {
-  jam = curves_of(["0,0,0,yes", "999,0,0,", "999,10,10,", "999,110,110,"], [60, 60, 600])
+  jam = curves_of(["0,0,0,yes", "999,0,0,", "999,10,10,", "999,110,110,"], [999, 60, 600])
   expect changes(jam, bottleneck.periods(jam, Queues { booth: 1, bay: 1 })).is_empty()
 }
 
@@ -69,7 +69,8 @@ test "no period is left whose curve strays from a straight line" (routine: Routi
     for trucks in cycle { passed.push(passed[passed.size - 1] + 10 * Int(trucks)) }
   }
 
-  jam = curves_of(["0,0,0,yes"] + passed.map(count => "9999999,{count},{count},"))
+  rows = ["0,0,0,yes"] + passed.map(count => "9999999,{count},{count},")
+  jam = curves_of(rows, [9_999_999] + List.filled(passed.size, 3600))
   places = Queues { booth: 1, bay: 1 }
   periods = bottleneck.periods(jam, places, changes(jam, bottleneck.periods(jam, places)))
   for period in periods {

@@ -132,7 +132,8 @@ test "the SVG is well formed at the limits of the times, the counts and the tilt
     ("0000-01-01 00:00", "9999-12-31 23:59:59"),
     ("2027-01-08T23:00:00-03:30", "2027-01-09T04:30:00Z"),
   )
-  counts = each("0,0,0", "9999999999,0,0", "9999999999,9999999999,9999999999")
+  counts =
+    each("0,0,0", "500,0,0", "500,500,500", "9999999999,0,0", "9999999999,9999999999,9999999999")
   extreme = curves.correct(readings.parse("{header}\n{first},0,0,0,yes\n{last},{counts},\n"))
   expect flaw_in(chart_of(extreme, each(0.0, 1_000_000.0, whole_rate(extreme)))) is none
 }
@@ -232,11 +233,11 @@ test "the labels stay inside their boxes, clear of each other and of the curves"
 
 test "so do the longest labels, with both of them marked" {
   rows = [
-    "2027-01-08 06:00:01,0,0,0,yes",
+    "1627-01-08 06:00:01,0,0,0,yes",
     "2027-01-09 06:00:01,9999999999,5000000000,0,",
     "2027-01-10 06:00:01,0,0,0,",
     "2927-01-11 06:00:01,0,0,0,",
-    "2927-01-12 06:00:01,9999999999,9999999999,9999999999,yes",
+    "3327-01-12 06:00:01,9999999999,9999999999,9999999999,yes",
   ]
   svg = chart_of(curves.correct(readings.parse("{header}\n{rows.join("\n")}\n")), 0.0)
   expect texts(svg, "tick warning").size == 2

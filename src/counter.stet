@@ -1,15 +1,19 @@
-// Mends the faults that show in one counter's own readings, where it goes backward.
+// Mends the faults that show in one counter's own readings, where it goes backward or jumps.
 import ./checkpoints { Checkpoint }
 import ./readings { Log, Reading }
 
-pub type Fault = misread | after_misread | restarted | fell_back
+// A step of more trucks than this is a jump, if it's also more than one a second.
+const max_sudden_trucks = 500
+
+pub type Fault = misread | after_misread | restarted | fell_back | jumped
 
 pub data Mended {
   count: Int,
   fault: Fault? = none,       // Why the count didn't move as the reading did.
   is_doubtful: Bool = false,  // The count is an estimate, or a reading that may be a misreading.
 
-  // The counter fell or was down, so trucks may have passed uncounted since the reading before.
+  // The counter fell, jumped or was down, so trucks may have passed uncounted since the reading
+  // before.
   is_interrupted: Bool = false,
 
   // The trucks so far that were only counted on the assumption that it had started again from 0.
@@ -20,12 +24,14 @@ pub data Mended {
   fall: Int? = none,
 }
 
-// The counter restarted or fell back at this reading. A misreading doesn't count.
-pub fn Mended.fell(self) -> Bool { @fault is some(:restarted | :fell_back) }
+// The counter restarted or fell back at this reading, or jumped, which is judged as a fall. A
+// misreading doesn't count.
+pub fn Mended.fell(self) -> Bool { @fault is some(:restarted | :fell_back | :jumped) }
 
-pub spec fn never_falls(readings: [Reading], checkpoint: Checkpoint) -> Bool {
+pub spec fn never_falls_or_jumps(readings: [Reading], checkpoint: Checkpoint) -> Bool {
   every row in 1..readings.size {
-    readings[row - 1].counts.at(checkpoint) <= readings[row].counts.at(checkpoint)
+    trucks = readings[row].counts.at(checkpoint) - readings[row - 1].counts.at(checkpoint)
+    trucks >= 0 and is_believable(trucks, readings[row - 1], readings[row])
   }
 }
 
@@ -44,17 +50,18 @@ pub fn mend(log: Log, checkpoint: Checkpoint) -> List<Mended> {
     is_believable(trucks, log.readings[row - 1], log.readings[row])
   }
 
-  // A counter that never falls is left alone.
-  claim if never_falls(log.readings, checkpoint) {
+  // A counter that never falls or jumps is left alone.
+  claim if never_falls_or_jumps(log.readings, checkpoint) {
     every row, reading in log.readings { is_as_read(result[row], reading, checkpoint) }
   }
 
   claim every mended in result { mended.is_doubtful or mended.fault != :misread }
   claim every mended in result {
-    if mended.fault is some(:restarted | :fell_back) { mended.is_interrupted }
+    if mended.fault is some(:restarted | :fell_back | :jumped) { mended.is_interrupted }
   }
 
-  // A step with no fault is counted as read, and a fall is credited with no more than it reads.
+  // A step with no fault is counted as read, a fall is credited with no more than it reads, and a
+  // jump with nothing.
   claim every row in 1..result.size { is_step_credited(result, log.readings, checkpoint, row) }
 
   readings = log.readings
@@ -65,7 +72,7 @@ pub fn mend(log: Log, checkpoint: Checkpoint) -> List<Mended> {
   var is_down = false     // The counter has fallen to 0, and hasn't counted since.
   for row in 1..values.size {
     invariant mended.size == row
-    invariant if never_falls(readings, checkpoint) {
+    invariant if never_falls_or_jumps(readings, checkpoint) {
       before == values[row - 1]
         and not is_down
         and every done in 0..row { is_as_read(mended[done], readings[done], checkpoint) }
@@ -94,9 +101,14 @@ pub fn mend(log: Log, checkpoint: Checkpoint) -> List<Mended> {
     // The reading before may have been right after all, if this one is out of line with it.
     is_doubtful = fault == :misread
       or (values.get(next) is some(after) and is_misread(values[row - 1], value, after))
-    trucks = trucks_between(before, value)
+    var trucks = trucks_between(before, value)
+    if is_jump(trucks, readings[row].time - readings[row - 1].time) {
+      trucks = 0
+      fault = :jumped
+    }
+
     count = mended[row - 1].count + trucks
-    is_interrupted = value < before or is_down
+    is_interrupted = value < before or fault == :jumped or is_down
     assumed = mended[row - 1].assumed + if is_interrupted { trucks } else { 0 }
     mended.push(Mended { count, fault, is_doubtful, is_interrupted, assumed, fall })
     is_down = value == 0 and (is_down or values[row - 1] > 0)
@@ -122,6 +134,7 @@ pub spec fn is_step_credited(
   match mended[row].fault {
     none => trucks == now - before
     some(:restarted | :fell_back) => trucks <= max(now, 0)
+    some(:jumped) => trucks == 0
     some(:misread | :after_misread) => true
   }
 }
@@ -143,6 +156,8 @@ fn is_before_dropout(values: [Int], row: Int) -> Bool {
 
 // A counter that falls more than halfway is taken to have started again from 0.
 fn is_restart(before: Int, value: Int) -> Bool { 0 <= value < before - value }
+
+fn is_jump(trucks: Int, seconds: Int) -> Bool { trucks > max_sudden_trucks and trucks > seconds }
 
 fn trucks_between(before: Int, value: Int) -> Int {
   claim result >= 0

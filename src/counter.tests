@@ -4,7 +4,7 @@ fn mended(values: [Int]) -> List<Mended> { mend(log_of(values.map(n => "{n},0,0,
 fn counts(values: [Int]) -> List<Int> { mended(values).map(row => row.count) }
 fn faults(values: [Int]) -> List<Fault> { mended(values).filter_map(row => row.fault) }
 
-test "a counter that never falls is left alone" (first: u8, second: u8, rest: List<u8>) {
+test "a counter that never falls or jumps is left alone" (first: u8, second: u8, rest: List<u8>) {
   values = ([first, second] + rest).sorted().map(n => Int(n))
   expect counts(values) == values
   expect faults(values).is_empty()
@@ -69,4 +69,18 @@ test "a restart is a fall by more than half" {
 test "a misreading is replaced by a line that's straight in time" {
   log = log_of(["1000,0,0,yes", "0,0,0,", "1040,0,0,"], [60, 180])
   expect mend(log, :gate)[1].count == 1010
+}
+
+test "a step is a jump if it's more than 500 trucks, and more than one a second" {
+  (trucks, seconds, counted) = each((500, 1, 500), (501, 500, 0), (501, 501, 501), (502, 501, 0))
+  from = each(9000, 0)  // It carries on, or else restarts.
+  log = log_of(["9000,0,0,yes", "{from + trucks},0,0,"], [seconds])
+  expect mend(log, :gate)[1].count == 9000 + counted
+}
+
+test "misreadings are replaced first, and the steps to and from them can still be jumps" {
+  expect faults([1000, 99_999, 1010]) == [:misread, :after_misread]
+  expect counts([1000, 1010, 7, 6010, 6020]) == [1000, 1010, 1010, 1010, 1020]
+  expect faults([1000, 1010, 7, 6010, 6020]) == [:jumped, :jumped]
+  expect mended([1000, 1010, 7, 6010, 6020])[2].is_doubtful
 }

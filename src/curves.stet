@@ -16,6 +16,7 @@ pub table Reason.text(self) -> Str {
   :fault(:after_misread) => "end of misreading"
   :fault(:restarted)     => "counter restarted"
   :fault(:fell_back)     => "counter fell back"
+  :fault(:jumped)        => "counter jumped"
   :drift                 => "drift"
   :held_back             => "ahead, held back"
   :released              => "no longer ahead"
@@ -108,9 +109,9 @@ spec fn listed_holds(corrections: [Correction]) -> Int {
   })
 }
 
-// There's no misreading or restart to be seen, though the counters may miss or add trucks.
+// There's no misreading, restart or jump to be seen, though the counters may miss or add trucks.
 pub spec fn only_drift(readings: [Reading]) -> Bool {
-  every checkpoint: Checkpoint { counter.never_falls(readings, checkpoint) }
+  every checkpoint: Checkpoint { counter.never_falls_or_jumps(readings, checkpoint) }
 }
 
 // `row` is after the empty time `from`, and before the next one, `to`.
@@ -155,8 +156,8 @@ pub spec fn allow_for_totals(points: [Point], samples: [Sample]) -> Bool {
   }
 }
 
-// No counter falls, and counting from any empty time, none is ahead of the one before it. So they
-// all agree from one empty time to another.
+// No counter falls or jumps, and counting from any empty time, none is ahead of the one before it.
+// So they all agree from one empty time to another.
 spec fn are_good(readings: [Reading]) -> Bool {
   only_drift(readings) and every mark in readings {
     every reading in readings {

@@ -1,4 +1,4 @@
-import ./logs { OpenDay, Step, WildLog, log_of, true_counts }
+import ./logs { OpenDay, Step, WildLog, log_of, pauses_for, true_counts }
 
 fn listing(rows: [Text]) -> List<Text> {
   correct(log_of(rows)).points.map(point => point.corrections.map(each => each.text()).join("; "))
@@ -27,7 +27,7 @@ test "good counters are left alone, wherever they start" (steps: List<Step>, sta
   rows = truth.map(
     at => "{at.gate + starts[0]},{at.booth + starts[1]},{at.bay + starts[2]},{at.gate == at.bay}"
   )
-  points = correct(log_of(rows)).points
+  points = correct(log_of(rows, pauses_for(truth))).points
   expect points.map(point => point.counts) == truth
   expect points[1..].all(point => point.corrections.is_empty())
 }
@@ -35,7 +35,7 @@ test "good counters are left alone, wherever they start" (steps: List<Step>, sta
 test "good counters are left alone, even with trucks in the yard at each end of the log" (
   day: OpenDay,
 ) {
-  points = correct(log_of(day.rows())).points
+  points = correct(log_of(day.rows(), pauses_for(day.true_counts()))).points
   expect points.map(point => point.counts) == day.true_counts()
   expect points.all(point => point.corrections.is_empty())
 }

@@ -42,10 +42,10 @@ test "a date gets a row only if some time between two readings starts on it" {
 test "the most trucks can wait for the longest time" {
   yard = log_of([
     "0000-01-01 00:00,0,0,0,yes",
-    "0000-01-01 01:00,9999999999,0,0,",
+    "0317-01-01 00:00,9999999999,0,0,",
     "9999-12-31 00:00,9999999999,0,0,",
   ])
-  expect table_of(yard, Window { from: 1, to: 2 })[0][6] == "876581749824683650.00"
+  expect table_of(yard, Window { from: 1, to: 2 })[0][6] == "848794079830241184.00"
 }
 
 // What follows is a plain model of the table, from the owner's words.

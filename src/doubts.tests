@@ -90,7 +90,8 @@ test "and however they jump about" (log: WildLog, pauses: List<Pause>, ends: End
 test "a wait that's exactly half unclear isn't marked, wherever it falls between the readings" {
   // Every truck is in the yard for the middle period, and for one more period's length around it.
   trucks = each(7, 11, 13, 9_999_999_999)
-  (middle, expected) = each((600, false), (599, true))
+  pause = max(600, trucks)
+  (middle, expected) = each((pause, false), (pause - 1, true))
   rows: List<Text> = [
     "0,0,0,yes",
     "{trucks},0,0,",
@@ -102,7 +103,7 @@ test "a wait that's exactly half unclear isn't marked, wherever it falls between
     Period { from: 1, to: 2, verdict: :flowing },
     Period { from: 2, to: 3, verdict: :unclear },
   ]
-  yard = curves_of(rows, [600, middle, 600])
+  yard = curves_of(rows, [pause, middle, pause])
   for truck in 1..=7 {
     expect is_wait_doubtful(yard, unclear_seconds(yard, periods), truck) == expected
   }

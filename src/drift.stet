@@ -8,7 +8,7 @@ import ./checkpoints { Checkpoint, Counts, Queues, Stop, all_equal, none_fell, q
 pub data Sample {
   counts: Counts,
   is_empty: Bool,
-  fell: [Bool; 3] = [false; 3],  // Whether each counter restarted or fell back at this reading.
+  fell: [Bool; 3] = [false; 3],  // Whether each counter restarted, fell back or jumped here.
 }
 
 pub data Leveled {
@@ -65,7 +65,7 @@ pub spec fn largest_total(from: Counts, to: Counts) -> Int {
   max(to.gate - from.gate, max(to.booth - from.booth, to.bay - from.bay))
 }
 
-// The counter restarted or fell back after row `from`, and by row `to`.
+// The counter restarted, fell back or jumped after row `from`, and by row `to`.
 pub spec fn fell_in(samples: [Sample], from: Int, to: Int, checkpoint: Checkpoint) -> Bool {
   0 <= from
     and to < samples.size

@@ -1,4 +1,4 @@
-import ./logs { Ends, OpenDay, Pause, Step, curves_of, times_of, true_counts }
+import ./logs { Ends, OpenDay, Pause, Step, curves_of, pauses_for, times_of, true_counts }
 
 fn queue_in(yard: Curves) -> Size? { largest_queue(yard, windows.whole(yard)) }
 fn wait_in(yard: Curves) -> Wait? { longest_wait(yard, windows.whole(yard)) }
@@ -25,11 +25,12 @@ test "a yard where nobody waits has no queue and no wait" {
 }
 
 // The time at which each truck passes, if those between two readings are evenly spaced.
-fn model_times(counts: [Int]) -> List<F64> {
+fn model_times(counts: [Int], read_at: [Int]) -> List<F64> {
   var times = List<F64>()
   for row in 1..counts.size {
     trucks = counts[row] - counts[row - 1]
-    for nth in 1..=trucks { times.push(600.0 * (F64(row - 1) + F64(nth) / F64(trucks))) }
+    (start, seconds) = (F64(read_at[row - 1]), F64(read_at[row] - read_at[row - 1]))
+    for nth in 1..=trucks { times.push(start + seconds * F64(nth) / F64(trucks)) }
   }
 
   times
@@ -37,12 +38,14 @@ fn model_times(counts: [Int]) -> List<F64> {
 
 test "the longest wait matches one found truck by truck" (steps: List<Step>) {
   truth = true_counts(steps)
-  entered = model_times(truth.map(at => at.gate))
-  left = model_times(truth.map(at => at.bay))
+  pauses = pauses_for(truth)
+  entered = model_times(truth.map(at => at.gate), times_of(truth.size, pauses))
+  left = model_times(truth.map(at => at.bay), times_of(truth.size, pauses))
   var longest = 0.0
   for truck, time in entered { longest = max(longest, left[truck] - time) }
 
-  found = wait_in(curves_of(truth.map(at => "{at.gate},{at.booth},{at.bay},{at.gate == at.bay}")))
+  rows = truth.map(at => "{at.gate},{at.booth},{at.bay},{at.gate == at.bay}")
+  found = wait_in(curves_of(rows, pauses))
   expect ((found?.seconds() else 0.0) - longest).abs() < 0.000_001
 }
 
@@ -64,10 +67,11 @@ fn is_close(a: F64, b: F64) -> Bool { (a - b).abs() < 0.000_001 }
 
 test "in any window, the labeled truck waited longest, and is cut off only if the log missed an end" (
   day: OpenDay,
-  pauses: List<Pause>,
+  drawn: List<Pause>,
   ends: Ends,
 ) {
   truth = day.true_counts()
+  pauses = pauses_for(truth, drawn)
   times = times_of(truth.size, pauses)
   trucks = truth[truth.size - 1].gate
   at_gate = seen_times(truth.map(at => at.gate), times, trucks)

@@ -1,5 +1,5 @@
 // Builds logs for other tests.
-import ./checkpoints { Counts, zero }
+import ./checkpoints { Checkpoint, Counts, zero }
 import ./curves { Curves }
 import ./readings { Log }
 import ./windows { Window }
@@ -11,14 +11,24 @@ pub type Pause = Int where 1 <= it <= 100_000
 
 // Returns the seconds from the first reading to each one. They're ten minutes apart once the
 // `pauses` run out.
-pub fn times_of(rows: Int, pauses: [Pause]) -> List<Int> {
+pub fn times_of(rows: Int, pauses: [Int]) -> List<Int> {
   var times: List<Int> = [0]
   for row in 1..rows { times.push(times[row - 1] + (pauses.get(row - 1) else 600)) }
   times
 }
 
+// Lengthens the `pauses` in which a long queue clears, so that no counter seems to jump there, even
+// if it counts some extra trucks.
+pub fn pauses_for(truth: [Counts], pauses: [Int] = []) -> List<Int> {
+  List.filled_by(truth.size - 1, row => {
+    pause = pauses.get(row) else 600
+    trucks = Checkpoint.all.map(at => truth[row + 1].at(at) - truth[row].at(at)).max() else 0
+    if trucks > 400 { max(pause, 2 * trucks) } else { pause }
+  })
+}
+
 // Each row is "gate,booth,bay,empty".
-pub fn csv_of(rows: [Text], pauses: [Pause] = []) -> Text {
+pub fn csv_of(rows: [Text], pauses: [Int] = []) -> Text {
   var text = "{header}\n"
   for index, seconds in times_of(rows.size, pauses) {
     moment = Moment.from_seconds(1_799_388_000 + seconds)  // From 2027-01-08 06:00.
@@ -28,11 +38,11 @@ pub fn csv_of(rows: [Text], pauses: [Pause] = []) -> Text {
   text
 }
 
-pub fn log_of(rows: [Text], pauses: [Pause] = []) -> Log {
+pub fn log_of(rows: [Text], pauses: [Int] = []) -> Log {
   readings.parse(csv_of(rows, pauses)) catch problem { panic("{problem.message()}") }
 }
 
-pub fn curves_of(rows: [Text], pauses: [Pause] = []) -> Curves {
+pub fn curves_of(rows: [Text], pauses: [Int] = []) -> Curves {
   curves.correct(log_of(rows, pauses))
 }
 

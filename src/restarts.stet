@@ -1,5 +1,5 @@
-// What the verdicts say about the real yard, when counters restart between two empty times. Like
-// blame.stet, this has no code.
+// What the verdicts say about the real yard, when counters restart or jump between two empty times.
+// Like blame.stet, this has no code.
 import ./bottleneck { Period }
 import ./bridging { Minutes }
 import ./checkpoints { Checkpoint, Counts, Queues, Stop, all_equal }
@@ -17,14 +17,16 @@ spec fn is_of(yard: Yard, rows: Int) -> Bool {
     and all_equal(yard.truth[yard.to], yard.truth[yard.to].gate)
 }
 
-// The counter counted every truck, except where it started again from 0, and each of those was
-// recognized as a restart or a fall.
+// The counter counted every truck, except where it jumped or started again from 0, and each of
+// those was recognized as a jump, a restart or a fall.
 spec fn only_restarts(mended: [Mended], readings: [Reading], yard: Yard, at: Checkpoint) -> Bool {
   is_of(yard, readings.size)
     and mended.size == readings.size
     and every row in yard.from + 1..=yard.to {
       passed = yard.truth[row].at(at) - yard.truth[row - 1].at(at)
-      if mended[row].fault is some(:restarted | :fell_back) {
+      if mended[row].fault is some(:jumped) {
+        0 <= passed
+      } else if mended[row].fault is some(:restarted | :fell_back) {
         0 <= readings[row].counts.at(at) <= passed
       } else {
         mended[row].fault is none
@@ -52,8 +54,8 @@ spec fn at_most_two_restart(
     and (has_no_fault(gate, yard) or has_no_fault(booth, yard) or has_no_fault(bay, yard))
 }
 
-// If the only errors are restarts, and one counter has none, trucks really wait for a checkpoint
-// that's named, before bridging and after.
+// If the only errors are restarts and jumps, and one counter has none, trucks really wait for a
+// checkpoint that's named, before bridging and after.
 pub proof fn restarts_get_nobody_blamed(
   log: Log,
   places: Queues,
@@ -154,7 +156,7 @@ proof fn is_short_by_its_losses(
   only_loses(mended, readings, yard, at, row, yard.to)
 }
 
-// From one row to a later one, a counter that only restarts never gains a truck.
+// From one row to a later one, a counter that only restarts or jumps never gains a truck.
 proof fn only_loses(
   mended: [Mended],
   readings: [Reading],
