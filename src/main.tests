@@ -1266,3 +1266,75 @@ test "a jump is more than 500 trucks and more than one a second, even if the cou
     expect run_command("- -f csv", input: log) == CommandResult { stdout: counts }
   })
 }
+
+test "a power cut at the bay, after the last empty time, is unclear until the queue grows"
+    with scenarios {
+  log = """
+    time,gate,booth,bay,empty
+    06:00,1000,1000,1000,yes
+    06:10,1010,1010,1010,
+    06:20,1020,1020,0,
+    06:30,1030,1030,0,
+    06:40,1040,1040,1018,
+    06:50,1050,1050,1028,
+    07:00,1060,1060,1038,
+    07:10,1075,1075,1041,
+    07:20,1091,1091,1045,
+    """
+  findings = """
+    06:00 to 07:20: 91 trucks through the gate
+    Largest queue: 46 trucks, at 07:20, with 0 at the booth and 46 at the bay
+    Longest wait: 35 min, truck 45, through the gate at about 06:45 (may be a counter's error)
+    Inspection bay as the bottleneck: 24/h on average
+    Drift after 06:00 couldn't be measured, so a queue there may be a counter's error.
+
+    What held things up
+    06:00 to 06:20  No bottleneck seen
+    06:20 to 07:10  Unclear: the queue may be a counter's error
+    07:10 to 07:20  Inspection bay, averaging 24/h
+
+    Corrections (each also applies to the counter's later readings)
+    06:00  gate -1000 (starting value)
+    06:00  booth -1000 (starting value)
+    06:00  bay -1000 (starting value)
+    06:20  bay +1013 (misread)
+    06:30  bay +2 (misread)
+    06:40  bay -1015 (end of misreading)
+
+    """
+  expect_findings(log, findings)
+}
+
+test "a power cut at the gate, before the first empty time, doesn't get the booth blamed"
+    with scenarios {
+  log = """
+    time,gate,booth,bay,empty
+    06:00,1000,1000,1000,
+    06:10,1010,1010,1010,
+    06:20,1021,1021,1021,
+    06:30,0,1030,1030,
+    06:40,0,1040,1040,
+    06:50,1027,1050,1050,
+    07:00,1037,1060,1060,yes
+    """
+  findings = """
+    06:00 to 07:00: 37 trucks through the gate
+    Largest queue: 23 trucks, at 06:00, with 23 at the booth and 0 at the bay (may be a counter's error)
+    Longest wait: 24 min, truck 44, through the gate at about 06:20 (may be a counter's error)
+    Drift before 07:00 couldn't be measured, so a queue there may be a counter's error.
+
+    What held things up
+    06:00 to 06:40  Unclear: the queue may be a counter's error
+    06:40 to 07:00  No bottleneck seen
+
+    Corrections (each also applies to the counter's later readings)
+    06:00  gate -977 (starting value)
+    06:00  booth -1000 (starting value)
+    06:00  bay -1000 (starting value)
+    06:30  gate +1023 (misread)
+    06:40  gate +2 (misread)
+    06:50  gate -1025 (end of misreading)
+
+    """
+  expect_findings(log, findings)
+}
