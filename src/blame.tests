@@ -312,6 +312,32 @@ test "a counter that's down for a while doesn't get a checkpoint blamed" (
   expect_no_false_blame(verdicts_with(truth, marks, outage.counter, values), truth)
 }
 
+// A counter reads 0 for a while, and misses any number of the trucks until it next reads more. It
+// may also come back from a total that it saved a little earlier.
+data PowerCut { counter: Checkpoint, first: u8, length: u8, missed: u8, unsaved: Trucks }
+
+test "however a counter carries on after a drop to 0, no checkpoint is blamed" (
+  day: OpenDay,
+  is_closed: Bool,
+  origin: Origin,
+  cut: PowerCut,
+) {
+  (truth, marks) = readings_of(day, is_closed, origin)
+  var values = truth.map(at => at.at(cut.counter))
+  from = 1 + cut.first % (truth.size - 2)
+  if values[from - 1] == 0 { return }  // The counter would only seem to be slow to start.
+  back = from + 1 + cut.length % (truth.size - 1 - from)
+
+  // One that lost more than half of its total would seem to have counted the rest from 0.
+  unsaved = min(cut.unsaved, values[from - 1] / 2)
+  lost = min(Int(cut.missed), values[back] - values[from - 1]) + unsaved
+  for row in from..values.size {
+    values[row] = if row < back { 0 } else { values[row] - lost }
+  }
+
+  expect_no_false_blame(verdicts_with(truth, marks, cut.counter, values), truth)
+}
+
 test "outside the empty times, the trucks that a restart loses aren't taken for a queue" {
   // Nobody waits. The booth loses 10 trucks after the empty time, or else the gate does before it.
   after: List<Text> = ["900,900,900,yes", "910,0,910,", "920,10,920,", "930,20,930,"]
