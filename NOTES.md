@@ -28,7 +28,8 @@ None.
 18. With `--bridge 0`, no period is joined to another.
 19. Rules 6, 7, 8, 10 and 11 hold of the bridged periods too.
 20. A jump adds no trucks, however large it is.
-21. One jump, in otherwise good counters, gets no checkpoint named while nobody waits for it.
+21. One jump or one drop to 0, in otherwise good counters, gets no checkpoint named while nobody
+    waits for it.
 
 ## Other rules
 Corrections:
@@ -86,12 +87,17 @@ Findings:
   trucks would lengthen the queue: at the stop's own counter after the last empty time, or at the
   one before it before the first. Only what the queue has grown from its shortest good reading since
   the fault is then set against the places and the allowance. The rest may be a counter's error.
-  So after a restart or a slight misreading there, a real queue is unclear until it grows.
+  So after a restart, a drop to 0 or a slight misreading there, a real queue is unclear until it
+  grows.
 - A counter that restarts at 0 may be down, and losing trucks, until it next reads more than 0.
 - What a counter first reads after a restart is counted as trucks, but may not be. Outside the empty
   times, where they lengthen a queue, they may be a counter's error until a shorter one is seen.
 - A misreading may really have been a fall or a restart. Outside the empty times it's allowed for as
-  one, unless the queue just beyond it is less than half of what the reading fell by.
+  one, unless the queue just beyond it is less than half of what the reading fell by. A drop to 0
+  always is, however large the total was.
+- A counter that drops to 0 and comes back lower is mended as a restart. If it's back at half its old
+  total or more, and that isn't a jump, it may really have carried on from a saved total. Its zeros
+  then count as misreadings, when it's decided whether a queue may be a counter's error.
 - A bottleneck's period is split where its curve strays from a straight line by more than 3 trucks
   and more than the square root of the trucks that it passed. Each part gets its own rate.
 

@@ -48,8 +48,8 @@ three counters agree. It's listed as `counter jumped`, and is otherwise judged a
 Before the first empty time and after the last, as in a log of the day so far, one truck in twenty
 may be drift. The allowance at a reading is a twentieth of the trucks through the gate between it and
 the nearest empty time, rounded down. A checkpoint is named there only if more trucks than that are
-waiting for it, and a smaller queue is called unclear. So is one that may be left over from a restart
-or a misreading there, until it grows.
+waiting for it, and a smaller queue is called unclear. So is one that may be left over from a restart,
+a jump, a drop to 0 or a misreading there, until it grows.
 
 A queue is also unclear if it's the booth's and rests on trucks that the bay has already counted
 out, or if it could be the trucks that were lost when two counters restarted or fell back between
@@ -224,10 +224,14 @@ periods. Giving it the right ones is only tested.
   list the same corrections.
 - That bad counters are mended as NOTES.md says, and that each correction has the right reason. A
   long dropout to 0 is known to be mended wrongly, which can invent a queue or hide one (REVIEWS.md).
-- That one misreading, dropout to 0, outage, restart or fall gets no checkpoint blamed, inside the
-  empty times or outside. The generated yards have no drift besides, and a fault that makes its
-  counter fall. A wild reading or a dropout has to leave the verdicts away from it as they were.
-  That a real queue is still named after the other faults has only examples.
+- That one misreading, drop to 0, restart, fall or jump gets no checkpoint blamed, inside the empty
+  times or outside. The generated yards have no drift besides, and a fault that makes its counter
+  fall or jump. After a drop to 0, the counter has missed any number of trucks, and starts from 0 or
+  carries on from at least half its old total.
+- That one wild reading between two good ones, outside the empty times, leaves the verdicts away from
+  it as they were. So does a dropout, but for the queue that its missed trucks would be in. Between
+  the empty times, a queue of more than twice the trucks that one jump lost still gets a checkpoint
+  named. That a real queue is still named after the other faults has only examples.
 - That the booth is only named while trucks are really in the yard, however its counter sticks or
   runs on, if the other two are right.
 - Whether the longest wait is doubtful, and that the report and the chart mark just the doubtful

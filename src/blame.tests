@@ -338,6 +338,15 @@ test "however a counter carries on after a drop to 0, no checkpoint is blamed" (
   expect_no_false_blame(verdicts_with(truth, marks, cut.counter, values), truth)
 }
 
+test "nor is one blamed if its counter comes back a little lower, and is counted again from 0" {
+  // Nobody waits. The bay's counter misses 30 trucks, and comes back 8 lower.
+  rows: List<Text> = [
+    "100,100,100,yes", "110,110,0,", "120,120,0,", "130,130,0,", "130,130,92,", "900,900,862,yes",
+  ]
+  expect verdicts(rows, 1, List.filled(5, 3600))
+    == [:flowing, :unclear, :unclear, :flowing, :flowing]
+}
+
 test "outside the empty times, the trucks that a restart loses aren't taken for a queue" {
   // Nobody waits. The booth loses 10 trucks after the empty time, or else the gate does before it.
   after: List<Text> = ["900,900,900,yes", "910,0,910,", "920,10,920,", "930,20,930,"]
@@ -403,7 +412,7 @@ test "a restart doesn't hide a queue that it can't have caused" {
   expect verdicts(before, 1) == [:held_by(:booth), :held_by(:booth), :flowing]
 }
 
-test "a wild reading or a dropout doesn't hide a queue, outside the empty times" (
+test "a wild reading hides no queue outside the empty times, and a dropout only one that it may make" (
   day: OpenDay,
   faulty: Checkpoint,
   first: u8,
@@ -417,7 +426,16 @@ test "a wild reading or a dropout doesn't hide a queue, outside the empty times"
   if from <= marks[0] < to { return }  // Every queue would be counted from an estimate.
   for row in from..to { values[row] = wild.value }
   for row, verdict in verdicts_with(truth, marks, faulty, values) {
-    if row + 1 < from or row >= to { expect verdict == expected[row] }
+    // Beyond a dropout, the trucks that it may have missed would be in one stop's queue.
+    may_be_missed = wild is :dropout
+      and expected[row] is :held_by(stop)
+      and if from > marks[0] {
+        row >= to and stop.checkpoint == faulty
+      } else {
+        row < from and stop.before == faulty
+      }
+
+    if (row + 1 < from or row >= to) and not may_be_missed { expect verdict == expected[row] }
   }
 }
 

@@ -68,7 +68,8 @@ pub fn mend(log: Log, checkpoint: Checkpoint) -> List<Mended> {
   values = readings.map(reading => reading.counts.at(checkpoint))
   var mended: List<Mended> = [Mended { count: values[0] }]
   var before = values[0]  // What the counter read at the row before, or should have.
-  var next = 0            // The later row that this one is checked against.
+  var start = 0           // The earlier row that this one is checked against,
+  var next = 0            // and the later one.
   var is_down = false     // The counter has fallen to 0, and hasn't counted since.
   for row in 1..values.size {
     invariant mended.size == row
@@ -79,6 +80,7 @@ pub fn mend(log: Log, checkpoint: Checkpoint) -> List<Mended> {
     }
 
     // A counter that drops out may read 0 for many rows, so look past those.
+    if values[row] > 0 or values[row - 1] > 0 { start = row - 1 }
     next = max(next, row + 1)
     while values[row] == 0 and values.get(next) == 0 { next += 1 }
 
@@ -86,10 +88,10 @@ pub fn mend(log: Log, checkpoint: Checkpoint) -> List<Mended> {
     if values.get(next) is some(after)
         and is_misread(before, value, after)
         and not is_before_dropout(values, row) {
-      fall = if value > after { value - after } else { mended[row - 1].fall else (before - value) }
-      start = readings[row - 1].time
+      fall = if value > after { value - after } else { before - value }
+      began = readings[row - 1].time
       share =
-        (after - before).mul_div(readings[row].time - start, readings[next].time - start, :half_up)
+        (after - before).mul_div(readings[row].time - began, readings[next].time - began, :half_up)
       value = before + (share else panic("times rise"))
       fault = :misread
     } else if value < before {
@@ -101,6 +103,7 @@ pub fn mend(log: Log, checkpoint: Checkpoint) -> List<Mended> {
     // The reading before may have been right after all, if this one is out of line with it.
     is_doubtful = fault == :misread
       or (values.get(next) is some(after) and is_misread(values[row - 1], value, after))
+      or (values[row] == 0 and may_have_resumed(log, values, start, next))
     var trucks = trucks_between(before, value)
     if is_jump(trucks, readings[row].time - readings[row - 1].time) {
       trucks = 0
@@ -108,8 +111,11 @@ pub fn mend(log: Log, checkpoint: Checkpoint) -> List<Mended> {
     }
 
     count = mended[row - 1].count + trucks
-    is_interrupted = value < before or fault == :jumped or is_down
-    assumed = mended[row - 1].assumed + if is_interrupted { trucks } else { 0 }
+    assumed = mended[row - 1].assumed + if value < before or is_down { trucks } else { 0 }
+
+    // Even if its zeros are replaced, the counter may have counted nothing while it read 0.
+    is_interrupted =
+      value < before or fault == :jumped or is_down or (values[row] == 0 and value > 0)
     mended.push(Mended { count, fault, is_doubtful, is_interrupted, assumed, fall })
     is_down = value == 0 and (is_down or values[row - 1] > 0)
     before = value
@@ -152,6 +158,16 @@ fn is_before_dropout(values: [Int], row: Int) -> Bool {
     and later.find_where(value => value > 0) is some(zeros)
     and zeros >= 2
     and later[zeros] >= values[row]
+}
+
+// After the zeros between these rows, the counter reads at least half of what it did, and that's
+// counted as trucks. If it really came back from a saved total, those false trucks would cancel the
+// ones that it missed, and no error would be measured.
+fn may_have_resumed(log: Log, values: [Int], start: Int, next: Int) -> Bool {
+  after = values.get(next) else return false
+  values[start] > 0
+    and not is_restart(values[start], after)
+    and not is_jump(after, log.readings[next].time - log.readings[next - 1].time)
 }
 
 // A counter that falls more than halfway is taken to have started again from 0.
