@@ -1338,3 +1338,50 @@ test "a power cut at the gate, before the first empty time, doesn't get the boot
     """
   expect_findings(log, findings)
 }
+
+test "each zero of a dropout is replaced from one straight line" with scenarios {
+  log = """
+    time,gate,booth,bay,empty
+    06:00,1000,1000,1000,yes
+    06:01,1000,1000,0,
+    06:02,1001,1001,0,
+    06:03,1001,1001,0,
+    06:04,1002,1002,0,
+    06:05,1002,1002,0,
+    06:06,1002,1002,0,
+    06:07,1003,1003,0,
+    06:08,1003,1003,0,
+    06:09,1004,1004,0,
+    06:10,1004,1004,1004,yes
+    """
+  counts = """
+    time,gate,booth,bay,empty,corrections
+    06:00,0,0,0,yes,gate -1000 (starting value); booth -1000 (starting value); bay -1000 (starting value)
+    06:01,0,0,0,,bay +1000 (misread)
+    06:02,1,1,1,,bay +1 (misread)
+    06:03,1,1,1,,
+    06:04,2,2,2,,bay +1 (misread)
+    06:05,2,2,2,,
+    06:06,2,2,2,,
+    06:07,3,3,3,,bay +1 (misread)
+    06:08,3,3,3,,
+    06:09,4,4,4,,bay +1 (misread)
+    06:10,4,4,4,yes,bay -1004 (end of misreading)
+
+    """
+  with_tool(() => {
+    expect run_command("- -f csv", input: log) == CommandResult { stdout: counts }
+  })
+}
+
+test "a dropout of four hours makes no queue" with scenarios {
+  rows = List.filled_by(361, minute => {
+    count = 1000 + minute / 6
+    "{count},{count},{if 60 < minute < 300 { 0 } else { count }},{minute % 360 == 0}"
+  })
+
+  with_tool(() => {
+    printed = run_command("- -f text", input: logs.csv_of(rows, List.filled(360, 60))).stdout
+    expect printed.lines()[1..3] == ["No queue was seen", "No wait was seen"]
+  })
+}
