@@ -1,4 +1,4 @@
-import ./logs { log_of }
+import ./logs { Pause, log_of, times_of }
 
 fn mended(values: [Int]) -> List<Mended> { mend(log_of(values.map(n => "{n},0,0,yes")), :gate) }
 fn counts(values: [Int]) -> List<Int> { mended(values).map(row => row.count) }
@@ -37,6 +37,23 @@ test "a longer dropout changes only the zeros, wherever the counter starts" (
   expect rows[..good.size].map(row => row.count) == good
   expect rows.last()?.count == after
   expect rows[good.size..good.size + zeros].all(row => row.is_doubtful)
+}
+
+test "however long a dropout lasts, each zero becomes the nearest count to the line, halves up" (
+  total: u32,
+  zeros: u8,
+  trucks: u8,
+  pauses: List<Pause>,
+) {
+  first = Int(total) + 1
+  values = [first] + List.filled(Int(zeros) + 1, 0) + [first + trucks]
+  times = times_of(values.size, pauses)
+  seconds = times[times.size - 1]
+  for row, each in mend(log_of(values.map(n => "{n},0,0,yes"), pauses), :gate) {
+    // This is how far the count is above the line, in units of 1 / `seconds` trucks.
+    above = (each.count - first) * seconds - times[row] * trucks
+    expect -seconds < 2 * above <= seconds
+  }
 }
 
 test "a counter that restarts carries on from where it was" {
