@@ -30,6 +30,8 @@ None.
 20. A jump adds no trucks, however large it is.
 21. One jump or one drop to 0, in otherwise good counters, gets no checkpoint named while nobody
     waits for it.
+22. However long a dropout lasts, the values that replace its zeros are within half a truck of the
+    straight line.
 
 ## Other rules
 Corrections:
@@ -37,6 +39,8 @@ Corrections:
   straight line between them. So is a run of zeros after which the counter carries on. If either of
   two readings could be the wrong one, the earlier is replaced, unless the later begins such a run
   of two or more.
+- Each zero of a run becomes the value, at its time, on the line between the readings on either side
+  of the run, rounded with halves up.
 - Otherwise, a counter that falls by more than half has restarted from 0, and one that falls by less
   counted no trucks since the reading before.
 - A jump is judged as a fall, so the rules below for a fall hold for it too.

@@ -222,8 +222,8 @@ periods. Giving it the right ones is only tested.
 - Reading the CSV, and writing the counts, corrections and findings into the four formats. The
   rules of the counts are read back from the printed CSV of generated logs, and the report has to
   list the same corrections.
-- That bad counters are mended as NOTES.md says, and that each correction has the right reason. A
-  long dropout to 0 is known to be mended wrongly, which can invent a queue or hide one (REVIEWS.md).
+- That bad counters are mended as NOTES.md says, and that each correction has the right reason. In
+  generated dropouts, each zero has to become the nearest count to the straight line.
 - That one misreading, drop to 0, restart, fall or jump gets no checkpoint blamed, inside the empty
   times or outside. The generated yards have no drift besides, and a fault that makes its counter
   fall or jump. After a drop to 0, the counter has missed any number of trucks, and starts from 0 or

@@ -72,9 +72,10 @@ pub fn mend(log: Log, checkpoint: Checkpoint) -> List<Mended> {
   var next = 0            // and the later one.
   var is_down = false     // The counter has fallen to 0, and hasn't counted since.
   for row in 1..values.size {
-    invariant mended.size == row
+    invariant mended.size == row and 0 <= start < row
+    invariant every done in 1..row { is_step_credited(mended, readings, checkpoint, done) }
     invariant if never_falls_or_jumps(readings, checkpoint) {
-      before == values[row - 1]
+      values[start] <= before == values[row - 1]
         and not is_down
         and every done in 0..row { is_as_read(mended[done], readings[done], checkpoint) }
     }
@@ -89,10 +90,13 @@ pub fn mend(log: Log, checkpoint: Checkpoint) -> List<Mended> {
         and is_misread(before, value, after)
         and not is_before_dropout(values, row) {
       fall = if value > after { value - after } else { before - value }
-      began = readings[row - 1].time
+
+      // All of a dropout's zeros go on one line, so that no rounding is carried from row to row.
+      base = if start == row - 1 { before } else { values[start] }
+      began = readings[start].time
       share =
-        (after - before).mul_div(readings[row].time - began, readings[next].time - began, :half_up)
-      value = before + (share else panic("times rise"))
+        (after - base).mul_div(readings[row].time - began, readings[next].time - began, :half_up)
+      value = base + (share else panic("times rise"))
       fault = :misread
     } else if value < before {
       fault = if is_restart(before, value) { :restarted } else { :fell_back }
