@@ -1385,3 +1385,32 @@ test "a dropout of four hours makes no queue" with scenarios {
     expect printed.lines()[1..3] == ["No queue was seen", "No wait was seen"]
   })
 }
+
+test "a wait that lasts all night, while nobody waits for a checkpoint, is marked" with scenarios {
+  log = """
+    time,gate,booth,bay,empty
+    2027-01-05 06:00,0,0,0,yes
+    2027-01-05 13:00,420,420,419,
+    2027-01-05 20:00,840,840,839,
+    2027-01-06 06:00,840,840,839,
+    2027-01-06 13:00,1260,1260,1259,
+    2027-01-06 20:00,1700,1700,1699,yes
+    """
+  findings = """
+    2027-01-05 06:00 to 2027-01-06 20:00: 1,700 trucks through the gate
+    Largest queue: 1 truck, at 2027-01-05 13:00, with 0 at the booth and 1 at the bay
+    Longest wait: 10 h 1 min, truck 840, through the gate at about 2027-01-05 20:00 (may be a counter's error)
+
+    What held things up
+    2027-01-05 06:00 to 2027-01-06 20:00  No bottleneck seen
+
+    Corrections (each also applies to the counter's later readings)
+    2027-01-06 13:00  bay +1 (drift)
+
+    """
+  expect_findings(log, findings)
+  with_tool(() => {
+    expect run_command("-", input: log).stdout.contains(">(may be a counter")
+    expect run_command("- -f days", input: log).stdout.lines()[1].ends_with(",wait doubtful")
+  })
+}
