@@ -2,11 +2,12 @@
 import ./capacity
 import ./chart
 import ./checkpoints { Checkpoint, Queues, zero }
-import ./logs { Ends, Pause, Step, WildLog, curves_of, row_of }
+import ./logs { Ends, Pause, Step, Trucks, WildLog, curves_of, row_of, true_counts }
 import ./report
 import ./windows
 
 const mark = "(may be a counter's error)"
+const one_each = Queues { booth: 1, bay: 1 }
 
 // `verdicts` are those on the time from each reading to the next.
 fn model_queue(verdicts: [Verdict], row: Int) -> Bool {
@@ -23,13 +24,22 @@ fn model_time(yard: Curves, checkpoint: Checkpoint, truck: Int) -> (i128, i128) 
   (behind * yard.elapsed(row - 1) + ahead * yard.elapsed(row), ahead + behind)
 }
 
-fn model_wait(yard: Curves, verdicts: [Verdict], truck: Int) -> Bool {
+fn model_is_idle(yard: Curves, places: Queues, row: Int) -> Bool {
+  yard.points[row..=row + 1].all(point => {
+    counts = point.counts
+    counts.gate - counts.booth <= places.booth and counts.booth - counts.bay <= places.bay
+  })
+}
+
+fn model_wait(yard: Curves, verdicts: [Verdict], places: Queues, truck: Int) -> Bool {
   (gate, bay) = (model_time(yard, :gate, truck), model_time(yard, :bay, truck))
   (entered, left, second) = (gate.0 * bay.1, bay.0 * gate.1, gate.1 * bay.1)
+  is_long = left - entered > 3600 * second
   var unclear = i128(0)
   for row, verdict in verdicts {
     inside = min(left, second * yard.elapsed(row + 1)) - max(entered, second * yard.elapsed(row))
-    if verdict is :unclear and inside > 0 { unclear += inside }
+    is_unclear = verdict is :unclear or (is_long and model_is_idle(yard, places, row))
+    if is_unclear and inside > 0 { unclear += inside }
   }
 
   2 * unclear > left - entered
@@ -45,15 +55,14 @@ fn is_marked_in(svg: Str, box: Str) -> Bool {
 
 // Returns whether the largest queue and the longest wait are marked, having checked both formats.
 // In a window, it's still the whole log's verdicts that decide.
-fn checked_marks(yard: Curves, ends: Ends) -> (Bool, Bool) {
-  places = Queues { booth: 1, bay: 1 }
+fn checked_marks(yard: Curves, ends: Ends, places: Queues = one_each) -> (Bool, Bool) {
   cuts = capacity.changes(yard, bottleneck.periods(yard, places))
   periods = bottleneck.periods(yard, places, cuts)
   verdicts = periods.flat_map(period => List.filled(period.to - period.from, period.verdict))
   window = each(windows.whole(yard), ends.window_in(yard))
   queue = gaps.largest_queue(yard, window) is some(row) and model_queue(verdicts, row)
-  wait =
-    gaps.longest_wait(yard, window) is some(longest) and model_wait(yard, verdicts, longest.truck)
+  wait = gaps.longest_wait(yard, window) is some(longest)
+    and model_wait(yard, verdicts, places, longest.truck)
 
   text = report.write(yard, periods, window)
   lines = text.lines()
@@ -83,6 +92,17 @@ test "headlines are marked in just the owner's cases, whatever the counters coun
   _ = checked_marks(curves_of(rows, if is_even { [] } else { pauses }), ends)
 }
 
+test "and in a yard with any number of places, where trucks may stay without waiting" (
+  steps: List<Step>,
+  pauses: List<Pause>,
+  ends: Ends,
+  booth: Trucks,
+  bay: Trucks,
+) {
+  rows = true_counts(steps).map(at => row_of(at, at.gate == at.bay))
+  _ = checked_marks(curves_of(rows, pauses), ends, Queues { booth, bay })
+}
+
 test "and however they jump about" (log: WildLog, pauses: List<Pause>, ends: Ends) {
   _ = checked_marks(curves_of(log.rows(), pauses), ends)
 }
@@ -107,4 +127,24 @@ test "a wait that's exactly half unclear isn't marked, wherever it falls between
   for truck in 1..=7 {
     expect is_wait_doubtful(yard, unclear_seconds(yard, periods), truck) == expected
   }
+}
+
+const any_window = Ends { start: 0, length: 9 }
+
+test "time in which nobody waits only counts against a wait of more than an hour" {
+  // The last of 3 trucks leaves an hour after it came, or a third of a second more, or a second.
+  (rows, pauses, expected) = each(
+    (["3,0,0,", "3,3,3,yes"], [600, 3600], false),
+    (["3,2,2,", "5,5,5,yes"], [600, 10_801], true),
+    (["3,0,0,", "3,3,3,yes"], [600, 3601], true),
+  )
+  yard = curves_of(["0,0,0,yes", rows[0], rows[1]], pauses)
+  expect checked_marks(yard, any_window, Queues { booth: 3, bay: 1 }).1 == expected
+}
+
+test "and then it still has to be more than half of that wait" {
+  // Truck 2 is at the booth with another for an hour, and then alone.
+  (alone, expected) = each((3600, false), (3601, true))
+  yard = curves_of(["0,0,0,yes", "2,0,0,", "2,1,1,", "2,2,2,yes"], [7200, 3600, alone])
+  expect checked_marks(yard, any_window).1 == expected
 }
