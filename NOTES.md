@@ -60,8 +60,8 @@ Findings:
 - Trucks are taken to keep their order, and to pass evenly between readings, so a wait is only as
   exact as the readings are frequent. One that the log's start or end cuts off is "at least" so
   long, and is rounded like any other, so it can overstate by 30 s.
-- Whether more than half of a wait is unclear goes by its exact times, and by just the part that's
-  in the log. Exactly half isn't marked.
+- Whether a wait is more than an hour, and whether more than half of it is unclear, go by its exact
+  times, and by just the part that's in the log. Exactly half isn't marked.
 - On the chart, a doubtful label's mark is a third line in its box.
 - The gate is never named as the bottleneck, since no counter stands before it.
 - The trucks waiting for a checkpoint are those that the corrected counts show there, less its

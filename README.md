@@ -107,7 +107,9 @@ each date that has any in the window gets a row. Exact halves round up.
 In the report and on the chart, a headline ends with `(may be a counter's error)` in two cases:
 - The largest queue's reading is in an unclear period, and in no period that names a checkpoint. A
   period includes both its ends.
-- More than half of the longest wait lies in unclear periods.
+- More than half of the longest wait lies in unclear periods. For a wait of more than an hour, any
+  time also counts as unclear that lies between two readings at both of which no truck waits for
+  either checkpoint. That's how a truck looks that one counter missed.
 
 In a window, it's still the whole log's periods that decide, and never the bridged ones.
 

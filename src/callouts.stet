@@ -1,6 +1,7 @@
 // Marks the largest queue and the longest wait on the panels, and labels them.
 import markup
 import ./bottleneck { Period }
+import ./checkpoints { Queues }
 import ./curves { Curves }
 import ./gaps
 import ./panel { Panel, left, right }
@@ -68,7 +69,7 @@ pub fn draw(found: [Callout], plain: Panel, tilted: Panel) -> Html {
 }
 
 // Returns them from left to right.
-pub fn find(curves: Curves, periods: [Period], window: Window) -> List<Callout> {
+pub fn find(curves: Curves, periods: [Period], places: Queues, window: Window) -> List<Callout> {
   var found = List<Callout>()
   if gaps.largest_queue(curves, window) is some(row) {
     seconds = F64(curves.elapsed(row))
@@ -85,7 +86,7 @@ pub fn find(curves: Curves, periods: [Period], window: Window) -> List<Callout> 
     (start, end) = (F64(curves.elapsed(window.from)), F64(curves.elapsed(window.to)))
     found.push(Callout {
       class: "wait",
-      words: wording.longest_wait(curves, periods, wait),
+      words: wording.longest_wait(curves, periods, places, wait),
       from: End { seconds: max(wait.entered, start), count: wait.truck },
       to: End { seconds: min(wait.left, end), count: wait.truck },
     })

@@ -2,7 +2,7 @@
 import markup
 import ./bottleneck { Period }
 import ./callouts
-import ./checkpoints { Checkpoint, Stop }
+import ./checkpoints { Checkpoint, Queues, Stop }
 import ./curves { Curves }
 import ./panel { Panel, left, right }
 import ./plot { Spot, label, rectangle, segment }
@@ -26,12 +26,13 @@ pub fn average_rate(curves: Curves, window: Window) -> F64 {
 pub fn draw(
   curves: Curves,
   periods: [Period],
+  places: Queues,
   window: Window,
   rate: F64,
   simplified: [Period]? = none,
 ) -> Text {
   shown = window.cut(simplified else periods)
-  headlines = callouts.find(curves, periods, window)
+  headlines = callouts.find(curves, periods, places, window)
   plain = Panel(curves, window, 0.0, 116.0, 366.0)
   tilted = Panel(curves, window, rate, 430.0, 830.0, headroom: callouts.band_height(headlines))
   var parts: List<Html> = [

@@ -4,7 +4,8 @@ import ./readings
 import ./svg { flaw_in }
 
 fn chart_in(corrected: Curves, window: Window, rate: F64) -> Text {
-  draw(corrected, bottleneck.periods(corrected, Queues { booth: 1, bay: 1 }), window, rate)
+  places = Queues { booth: 1, bay: 1 }
+  draw(corrected, bottleneck.periods(corrected, places), places, window, rate)
 }
 
 fn chart_of(corrected: Curves, rate: F64) -> Text {

@@ -21,7 +21,7 @@ pub fn write(curves: Curves, periods: [Period], places: Queues, window: Window) 
   writer.write_row(header)
   days = split(curves, window)
   waits = gaps.longest_waits(curves, days)
-  unclear = doubts.unclear_seconds(curves, periods)
+  unclear = doubts.unclear_seconds(curves, periods, places)
   for index, day in days {
     queue = gaps.largest_queue(curves, day)
     wait = waits[index]
@@ -138,7 +138,7 @@ fn day_number(curves: Curves, row: Int) -> Int {
 fn notes(
   curves: Curves,
   periods: [Period],
-  unclear: [Int],
+  unclear: doubts.UnclearSeconds,
   day: Window,
   queue: Size?,
   wait: Wait?,

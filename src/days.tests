@@ -92,7 +92,7 @@ fn number_after(words: Str, line: Str) -> Int {
 }
 
 fn model_row(yard: Curves, periods: [Period], day: Window, places: Queues) -> List<Text> {
-  text = report.write(yard, periods, day)
+  text = report.write(yard, periods, places, day)
   lines = text.lines()
   truck = number_after(", truck ", lines[2])
   wait = if truck == 0 { 0 } else { gaps.whole_seconds(yard, truck) }

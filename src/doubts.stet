@@ -1,8 +1,10 @@
 // Decides whether the largest queue and the longest wait may be a counter's error.
 import ./bottleneck { Period, Verdict }
-import ./checkpoints { Stop }
-import ./curves { Curves }
+import ./checkpoints { Queues, Stop }
+import ./curves { Curves, Point }
 import ./gaps { Passing }
+
+const long_wait_seconds = 3600
 
 // A period includes both its ends, so a reading may be in two.
 spec fn is_in(verdict: Verdict, periods: [Period], row: Int) -> Bool {
@@ -23,28 +25,54 @@ pub fn is_queue_doubtful(periods: [Period], row: Int) -> Bool {
 
 // The unclear seconds from the log's start to each reading. With these, a wait can be judged
 // without going through all the periods again.
-pub fn unclear_seconds(curves: Curves, periods: [Period]) -> List<Int> {
-  var totals: List<Int> = [0]
+pub type UnclearSeconds {
+  in_periods: List<Int>,
+
+  // A truck that a counter missed seems to stay in one of a checkpoint's places. So for a long
+  // wait, the time in which nobody waits for either checkpoint is unclear too.
+  with_idle_time: List<Int>,
+}
+
+pub fn unclear_seconds(curves: Curves, periods: [Period], places: Queues) -> UnclearSeconds {
+  var in_periods: List<Int> = [0], with_idle_time: List<Int> = [0]
   for period in periods {
     for row in period.from..period.to {
       seconds = curves.elapsed(row + 1) - curves.elapsed(row)
-      totals.push(totals[row] + if period.verdict is :unclear { seconds } else { 0 })
+      is_unclear = period.verdict is :unclear
+      is_idle = curves.points[row..=row + 1].all(point => nobody_waits(point, places))
+      in_periods.push(in_periods[row] + if is_unclear { seconds } else { 0 })
+      with_idle_time.push(with_idle_time[row] + if is_unclear or is_idle { seconds } else { 0 })
     }
   }
 
-  totals
+  UnclearSeconds { in_periods, with_idle_time }
+}
+
+fn nobody_waits(point: Point, places: Queues) -> Bool {
+  Stop.all.all(stop => bottleneck.waiting(point, stop, places) <= 0)
 }
 
 // More than half of a wait is unclear just if the unclear time gains on the rest during it. This is
 // worked out in whole numbers, since floats could tip a tie either way.
-pub fn is_wait_doubtful(curves: Curves, unclear: [Int], truck: Int) -> Bool {
+pub fn is_wait_doubtful(curves: Curves, seconds: UnclearSeconds, truck: Int) -> Bool {
   entered = gaps.passing(curves, :gate, truck)
   left = gaps.passing(curves, :bay, truck)
+  is_long = time_until(left) - i128(left.trucks) * long_wait_seconds
+    > in_units_of(left, time_until(entered), entered)
+  unclear = if is_long { seconds.with_idle_time[..] } else { seconds.in_periods[..] }
+  unclear_lead(curves, unclear, left)
+    > in_units_of(left, unclear_lead(curves, unclear, entered), entered)
+}
 
-  // This puts it in the other lead's units. That one is whole, so rounding down changes no answer.
-  lead_on_entering =
-    unclear_lead(curves, unclear, entered).mul_div(left.trucks, entered.trucks, :floor)
-  unclear_lead(curves, unclear, left) > (lead_on_entering else panic("it's within the log"))
+// Converts a time from units of 1 / `from.trucks` s to those of `to`. It's compared with a whole
+// number of them, so rounding down changes no answer.
+fn in_units_of(to: Passing, time: i128, from: Passing) -> i128 {
+  time.mul_div(to.trucks, from.trucks, :floor) else panic("it's within the log")
+}
+
+// In units of 1 / `until.trucks` s.
+fn time_until(until: Passing) -> i128 {
+  i128(until.trucks) * until.start + i128(until.nth) * until.seconds
 }
 
 // The unclear time until a truck passes, less all the other time, in units of 1 / `until.trucks` s.

@@ -64,10 +64,10 @@ fn checked_marks(yard: Curves, ends: Ends, places: Queues = one_each) -> (Bool, 
   wait = gaps.longest_wait(yard, window) is some(longest)
     and model_wait(yard, verdicts, places, longest.truck)
 
-  text = report.write(yard, periods, window)
+  text = report.write(yard, periods, places, window)
   lines = text.lines()
   expect (lines[1].ends_with(" {mark}"), lines[2].ends_with(" {mark}")) == (queue, wait)
-  svg = chart.draw(yard, periods, window, 0.0)
+  svg = chart.draw(yard, periods, places, window, 0.0)
   expect (is_marked_in(svg, "queue"), is_marked_in(svg, "wait")) == (queue, wait)
   (queue, wait)
 }
@@ -125,7 +125,7 @@ test "a wait that's exactly half unclear isn't marked, wherever it falls between
   ]
   yard = curves_of(rows, [pause, middle, pause])
   for truck in 1..=7 {
-    expect is_wait_doubtful(yard, unclear_seconds(yard, periods), truck) == expected
+    expect is_wait_doubtful(yard, unclear_seconds(yard, periods, one_each), truck) == expected
   }
 }
 

@@ -87,11 +87,12 @@ fn make(corrected: Curves, window: Window, options: Options) -> Text {
     :svg => chart.draw(
       corrected,
       periods,
+      places,
       window,
       options.rate else chart.average_rate(corrected, window),
       simplified,
     )
-    :text => report.write(corrected, periods, window, simplified)
+    :text => report.write(corrected, periods, places, window, simplified)
     :csv => counts_csv.write(corrected, window)
     :days => days.write(corrected, periods, places, window)
   }

@@ -1414,3 +1414,13 @@ test "a wait that lasts all night, while nobody waits for a checkpoint, is marke
     expect run_command("- -f days", input: log).stdout.lines()[1].ends_with(",wait doubtful")
   })
 }
+
+test "whether anybody waits during a long wait goes by the places that are given" with scenarios {
+  log = logs.csv_of(["0,0,0,yes", "2,2,0,", "2,2,0,", "2,2,2,yes"], [60, 7200, 60])
+  (places, is_marked) = each((1, false), (2, true))
+  (format, mark) = each(("svg", "(may be a"), ("text", "(may be a"), ("days", "wait doubtful"))
+  with_tool(() => {
+    printed = run_command("- -f {format} --bay-places {places}", input: log)
+    expect printed.exit_code == 0 and printed.stdout.contains(mark) == is_marked
+  })
+}

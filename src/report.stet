@@ -1,7 +1,7 @@
 // Writes the findings as plain text.
 import ./bottleneck { Period }
 import ./capacity
-import ./checkpoints { Stop }
+import ./checkpoints { Queues, Stop }
 import ./curves { Curves }
 import ./gaps
 import ./windows { Window }
@@ -12,6 +12,7 @@ import ./wording { Label }
 pub fn write(
   curves: Curves,
   periods: [Period],
+  places: Queues,
   window: Window,
   simplified: [Period]? = none,
 ) -> Text {
@@ -19,7 +20,7 @@ pub fn write(
   queue = gaps.largest_queue(curves, window)
     .map(row => sentence(wording.largest_queue(curves, periods, row)))
   wait = gaps.longest_wait(curves, window)
-    .map(longest => sentence(wording.longest_wait(curves, periods, longest)))
+    .map(longest => sentence(wording.longest_wait(curves, periods, places, longest)))
   var lines: List<Text> = [
     wording.overview(curves, window),
     queue else wording.no_queue,

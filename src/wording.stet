@@ -2,6 +2,7 @@
 import time
 import ./bottleneck { Period }
 import ./capacity
+import ./checkpoints { Queues }
 import ./curves { Curves }
 import ./doubts
 import ./gaps { Wait }
@@ -22,7 +23,7 @@ pub fn largest_queue(curves: Curves, periods: [Period], row: Int) -> Label {
   }
 }
 
-pub fn longest_wait(curves: Curves, periods: [Period], wait: Wait) -> Label {
+pub fn longest_wait(curves: Curves, periods: [Period], places: Queues, wait: Wait) -> Label {
   entered = curves.first().reading.time + whole(wait.entered)
   when = if wait.truck <= curves.first().counts.gate {
     "already in the yard at {time_of_row(curves, 0)}"
@@ -35,7 +36,7 @@ pub fn longest_wait(curves: Curves, periods: [Period], wait: Wait) -> Label {
     detail: "truck {wait.truck}, {when}",
     is_doubtful: doubts.is_wait_doubtful(
       curves,
-      doubts.unclear_seconds(curves, periods),
+      doubts.unclear_seconds(curves, periods, places),
       wait.truck,
     ),
   }

@@ -43,10 +43,11 @@ test "a window's times are written as the whole log's are" {
 
 test "a wait that the log cuts off is only a lower bound" {
   early = curves_of(["5,5,5,", "5,6,6,yes"])
-  periods = bottleneck.periods(early, Queues { booth: 1, bay: 1 })
+  places = Queues { booth: 1, bay: 1 }
   expect longest_wait(
     early,
-    periods,
+    bottleneck.periods(early, places),
+    places,
     gaps.longest_wait(early, windows.whole(early)) else panic("a truck waits"),
   )
     == Label {
