@@ -18,3 +18,11 @@ code=0
 "$PROGRAM" - -o in.csv < in.csv 2> err || code=$?
 cmp in.csv kept.csv
 [ "$code" = 2 ]
+
+# Nor when that's a pipe with a name.
+code=0
+cat in.csv | "$PROGRAM" /dev/stdin -o in.csv > printed 2> err || code=$?
+cmp in.csv kept.csv
+[ "$code" = 2 ]
+[ ! -s printed ]
+grep -q overwrite err
