@@ -133,4 +133,4 @@ Input and output:
   name. A blank count is refused.
 - `empty` also takes y, true and 1, and no, n, false and 0.
 - Times with offsets are shown in the first row's offset. Fractions of a second are dropped.
-- `--out` may not be the input file. With `-`, it may not be a file that holds the very same bytes.
+- An ordinary input file is known by its identity, so `--out` may replace a copy of it.

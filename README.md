@@ -28,6 +28,10 @@ with more trucks waiting, or the bay on a tie.
 It exits with 1 for a mistake in the readings, 2 for a wrong option or window or a file that can't
 be read, and 3 if the output can't be written.
 
+It also exits with 2, and leaves the file alone, if `--out` would replace the readings. With `-` or
+any pipe, that means a file that holds the very same bytes. So a pipe that changes the bytes isn't
+guarded, and `head -100 in.csv | border-queue - -o in.csv` does replace in.csv.
+
 ## The readings
 
     time,gate,booth,bay,empty
@@ -249,7 +253,8 @@ periods. Giving it the right ones is only tested.
 - A window's rates and drift warning, and that its CSV has the same rows as the whole log's.
 - That bridging joins the same periods as a slow model does, that the report and the chart show
   them, and that it changes nothing else in any format.
-- That `--out` doesn't replace the readings. It still can if they come through a pipe (REVIEWS.md).
+- That `--out` doesn't replace the readings, whether they come by name, by a link, or unchanged
+  through a pipe.
 - The drawing. The SVG of generated and extreme logs has to be well formed, by the tests' own strict
   reader, with numbers for all its coordinates. Examples check the curves against the axes, and the
   labels, bars and marks. In generated logs, the two labels have to stay inside their boxes, by an

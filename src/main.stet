@@ -53,9 +53,14 @@ fn read_input(file: cli.FileOrDash) -> List<u8> {
   reader.read_all()
 }
 
-// Standard input has no name to compare, so there the readings are known by their contents.
+// Standard input or a pipe doesn't say which file feeds it, so there the readings are known by
+// their contents.
 fn is_the_input(out: Path, file: cli.FileOrDash, input: [u8]) -> Bool {
-  if file.path() is some(path) { return io.is_same_file(path, out) }
+  if file.path() is some(path) {
+    if io.is_same_file(path, out) { return true }
+    if io.stat(path)?.kind == :file { return false }
+  }
+
   stat = io.stat(out) else return false
   stat.kind is :file and stat.size == input.size and io.read(out) == input
 }
