@@ -55,3 +55,12 @@ grep -q '^Paperwork booth as the bottleneck: 240/h on average' report
 grep -q '^2027-01-01 00:00 to 2027-12-31 23:59  No bottleneck seen' report
 "$PROGRAM" blips.csv --bridge 1440 -o blips.svg
 [ "$(grep -c '^<g><title>' blips.svg)" = 1 ]
+
+# In a year of faults, the gate's counter jumps every day, and the bay's reads 0 for months.
+awk -F, 'NR == 1 { print; next }
+  { n = NR - 2; count = 1000 + int(n / 6); bay = n > 60 && n < 500040 ? 0 : count
+    print $1 "," count + 5000 * int((n + 1439) / 1440) "," count "," bay "," $5 }' year.csv > faults.csv
+"$PROGRAM" faults.csv -f text > report
+[ "$(grep -c 'gate -5000 (counter jumped)' report)" = 365 ]
+grep -q '87,599 trucks through the gate' report
+grep -q '^2027-01-01 00:00 to 2027-12-31 23:59  No bottleneck seen' report
