@@ -20,10 +20,10 @@ Without `-o` it prints, and `-` reads standard input. The tilt is the gate's ave
 give one. The chart reads best with a day or a few, so give a longer log a window. examples/day.csv
 is a made-up day.
 
-A checkpoint is named as the bottleneck only while more trucks are there than it has places for.
-Each has one place, so with three bays pass `--bay-places 3`, and likewise `--booth-places`. Add a
-place for each truck that's usually still driving there. Where both could be named, it's the one
-with more trucks waiting, or the bay on a tie.
+A checkpoint is named as the bottleneck only while the corrected counts show more trucks there than
+it has places for. Each has one place, so with three bays pass `--bay-places 3`, and likewise
+`--booth-places`. Add a place for each truck that's usually still driving there. Where both could be
+named, it's the one with more trucks waiting, or the bay on a tie.
 
 It exits with 1 for a mistake in the readings, 2 for a wrong option or window or a file that can't
 be read, and 3 if the output can't be written.
@@ -52,8 +52,8 @@ three counters agree. It's listed as `counter jumped`, and is otherwise judged a
 Before the first empty time and after the last, as in a log of the day so far, one truck in twenty
 may be drift. The allowance at a reading is a twentieth of the trucks through the gate between it and
 the nearest empty time, rounded down. A checkpoint is named there only if more trucks than that are
-waiting for it, and a smaller queue is called unclear. So is one that may be left over from a restart,
-a jump, a drop to 0 or a misreading there, until it grows.
+waiting for it. A smaller queue that the counts show is called unclear. So is one that may be left
+over from a restart, a jump, a drop to 0 or a misreading there, until it grows.
 
 A queue is also unclear if it's the booth's and rests on trucks that the bay has already counted
 out, or if it could be the trucks that were lost when two counters restarted or fell back between
@@ -87,7 +87,8 @@ period may be bridged in its turn. Its rate is for all the time that it covers.
 A checkpoint is still only named while trucks wait for it. So a blip in a checkpoint's period stays
 in the list if nobody was waiting for it, if its queue may be a counter's error, or if the other
 checkpoint could be named and had more trucks waiting. A simplified "No bottleneck seen" or
-"Unclear" can include spells in which a checkpoint held things up, each shorter than MINUTES.
+"Unclear" can include spells in which a checkpoint held things up, each shorter than MINUTES. If a
+queue keeps clearing, those can add up to hours.
 
 The whole log is bridged, and then cut to any window. The headlines, their marks of doubt, the two
 checkpoints' averages, `-f csv` and `-f days` all go by the unbridged periods.
@@ -95,7 +96,9 @@ checkpoints' averages, `-f csv` and `-f days` all go by the unbridged periods.
 ## Figures by day
 
 `-f days` writes a CSV. The time between two readings belongs to the date on which it starts, and
-each date that has any in the window gets a row. Exact halves round up.
+each date that has any in the window gets a row. Exact halves round up. In a log with offsets, dates
+go by the first row's offset throughout, so after a change of the clocks they turn an hour away from
+local midnight. The rows don't show that offset.
 
 | Column | What it holds |
 |-|-|
@@ -120,10 +123,17 @@ In a window, it's still the whole log's periods that decide, and never the bridg
 ## What the counts can't settle
 
 - A full bay lane that blocks the booth looks like a slow booth.
-- Outside the empty times, a real queue within the allowance is called unclear, and worse drift can
-  still get a checkpoint blamed.
+- Outside the empty times, a real queue within the allowance is unclear at best. Slight drift can
+  hide it altogether, as when the gate misses trucks, and give "No queue was seen". Drift that's
+  worse than the allowance can still get a checkpoint blamed.
 - Between the empty times, errors that cancel out can't be seen, and can make a queue of a few
   trucks. That includes drift that two counters share, since they outvote the third.
+- Two counters that are dead from one empty time to the next outvote the good one too. No trucks are
+  then shown, and only the corrections tell of it.
+- The trucks that a counter misses in an outage are spread like drift, from the empty time before it
+  to the one after. That can hide a real queue hours away, or put it down to the other checkpoint,
+  with no mark.
+- A stuck gate counter hides a queue, even one that the other two agree on, with no mark.
 - A stuck bay counter looks like a stopped bay.
 - A stuck booth counter can put the bay's real queue down to the booth.
 - A false queue can remain if all three counters lose trucks, or if one of two restarts isn't
@@ -132,11 +142,13 @@ In a window, it's still the whole log's periods that decide, and never the bridg
 - A wrong reading is only noticed if it makes its counter fall or jump. Otherwise, one that lies
   between its neighbors, or is too low in the first row or too high in the last, is treated as drift.
 - Smaller jumps, of up to 500 trucks or up to one a second, still pass for trucks or drift. They can
-  make a false queue or hide a real one, with no mark. So can two wrong readings in a row that are
-  off by no more than that.
+  make a false queue or hide a real one, with no mark. That includes the steps to and from two wrong
+  readings in a row, and a counter that drops to 0 and comes back with a small, false total.
 - A fall doesn't always show which fault it was. A small one, or a restart that soon catches up, is
   mended as a misreading, and a first reading that's too high as a fall or a restart. The verdicts allow
   for that, but the curves, the largest queue and the longest wait can be wrong.
+- Once a real queue joins some false trucks and its checkpoint can be named, they all count toward
+  that checkpoint's truck-hours, and none as unclear.
 - A headline without the mark can still be a counter's error. A false queue that shows at just one
   reading, for instance, makes no period unclear.
 
@@ -236,8 +248,8 @@ periods. Giving it the right ones is only tested.
   carries on from at least half its old total.
 - That one wild reading between two good ones, outside the empty times, leaves the verdicts away from
   it as they were. So does a dropout, but for the queue that its missed trucks would be in. Between
-  the empty times, a queue of more than twice the trucks that one jump lost still gets a checkpoint
-  named. That a real queue is still named after the other faults has only examples.
+  the empty times, a checkpoint is still named if more trucks wait than twice those that one jump
+  lost. That a real queue is still named after the other faults has only examples.
 - That the booth is only named while trucks are really in the yard, however its counter sticks or
   runs on, if the other two are right.
 - Whether the longest wait is doubtful, and that the report and the chart mark just the doubtful

@@ -1,7 +1,11 @@
 # Reviews
 
+These describe the program as it was. All four bugs have since been mended. So have the gaps that
+come from a jump, and a night's wait from one missed truck is now marked. The owner chose to keep the
+other gaps, and README.md gives them as limits.
+
 ## 2027-01-09, after `--bridge`
-Two bugs were found, and neither is mended yet.
+Two bugs were found.
 
 ### What was tried
 - 5,000 made-up logs, with drift, misreadings, dropouts, restarts, windows and `--bridge`. A separate
@@ -49,7 +53,7 @@ Run `cat in.csv | border-queue /dev/stdin -o in.csv`, or `border-queue <(cat in.
 ### For the owner to decide
 These follow the written rules, but could hurt. In 2 to 5 there's a reading every 5 minutes, and 60
 trucks an hour pass for two hours, with no queue unless one is mentioned.
-1. **Bridging can hide hours of a bottleneck** (the open question in NOTES.md). The bay has ten
+1. **Bridging can hide hours of a bottleneck**. The bay has ten
    trucks from 06:01 to 10:59, but from 07:15 it's down to one at every 15th reading. `--bridge 15`
    lists "07:14 to 11:00  No bottleneck seen", though the bay is named for 195 of those 226 minutes
    without it. The ticket's own rule would give that time to the bay.
@@ -72,7 +76,7 @@ trucks an hour pass for two hours, with no queue unless one is mentioned.
    replaces in.csv with the chart.
 
 ## 2027-01-09, a second look
-Two more bugs were found, and neither is mended yet. The code is the same as in the review above.
+Two more bugs were found. The code is the same as in the review above.
 
 ### What was tried
 - The corrected counts of 20,000 logs with several faults each, against a model of NOTES.md. They
