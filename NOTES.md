@@ -44,8 +44,9 @@ Corrections:
 - Otherwise, a counter that falls by more than half has restarted from 0, and one that falls by less
   counted no trucks since the reading before.
 - A jump is judged as a fall, so the rules below for a fall hold for it too.
-- A counter gets at most one correction for its own faults at a reading. So where the step to or from
-  a replaced misreading is a jump, both are listed as one sum, `counter jumped`, unless that's 0.
+- A counter gets at most one correction for its own faults at a reading. So where the step to or
+  from a replaced misreading is a jump, both are listed as one sum, `counter jumped`, unless that's
+  0.
 - When the counters disagree between two empty times, the one whose total lies between the other
   two wins. Each counter is scaled to that total, in proportion to its own counts. One that counted
   nothing follows its neighbor.
@@ -99,9 +100,9 @@ Findings:
 - A misreading may really have been a fall or a restart. Outside the empty times it's allowed for as
   one, unless the queue just beyond it is less than half of what the reading fell by. A drop to 0
   always is, however large the total was.
-- A counter that drops to 0 and comes back lower is mended as a restart. If it's back at half its old
-  total or more, and that isn't a jump, it may really have carried on from a saved total. Its zeros
-  then count as misreadings, when it's decided whether a queue may be a counter's error.
+- A counter that drops to 0 and comes back lower is mended as a restart. If it's back at half its
+  old total or more, and that isn't a jump, it may really have carried on from a saved total. Its
+  zeros then count as misreadings, when it's decided whether a queue may be a counter's error.
 - A bottleneck's period is split where its curve strays from a straight line by more than 3 trucks
   and more than the square root of the trucks that it passed. Each part gets its own rate.
 

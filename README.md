@@ -50,10 +50,10 @@ second, is a jump. That includes what a restart would count. A jump counts no tr
 three counters agree. It's listed as `counter jumped`, and is otherwise judged as a fall.
 
 Before the first empty time and after the last, as in a log of the day so far, one truck in twenty
-may be drift. The allowance at a reading is a twentieth of the trucks through the gate between it and
-the nearest empty time, rounded down. A checkpoint is named there only if more trucks than that are
-waiting for it. A smaller queue that the counts show is called unclear. So is one that may be left
-over from a restart, a jump, a drop to 0 or a misreading there, until it grows.
+may be drift. The allowance at a reading is a twentieth of the trucks through the gate between it
+and the nearest empty time, rounded down. A checkpoint is named there only if more trucks than that
+are waiting for it. A smaller queue that the counts show is called unclear. So is one that may be
+left over from a restart, a jump, a drop to 0 or a misreading there, until it grows.
 
 A queue is also unclear if it's the booth's and rests on trucks that the bay has already counted
 out, or if it could be the trucks that were lost when two counters restarted or fell back between
@@ -140,13 +140,14 @@ In a window, it's still the whole log's periods that decide, and never the bridg
   recognized. So can one from a counter that's still down after an empty time, if another restarts
   before the next.
 - A wrong reading is only noticed if it makes its counter fall or jump. Otherwise, one that lies
-  between its neighbors, or is too low in the first row or too high in the last, is treated as drift.
+  between its neighbors, or is too low in the first row or too high in the last, is treated as
+  drift.
 - Smaller jumps, of up to 500 trucks or up to one a second, still pass for trucks or drift. They can
   make a false queue or hide a real one, with no mark. That includes the steps to and from two wrong
   readings in a row, and a counter that drops to 0 and comes back with a small, false total.
 - A fall doesn't always show which fault it was. A small one, or a restart that soon catches up, is
-  mended as a misreading, and a first reading that's too high as a fall or a restart. The verdicts allow
-  for that, but the curves, the largest queue and the longest wait can be wrong.
+  mended as a misreading, and a first reading that's too high as a fall or a restart. The verdicts
+  allow for that, but the curves, the largest queue and the longest wait can be wrong.
 - Once a real queue joins some false trucks and its checkpoint can be named, they all count toward
   that checkpoint's truck-hours, and none as unclear.
 - A headline without the mark can still be a counter's error. A false queue that shows at just one
@@ -217,7 +218,8 @@ Misreadings, restarts and jumps:
   bridged or not.
 - For any other fault, only the sums that take its possible error off a queue are proved. Finding
   and measuring a fault are only tested, and so is that a single one gets nobody blamed.
-- If any counter falls or jumps, even once, it isn't proved that a real queue gets a checkpoint named.
+- If any counter falls or jumps, even once, it isn't proved that a real queue gets a checkpoint
+  named.
 
 Windows and days:
 - Each end of a window moves to the first reading at or after its time, or else to the last, and
@@ -246,10 +248,10 @@ periods. Giving it the right ones is only tested.
   times or outside. The generated yards have no drift besides, and a fault that makes its counter
   fall or jump. After a drop to 0, the counter has missed any number of trucks, and starts from 0 or
   carries on from at least half its old total.
-- That one wild reading between two good ones, outside the empty times, leaves the verdicts away from
-  it as they were. So does a dropout, but for the queue that its missed trucks would be in. Between
-  the empty times, a checkpoint is still named if more trucks wait than twice those that one jump
-  lost. That a real queue is still named after the other faults has only examples.
+- That one wild reading between two good ones, outside the empty times, leaves the verdicts away
+  from it as they were. So does a dropout, but for the queue that its missed trucks would be in.
+  Between the empty times, a checkpoint is still named if more trucks wait than twice those that one
+  jump lost. That a real queue is still named after the other faults has only examples.
 - That the booth is only named while trucks are really in the yard, however its counter sticks or
   runs on, if the other two are right.
 - Whether the longest wait is doubtful, and that the report and the chart mark just the doubtful
