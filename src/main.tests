@@ -13,7 +13,7 @@ const morning = """
   06:40,110,209,310,yes
   """
 
-fn with_tool(scene: fn()) {
+pub fn with_tool(scene: fn()) {
   scenarios.run(main, autostart: false, files: [("in.csv", morning)], scene)
 }
 
