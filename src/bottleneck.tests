@@ -1,8 +1,6 @@
 import ./capacity
 import ./checkpoints { Checkpoint }
-import ./logs { Step, curves_of, pauses_for, true_counts }
-
-const one_each = Queues { booth: 1, bay: 1 }
+import ./logs { Step, curves_of, one_each, pauses_for, rows_as_counted, true_counts }
 
 fn verdicts(
   rows: [Text],
@@ -185,15 +183,7 @@ test "with good counters, each verdict is the one that the true queues call for"
 test "the booth is only named for trucks beyond those that the bay is listed as held back by" (
   counted: List<Step>,
 ) {
-  var now = checkpoints.zero, rows: List<Text> = ["0,0,0,yes", "0,0,0,"]
-  for step in counted {
-    now.gate += step.gate
-    now.booth += step.booth
-    now.bay += step.bay
-    rows.push(logs.row_of(now, step.clears))
-  }
-
-  yard = curves_of(rows)
+  yard = curves_of(["0,0,0,yes", "0,0,0,"] + rows_as_counted(counted))
   for period in periods(yard, one_each) {
     if period.verdict != :held_by(:booth) { continue }
     for row in period.from..=period.to {

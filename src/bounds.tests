@@ -1,12 +1,8 @@
-import ./logs { header }
-import ./readings
+import ./logs { curves_of_timed }
 
-fn log_at(times: [Str]) -> Curves {
-  rows = times.map(at => "{at},0,0,0,yes")
-  curves.correct(readings.parse("{header}\n{rows.join("\n")}\n"))
-}
+fn empty_at(times: [Str]) -> Curves { curves_of_timed(times.map(at => "{at},0,0,0,yes")) }
 
-fn undated() -> Curves { log_at(["06:00", "06:10", "06:20", "06:30"]) }
+fn undated() -> Curves { empty_at(["06:00", "06:10", "06:20", "06:30"]) }
 
 test "each end moves to the first reading at or after it, or else to the last" {
   expect of_times(undated(), none, none) == Window { from: 0, to: 3 }
@@ -55,7 +51,7 @@ table is_taken(sample: Sample, form: Form) -> Bool {
 
 test "a time is taken as the log writes it, or on the report's clock, and in no other form" {
   (sample, form) = (each(Sample.all), each(Form.all))
-  yard = log_at([sample.first, sample.second, sample.last])
+  yard = empty_at([sample.first, sample.second, sample.last])
   if is_taken(sample, form) {
     expect of_times(yard, form.written(), none) == Window { from: 1, to: 2 }
     expect of_times(yard, none, form.written()) == Window { from: 0, to: 1 }
@@ -68,7 +64,7 @@ test "a time is taken as the log writes it, or on the report's clock, and in no 
 fn date(text: Str) -> time.Date { time.Date.parse(text) else panic("that's a date") }
 
 test "a day runs from midnight to midnight on the report's clock" {
-  yard = log_at([
+  yard = empty_at([
     "2027-03-27T23:30:00+01:00",
     "2027-03-28T00:00:00+01:00",
     "2027-03-29T00:00:00+02:00",

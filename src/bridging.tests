@@ -1,7 +1,5 @@
 import ./checkpoints { Counts, Stop }
-import ./logs { Ends, Pause, curves_of, row_of }
-
-const one_each = Queues { booth: 1, bay: 1 }
+import ./logs { Ends, Pause, curves_of, one_each, row_of }
 
 // A period as a test writes it: its first row, its last, and its verdict.
 fn spans(periods: [Period]) -> List<(Int, Int, Verdict)> {

@@ -1,5 +1,4 @@
-import ./checkpoints { Queues }
-import ./logs { curves_of }
+import ./logs { curves_of, one_each }
 
 // Returns the booth's rate in each of its periods, when it passes these trucks from a long queue.
 fn booth_rates(steps: [Int]) -> List<F64> {
@@ -10,8 +9,7 @@ fn booth_rates(steps: [Int]) -> List<F64> {
   }
 
   jam = curves_of(rows, [999])
-  places = Queues { booth: 1, bay: 1 }
-  periods = bottleneck.periods(jam, places, changes(jam, bottleneck.periods(jam, places)))
+  periods = bottleneck.periods(jam, one_each, changes(jam, bottleneck.periods(jam, one_each)))
   periods.filter_map(period => average(jam, [period], :booth))
 }
 
@@ -35,7 +33,7 @@ test "the bay's period is split by its own curve, and one with no bottleneck isn
   jam = curves_of([
     "0,0,0,yes", "0,0,0,", "99,99,99,", "199,199,99,", "199,199,101,", "199,199,141,",
   ])
-  expect changes(jam, bottleneck.periods(jam, Queues { booth: 1, bay: 1 })) == Set.of([4])
+  expect changes(jam, bottleneck.periods(jam, one_each)) == Set.of([4])
 }
 
 test "each part of a split period is looked at again" {
@@ -45,7 +43,7 @@ test "each part of a split period is looked at again" {
 
 test "a steady rate that's read at uneven times doesn't split a period" {
   jam = curves_of(["0,0,0,yes", "999,0,0,", "999,10,10,", "999,110,110,"], [999, 60, 600])
-  expect changes(jam, bottleneck.periods(jam, Queues { booth: 1, bay: 1 })).is_empty()
+  expect changes(jam, bottleneck.periods(jam, one_each)).is_empty()
 }
 
 test "a queue that lasts three weeks is split at every opening and closing" {
@@ -56,7 +54,7 @@ test "a queue that lasts three weeks is split at every opening and closing" {
   })
 
   jam = curves_of(["0,0,0,yes"] + rows, List.filled(43, 43_200))
-  expect changes(jam, bottleneck.periods(jam, Queues { booth: 1, bay: 1 })).size == 41
+  expect changes(jam, bottleneck.periods(jam, one_each)).size == 41
 }
 
 // The trucks that pass at each reading of a cycle, which is repeated.
@@ -71,8 +69,7 @@ test "no period is left whose curve strays from a straight line" (routine: Routi
 
   rows = ["0,0,0,yes"] + passed.map(count => "9999999,{count},{count},")
   jam = curves_of(rows, [9_999_999] + List.filled(passed.size, 3600))
-  places = Queues { booth: 1, bay: 1 }
-  periods = bottleneck.periods(jam, places, changes(jam, bottleneck.periods(jam, places)))
+  periods = bottleneck.periods(jam, one_each, changes(jam, bottleneck.periods(jam, one_each)))
   for period in periods {
     if period.verdict != :held_by(:booth) { continue }
     counts = passed[period.from - 1..period.to]

@@ -1,11 +1,8 @@
-import ./checkpoints { Queues }
-import ./logs { Ends, Pause, Step, WildLog, curves_of, header, true_counts }
-import ./readings
+import ./logs { Ends, Pause, Step, WildLog, curves_of, curves_of_timed, one_each, true_counts }
 import ./svg { flaw_in }
 
 fn chart_in(corrected: Curves, window: Window, rate: F64) -> Text {
-  places = Queues { booth: 1, bay: 1 }
-  draw(corrected, bottleneck.periods(corrected, places), places, window, rate)
+  draw(corrected, bottleneck.periods(corrected, one_each), one_each, window, rate)
 }
 
 fn chart_of(corrected: Curves, rate: F64) -> Text {
@@ -135,7 +132,7 @@ test "the SVG is well formed at the limits of the times, the counts and the tilt
   )
   counts =
     each("0,0,0", "500,0,0", "500,500,500", "9999999999,0,0", "9999999999,9999999999,9999999999")
-  extreme = curves.correct(readings.parse("{header}\n{first},0,0,0,yes\n{last},{counts},\n"))
+  extreme = curves_of_timed(["{first},0,0,0,yes", "{last},{counts},"])
   expect flaw_in(chart_of(extreme, each(0.0, 1_000_000.0, whole_rate(extreme)))) is none
 }
 
@@ -233,14 +230,14 @@ test "the labels stay inside their boxes, clear of each other and of the curves"
 }
 
 test "so do the longest labels, with both of them marked" {
-  rows = [
+  rows: List<Text> = [
     "1627-01-08 06:00:01,0,0,0,yes",
     "2027-01-09 06:00:01,9999999999,5000000000,0,",
     "2027-01-10 06:00:01,0,0,0,",
     "2927-01-11 06:00:01,0,0,0,",
     "3327-01-12 06:00:01,9999999999,9999999999,9999999999,yes",
   ]
-  svg = chart_of(curves.correct(readings.parse("{header}\n{rows.join("\n")}\n")), 0.0)
+  svg = chart_of(curves_of_timed(rows), 0.0)
   expect texts(svg, "tick warning").size == 2
   expect_clear_labels(svg)
 }

@@ -1,10 +1,9 @@
 import ./capacity
 import ./checkpoints { Stop, zero }
-import ./logs { Ends, Pause, Step, WildLog, curves_of, row_of }
-import ./readings
+import ./logs {
+  Ends, Pause, Step, WildLog, curves_of, curves_of_timed, one_each, row_of, rows_as_counted,
+}
 import ./report
-
-const one_each = Queues { booth: 1, bay: 1 }
 
 fn periods_of(yard: Curves, places: Queues) -> List<Period> {
   bottleneck.periods(yard, places, capacity.changes(yard, bottleneck.periods(yard, places)))
@@ -20,12 +19,8 @@ test "exact halves round up" {
   expect [35, 36, 7163, 7164].map(halves => hours(halves)) == ["0.00", "0.01", "0.99", "1.00"]
 }
 
-fn log_of(rows: [Str]) -> Curves {
-  curves.correct(readings.parse("{logs.header}\n{rows.join("\n")}\n"))
-}
-
 test "a date gets a row only if some time between two readings starts on it" {
-  yard = log_of([
+  yard = curves_of_timed([
     "1969-12-30 06:00,0,0,0,yes",
     "1969-12-30 23:59:59,1,1,1,",
     "1969-12-31 00:00,3,3,3,",
@@ -40,7 +35,7 @@ test "a date gets a row only if some time between two readings starts on it" {
 }
 
 test "the most trucks can wait for the longest time" {
-  yard = log_of([
+  yard = curves_of_timed([
     "0000-01-01 00:00,0,0,0,yes",
     "0317-01-01 00:00,9999999999,0,0,",
     "9999-12-31 00:00,9999999999,0,0,",
@@ -143,13 +138,7 @@ test "each row has its own report's findings and the modeled totals, whatever th
   booth: Places,
   bay: Places,
 ) {
-  var now = zero, rows: List<Text> = [row_of(zero, not counted.any(step => step.clears))]
-  for step in [first] + counted {
-    now.gate += step.gate
-    now.booth += step.booth
-    now.bay += step.bay
-    rows.push(row_of(now, step.clears))
-  }
+  rows = [row_of(zero, not counted.any(step => step.clears))] + rows_as_counted([first] + counted)
 
   // Once the drawn pauses run out, there are about four readings a day.
   yard = curves_of(rows, pauses + List.filled(rows.size, 21_630))

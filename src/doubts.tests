@@ -2,12 +2,13 @@
 import ./capacity
 import ./chart
 import ./checkpoints { Checkpoint, Queues, zero }
-import ./logs { Ends, Pause, Step, Trucks, WildLog, curves_of, row_of, true_counts }
+import ./logs {
+  Ends, Pause, Step, Trucks, WildLog, curves_of, one_each, row_of, rows_as_counted, true_counts,
+}
 import ./report
 import ./windows
 
 const mark = "(may be a counter's error)"
-const one_each = Queues { booth: 1, bay: 1 }
 
 // `verdicts` are those on the time from each reading to the next.
 fn model_queue(verdicts: [Verdict], row: Int) -> Bool {
@@ -80,15 +81,9 @@ test "headlines are marked in just the owner's cases, whatever the counters coun
   ends: Ends,
 ) {
   // Readings that are evenly spaced make ties. The log may begin and end with trucks in the yard.
-  var now = zero, rows: List<Text> = [row_of(zero, first.clears)]
   has_empty = first.clears or counted.any(step => step.clears)
-  for index, step in [first] + counted {
-    now.gate += step.gate
-    now.booth += step.booth
-    now.bay += step.bay
-    rows.push(row_of(now, if index == 0 { not has_empty } else { step.clears }))
-  }
-
+  steps = [Step { ..first, clears: not has_empty }] + counted
+  rows = [row_of(zero, first.clears)] + rows_as_counted(steps)
   _ = checked_marks(curves_of(rows, if is_even { [] } else { pauses }), ends)
 }
 

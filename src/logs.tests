@@ -1,10 +1,13 @@
 // Builds logs for other tests.
-import ./checkpoints { Checkpoint, Counts, zero }
+import ./checkpoints { Checkpoint, Counts, Queues, zero }
 import ./curves { Curves }
 import ./readings { Log }
 import ./windows { Window }
 
-pub const header = "time,gate,booth,bay,empty"
+const header = "time,gate,booth,bay,empty"
+
+// The places that the command takes by default.
+pub const one_each = Queues { booth: 1, bay: 1 }
 
 // The seconds from one reading to the next.
 pub type Pause = Int where 1 <= it <= 100_000
@@ -38,12 +41,19 @@ pub fn csv_of(rows: [Text], pauses: [Int] = []) -> Text {
   text
 }
 
-pub fn log_of(rows: [Text], pauses: [Int] = []) -> Log {
-  readings.parse(csv_of(rows, pauses)) catch problem { panic("{problem.message()}") }
-}
+pub fn log_of(rows: [Text], pauses: [Int] = []) -> Log { parsed(csv_of(rows, pauses)) }
 
 pub fn curves_of(rows: [Text], pauses: [Int] = []) -> Curves {
   curves.correct(log_of(rows, pauses))
+}
+
+// Each row is "time,gate,booth,bay,empty".
+pub fn curves_of_timed(rows: [Text]) -> Curves {
+  curves.correct(parsed("{header}\n{rows.join("\n")}\n"))
+}
+
+fn parsed(csv: Str) -> Log {
+  readings.parse(csv) catch problem { panic("{problem.message()}") }
 }
 
 // A row of any log that the command accepts. The counters may do anything.
@@ -73,6 +83,20 @@ pub fn true_counts(steps: [Step]) -> List<Counts> {
   }
 
   history + [Counts { gate: now.gate, booth: now.gate, bay: now.gate }]
+}
+
+// Returns the row after each step, of counters that start at 0 and count all of a step's trucks,
+// whether or not that many are there. A row is marked empty if its step `clears`.
+pub fn rows_as_counted(steps: [Step]) -> List<Text> {
+  var now = zero, rows = List<Text>()
+  for step in steps {
+    now.gate += step.gate
+    now.booth += step.booth
+    now.bay += step.bay
+    rows.push(row_of(now, step.clears))
+  }
+
+  rows
 }
 
 // A log that may begin and end with trucks in the yard, and is known to be empty once in between.

@@ -1,6 +1,4 @@
-import ./logs { curves_of }
-
-const one_each = Queues { booth: 1, bay: 1 }
+import ./logs { curves_of, one_each }
 
 // In truck-minutes, for the booth, the bay and unclear.
 fn minutes_of(rows: [Text], places: Queues = one_each) -> List<Int> {

@@ -1,6 +1,5 @@
-import ./checkpoints { Queues }
 import ./counts_csv
-import ./logs { Ends, WildLog, curves_of }
+import ./logs { Ends, WildLog, curves_of, one_each }
 import ./report
 
 test "earlier corrections become one sum for each counter, unless it's 0" {
@@ -51,8 +50,7 @@ test "periods are cut at the window's ends, and those that only touch it are lef
 
 test "a window's report gives the rates of the parts that it shows" {
   yard = curves_of(["0,0,0,yes", "40,0,0,", "40,9,9,", "40,20,20,", "40,30,30,", "40,40,40,yes"])
-  places = Queues { booth: 1, bay: 1 }
-  expect report.write(yard, bottleneck.periods(yard, places), places, Window { from: 2, to: 3 })
+  expect report.write(yard, bottleneck.periods(yard, one_each), one_each, Window { from: 2, to: 3 })
     == """
       2027-01-08, 06:20 to 06:30: 0 trucks through the gate
       Largest queue: 31 trucks, at 06:20, with 31 at the booth and 0 at the bay

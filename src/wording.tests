@@ -1,13 +1,11 @@
-import ./checkpoints { Queues }
-import ./logs { curves_of, header }
-import ./readings
+import ./logs { curves_of, curves_of_timed, one_each }
 import ./windows
 
 expect [0, 59, 60, 90, 629, 630, 3570, 4320].map(seconds => duration(seconds))
   == ["0 s", "59 s", "1 min", "1 min 30 s", "10 min", "11 min", "1 h 0 min", "1 h 12 min"]
 
 fn overview_of(first: Str, last: Str) -> Text {
-  yard = curves.correct(readings.parse("{header}\n{first},0,0,0,yes\n{last},1,1,1,yes\n"))
+  yard = curves_of_timed(["{first},0,0,0,yes", "{last},1,1,1,yes"])
   overview(yard, windows.whole(yard))
 }
 
@@ -43,11 +41,10 @@ test "a window's times are written as the whole log's are" {
 
 test "a wait that the log cuts off is only a lower bound" {
   early = curves_of(["5,5,5,", "5,6,6,yes"])
-  places = Queues { booth: 1, bay: 1 }
   expect longest_wait(
     early,
-    bottleneck.periods(early, places),
-    places,
+    bottleneck.periods(early, one_each),
+    one_each,
     gaps.longest_wait(early, windows.whole(early)) else panic("a truck waits"),
   )
     == Label {
