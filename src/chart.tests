@@ -1,5 +1,5 @@
 import ./logs { Ends, Pause, Step, WildLog, curves_of, curves_of_timed, one_each, true_counts }
-import ./svg { flaw_in }
+import ./svg { attributes, captions_in_box, flaw_in, texts }
 
 fn chart_in(corrected: Curves, window: Window, rate: F64) -> Text {
   draw(corrected, bottleneck.periods(corrected, one_each), one_each, window, rate)
@@ -10,18 +10,6 @@ fn chart_of(corrected: Curves, rate: F64) -> Text {
 }
 
 fn whole_rate(corrected: Curves) -> F64 { average_rate(corrected, windows.whole(corrected)) }
-
-// Returns an attribute's value from each element of this class.
-fn attributes(svg: Str, class: Str, name: Str) -> List<Text> {
-  svg.replace("\"", "'")
-    .lines()
-    .filter(line => line.contains("class='{class}'"))
-    .filter_map(line => {
-      (_, rest) = line.cut_text(" {name}='")
-      (value, _) = (try rest).cut('\'')
-      "{value}"
-    })
-}
 
 // The heights of a curve in the plain panel, and then in the tilted one.
 fn heights(svg: Str, checkpoint: Checkpoint) -> List<List<F64>> {
@@ -85,11 +73,6 @@ test "a bottleneck's bar is labeled, and covers just its period" {
   expect texts(svg, "middle on-booth") == ["Paperwork booth", "18/h"]
   expect texts(svg, "middle on-bay") == ["Inspection bay", "12/h"]
   expect texts(svg, "warning").size == 1
-}
-
-fn texts(svg: Str, class: Str) -> List<Text> {
-  lines = svg.replace("\"", "'").lines().filter(line => line.contains("<text class='{class}'"))
-  lines.map(line => "{line.trim_suffix("</text>").cut_last('>').1 else ""}")
 }
 
 test "the chart lists every correction, inside the page" (log: WildLog) {
@@ -195,17 +178,14 @@ fn checked_box(svg: Str, name: Str) -> Area? {
     bottom: y + numbers(svg, class, "height")[0],
   }
 
-  after = svg[svg.find_bytes("<text class='heading {name}'") else panic("it has a heading")..]
+  lines = captions_in_box(svg, name)
+  expect lines.first()?.class == "heading {name}"
   var above = box.top
-  for line in after.lines() {
-    if not line.starts_with("<text") { break }
-    kind = line.split('\'').list()[1]
-    size = if kind.starts_with("heading") { 15.0 } else { 11.0 }
-    (start, baseline) = (numbers(line, kind, "x")[0], numbers(line, kind, "y")[0])
-    words = texts(line, kind)[0].replace("&#39;", "'")
-    expect box.left < start and start + plot.text_width(words, size) < box.right
-    expect above < baseline - size
-    above = baseline + 3.0  // The tails of letters hang below the baseline.
+  for line in lines {
+    size = if line.class.starts_with("heading") { 15.0 } else { 11.0 }
+    expect box.left < line.x and line.x + plot.text_width(line.words, size) < box.right
+    expect above < line.y - size
+    above = line.y + 3.0  // The tails of letters hang below the baseline.
   }
 
   expect above < box.bottom

@@ -6,6 +6,7 @@ import ./logs {
   Ends, Pause, Step, Trucks, WildLog, curves_of, one_each, row_of, rows_as_counted, true_counts,
 }
 import ./report
+import ./svg { captions_in_box }
 import ./windows
 
 const mark = "(may be a counter's error)"
@@ -46,12 +47,8 @@ fn model_wait(yard: Curves, verdicts: [Verdict], places: Queues, truck: Int) -> 
   2 * unclear > left - entered
 }
 
-// Whether the chart has the mark among the lines of text that follow this box.
 fn is_marked_in(svg: Str, box: Str) -> Bool {
-  (_, some(rest)) = svg.replace("&#39;", "'").cut_text("<rect class='box {box}'") else return false
-  lines = rest.lines()[1..]
-  end = lines.find_where(line => not line.starts_with("<text")) else panic("the chart goes on")
-  lines[..end].any(line => line.ends_with(">{mark}</text>"))
+  captions_in_box(svg, box).any(caption => caption.words == mark)
 }
 
 // Returns whether the largest queue and the longest wait are marked, having checked both formats.

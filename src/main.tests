@@ -2,7 +2,7 @@
 import server/scenarios { CommandResult, read_file, run_command, write_file }
 import ./checkpoints { Checkpoint }
 import ./logs { OpenDay, WildLog }
-import ./svg { flaw_in }
+import ./svg { captions, flaw_in, tooltips }
 
 const morning = """
   time,gate,booth,bay,empty
@@ -172,23 +172,11 @@ fn expect_findings(log: Str, findings: Str, options: Str = "") {
     periods = listed[1..].map(line => line.replace("  ", ": "))
     drawn = run_command("- {options}", input: log).stdout
     expect flaw_in(drawn) is none
-    bars = drawn.lines().filter_map(line => {
-      tooltip = try line.strip_prefix("<g><title>")
-      tooltip.trim_suffix("</title>").replace("&#39;", "'")
-    })
+    expect tooltips(drawn) == periods
 
-    expect bars == periods
-
-    words = texts_in(drawn)
+    words = captions(drawn).map(caption => caption.words)
     start = words.find(listed[0]) else panic("the chart has the same heading")
     expect words[start..=start + 2 * periods.size].join("  ") == listed.join("  ")
-  })
-}
-
-fn texts_in(svg: Str) -> List<Text> {
-  svg.lines().filter_map(line => {
-    (_, words) = (try line.strip_suffix("</text>")).cut_last('>')
-    (try words).replace("&#39;", "'")
   })
 }
 

@@ -1,4 +1,4 @@
-// Checks an SVG as a viewer would read it, for other tests.
+// Reads and checks an SVG as a viewer would, for other tests.
 
 const coordinates = ["x", "y", "x1", "y1", "x2", "y2", "cx", "cy", "dx"]
 const lengths = ["width", "height", "r"]
@@ -10,6 +10,55 @@ const elements = [
 ]
 
 const entities = ["amp;", "lt;", "gt;", "quot;", "#39;"]
+
+// A <text> element. The chart writes each element on a line of its own.
+pub data Caption { class: Text, x: F64, y: F64, words: Text }
+
+pub fn captions(svg: Str) -> List<Caption> { svg.lines().filter_map(line => caption_on(line)) }
+
+// The words of each caption of this class.
+pub fn texts(svg: Str, class: Str) -> List<Text> {
+  captions(svg).filter(caption => caption.class == class).map(caption => caption.words)
+}
+
+// The captions that directly follow a label's box, if the chart has that box.
+pub fn captions_in_box(svg: Str, name: Str) -> List<Caption> {
+  (_, some(rest)) = svg.cut_text("<rect class='box {name}'") else return []
+  var found = List<Caption>()
+  for line in rest.lines()[1..] { found.push(caption_on(line) else break) }
+  found
+}
+
+// The tooltip of each period's bar.
+pub fn tooltips(svg: Str) -> List<Text> {
+  svg.lines().filter_map(line => {
+    unescaped((try line.strip_prefix("<g><title>")).trim_suffix("</title>"))
+  })
+}
+
+// Returns an attribute's value from each element of this class.
+pub fn attributes(svg: Str, class: Str, name: Str) -> List<Text> {
+  svg.lines()
+    .filter(line => line.contains("class='{class}'"))
+    .filter_map(line => attribute_on(line, name))
+}
+
+fn caption_on(line: Str) -> Caption? {
+  (tag, words) = (try line.strip_suffix("</text>")).cut_last('>')
+  Caption {
+    class: try attribute_on(tag, "class"),
+    x: try attribute_on(tag, "x")?.to_float(),
+    y: try attribute_on(tag, "y")?.to_float(),
+    words: unescaped(try words),
+  }
+}
+
+fn attribute_on(line: Str, name: Str) -> Text? {
+  (_, rest) = line.cut_text(" {name}='")
+  "{(try rest).cut('\'').0}"
+}
+
+fn unescaped(text: Str) -> Text { text.replace("&#39;", "'") }
 
 // Returns what's wrong with the SVG, or none if it's well formed and its numbers can be drawn. This
 // accepts only the part of XML that the chart needs.
@@ -25,9 +74,9 @@ pub fn flaw_in(svg: Str) -> Text? {
     if tag.strip_prefix("/") is some(name) {
       if not (open.pop() is some(last) and last == name) { return "</{name}> is out of place" }
     } else {
-      (name, attributes) = tag.trim_suffix("/").cut(' ')
+      (name, written) = tag.trim_suffix("/").cut(' ')
       if not elements.has(name) { return "<{name}> is unknown" }
-      if attributes is some(list) and not are_valid(list) { return "<{tag}> has a bad attribute" }
+      if written is some(list) and not are_valid(list) { return "<{tag}> has a bad attribute" }
       if not tag.ends_with("/") { open.push(name) }
     }
 
@@ -44,8 +93,8 @@ fn is_escaped(text: Str) -> Bool {
 }
 
 // They're written as in a='1' b='2', with no name twice.
-fn are_valid(attributes: Str) -> Bool {
-  inner = attributes.strip_suffix("'") else return false
+fn are_valid(list: Str) -> Bool {
+  inner = list.strip_suffix("'") else return false
   var seen = List<Text>()
   for attribute in inner.split_text("' ") {
     (name, some(value)) = attribute.cut_text("='") else return false
