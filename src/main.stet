@@ -32,7 +32,7 @@ data Options {
 } where day is none or (from is none and to is none), "--day can't be used with --from or --to"
 
 type Places = Int where it >= 0, "can't be negative"
-type Format = svg | text | csv | days
+pub type Format = svg | text | csv | days
 type Rate = F64 where 0.0 <= it <= 1_000_000.0, "must be from 0 to 1,000,000"
 
 Options is cli.Cli {

@@ -1,7 +1,9 @@
 // Counters that miss trucks or add them, and never fall or jump.
+import server/scenarios
 import ../bottleneck { Verdict }
 import ../checkpoints { Checkpoint, Counts, Stop }
 import ../logs { Trucks, pauses_for, row_of }
+import ../main { expect_findings }
 import ./yards { expect_no_false_blame, true_queue, verdicts }
 
 // What happens between two readings, with the trucks that each counter gets wrong.
@@ -92,4 +94,88 @@ test "a queue is named as soon as it's one truck more than the drift could accou
     busy = if stop is :booth { "{10 + queue},10,10," } else { "{10 + queue},{10 + queue},10," }
     expect verdicts(["0,0,0,yes", busy, busy, "{last},yes"], 1)[1] == expected
   }
+}
+
+test "a counter that misses trucks after the last empty time doesn't get the booth blamed"
+    with scenarios {
+  log = """
+    time,gate,booth,bay,empty
+    06:00,0,0,0,yes
+    08:00,100,98,100,
+    10:00,200,196,200,
+    12:00,250,245,250,
+    18:00,250,245,250,
+    """
+  findings = """
+    06:00 to 18:00: 250 trucks through the gate
+    Largest queue: 5 trucks, at 12:00, with 5 at the booth and 0 at the bay (may be a counter's error)
+    Longest wait: at least 6 h 10 min, truck 246, through the gate at about 11:50 (may be a counter's error)
+    Drift after 06:00 couldn't be measured, so a queue there may be a counter's error.
+
+    What held things up
+    06:00 to 08:00  No bottleneck seen
+    08:00 to 18:00  Unclear: the queue may be a counter's error
+
+    Corrections (each also applies to the counter's later readings)
+    08:00  bay -2 (ahead, held back)
+    10:00  bay -2 (ahead, held back)
+    12:00  bay -1 (ahead, held back)
+
+    """
+  expect_findings(log, findings)
+}
+
+test "the allowance for drift grows from the last empty time" with scenarios {
+  log = """
+    time,gate,booth,bay,empty
+    06:00,0,0,0,yes
+    10:00,200,200,200,yes
+    11:00,239,236,236,
+    11:30,259,255,255,
+    12:00,260,256,256,
+    """
+  findings = """
+    06:00 to 12:00: 260 trucks through the gate
+    Largest queue: 4 trucks, at 11:30, with 4 at the booth and 0 at the bay
+    Longest wait: 35 min, truck 256, through the gate at about 11:25 (may be a counter's error)
+    Paperwork booth as the bottleneck: 38/h on average
+    Drift after 10:00 couldn't be measured, so a queue there may be a counter's error.
+
+    What held things up
+    06:00 to 11:00  No bottleneck seen
+    11:00 to 11:30  Paperwork booth, averaging 38/h
+    11:30 to 12:00  Unclear: the queue may be a counter's error
+
+    Corrections (each also applies to the counter's later readings)
+    None
+
+    """
+  expect_findings(log, findings)
+}
+
+test "the allowance for drift grows backward from the first empty time" with scenarios {
+  log = """
+    time,gate,booth,bay,empty
+    06:00,4,4,0,
+    07:00,44,44,40,
+    07:30,64,64,60,
+    08:00,84,84,84,yes
+    """
+  findings = """
+    06:00 to 08:00: 80 trucks through the gate
+    Largest queue: 4 trucks, at 06:00, with 0 at the booth and 4 at the bay (may be a counter's error)
+    Longest wait: at least 6 min, truck 4, already in the yard at 06:00 (may be a counter's error)
+    Inspection bay as the bottleneck: 40/h on average
+    Drift before 08:00 couldn't be measured, so a queue there may be a counter's error.
+
+    What held things up
+    06:00 to 07:00  Unclear: the queue may be a counter's error
+    07:00 to 07:30  Inspection bay, averaging 40/h
+    07:30 to 08:00  No bottleneck seen
+
+    Corrections (each also applies to the counter's later readings)
+    None
+
+    """
+  expect_findings(log, findings)
 }

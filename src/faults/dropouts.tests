@@ -1,7 +1,9 @@
 // A counter that reads 0 for a while.
+import server/scenarios { CommandResult, run_command }
 import ../bottleneck { Verdict }
 import ../checkpoints { Checkpoint }
 import ../logs { OpenDay, Trucks }
+import ../main { expect_findings, with_tool }
 import ./yards { Origin, expect_no_false_blame, readings_of, verdicts, verdicts_with }
 
 test "a dropout to 0 doesn't get a checkpoint blamed" (
@@ -89,4 +91,123 @@ test "trucks that pass while a counter is down, after the last empty time, aren'
     "900,900,900,yes", "910,910,0,", "920,920,0,", "930,930,0,", "940,940,5,", "950,950,15,",
   ]
   expect verdicts(rows, 1) == [:flowing, :unclear, :unclear, :unclear, :unclear]
+}
+
+test "a power cut at the bay, after the last empty time, is unclear until the queue grows"
+    with scenarios {
+  log = """
+    time,gate,booth,bay,empty
+    06:00,1000,1000,1000,yes
+    06:10,1010,1010,1010,
+    06:20,1020,1020,0,
+    06:30,1030,1030,0,
+    06:40,1040,1040,1018,
+    06:50,1050,1050,1028,
+    07:00,1060,1060,1038,
+    07:10,1075,1075,1041,
+    07:20,1091,1091,1045,
+    """
+  findings = """
+    06:00 to 07:20: 91 trucks through the gate
+    Largest queue: 46 trucks, at 07:20, with 0 at the booth and 46 at the bay
+    Longest wait: 35 min, truck 45, through the gate at about 06:45 (may be a counter's error)
+    Inspection bay as the bottleneck: 24/h on average
+    Drift after 06:00 couldn't be measured, so a queue there may be a counter's error.
+
+    What held things up
+    06:00 to 06:20  No bottleneck seen
+    06:20 to 07:10  Unclear: the queue may be a counter's error
+    07:10 to 07:20  Inspection bay, averaging 24/h
+
+    Corrections (each also applies to the counter's later readings)
+    06:00  gate -1000 (starting value)
+    06:00  booth -1000 (starting value)
+    06:00  bay -1000 (starting value)
+    06:20  bay +1013 (misread)
+    06:30  bay +2 (misread)
+    06:40  bay -1015 (end of misreading)
+
+    """
+  expect_findings(log, findings)
+}
+
+test "a power cut at the gate, before the first empty time, doesn't get the booth blamed"
+    with scenarios {
+  log = """
+    time,gate,booth,bay,empty
+    06:00,1000,1000,1000,
+    06:10,1010,1010,1010,
+    06:20,1021,1021,1021,
+    06:30,0,1030,1030,
+    06:40,0,1040,1040,
+    06:50,1027,1050,1050,
+    07:00,1037,1060,1060,yes
+    """
+  findings = """
+    06:00 to 07:00: 37 trucks through the gate
+    Largest queue: 23 trucks, at 06:00, with 23 at the booth and 0 at the bay (may be a counter's error)
+    Longest wait: 24 min, truck 44, through the gate at about 06:20 (may be a counter's error)
+    Drift before 07:00 couldn't be measured, so a queue there may be a counter's error.
+
+    What held things up
+    06:00 to 06:40  Unclear: the queue may be a counter's error
+    06:40 to 07:00  No bottleneck seen
+
+    Corrections (each also applies to the counter's later readings)
+    06:00  gate -977 (starting value)
+    06:00  booth -1000 (starting value)
+    06:00  bay -1000 (starting value)
+    06:30  gate +1023 (misread)
+    06:40  gate +2 (misread)
+    06:50  gate -1025 (end of misreading)
+
+    """
+  expect_findings(log, findings)
+}
+
+test "each zero of a dropout is replaced from one straight line" with scenarios {
+  log = """
+    time,gate,booth,bay,empty
+    06:00,1000,1000,1000,yes
+    06:01,1000,1000,0,
+    06:02,1001,1001,0,
+    06:03,1001,1001,0,
+    06:04,1002,1002,0,
+    06:05,1002,1002,0,
+    06:06,1002,1002,0,
+    06:07,1003,1003,0,
+    06:08,1003,1003,0,
+    06:09,1004,1004,0,
+    06:10,1004,1004,1004,yes
+    """
+  counts = """
+    time,gate,booth,bay,empty,corrections
+    06:00,0,0,0,yes,gate -1000 (starting value); booth -1000 (starting value); bay -1000 (starting value)
+    06:01,0,0,0,,bay +1000 (misread)
+    06:02,1,1,1,,bay +1 (misread)
+    06:03,1,1,1,,
+    06:04,2,2,2,,bay +1 (misread)
+    06:05,2,2,2,,
+    06:06,2,2,2,,
+    06:07,3,3,3,,bay +1 (misread)
+    06:08,3,3,3,,
+    06:09,4,4,4,,bay +1 (misread)
+    06:10,4,4,4,yes,bay -1004 (end of misreading)
+
+    """
+  with_tool(() => {
+    expect run_command("- -f csv", input: log) == CommandResult { stdout: counts }
+  })
+}
+
+test "a dropout of four hours makes no queue" with scenarios {
+  rows = List.filled_by(361, minute => {
+    count = 1000 + minute / 6
+    "{count},{count},{if 60 < minute < 300 { 0 } else { count }},{minute % 360 == 0}"
+  })
+
+  with_tool(() => {
+    printed = run_command("- -f text", input: logs.csv_of(rows, List.filled(360, 60))).stdout
+    expect printed.lines()[1..3] == ["No queue was seen", "No wait was seen"]
+  })
 }

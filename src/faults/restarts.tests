@@ -1,7 +1,9 @@
 // Counters that start again from 0, or fall back.
+import server/scenarios
 import ../bottleneck { Verdict }
 import ../checkpoints { Checkpoint, Counts }
 import ../logs { OpenDay, Step, Trucks, curves_of, pauses_for, true_counts }
+import ../main { expect_findings }
 import ./yards { Origin, expect_no_false_blame, readings_of, verdicts, verdicts_with }
 
 // A counter starts again from 0, or from somewhat below its count, partway between two readings.
@@ -163,4 +165,126 @@ test "only the falls of two counters, between the same two empty times, make the
 test "one counter that falls twice is still outvoted" {
   rows: List<Text> = ["0,0,900,yes", "20,20,14,", "20,20,14,", "50,50,50,", "70,60,10,yes"]
   expect verdicts(rows, 1)[1] == :held_by(:bay)
+}
+
+test "two restarts don't get the bay blamed" with scenarios {
+  log = """
+    time,gate,booth,bay,empty
+    06:00,1000,1000,1000,yes
+    06:10,1030,1030,10,
+    06:20,1045,1045,25,
+    06:30,1090,1090,70,
+    06:40,1120,10,100,yes
+    """
+  findings = """
+    06:00 to 06:40: 100 trucks through the gate
+    Largest queue: 15 trucks, at 06:10, with 0 at the booth and 15 at the bay (may be a counter's error)
+    Longest wait: 10 min, truck 25, through the gate at about 06:10 (may be a counter's error)
+
+    What held things up
+    06:00 to 06:10  No bottleneck seen
+    06:10 to 06:30  Unclear: the queue may be a counter's error
+    06:30 to 06:40  No bottleneck seen
+
+    Corrections (each also applies to the counter's later readings)
+    06:00  gate -1000 (starting value)
+    06:00  booth -1000 (starting value)
+    06:00  bay -1000 (starting value)
+    06:10  gate -5 (drift)
+    06:10  booth -5 (ahead, held back)
+    06:10  bay +1000 (counter restarted)
+    06:20  gate -2 (drift)
+    06:20  booth -2 (ahead, held back)
+    06:30  gate -8 (drift)
+    06:30  booth -8 (ahead, held back)
+    06:40  gate -5 (drift)
+    06:40  booth +1090 (counter restarted)
+    06:40  booth +15 (no longer ahead)
+
+    """
+  expect_findings(log, findings)
+}
+
+test "after two restarts, a queue that outgrows the lost trucks is named" with scenarios {
+  log = """
+    time,gate,booth,bay,empty
+    06:00,500,500,500,yes
+    06:10,510,510,4,
+    06:20,521,521,14,
+    06:30,540,540,24,
+    06:40,551,551,38,
+    06:50,560,4,55,yes
+    """
+  findings = """
+    06:00 to 06:50: 55 trucks through the gate
+    Largest queue: 13 trucks, at 06:30, with 0 at the booth and 13 at the bay
+    Longest wait: 9 min 17 s, truck 37, through the gate at about 06:30
+    Inspection bay as the bottleneck: 72/h on average
+
+    What held things up
+    06:00 to 06:10  No bottleneck seen
+    06:10 to 06:20  Unclear: the queue may be a counter's error
+    06:20 to 06:40  Inspection bay, averaging 72/h
+    06:40 to 06:50  No bottleneck seen
+
+    Corrections (each also applies to the counter's later readings)
+    06:00  gate -500 (starting value)
+    06:00  booth -500 (starting value)
+    06:00  bay -500 (starting value)
+    06:10  gate -1 (drift)
+    06:10  booth -1 (ahead, held back)
+    06:10  bay +500 (counter restarted)
+    06:20  gate -1 (drift)
+    06:20  booth -1 (ahead, held back)
+    06:30  gate -1 (drift)
+    06:30  booth -1 (ahead, held back)
+    06:40  gate -1 (drift)
+    06:40  booth -1 (ahead, held back)
+    06:50  gate -1 (drift)
+    06:50  booth +551 (counter restarted)
+    06:50  booth +4 (no longer ahead)
+
+    """
+  expect_findings(log, findings)
+}
+
+test "after just one restart, the middle total still decides" with scenarios {
+  log = """
+    time,gate,booth,bay,empty
+    06:00,500,500,500,yes
+    06:10,510,510,3,
+    06:20,521,521,14,
+    06:30,540,540,24,
+    06:40,570,560,55,yes
+    """
+  findings = """
+    06:00 to 06:40: 60 trucks through the gate
+    Largest queue: 8 trucks, at 06:30, with 0 at the booth and 8 at the bay
+    Longest wait: 6 min 40 s, truck 3, through the gate at about 06:03
+    Inspection bay as the bottleneck: 69/h on average
+
+    What held things up
+    06:00 to 06:10  No bottleneck seen
+    06:10 to 06:30  Inspection bay, averaging 69/h
+    06:30 to 06:40  No bottleneck seen
+
+    Corrections (each also applies to the counter's later readings)
+    06:00  gate -500 (starting value)
+    06:00  booth -500 (starting value)
+    06:00  bay -500 (starting value)
+    06:10  gate -1 (drift)
+    06:10  booth -1 (ahead, held back)
+    06:10  bay +500 (counter restarted)
+    06:20  gate -2 (drift)
+    06:20  booth -2 (ahead, held back)
+    06:20  bay +1 (drift)
+    06:30  gate -3 (drift)
+    06:30  booth -3 (ahead, held back)
+    06:30  bay +1 (drift)
+    06:40  gate -4 (drift)
+    06:40  booth +6 (no longer ahead)
+    06:40  bay +3 (drift)
+
+    """
+  expect_findings(log, findings)
 }
