@@ -202,7 +202,7 @@ test "the trucks that the bay is held back by come off the booth's queue before 
   expect verdicts(["0,0,0,yes", "100,90,{bay},", "100,90,{bay},"])[1] == (1, 2, expected)
 }
 
-test "those trucks aren't added to the measured drift" {
+test "the trucks that the bay is held back by aren't added to the measured drift" {
   // The gate adds 5 trucks. The booth has 6 waiting as read, and 5 once that drift is spread. The
   // bay is held back by 4 or 5.
   (bay, expected) = each((17, Verdict.held_by(:booth)), (18, Verdict.unclear))

@@ -61,14 +61,14 @@ test "a checkpoint isn't named across a lull in which nobody waits for it" {
     == [(1, 4, :held_by(stop)), (4, 6, :flowing), (6, 10, :held_by(stop))]
 }
 
-test "nor across a queue that may be a counter's error" {
+test "a checkpoint isn't named across a queue that may be a counter's error" {
   var rows = interrupted((9, 0), (9, 0), (9, 0))
   rows[5] = "9999,241,241,"
   expect bridged(rows, 25)[1..4]
     == [(1, 4, :held_by(:booth)), (4, 6, :unclear), (6, 10, :held_by(:booth))]
 }
 
-test "nor while the other has more trucks waiting, though a tie can be bridged" {
+test "a checkpoint isn't named while the other has more trucks waiting, though a tie can be bridged" {
   expect bridged(interrupted((9, 2), (5, 5), (5, 6)), 25)[1..4]
     == [(1, 5, :held_by(:booth)), (5, 6, :held_by(:bay)), (6, 10, :held_by(:booth))]
   expect bridged(interrupted((2, 9), (5, 5), (6, 5)), 25)[1..4]

@@ -209,7 +209,7 @@ test "the labels stay inside their boxes, clear of each other and of the curves"
   expect_clear_labels(chart_of(curves_of(log.rows(), pauses), F64(rate)))
 }
 
-test "so do the longest labels, with both of them marked" {
+test "the longest labels stay inside their boxes and clear, with both of them marked" {
   rows: List<Text> = [
     "1627-01-08 06:00:01,0,0,0,yes",
     "2027-01-09 06:00:01,9999999999,5000000000,0,",

@@ -19,7 +19,7 @@ test "if either of two readings could be the wrong one, the earlier is replaced"
   expect counts([990, 1000, 999, 1010, 1015]) == [990, 995, 999, 1010, 1015]
 }
 
-test "a dropout to 0 is bridged" {
+test "a dropout's zeros are replaced by a straight line" {
   expect counts([1000, 0, 0, 0, 1020]) == [1000, 1005, 1010, 1015, 1020]
   expect faults([1000, 0, 0, 1020]) == [:misread, :misread, :after_misread]
 }

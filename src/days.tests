@@ -145,7 +145,11 @@ test "each row has its own report's findings and the modeled totals, whatever th
   expect_as_modeled(yard, each(windows.whole(yard), ends.window_in(yard)), Queues { booth, bay })
 }
 
-test "and however they jump about" (log: WildLog, pauses: List<Pause>, ends: Ends) {
+test "each row has its own report's findings and the modeled totals, however the counters jump" (
+  log: WildLog,
+  pauses: List<Pause>,
+  ends: Ends,
+) {
   yard = curves_of(log.rows(), pauses)
   expect_as_modeled(yard, each(windows.whole(yard), ends.window_in(yard)), one_each)
 }

@@ -84,7 +84,7 @@ test "headlines are marked in just the owner's cases, whatever the counters coun
   _ = checked_marks(curves_of(rows, if is_even { [] } else { pauses }), ends)
 }
 
-test "and in a yard with any number of places, where trucks may stay without waiting" (
+test "headlines are marked in just the owner's cases, with any number of places" (
   steps: List<Step>,
   pauses: List<Pause>,
   ends: Ends,
@@ -95,7 +95,11 @@ test "and in a yard with any number of places, where trucks may stay without wai
   _ = checked_marks(curves_of(rows, pauses), ends, Queues { booth, bay })
 }
 
-test "and however they jump about" (log: WildLog, pauses: List<Pause>, ends: Ends) {
+test "headlines are marked in just the owner's cases, however the counters jump" (
+  log: WildLog,
+  pauses: List<Pause>,
+  ends: Ends,
+) {
   _ = checked_marks(curves_of(log.rows(), pauses), ends)
 }
 
@@ -134,7 +138,7 @@ test "time in which nobody waits only counts against a wait of more than an hour
   expect checked_marks(yard, any_window, Queues { booth: 3, bay: 1 }).1 == expected
 }
 
-test "and then it still has to be more than half of that wait" {
+test "time in which nobody waits has to be more than half of a long wait to mark it" {
   // Truck 2 is at the booth with another for an hour, and then alone.
   (alone, expected) = each((3600, false), (3601, true))
   yard = curves_of(["0,0,0,yes", "2,0,0,", "2,1,1,", "2,2,2,yes"], [7200, 3600, alone])
