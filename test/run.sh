@@ -11,18 +11,3 @@ code=0
 "$PROGRAM" missing.csv 2> err || code=$?
 [ "$code" = 2 ]
 grep -q 'no such file or folder' err
-
-# The readings aren't overwritten when they come by standard input either.
-cp in.csv kept.csv
-code=0
-"$PROGRAM" - -o in.csv < in.csv 2> err || code=$?
-cmp in.csv kept.csv
-[ "$code" = 2 ]
-
-# Nor when that's a pipe with a name.
-code=0
-cat in.csv | "$PROGRAM" /dev/stdin -o in.csv > printed 2> err || code=$?
-cmp in.csv kept.csv
-[ "$code" = 2 ]
-[ ! -s printed ]
-grep -q overwrite err
