@@ -101,3 +101,9 @@ test "misreadings are replaced first, and the steps to and from them can still b
   expect faults([1000, 1010, 7, 6010, 6020]) == [:jumped, :jumped]
   expect mended([1000, 1010, 7, 6010, 6020])[2].is_doubtful
 }
+
+test "a reading before one zero is replaced, and one before several is only doubtful" {
+  expect counts([0, 10, 0, 20]) == [0, 0, 0, 20]
+  expect counts([0, 10, 0, 0, 40]) == [0, 10, 20, 30, 40]
+  expect mended([0, 10, 0, 0, 40]).map(row => row.is_doubtful) == [false, true, true, true, false]
+}

@@ -59,6 +59,16 @@ test "each kind of failure has its own exit code" with scenarios {
   })
 }
 
+test "a run that fails prints no findings" with scenarios {
+  log = "time,gate,booth,bay,empty\n06:00,0,0,0,yes\n06:10,5,3,1,\n"
+  with_tool(() => {
+    expect run_command("- -f text", input: "{log}06:10,6,4,2,\n")
+      == refusal(1, "line 4: the time isn't later than the one before it")
+    unsaved = run_command("- -o missing/day.svg", input: log)
+    expect unsaved.exit_code == 3 and unsaved.stdout == ""
+  })
+}
+
 test "the readings are never overwritten" with scenarios {
   with_tool(() => {
     expect run_command("in.csv -o ./in.csv") == refusal(2, "--out would overwrite the readings")

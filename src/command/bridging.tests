@@ -232,3 +232,40 @@ test "bridging changes nothing but the periods that are shown, and 0 changes not
     expect without_periods(bridged.stdout, format) == without_periods(plain.stdout, format)
   })
 }
+
+test "a tie that went to the bay is bridged into the booth's period" with scenarios {
+  log = """
+    time,gate,booth,bay,empty
+    06:00,0,0,0,yes
+    06:05,20,11,9,
+    06:10,40,31,29,
+    06:15,60,50,48,
+    06:20,80,75,70,
+    06:25,100,95,90,
+    06:30,120,111,109,
+    06:35,140,131,129,
+    06:40,160,151,149,
+    06:45,180,179,178,
+    06:50,200,191,191,
+    06:55,220,212,212,
+    07:00,240,233,233,
+    07:05,260,260,260,yes
+    """
+  findings = """
+    06:00 to 07:05: 260 trucks through the gate
+    Largest queue: 12 trucks, at 06:15, with 10 at the booth and 2 at the bay
+    Longest wait: 3 min, truck 48, through the gate at about 06:12
+    Paperwork booth as the bottleneck: 243/h on average
+    Inspection bay as the bottleneck: 240/h on average
+
+    What held things up (simplified)
+    06:00 to 06:05  No bottleneck seen
+    06:05 to 06:40  Paperwork booth, averaging 240/h
+    06:40 to 07:05  No bottleneck seen
+
+    Corrections (each also applies to the counter's later readings)
+    None
+
+    """
+  expect_findings(log, findings, "--bridge 11")
+}

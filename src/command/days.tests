@@ -1,5 +1,6 @@
 // What the command prints for -f days.
 import server/scenarios { CommandResult, run_command }
+import ../logs
 import ../main { with_tool }
 import ./windows { three_days }
 
@@ -34,5 +35,14 @@ test "an undated window gets one row of figures, with a blank date" with scenari
   with_tool(() => {
     expect run_command("- -f days --from 06:10 --to 06:40 --bay-places 3", input: log)
       == CommandResult { stdout: figures }
+  })
+}
+
+test "at an exact half second, the days round a wait up where the report may not" with scenarios {
+  // The first truck waits for 29.5 s, which the report's floats make a little less.
+  log = logs.csv_of(["0,0,0,yes", "12,0,0,", "12,12,12,yes"], [32, 2])
+  with_tool(() => {
+    expect run_command("- -f text", input: log).stdout.contains("Longest wait: 29 s, truck 1,")
+    expect run_command("- -f days", input: log).stdout.contains("\n2027-01-08,12,12,1,")
   })
 }

@@ -2,7 +2,7 @@
 import server/scenarios { run_command }
 import ../checkpoints { Checkpoint }
 import ../logs { WildLog }
-import ../main { with_tool }
+import ../main { expect_findings, with_tool }
 
 test "the corrected counts come with their corrections" with scenarios {
   with_tool(() => {
@@ -97,4 +97,30 @@ test "whatever the counters do, the printed counts and corrections keep the rule
 
 fn corrections_in(cell: Str) -> List<Text> {
   cell.replace("\"", "").split_text("; ").filter(part => not part.is_empty()).map(part => "{part}")
+}
+
+test "a spreadsheet's export is read, with its own columns, marks and line ends" with scenarios {
+  log = "\u{feff}Empty,Bay,note,BOOTH,gate,Time\r\n"
+    + "y,100,\"open, dry\",200,300,06:00\r\n"
+    + "0,103,,204,309,06:05:30\r\n"
+    + "no,108,,210,312,06:10\r\n"
+    + "true,114,,214,314,06:15\r\n"
+  findings = """
+    06:00 to 06:15: 14 trucks through the gate
+    Largest queue: 6 trucks, at 06:05:30, with 5 at the booth and 1 at the bay
+    Longest wait: 5 min 20 s, truck 9, through the gate at about 06:05
+    Paperwork booth as the bottleneck: 80/h on average
+
+    What held things up
+    06:00 to 06:05:30  No bottleneck seen
+    06:05:30 to 06:10  Paperwork booth, averaging 80/h
+    06:10 to 06:15  No bottleneck seen
+
+    Corrections (each also applies to the counter's later readings)
+    06:00  gate -300 (starting value)
+    06:00  booth -200 (starting value)
+    06:00  bay -100 (starting value)
+
+    """
+  expect_findings(log, findings)
 }

@@ -1,6 +1,8 @@
 // The rules that several kinds of fault share.
+import server/scenarios { CommandResult, run_command }
 import ../checkpoints { Checkpoint }
 import ../logs { OpenDay }
+import ../main { with_tool }
 import ./yards { Origin, expect_no_false_blame, readings_of, verdicts, verdicts_with }
 
 // A counter shows any value at all in one row, and either recovers or counts on from that value.
@@ -67,4 +69,33 @@ test "a long, real queue is still named at good readings, between two empty time
     "1000,{booth[4]},1000,yes",
   ]
   expect verdicts(rows, 1)[3] == :held_by(:booth)
+}
+
+test "a misreading, a dropout and a fall in one log are each listed" with scenarios {
+  log = """
+    time,gate,booth,bay,empty
+    06:00,500,800,0,yes
+    06:10,510,810,10,
+    06:20,520,820,0,
+    06:30,530,817,0,
+    06:40,540,840,40,
+    06:50,550,850,50,yes
+    07:00,480,850,50,
+    07:10,490,860,60,yes
+    """
+  counts = """
+    time,gate,booth,bay,empty,corrections
+    06:00,0,0,0,yes,gate -500 (starting value); booth -800 (starting value)
+    06:10,10,10,10,,
+    06:20,20,14,14,,"booth -6 (misread); bay +20 (misread); bay -6 (ahead, held back)"
+    06:30,30,17,17,,"booth +6 (end of misreading); bay +10 (misread); bay -7 (ahead, held back)"
+    06:40,40,40,40,,bay -30 (end of misreading); bay +13 (no longer ahead)
+    06:50,50,50,50,yes,
+    07:00,50,50,50,,gate +70 (counter fell back)
+    07:10,60,60,60,yes,
+
+    """
+  with_tool(() => {
+    expect run_command("- -f csv", input: log) == CommandResult { stdout: counts }
+  })
 }

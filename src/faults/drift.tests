@@ -179,3 +179,29 @@ test "the allowance for drift grows backward from the first empty time" with sce
     """
   expect_findings(log, findings)
 }
+
+test "a dead counter follows its neighbor, which is listed as drift" with scenarios {
+  log = """
+    time,gate,booth,bay,empty
+    2027-01-08 06:00,50,70,9,yes
+    2027-01-08 06:30,56,70,15,
+    2027-01-08 07:00,59,70,18,yes
+    """
+  findings = """
+    2027-01-08, 06:00 to 07:00: 9 trucks through the gate
+    No queue was seen
+    No wait was seen
+
+    What held things up
+    06:00 to 07:00  No bottleneck seen
+
+    Corrections (each also applies to the counter's later readings)
+    06:00  gate -50 (starting value)
+    06:00  booth -70 (starting value)
+    06:00  bay -9 (starting value)
+    06:30  booth +6 (drift)
+    07:00  booth +3 (drift)
+
+    """
+  expect_findings(log, findings)
+}

@@ -211,3 +211,38 @@ test "a dropout of four hours makes no queue" with scenarios {
     expect printed.lines()[1..3] == ["No queue was seen", "No wait was seen"]
   })
 }
+
+test "a counter that may have resumed from a saved total is listed as restarted, and is unclear"
+    with scenarios {
+  log = """
+    time,gate,booth,bay,empty
+    06:00,100,100,100,yes
+    07:00,110,110,0,
+    08:00,121,121,0,
+    09:00,130,130,0,
+    10:00,130,130,92,
+    11:00,900,900,862,yes
+    """
+  findings = """
+    06:00 to 11:00: 800 trucks through the gate
+    Largest queue: 30 trucks, at 09:00, with 0 at the booth and 30 at the bay (may be a counter's error)
+    Longest wait: 2 h 56 min, truck 1, through the gate at about 06:06 (may be a counter's error)
+
+    What held things up
+    06:00 to 07:00  No bottleneck seen
+    07:00 to 09:00  Unclear: the queue may be a counter's error
+    09:00 to 11:00  No bottleneck seen
+
+    Corrections (each also applies to the counter's later readings)
+    06:00  gate -100 (starting value)
+    06:00  booth -100 (starting value)
+    06:00  bay -100 (starting value)
+    07:00  bay +100 (counter restarted)
+    10:00  bay -7 (drift)
+    10:00  bay -55 (ahead, held back)
+    11:00  bay -55 (drift)
+    11:00  bay +55 (no longer ahead)
+
+    """
+  expect_findings(log, findings)
+}

@@ -141,3 +141,26 @@ test "a jump is more than 500 trucks and more than one a second, even if the cou
     expect run_command("- -f csv", input: log) == CommandResult { stdout: counts }
   })
 }
+
+test "a jump to or from a replaced misreading is listed as one sum" with scenarios {
+  log = """
+    time,gate,booth,bay,empty
+    06:00,1000,40,7,yes
+    06:10,1010,50,17,
+    06:20,7,50,17,
+    06:30,6010,50,17,
+    06:40,6020,60,27,yes
+    """
+  counts = """
+    time,gate,booth,bay,empty,corrections
+    06:00,0,0,0,yes,gate -1000 (starting value); booth -40 (starting value); bay -7 (starting value)
+    06:10,10,10,10,,
+    06:20,10,10,10,,gate +1003 (counter jumped)
+    06:30,10,10,10,,gate -6003 (counter jumped)
+    06:40,20,20,20,yes,
+
+    """
+  with_tool(() => {
+    expect run_command("- -f csv", input: log) == CommandResult { stdout: counts }
+  })
+}
