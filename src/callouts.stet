@@ -1,9 +1,7 @@
 // Marks the largest queue and the longest wait on the panels, and labels them.
 import markup
-import ./bottleneck { Period }
-import ./checkpoints { Queues }
 import ./curves { Curves }
-import ./gaps
+import ./findings { Headlines }
 import ./panel { Panel, left, right }
 import ./plot { Spot, label, px, rectangle, segment }
 import ./windows { Window }
@@ -69,24 +67,26 @@ pub fn draw(found: [Callout], plain: Panel, tilted: Panel) -> Html {
 }
 
 // Returns them from left to right.
-pub fn find(curves: Curves, periods: [Period], places: Queues, window: Window) -> List<Callout> {
+pub fn of_headlines(curves: Curves, headlines: Headlines, window: Window) -> List<Callout> {
   var found = List<Callout>()
-  if gaps.largest_queue(curves, window) is some(row) {
-    seconds = F64(curves.elapsed(row))
+  if headlines.queue is some(queue) {
+    seconds = F64(curves.elapsed(queue.row))
     found.push(Callout {
       class: "queue",
-      words: wording.largest_queue(curves, periods, row),
-      from: End { seconds, count: curves.points[row].counts.gate },
-      to: End { seconds, count: curves.points[row].counts.bay },
+      words: wording.largest_queue(curves, queue),
+      from: End { seconds, count: curves.points[queue.row].counts.gate },
+      to: End { seconds, count: curves.points[queue.row].counts.bay },
     })
   }
 
-  if gaps.longest_wait(curves, window) is some(wait) {
+  if headlines.longest is some(longest) {
+    wait = longest.wait
+
     // A wait that runs past the window is drawn up to its edge.
     (start, end) = (F64(curves.elapsed(window.from)), F64(curves.elapsed(window.to)))
     found.push(Callout {
       class: "wait",
-      words: wording.longest_wait(curves, periods, places, wait),
+      words: wording.longest_wait(curves, longest),
       from: End { seconds: max(wait.entered, start), count: wait.truck },
       to: End { seconds: min(wait.left, end), count: wait.truck },
     })

@@ -1,3 +1,4 @@
+import ./findings
 import ./logs { curves_of, one_each }
 
 // Returns the booth's rate in each of its periods, when it passes these trucks from a long queue.
@@ -9,7 +10,7 @@ fn booth_rates(steps: [Int]) -> List<F64> {
   }
 
   jam = curves_of(rows, [999])
-  periods = bottleneck.periods(jam, one_each, changes(jam, bottleneck.periods(jam, one_each)))
+  periods = findings.periods_of(jam, one_each)
   periods.filter_map(period => average(jam, [period], :booth))
 }
 
@@ -69,7 +70,7 @@ test "no period is left whose curve strays from a straight line" (routine: Routi
 
   rows = ["0,0,0,yes"] + passed.map(count => "9999999,{count},{count},")
   jam = curves_of(rows, [9_999_999] + List.filled(passed.size, 3600))
-  periods = bottleneck.periods(jam, one_each, changes(jam, bottleneck.periods(jam, one_each)))
+  periods = findings.periods_of(jam, one_each)
   for period in periods {
     if period.verdict != :held_by(:booth) { continue }
     counts = passed[period.from - 1..period.to]

@@ -1,9 +1,9 @@
 // Lays out the whole SVG.
 import markup
-import ./bottleneck { Period }
 import ./callouts
-import ./checkpoints { Checkpoint, Queues, Stop }
+import ./checkpoints { Checkpoint, Stop }
 import ./curves { Curves }
+import ./findings { Findings }
 import ./panel { Panel, left, right }
 import ./plot { Spot, label, rectangle, segment }
 import ./strips
@@ -21,18 +21,9 @@ pub fn average_rate(curves: Curves, window: Window) -> F64 {
   (F64(window.through_gate(curves)) * 36_000.0 / F64(seconds)).round() / 10.0
 }
 
-// `periods` are the whole log's, since those decide what's doubtful. So are any `simplified` ones,
-// which stand in for them in the bars and the list.
-pub fn draw(
-  curves: Curves,
-  periods: [Period],
-  places: Queues,
-  window: Window,
-  rate: F64,
-  simplified: [Period]? = none,
-) -> Text {
-  shown = window.cut(simplified else periods)
-  headlines = callouts.find(curves, periods, places, window)
+pub fn draw(curves: Curves, found: Findings, rate: F64) -> Text {
+  window = found.window
+  headlines = callouts.of_headlines(curves, found.headlines, window)
   plain = Panel(curves, window, 0.0, 116.0, 366.0)
   tilted = Panel(curves, window, rate, 430.0, 830.0, headroom: callouts.band_height(headlines))
   var parts: List<Html> = [
@@ -51,7 +42,7 @@ pub fn draw(
     ),
     slope_key(tilted),
     callouts.draw(headlines, plain, tilted),
-    strips.draw(curves, shown, tilted, tilted.bottom() + 28.0),
+    strips.draw(curves, found.periods, tilted, tilted.bottom() + 28.0),
   ]
 
   var y = tilted.bottom() + 28.0 + strips.height
@@ -60,8 +51,8 @@ pub fn draw(
     parts.push(label("warning", Spot { x: left, y }, warning))
   }
 
-  entries = shown.map(period => wording.period_entry(curves, period))
-  parts.push(list(wording.periods_heading(simplified is not none), entries, edit y))
+  entries = found.periods.map(period => wording.period_entry(curves, period))
+  parts.push(list(wording.periods_heading(found), entries, edit y))
   parts.push(list(wording.corrections_heading, wording.corrections(curves, window), edit y))
   height = plot.whole(y) + 36
   page: Html = """

@@ -2,7 +2,7 @@ import ./logs { Ends, Pause, Step, WildLog, curves_of, curves_of_timed, one_each
 import ./svg { attributes, captions_in_box, flaw_in, texts }
 
 fn chart_in(corrected: Curves, window: Window, rate: F64) -> Text {
-  draw(corrected, bottleneck.periods(corrected, one_each), one_each, window, rate)
+  draw(corrected, findings.of_window(corrected, one_each, window), rate)
 }
 
 fn chart_of(corrected: Curves, rate: F64) -> Text {

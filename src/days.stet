@@ -3,8 +3,8 @@ import csv
 import ./bottleneck { Period }
 import ./checkpoints { Queues, Stop }
 import ./curves { Curves }
-import ./doubts
-import ./gaps { Wait }
+import ./findings { Headlines }
+import ./gaps
 import ./plot
 import ./totals
 import ./windows { Window }
@@ -15,29 +15,28 @@ const header: List<Text> = [
   "booth_truck_hours", "bay_truck_hours", "unclear_truck_hours", "notes",
 ]
 
-// `periods` are the whole log's, since those decide what's doubtful.
-pub fn write(curves: Curves, periods: [Period], places: Queues, window: Window) -> Text {
+pub fn write(curves: Curves, places: Queues, window: Window) -> Text {
   var writer = csv.Writer.for_programs(',', line_ending: :lf)
   writer.write_row(header)
   days = split(curves, window)
-  waits = gaps.longest_waits(curves, days)
-  unclear = doubts.unclear_seconds(curves, periods, places)
-  for index, day in days {
-    queue = gaps.largest_queue(curves, day)
-    wait = waits[index]
+  periods = findings.periods_of(curves, places)
+  for index, headlines in findings.headlines_of(curves, periods, places, days) {
+    day = days[index]
     waiting = totals.waiting(curves, places, day)
     start = curves.points[day.from].reading.time
     writer.write_row([
       if curves.style is :time_only { "" } else { "{wording.date_of(start)}" },
       "{day.through_gate(curves)}",
-      "{queue.map(row => gaps.trucks_in_yard(curves.points[row])) else 0}",
-      minutes(wait.map(longest => gaps.whole_seconds(curves, longest.truck)) else 0),
+      "{headlines.queue?.trucks else 0}",
+      minutes(
+        headlines.longest.map(longest => gaps.whole_seconds(curves, longest.wait.truck)) else 0
+      ),
       minutes(totals.held(curves, periods, day, :booth)),
       minutes(totals.held(curves, periods, day, :bay)),
       hours(waiting.booth),
       hours(waiting.bay),
       hours(waiting.unclear),
-      notes(curves, periods, unclear, day, queue, wait).join("; "),
+      notes(curves, day, headlines).join("; "),
     ])
   }
 
@@ -135,22 +134,15 @@ fn day_number(curves: Curves, row: Int) -> Int {
   curves.points[row].reading.time.floor_div(plot.day)
 }
 
-fn notes(
-  curves: Curves,
-  periods: [Period],
-  unclear: doubts.UnclearSeconds,
-  day: Window,
-  queue: Size?,
-  wait: Wait?,
-) -> List<Text> {
+fn notes(curves: Curves, day: Window, headlines: Headlines) -> List<Text> {
   var found = List<Text>()
-  if queue is some(row) and doubts.is_queue_doubtful(periods, row) { found.push("queue doubtful") }
-  if wait is some(longest) {
-    if doubts.is_wait_doubtful(curves, unclear, longest.truck) { found.push("wait doubtful") }
-    if longest.is_cut_off { found.push("wait cut off") }
+  if headlines.queue is some(queue) and queue.is_doubtful { found.push("queue doubtful") }
+  if headlines.longest is some(longest) {
+    if longest.is_doubtful { found.push("wait doubtful") }
+    if longest.wait.is_cut_off { found.push("wait cut off") }
   }
 
-  if wording.unchecked(curves, day) is not none { found.push("drift unmeasured") }
+  if day.has_unmeasured(curves) { found.push("drift unmeasured") }
   found
 }
 

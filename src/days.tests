@@ -1,16 +1,11 @@
-import ./capacity
 import ./checkpoints { Stop, zero }
 import ./logs {
   Ends, Pause, Step, WildLog, curves_of, curves_of_timed, one_each, row_of, rows_as_counted,
 }
 import ./report
 
-fn periods_of(yard: Curves, places: Queues) -> List<Period> {
-  bottleneck.periods(yard, places, capacity.changes(yard, bottleneck.periods(yard, places)))
-}
-
 fn table_of(yard: Curves, window: Window, places: Queues = one_each) -> List<List<Text>> {
-  written = write(yard, periods_of(yard, places), places, window)
+  written = write(yard, places, window)
   written.lines()[1..].map(line => line.split(',').map(cell => "{cell}"))
 }
 
@@ -87,7 +82,7 @@ fn number_after(words: Str, line: Str) -> Int {
 }
 
 fn model_row(yard: Curves, periods: [Period], day: Window, places: Queues) -> List<Text> {
-  text = report.write(yard, periods, places, day)
+  text = report.write(yard, findings.of_window(yard, places, day))
   lines = text.lines()
   truck = number_after(", truck ", lines[2])
   wait = if truck == 0 { 0 } else { gaps.whole_seconds(yard, truck) }
@@ -124,7 +119,7 @@ fn expect_as_modeled(yard: Curves, window: Window, places: Queues) {
     date = starts_on
   }
 
-  periods = periods_of(yard, places)
+  periods = findings.periods_of(yard, places)
   expect table_of(yard, window, places) == days.map(day => model_row(yard, periods, day, places))
 }
 

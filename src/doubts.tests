@@ -1,7 +1,7 @@
 // Checks which headlines the report and the chart mark, against a plain model of the owner's rule.
-import ./capacity
 import ./chart
 import ./checkpoints { Checkpoint, Queues, zero }
+import ./findings
 import ./logs {
   Ends, Pause, Step, Trucks, WildLog, curves_of, one_each, row_of, rows_as_counted, true_counts,
 }
@@ -54,18 +54,18 @@ fn is_marked_in(svg: Str, box: Str) -> Bool {
 // Returns whether the largest queue and the longest wait are marked, having checked both formats.
 // In a window, it's still the whole log's verdicts that decide.
 fn checked_marks(yard: Curves, ends: Ends, places: Queues = one_each) -> (Bool, Bool) {
-  cuts = capacity.changes(yard, bottleneck.periods(yard, places))
-  periods = bottleneck.periods(yard, places, cuts)
+  periods = findings.periods_of(yard, places)
   verdicts = periods.flat_map(period => List.filled(period.to - period.from, period.verdict))
   window = each(windows.whole(yard), ends.window_in(yard))
   queue = gaps.largest_queue(yard, window) is some(row) and model_queue(verdicts, row)
   wait = gaps.longest_wait(yard, window) is some(longest)
     and model_wait(yard, verdicts, places, longest.truck)
 
-  text = report.write(yard, periods, places, window)
+  found = findings.of_window(yard, places, window)
+  text = report.write(yard, found)
   lines = text.lines()
   expect (lines[1].ends_with(" {mark}"), lines[2].ends_with(" {mark}")) == (queue, wait)
-  svg = chart.draw(yard, periods, places, window, 0.0)
+  svg = chart.draw(yard, found, 0.0)
   expect (is_marked_in(svg, "queue"), is_marked_in(svg, "wait")) == (queue, wait)
   (queue, wait)
 }

@@ -111,17 +111,10 @@ spec fn is_longest(longest: Wait?, curves: Curves, window: Window) -> Bool {
     }
 }
 
-// Each wait counts in full, even where it runs past the window. Returns none if none of the
-// window's trucks was seen to wait.
-pub fn longest_wait(curves: Curves, window: Window) -> Wait? {
-  require window.to < curves.points.size
-  claim is_longest(result, curves, window)
-
-  longest_waits(curves, [window])[0]
-}
-
-// The same for windows that follow each other. A truck in a long backlog belongs to many of them,
-// so its wait is only worked out once for them all.
+// Returns the longest wait of each of these windows, which follow each other, or none if none of
+// its trucks was seen to wait. Each wait counts in full, even where it runs past the window. A
+// truck in a long backlog belongs to many windows, so its wait is only worked out once for them
+// all.
 pub fn longest_waits(curves: Curves, among: [Window]) -> List<Wait?> {
   require every window in among { window.to < curves.points.size }
   require every at in 1..among.size { among[at - 1].to <= among[at].from }

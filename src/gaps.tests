@@ -1,5 +1,7 @@
 import ./logs { Ends, OpenDay, Pause, Step, curves_of, pauses_for, times_of, true_counts }
 
+pub fn longest_wait(yard: Curves, window: Window) -> Wait? { longest_waits(yard, [window])[0] }
+
 fn queue_in(yard: Curves) -> Size? { largest_queue(yard, windows.whole(yard)) }
 fn wait_in(yard: Curves) -> Wait? { longest_wait(yard, windows.whole(yard)) }
 

@@ -3,15 +3,14 @@ import cli
 import io
 import system
 import time
-import ./bottleneck { Period }
 import ./bounds
 import ./bridging { Minutes }
-import ./capacity
 import ./chart
 import ./checkpoints { Queues }
 import ./counts_csv
 import ./curves { Curves }
 import ./days
+import ./findings
 import ./readings
 import ./report
 import ./windows { Window }
@@ -80,26 +79,14 @@ fn window_of(corrected: Curves, options: Options) -> Window {
 
 fn make(corrected: Curves, window: Window, options: Options) -> Text {
   places = Queues { booth: options.booth_places, bay: options.bay_places }
-  cuts = capacity.changes(corrected, bottleneck.periods(corrected, places))
-  periods = bottleneck.periods(corrected, places, cuts)
-  simplified: List<Period>? = if options.bridge > 0 {
-    bridging.bridge(corrected, periods, places, options.bridge)
-  } else {
-    none
-  }
-
   match options.format {
-    :svg => chart.draw(
-      corrected,
-      periods,
-      places,
-      window,
-      options.rate else chart.average_rate(corrected, window),
-      simplified,
-    )
-    :text => report.write(corrected, periods, places, window, simplified)
+    :svg => {
+      rate = options.rate else chart.average_rate(corrected, window)
+      chart.draw(corrected, findings.of_window(corrected, places, window, options.bridge), rate)
+    }
+    :text => report.write(corrected, findings.of_window(corrected, places, window, options.bridge))
     :csv => counts_csv.write(corrected, window)
-    :days => days.write(corrected, periods, places, window)
+    :days => days.write(corrected, places, window)
   }
 }
 

@@ -1,40 +1,25 @@
 // Writes the findings as plain text.
-import ./bottleneck { Period }
-import ./capacity
-import ./checkpoints { Queues, Stop }
 import ./curves { Curves }
-import ./gaps
-import ./windows { Window }
+import ./findings { Findings }
 import ./wording { Label }
 
-// `periods` are the whole log's, since those decide what's doubtful. So are any `simplified` ones,
-// which stand in for them in the list alone.
-pub fn write(
-  curves: Curves,
-  periods: [Period],
-  places: Queues,
-  window: Window,
-  simplified: [Period]? = none,
-) -> Text {
-  unbridged = window.cut(periods)
-  queue = gaps.largest_queue(curves, window)
-    .map(row => sentence(wording.largest_queue(curves, periods, row)))
-  wait = gaps.longest_wait(curves, window)
-    .map(longest => sentence(wording.longest_wait(curves, periods, places, longest)))
+pub fn write(curves: Curves, found: Findings) -> Text {
+  window = found.window
   var lines: List<Text> = [
     wording.overview(curves, window),
-    queue else wording.no_queue,
-    wait else wording.no_wait,
+    found.headlines.queue.map(queue => sentence(wording.largest_queue(curves, queue)))
+      else wording.no_queue,
+    found.headlines.longest.map(longest => sentence(wording.longest_wait(curves, longest)))
+      else wording.no_wait,
   ]
-  for stop in Stop.all {
-    if capacity.average(curves, unbridged, stop) is some(rate) {
-      lines.push("{stop.checkpoint.title} as the bottleneck: {wording.rate(rate)} on average")
-    }
+  for average in found.averages {
+    title = average.stop.checkpoint.title
+    lines.push("{title} as the bottleneck: {wording.rate(average.per_hour)} on average")
   }
 
   if wording.unchecked(curves, window) is some(warning) { lines.push(warning) }
-  entries = window.cut(simplified else periods).map(period => wording.period_entry(curves, period))
-  lines.append(section(wording.periods_heading(simplified is not none), entries))
+  entries = found.periods.map(period => wording.period_entry(curves, period))
+  lines.append(section(wording.periods_heading(found), entries))
   lines.append(section(wording.corrections_heading, wording.corrections(curves, window)))
   lines.join("\n") + "\n"
 }

@@ -58,6 +58,10 @@ pub fn Window.through_gate(self, curves: Curves) -> Int {
 pub fn Window.starts_unmeasured(self, curves: Curves) -> Bool { @from < curves.first_empty }
 pub fn Window.ends_unmeasured(self, curves: Curves) -> Bool { @to > curves.last_empty }
 
+pub fn Window.has_unmeasured(self, curves: Curves) -> Bool {
+  @starts_unmeasured(curves) or @ends_unmeasured(curves)
+}
+
 // `part` has the period's verdict, for just those of its steps that are in the window.
 spec fn is_part_of(part: Period, period: Period, window: Window) -> Bool {
   part.verdict == period.verdict

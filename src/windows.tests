@@ -1,4 +1,5 @@
 import ./counts_csv
+import ./findings
 import ./logs { Ends, WildLog, curves_of, one_each }
 import ./report
 
@@ -50,18 +51,17 @@ test "periods are cut at the window's ends, and those that only touch it are lef
 
 test "a window's report gives the rates of the parts that it shows" {
   yard = curves_of(["0,0,0,yes", "40,0,0,", "40,9,9,", "40,20,20,", "40,30,30,", "40,40,40,yes"])
-  expect report.write(yard, bottleneck.periods(yard, one_each), one_each, Window { from: 2, to: 3 })
-    == """
-      2027-01-08, 06:20 to 06:30: 0 trucks through the gate
-      Largest queue: 31 trucks, at 06:20, with 31 at the booth and 0 at the bay
-      Longest wait: 40 min, truck 40, through the gate at about 06:10
-      Paperwork booth as the bottleneck: 66/h on average
+  expect report.write(yard, findings.of_window(yard, one_each, Window { from: 2, to: 3 })) == """
+    2027-01-08, 06:20 to 06:30: 0 trucks through the gate
+    Largest queue: 31 trucks, at 06:20, with 31 at the booth and 0 at the bay
+    Longest wait: 40 min, truck 40, through the gate at about 06:10
+    Paperwork booth as the bottleneck: 66/h on average
 
-      What held things up
-      06:20 to 06:30  Paperwork booth, averaging 66/h
+    What held things up
+    06:20 to 06:30  Paperwork booth, averaging 66/h
 
-      Corrections (each also applies to the counter's later readings)
-      None
+    Corrections (each also applies to the counter's later readings)
+    None
 
-      """
+    """
 }

@@ -2,9 +2,8 @@
 import time
 import ./bottleneck { Period }
 import ./capacity
-import ./checkpoints { Queues }
 import ./curves { Curves }
-import ./doubts
+import ./findings { Findings, LargestQueue, LongestWait }
 import ./gaps { Wait }
 import ./windows { Window }
 
@@ -14,16 +13,17 @@ pub data Label { headline: Text, detail: Text, is_doubtful: Bool }
 // What a doubtful label ends with.
 pub const doubt = "(may be a counter's error)"
 
-pub fn largest_queue(curves: Curves, periods: [Period], row: Int) -> Label {
-  point = curves.points[row]
+pub fn largest_queue(curves: Curves, queue: LargestQueue) -> Label {
+  counts = curves.points[queue.row].counts
   Label {
-    headline: "Largest queue: {trucks(gaps.trucks_in_yard(point))}",
-    detail: "at {time_of_row(curves, row)}, with {point.counts.queue(:booth)} at the booth and {point.counts.queue(:bay)} at the bay",
-    is_doubtful: doubts.is_queue_doubtful(periods, row),
+    headline: "Largest queue: {trucks(queue.trucks)}",
+    detail: "at {time_of_row(curves, queue.row)}, with {counts.queue(:booth)} at the booth and {counts.queue(:bay)} at the bay",
+    is_doubtful: queue.is_doubtful,
   }
 }
 
-pub fn longest_wait(curves: Curves, periods: [Period], places: Queues, wait: Wait) -> Label {
+pub fn longest_wait(curves: Curves, longest: LongestWait) -> Label {
+  wait = longest.wait
   entered = curves.first().reading.time + whole(wait.entered)
   when = if wait.truck <= curves.first().counts.gate {
     "already in the yard at {time_of_row(curves, 0)}"
@@ -34,15 +34,11 @@ pub fn longest_wait(curves: Curves, periods: [Period], places: Queues, wait: Wai
   Label {
     headline: "Longest wait: {length_of(wait)}",
     detail: "truck {wait.truck}, {when}",
-    is_doubtful: doubts.is_wait_doubtful(
-      curves,
-      doubts.unclear_seconds(curves, periods, places),
-      wait.truck,
-    ),
+    is_doubtful: longest.is_doubtful,
   }
 }
 
-pub fn length_of(wait: Wait) -> Text {
+fn length_of(wait: Wait) -> Text {
   "{if wait.is_cut_off { "at least " } else { "" }}{duration(whole(wait.seconds()))}"
 }
 
@@ -50,8 +46,8 @@ pub const no_queue = "No queue was seen"
 pub const no_wait = "No wait was seen"
 pub const corrections_heading = "Corrections (each also applies to the counter's later readings)"
 
-pub fn periods_heading(is_simplified: Bool) -> Str {
-  if is_simplified { "What held things up (simplified)" } else { "What held things up" }
+pub fn periods_heading(found: Findings) -> Str {
+  if found.is_simplified { "What held things up (simplified)" } else { "What held things up" }
 }
 
 // One line of a list.
@@ -100,11 +96,11 @@ pub fn overview(curves: Curves, window: Window) -> Text {
 
 // Warns of the parts of the log that don't lie between two empty times, if the window shows any.
 pub fn unchecked(curves: Curves, window: Window) -> Text? {
+  if not window.has_unmeasured(curves) { return none }
   (first, last) = (curves.first_empty, curves.last_empty)
   var parts = List<Text>()
   if window.starts_unmeasured(curves) { parts.push("before {time_of_row(curves, first)}") }
   if window.ends_unmeasured(curves) { parts.push("after {time_of_row(curves, last)}") }
-  if parts.is_empty() { return none }
   "Drift {parts.join(" and ")} couldn't be measured, so a queue there may be a counter's error."
 }
 

@@ -41,15 +41,10 @@ test "a window's times are written as the whole log's are" {
 
 test "a wait that the log cuts off is only a lower bound" {
   early = curves_of(["5,5,5,", "5,6,6,yes"])
-  expect longest_wait(
-    early,
-    bottleneck.periods(early, one_each),
-    one_each,
-    gaps.longest_wait(early, windows.whole(early)) else panic("a truck waits"),
-  )
-    == Label {
-      headline: "Longest wait: at least 10 min",
-      detail: "truck 1, already in the yard at 06:00",
-      is_doubtful: false,
-    }
+  found = findings.of_window(early, one_each, windows.whole(early))
+  expect longest_wait(early, found.headlines.longest else panic("a truck waits")) == Label {
+    headline: "Longest wait: at least 10 min",
+    detail: "truck 1, already in the yard at 06:00",
+    is_doubtful: false,
+  }
 }
