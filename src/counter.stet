@@ -9,8 +9,8 @@ pub type Fault = misread | after_misread | restarted | fell_back | jumped
 
 pub data Mended {
   count: Int,
-  fault: Fault? = none,       // Why the count didn't move as the reading did.
-  is_doubtful: Bool = false,  // The count is an estimate, or a reading that may be a misreading.
+  fault: Fault? = none,      // Why the count didn't move as the reading did.
+  is_suspect: Bool = false,  // The count is an estimate, or a reading that may be a misreading.
 
   // The counter fell, jumped or was down, so trucks may have passed uncounted since the reading
   // before.
@@ -21,7 +21,7 @@ pub data Mended {
 
   // How far the readings fell, if this one is a misreading. The counter may have really fallen
   // instead, and would then be short by at least this many from here on.
-  fall: Int? = none,
+  possible_loss: Int? = none,
 }
 
 // The counter restarted or fell back at this reading, or jumped, which is judged as a fall. A
@@ -55,7 +55,7 @@ pub fn mend(log: Log, checkpoint: Checkpoint) -> List<Mended> {
     every row, reading in log.readings { is_as_read(result[row], reading, checkpoint) }
   }
 
-  claim every mended in result { mended.is_doubtful or mended.fault != :misread }
+  claim every mended in result { mended.is_suspect or mended.fault != :misread }
   claim every mended in result {
     if mended.fault is some(:restarted | :fell_back | :jumped) { mended.is_interrupted }
   }
@@ -120,7 +120,15 @@ pub fn mend(log: Log, checkpoint: Checkpoint) -> List<Mended> {
     // Even if its zeros are replaced, the counter may have counted nothing while it read 0.
     is_interrupted =
       value < before or fault == :jumped or is_down or (values[row] == 0 and value > 0)
-    mended.push(Mended { count, fault, is_doubtful, is_interrupted, assumed, fall })
+    mended.push(Mended {
+      count,
+      fault,
+      is_suspect: is_doubtful,
+      is_interrupted,
+      assumed,
+      possible_loss: fall,
+    })
+
     is_down = value == 0 and (is_down or values[row - 1] > 0)
     before = value
   }

@@ -36,7 +36,7 @@ test "a longer dropout changes only the zeros, wherever the counter starts" (
   rows = mended(good + List.filled(zeros, 0) + [after])
   expect rows[..good.size].map(row => row.count) == good
   expect rows.last()?.count == after
-  expect rows[good.size..good.size + zeros].all(row => row.is_doubtful)
+  expect rows[good.size..good.size + zeros].all(row => row.is_suspect)
 }
 
 test "however long a dropout lasts, each zero becomes the nearest count to the line, halves up" (
@@ -67,9 +67,9 @@ test "a counter that slips back loses no trucks that it counts later" {
   expect faults([990, 1000, 900, 905]) == [:fell_back]
 }
 
-test "the reading after a misreading is doubtful only if it could be the wrong one instead" {
+test "the reading after a misreading is suspect only if it could be the wrong one instead" {
   (wrong, expected) = each((1011, true), (1015, true), (1016, false), (0, false))
-  expect mended([990, wrong, 1010, 1015]).map(row => row.is_doubtful)
+  expect mended([990, wrong, 1010, 1015]).map(row => row.is_suspect)
     == [false, true, expected, false]
 }
 
@@ -99,11 +99,11 @@ test "misreadings are replaced first, and the steps to and from them can still b
   expect faults([1000, 99_999, 1010]) == [:misread, :after_misread]
   expect counts([1000, 1010, 7, 6010, 6020]) == [1000, 1010, 1010, 1010, 1020]
   expect faults([1000, 1010, 7, 6010, 6020]) == [:jumped, :jumped]
-  expect mended([1000, 1010, 7, 6010, 6020])[2].is_doubtful
+  expect mended([1000, 1010, 7, 6010, 6020])[2].is_suspect
 }
 
-test "a reading before one zero is replaced, and one before several is only doubtful" {
+test "a reading before one zero is replaced, and one before several is only suspect" {
   expect counts([0, 10, 0, 20]) == [0, 0, 0, 20]
   expect counts([0, 10, 0, 0, 40]) == [0, 10, 20, 30, 40]
-  expect mended([0, 10, 0, 0, 40]).map(row => row.is_doubtful) == [false, true, true, true, false]
+  expect mended([0, 10, 0, 0, 40]).map(row => row.is_suspect) == [false, true, true, true, false]
 }

@@ -9,14 +9,15 @@ pub spec fn is_faultless(counts: [Mended]) -> Bool {
 
 spec fn is_trusted(inward: [Mended], outward: [Mended], row: Int) -> Bool {
   0 <= row < min(inward.size, outward.size)
-    and not inward[row].is_doubtful
-    and not outward[row].is_doubtful
+    and not inward[row].is_suspect
+    and not outward[row].is_suspect
 }
 
 // The counter didn't fall at `step`, and `queue` is too short for a misreading `beside` it to have
 // been a fall.
 spec fn kept_count(step: Mended, beside: Mended, queue: Int) -> Bool {
-  not step.is_interrupted and if beside.fall is some(fall) { 2 * queue < fall } else { true }
+  not step.is_interrupted
+    and if beside.possible_loss is some(loss) { 2 * queue < loss } else { true }
 }
 
 // `basis` is a good reading between `row` and its nearest empty time, and no trucks that would add
@@ -104,7 +105,7 @@ pub fn least_queues(
     row = first_empty - back
     Sighting {
       queue: shown[row],
-      is_doubtful: inward[row].is_doubtful or outward[row].is_doubtful,
+      is_suspect: inward[row].is_suspect or outward[row].is_suspect,
       follows_loss: back > 0 and may_lose_after(row, shown, inward),
       assumed: outward[first_empty].assumed - outward[row].assumed,
     }
@@ -114,7 +115,7 @@ pub fn least_queues(
     row = last_empty + on
     Sighting {
       queue: shown[row],
-      is_doubtful: inward[row].is_doubtful or outward[row].is_doubtful,
+      is_suspect: inward[row].is_suspect or outward[row].is_suspect,
       follows_loss: on > 0 and may_lose_before(row, shown, outward),
       assumed: inward[row].assumed - inward[last_empty].assumed,
     }
@@ -172,7 +173,7 @@ pub fn least_queues(
       before[first_empty - row]
     } else if row > last_empty {
       after[row - last_empty]
-    } else if inward[row].is_doubtful or outward[row].is_doubtful {
+    } else if inward[row].is_suspect or outward[row].is_suspect {
       0
     } else {
       shown[row]
@@ -183,7 +184,7 @@ pub fn least_queues(
 // If a misreading was really a fall, the trucks that it lost are in the queue just beyond it. So a
 // much shorter queue rules that out. Asking for only half of them leaves room for drift.
 fn could_hide_a_fall(queue: Int, beside: Mended) -> Bool {
-  beside.fall is some(fall) and 2 * queue >= fall
+  beside.possible_loss is some(loss) and 2 * queue >= loss
 }
 
 // Counting back from an empty time, it's trucks that weren't counted in that look like a queue.
@@ -199,13 +200,13 @@ fn may_lose_before(row: Int, shown: [Int], outward: [Mended]) -> Bool {
 // The queue that one row shows.
 data Sighting {
   queue: Int,
-  is_doubtful: Bool,  // A doubtful count is no evidence of a queue on either side of it.
+  is_suspect: Bool,  // A suspect count is no evidence of a queue on either side of it.
   follows_loss: Bool,  // Lost trucks may have been added to the queue since the sighting before.
   assumed: Int,  // The trucks that restarts have added to it since the empty time, perhaps wrongly.
 }
 
 // Goes away from an empty time, on a side where there's no other one to measure errors against. If
-// that time's own count is doubtful, or trucks are lost, the error is in every queue from then on.
+// that time's own count is suspect, or trucks are lost, the error is in every queue from then on.
 // But no queue is below 0, so the error is at most any one that's been seen since, plus the trucks
 // that were assumed after that.
 fn surely_there(sightings: [Sighting]) -> List<Int> {
@@ -225,7 +226,7 @@ fn surely_there(sightings: [Sighting]) -> List<Int> {
       most_error = error + sighting.assumed - sightings[at - 1].assumed
     }
 
-    if sighting.is_doubtful {
+    if sighting.is_suspect {
       least.push(0)
       continue
     }

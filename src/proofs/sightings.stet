@@ -3,7 +3,7 @@ part of evidence
 
 spec fn is_earlier_basis(sightings: [Sighting], basis: Int, at: Int) -> Bool {
   0 <= basis <= at < sightings.size
-    and not sightings[basis].is_doubtful
+    and not sightings[basis].is_suspect
     and every later in basis + 1..=at { not sightings[later].follows_loss }
 }
 
@@ -24,7 +24,7 @@ spec fn is_most_error(error: Int, sightings: [Sighting], at: Int) -> Bool {
 
 spec fn is_discounted(least: Int, sightings: [Sighting], at: Int) -> Bool {
   0 <= at < sightings.size
-    and if sightings[at].is_doubtful {
+    and if sightings[at].is_suspect {
       least == 0
     } else {
       is_most_error(sightings[at].queue - least, sightings, at)
