@@ -1,4 +1,6 @@
 // Mends the faults that show in one counter's own readings, where it goes backward or jumps.
+part misreadings
+
 import ./checkpoints { Checkpoint }
 import ./readings { Log, Reading }
 
@@ -64,75 +66,17 @@ pub fn mend(log: Log, checkpoint: Checkpoint) -> List<Mended> {
   // jump with nothing.
   claim every row in 1..result.size { is_step_credited(result, log.readings, checkpoint, row) }
 
-  readings = log.readings
-  values = readings.map(reading => reading.counts.at(checkpoint))
-  var mended: List<Mended> = [Mended { count: values[0] }]
-  var before = values[0]  // What the counter read at the row before, or should have.
-  var start = 0           // The earlier row that this one is checked against,
-  var next = 0            // and the later one.
-  var is_down = false     // The counter has fallen to 0, and hasn't counted since.
-  for row in 1..values.size {
-    invariant mended.size == row and 0 <= start < row
-    invariant every done in 1..row { is_step_credited(mended, readings, checkpoint, done) }
-    invariant if never_falls_or_jumps(readings, checkpoint) {
-      values[start] <= before == values[row - 1]
-        and not is_down
-        and every done in 0..row { is_as_read(mended[done], readings[done], checkpoint) }
-    }
+  checked = replace_misreadings(log.readings, checkpoint)
+  var mended = count_steps(checked, log.readings)
 
-    // A counter that drops out may read 0 for many rows, so look past those.
-    if values[row] > 0 or values[row - 1] > 0 { start = row - 1 }
-    next = max(next, row + 1)
-    while values[row] == 0 and values.get(next) == 0 { next += 1 }
-
-    var value = values[row], fault: Fault? = none, fall: Int? = none
-    if values.get(next) is some(after)
-        and is_misread(before, value, after)
-        and not is_before_dropout(values, row) {
-      fall = if value > after { value - after } else { before - value }
-
-      // All of a dropout's zeros go on one line, so that no rounding is carried from row to row.
-      base = if start == row - 1 { before } else { values[start] }
-      began = readings[start].time
-      share =
-        (after - base).mul_div(readings[row].time - began, readings[next].time - began, :half_up)
-      value = base + (share else panic("times rise"))
-      fault = :misread
-    } else if value < before {
-      fault = if is_restart(before, value) { :restarted } else { :fell_back }
-    } else if before != values[row - 1] {
-      fault = :after_misread
-    }
-
-    // The reading before may have been right after all, if this one is out of line with it.
-    is_doubtful = fault == :misread
-      or (values.get(next) is some(after) and is_misread(values[row - 1], value, after))
-      or (values[row] == 0 and may_have_resumed(log, values, start, next))
-    var trucks = trucks_between(before, value)
-    if is_jump(trucks, readings[row].time - readings[row - 1].time) {
-      trucks = 0
-      fault = :jumped
-    }
-
-    count = mended[row - 1].count + trucks
-    assumed = mended[row - 1].assumed + if value < before or is_down { trucks } else { 0 }
-
-    // Even if its zeros are replaced, the counter may have counted nothing while it read 0.
-    is_interrupted =
-      value < before or fault == :jumped or is_down or (values[row] == 0 and value > 0)
-    mended.push(Mended {
-      count,
-      fault,
-      is_suspect: is_doubtful,
-      is_interrupted,
-      assumed,
-      possible_loss: fall,
-    })
-
-    is_down = value == 0 and (is_down or values[row - 1] > 0)
-    before = value
+  // These claims already hold before the losses are noted, which keeps the proof quick.
+  prove every each in mended { each.is_suspect or each.fault != :misread }
+  prove every row in 1..mended.size { is_step_credited(mended, log.readings, checkpoint, row) }
+  prove if never_falls_or_jumps(log.readings, checkpoint) {
+    every row, reading in log.readings { is_as_read(mended[row], reading, checkpoint) }
   }
 
+  note_losses(edit mended, checked)
   mended
 }
 
@@ -157,29 +101,93 @@ pub spec fn is_step_credited(
   }
 }
 
-// A misreading is out of line with its neighbors, which agree with each other.
-fn is_misread(before: Int, value: Int, after: Int) -> Bool {
-  before <= after and not (before <= value <= after)
+// The trucks that are counted from one reading to the next, and why if that isn't as read.
+data Step { trucks: Int, fault: Fault? }
+
+// The second step in mending a counter, which adds up what each step counts.
+fn count_steps(checked: [Checked], readings: [Reading]) -> List<Mended> {
+  var mended = List<Mended>()
+  mended.reserve(checked.size)
+  mended.push(Mended { count: checked[0].value })
+  for row in 1..checked.size {
+    step = judge_step(checked[row - 1], checked[row], readings[row].time - readings[row - 1].time)
+    count = mended[row - 1].count + step.trucks
+    mended.push(Mended { count, fault: step.fault, is_suspect: checked[row].is_suspect })
+  }
+
+  mended
 }
 
-// A counter's first count above 0 looks out of line if zeros follow it. But if there are several,
-// and it then carries on from that count, it's the zeros that are wrong.
-fn is_before_dropout(values: [Int], row: Int) -> Bool {
-  later = values[row + 1..]
-  values[row] > 0
-    and later.find_where(value => value > 0) is some(zeros)
-    and zeros >= 2
-    and later[zeros] >= values[row]
+fn judge_step(before: Checked, now: Checked, seconds: Int) -> Step {
+  trucks = trucks_between(before.value, now.value)
+  if is_jump(trucks, seconds) { return Step { trucks: 0, fault: :jumped } }
+
+  fault: Fault? = if now.is_replaced() {
+    :misread
+  } else if now.value < before.value {
+    if is_restart(before.value, now.value) { :restarted } else { :fell_back }
+  } else if before.is_replaced() {
+    :after_misread
+  } else {
+    none
+  }
+
+  Step { trucks, fault }
 }
 
-// After the zeros between these rows, the counter reads at least half of what it did, and that's
-// counted as trucks. If it really came back from a saved total, those false trucks would cancel the
-// ones that it missed, and no error would be measured.
-fn may_have_resumed(log: Log, values: [Int], start: Int, next: Int) -> Bool {
-  after = values.get(next) else return false
-  values[start] > 0
-    and not is_restart(values[start], after)
-    and not is_jump(after, log.readings[next].time - log.readings[next - 1].time)
+// Records where the counts may be wrong because the counter lost trucks.
+fn note_losses(edit mended: [Mended], checked: [Checked]) {
+  proved require mended.size == checked.size
+  claim has_same_counts(mended, old mended)
+  claim every row in 1..mended.size { mended[row].is_interrupted or not mended[row].fell() }
+  claim if only_rises(old mended, checked) { mended == old mended }
+
+  var is_down = false  // The counter has fallen to 0, and hasn't counted since.
+  for row in 1..checked.size {
+    invariant has_same_counts(mended, old mended)
+    invariant every done in 1..row { mended[done].is_interrupted or not mended[done].fell() }
+    invariant if only_rises(old mended, checked) { mended == old mended and not is_down }
+
+    (before, now) = (checked[row - 1], checked[row])
+
+    // Even if its zeros are replaced, the counter may have counted nothing while it read 0.
+    is_dropout = now.read == 0 and now.is_replaced()
+    mended[row].is_interrupted = mended[row].fell() or is_down or is_dropout
+
+    trucks = mended[row].count - mended[row - 1].count
+    is_from_zero = mended[row].fault == :restarted or is_down
+    mended[row].assumed = mended[row - 1].assumed + if is_from_zero { trucks } else { 0 }
+
+    if now.is_replaced() { mended[row].possible_loss = fall_at(checked, row) }
+    is_down = now.value == 0 and (is_down or before.read > 0)
+  }
+}
+
+spec fn has_same_counts(now: [Mended], before: [Mended]) -> Bool {
+  now.size == before.size and every row, each in now {
+    each.count == before[row].count
+      and each.fault == before[row].fault
+      and each.is_suspect == before[row].is_suspect
+  }
+}
+
+// The counts are just as read, and never fall.
+spec fn only_rises(mended: [Mended], checked: [Checked]) -> Bool {
+  mended.size == checked.size
+    and (every row, each in checked {
+      each.value == each.read and mended[row] == Mended { count: each.read }
+    })
+    and every row in 1..checked.size { checked[row - 1].read <= checked[row].read }
+}
+
+// The readings fall after a misreading that's too high, and before one that's too low.
+fn fall_at(checked: [Checked], row: Int) -> Int {
+  now = checked[row]
+  if now.read > now.value {
+    now.read - checked[row + 1].read
+  } else {
+    checked[row - 1].value - now.read
+  }
 }
 
 // A counter that falls more than halfway is taken to have started again from 0.
