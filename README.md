@@ -287,6 +287,8 @@ These are proved of the bottleneck, before any bridging:
   booth, it also has to be so without those that the bay has counted out.
 - If just one checkpoint could be named, it is. If both could be, it's the one with more trucks
   waiting over the two readings, or the bay on a tie. If neither could be, neither is.
+  The time is then unclear if the counts show trucks waiting for one of them at both readings, and
+  otherwise has no bottleneck.
 - A period ends where its verdict changes, or where a change of rate was found, and nowhere else.
   Finding those changes, and passing them on, is only tested.
 

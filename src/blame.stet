@@ -121,7 +121,12 @@ pub proof fn drift_hides_no_long_queue(
     is_near_the_truth(points[row], log.readings, stretch, row, truth)
     is_near_the_truth(points[row + 1], log.readings, stretch, row + 1, next)
     prove points[stretch.from].reading.is_empty and points[stretch.to].reading.is_empty
-    prove bottleneck.could_be_named(points, row, stop, places)
+    prove bottleneck.is_sure(points, row, stop, places)
+      and bottleneck.is_sure(points, row + 1, stop, places)
+
+    // If the rule passes this stop over, that's for the other.
+    prove bottleneck.deserves_blame(points, row, :booth, places)
+      or bottleneck.deserves_blame(points, row, :bay, places)
   }
 }
 

@@ -1,5 +1,5 @@
 // Shortens the list of periods, by joining those on each side of a brief interruption.
-import ./bottleneck { Period, Verdict, blames_fairly, covers }
+import ./bottleneck { Period, Verdict, covers, is_blame_deserved }
 import ./checkpoints { Queues }
 import ./curves { Curves }
 
@@ -8,7 +8,7 @@ pub type Minutes = Int where 0 <= it <= 1440, "must be from 0 to 1440"
 // `periods` are the whole log's, so that a window can't change what's bridged.
 pub fn bridge(curves: Curves, periods: [Period], places: Queues, minutes: Minutes) -> List<Period> {
   proved require covers(periods, 0, curves.points.size - 1)
-  proved require every period in periods { blames_fairly(curves.points, period, places) }
+  proved require every period in periods { is_blame_deserved(curves.points, period, places) }
 
   claim covers(result, 0, curves.points.size - 1)
   claim if minutes == 0 { result == periods }
@@ -22,7 +22,7 @@ pub fn bridge(curves: Curves, periods: [Period], places: Queues, minutes: Minute
   claim every period in result { has_ends_of(periods, period) }
 
   // No checkpoint is named unless trucks surely wait for it, nor if more surely wait for the other.
-  claim every period in result { blames_fairly(curves.points, period, places) }
+  claim every period in result { is_blame_deserved(curves.points, period, places) }
 
   // No interruption is left, unless bridging it would break that rule.
   claim every at in 2..result.size {
@@ -36,7 +36,7 @@ pub fn bridge(curves: Curves, periods: [Period], places: Queues, minutes: Minute
       if not is_brief(curves, period, minutes) { keeps_verdict(found, period) }
     }
 
-    invariant every period in found { blames_fairly(curves.points, period, places) }
+    invariant every period in found { is_blame_deserved(curves.points, period, places) }
     invariant every index in 2..found.size {
       not can_bridge(curves, found[index - 2], found[index - 1], found[index], places, minutes)
     }
@@ -95,7 +95,7 @@ spec fn can_bridge(
 ) -> Bool {
   before.verdict == after.verdict
     and is_brief(curves, middle, minutes)
-    and blames_fairly(curves.points, Period { ..middle, verdict: after.verdict }, places)
+    and is_blame_deserved(curves.points, Period { ..middle, verdict: after.verdict }, places)
 }
 
 proof fn parts_are_brief(curves: Curves, inner: Period, outer: Period, minutes: Int) {
@@ -117,7 +117,7 @@ proof fn times_rise(curves: Curves, from: Int, to: Int) {
 
 // However brief a period is, it can't be put down to a checkpoint that wasn't holding things up.
 fn may_take(curves: Curves, period: Period, verdict: Verdict, places: Queues) -> Bool {
-  claim result == blames_fairly(curves.points, Period { ..period, verdict }, places)
+  claim result == is_blame_deserved(curves.points, Period { ..period, verdict }, places)
 
   :held_by(stop) = verdict else return true
   for row in period.from..period.to {
