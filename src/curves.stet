@@ -122,10 +122,10 @@ pub spec fn is_between(readings: [Reading], from: Int, row: Int, to: Int) -> Boo
     and every other in from + 1..to { not readings[other].is_empty }
 }
 
-// The curves show at least the least queues, unless holding the booth back shortens the bay's.
-// The booth's is still there without the trucks that the bay is held back by, unless the bay's
-// least queue is below 0.
-pub spec fn allows_for_drift(point: Point, from: Counts, to: Counts) -> Bool {
+// The least queues are those as read, less the drift between these two empty times. The curves show
+// at least as much, unless holding the booth back shortens the bay's. The booth's is still there
+// without the trucks that the bay is held back by, unless the bay's least queue is below 0.
+pub spec fn has_queues_less_drift(point: Point, from: Counts, to: Counts) -> Bool {
   (counts, least) = (point.counts, point.least_queues)
   least.booth == drift.queue_less_drift(from, point.reading.counts, to, :booth)
     and least.bay == drift.queue_less_drift(from, point.reading.counts, to, :bay)
@@ -135,7 +135,7 @@ pub spec fn allows_for_drift(point: Point, from: Counts, to: Counts) -> Bool {
 }
 
 // Between two empty times, no least queue is more than is sure from the mended counts' totals.
-pub spec fn allow_for_totals(points: [Point], samples: [Sample]) -> Bool {
+pub spec fn are_within_sure_queues(points: [Point], samples: [Sample]) -> Bool {
   points.size == samples.size and every to in 0..samples.size {
     every from in 0..to {
       if drift.is_stretch(samples, from, to) {
@@ -197,7 +197,7 @@ pub fn correct(log: Log) -> Curves {
       every from in 0..row {
         every to in row + 1..log.readings.size {
           if is_between(log.readings, from, row, to) {
-            allows_for_drift(point, log.readings[from].counts, log.readings[to].counts)
+            has_queues_less_drift(point, log.readings[from].counts, log.readings[to].counts)
           }
         }
       }
@@ -218,7 +218,7 @@ pub fn correct(log: Log) -> Curves {
       and counter.mend(log, :booth) returns at_booth
       and counter.mend(log, :bay) returns at_bay
       and samples_of(log.readings, at_gate, at_booth, at_bay) returns mended {
-    allow_for_totals(result.points, mended)
+    are_within_sure_queues(result.points, mended)
   }
 
   gate = counter.mend(log, :gate)

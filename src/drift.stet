@@ -102,8 +102,8 @@ pub spec fn sure_queue(
   if did_two_fall { min(less_drift, queue_since(from, now, stop) - short) } else { less_drift }
 }
 
-// The least queues are those, and the leveled counts show at least as much.
-pub spec fn allows_for_drift(
+// The least queues are the sure ones, and the leveled counts show at least as much.
+pub spec fn has_sure_queues(
   leveled: Leveled,
   from: Counts,
   now: Counts,
@@ -128,12 +128,12 @@ pub spec fn is_stretch(samples: [Sample], from: Int, to: Int) -> Bool {
 }
 
 // This covers the stretches that are leveled so far.
-pub spec fn drift_is_allowed_for(leveled: [Leveled], samples: [Sample]) -> Bool {
+pub spec fn stretches_have_sure_queues(leveled: [Leveled], samples: [Sample]) -> Bool {
   every to in 0..leveled.size {
     every from in 0..to {
       if is_stretch(samples, from, to) {
         every row in from + 1..=to {
-          allows_for_drift(
+          has_sure_queues(
             leveled[row],
             samples[from].counts,
             samples[row].counts,
@@ -156,7 +156,7 @@ pub fn level(samples: [Sample]) -> List<Leveled> {
   claim result.size == samples.size and is_level(result, samples)
   claim result[0].counts.gate == 0 or result[0].counts.booth == 0 or result[0].counts.bay == 0
   claim if agree(samples) { is_only_shifted(result, samples) }
-  claim drift_is_allowed_for(result, samples)
+  claim stretches_have_sure_queues(result, samples)
   claim if samples.find_where(sample => sample.is_empty) is some(first) {
     every row in 0..=first {
       is_as_counted(result[row].least_queues, samples[first].counts, samples[row].counts)
@@ -207,7 +207,7 @@ pub fn level(samples: [Sample]) -> List<Leveled> {
     }
 
     // The only stretch that ends at the next empty time is the one that's spread below.
-    invariant drift_is_allowed_for(leveled, samples)
+    invariant stretches_have_sure_queues(leveled, samples)
 
     if not samples[end].is_empty { continue }
     stretch = spread(base, samples[anchor..end + 1])
@@ -264,7 +264,7 @@ fn spread(base: Int, stretch: [Sample]) -> List<Leveled> {
   }
 
   claim every row, sample in stretch {
-    allows_for_drift(
+    has_sure_queues(
       result[row],
       stretch[0].counts,
       sample.counts,

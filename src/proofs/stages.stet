@@ -37,7 +37,7 @@ proof fn drift_carries_over(
   points: [Point],
 ) {
   require readings.size == samples.size == leveled.size == points.size
-  require drift.drift_is_allowed_for(leveled, samples)
+  require drift.stretches_have_sure_queues(leveled, samples)
   require every row, point in points {
     point.reading == readings[row]
       and samples[row].is_empty == readings[row].is_empty
@@ -54,7 +54,7 @@ proof fn drift_carries_over(
       every from in 0..row {
         every to in row + 1..readings.size {
           if is_between(readings, from, row, to) {
-            allows_for_drift(point, readings[from].counts, readings[to].counts)
+            has_queues_less_drift(point, readings[from].counts, readings[to].counts)
           }
         }
       }
@@ -70,7 +70,7 @@ proof fn totals_carry_over(
   last_empty: Int,
 ) {
   require samples.size == leveled.size == points.size, 0 <= first_empty <= last_empty < points.size
-  require drift.drift_is_allowed_for(leveled, samples)
+  require drift.stretches_have_sure_queues(leveled, samples)
   require every row, sample in samples {
     if sample.is_empty { first_empty <= row <= last_empty }
   }
@@ -81,5 +81,5 @@ proof fn totals_carry_over(
     }
   }
 
-  claim allow_for_totals(points, samples)
+  claim are_within_sure_queues(points, samples)
 }

@@ -1,11 +1,11 @@
-// What the verdicts say about the real yard, when its counters drift between two empty times. This
-// has no code. It puts the other modules' claims together, in terms of the true counts.
-import ./bottleneck
-import ./bridging { Minutes }
-import ./checkpoints { Checkpoint, Counts, Queues, Stop }
-import ./curves { Point, is_between, only_drift }
-import ./drift
-import ./readings { Log, Reading }
+// Proves what the verdicts say about the real yard, when its counters drift between two empty
+// times. It puts the other modules' claims together, in terms of the true counts.
+import ../bottleneck
+import ../bridging { Minutes }
+import ../checkpoints { Checkpoint, Counts, Queues, Stop }
+import ../curves { Point, is_between, only_drift }
+import ../drift
+import ../readings { Log, Reading }
 
 // Two empty times in a row, and the trucks that really came through from one to the other.
 pub spec data Stretch { from: Int, to: Int, trucks: Int }
@@ -138,7 +138,11 @@ proof fn is_near_the_truth(
   truth: Counts,
 ) {
   require could_be_true(truth, readings, stretch, row), point.reading == readings[row]
-  require curves.allows_for_drift(point, readings[stretch.from].counts, readings[stretch.to].counts)
+  require curves.has_queues_less_drift(
+    point,
+    readings[stretch.from].counts,
+    readings[stretch.to].counts,
+  )
   claim every stop: Stop {
     real = truth.at(stop.before) - truth.at(stop.checkpoint)
     held_back = if stop is :booth { point.bay_held_back } else { 0 }

@@ -1,12 +1,12 @@
-// What the verdicts say about the real yard, when counters restart or jump between two empty times.
-// Like blame.stet, this has no code.
-import ./bottleneck { Period }
-import ./bridging { Minutes }
-import ./checkpoints { Checkpoint, Counts, Queues, Stop, all_equal }
-import ./counter { Mended }
-import ./curves { Point }
-import ./drift { Sample }
-import ./readings { Log, Reading }
+// Proves what the verdicts say about the real yard, when counters restart or jump between two empty
+// times.
+import ../bottleneck { Period }
+import ../bridging { Minutes }
+import ../checkpoints { Checkpoint, Counts, Queues, Stop, all_equal }
+import ../counter { Mended }
+import ../curves { Point }
+import ../drift { Sample }
+import ../readings { Log, Reading }
 
 // The trucks that had really passed each checkpoint at each reading, and two empty times in a row.
 pub spec data Yard { truth: List<Counts>, from: Int, to: Int }
@@ -19,7 +19,12 @@ spec fn is_of(yard: Yard, rows: Int) -> Bool {
 
 // The counter counted every truck, except where it jumped or started again from 0, and each of
 // those was recognized as a jump, a restart or a fall.
-spec fn only_restarts(mended: [Mended], readings: [Reading], yard: Yard, at: Checkpoint) -> Bool {
+spec fn only_restarts_or_jumps(
+  mended: [Mended],
+  readings: [Reading],
+  yard: Yard,
+  at: Checkpoint,
+) -> Bool {
   is_of(yard, readings.size)
     and mended.size == readings.size
     and every row in yard.from + 1..=yard.to {
@@ -41,22 +46,22 @@ spec fn has_no_fault(mended: [Mended], yard: Yard) -> Bool {
     and every row in yard.from + 1..=yard.to { mended[row].fault is none }
 }
 
-spec fn at_most_two_restart(
+spec fn at_most_two_restart_or_jump(
   gate: [Mended],
   booth: [Mended],
   bay: [Mended],
   readings: [Reading],
   yard: Yard,
 ) -> Bool {
-  only_restarts(gate, readings, yard, :gate)
-    and only_restarts(booth, readings, yard, :booth)
-    and only_restarts(bay, readings, yard, :bay)
+  only_restarts_or_jumps(gate, readings, yard, :gate)
+    and only_restarts_or_jumps(booth, readings, yard, :booth)
+    and only_restarts_or_jumps(bay, readings, yard, :bay)
     and (has_no_fault(gate, yard) or has_no_fault(booth, yard) or has_no_fault(bay, yard))
 }
 
 // If the only errors are restarts and jumps, and one counter has none, trucks really wait for a
 // checkpoint that's named, before bridging and after.
-pub proof fn restarts_get_nobody_blamed(
+pub proof fn restarts_and_jumps_get_nobody_blamed(
   log: Log,
   places: Queues,
   cuts: Set<Int>,
@@ -70,7 +75,7 @@ pub proof fn restarts_get_nobody_blamed(
   claim if counter.mend(log, :gate) returns gate
       and counter.mend(log, :booth) returns booth
       and counter.mend(log, :bay) returns bay
-      and at_most_two_restart(gate, booth, bay, log.readings, yard)
+      and at_most_two_restart_or_jump(gate, booth, bay, log.readings, yard)
       and curves.samples_of(log.readings, gate, booth, bay) returns _
       and curves.correct(log) returns corrected
       and bottleneck.periods(corrected, places, cuts) returns periods {
@@ -83,7 +88,7 @@ pub proof fn restarts_get_nobody_blamed(
   if counter.mend(log, :gate) returns gate
       and counter.mend(log, :booth) returns booth
       and counter.mend(log, :bay) returns bay
-      and at_most_two_restart(gate, booth, bay, log.readings, yard)
+      and at_most_two_restart_or_jump(gate, booth, bay, log.readings, yard)
       and curves.samples_of(log.readings, gate, booth, bay) returns samples
       and curves.correct(log) returns corrected
       and bottleneck.periods(corrected, places, cuts) returns periods {
@@ -121,7 +126,8 @@ spec fn has_only_lost(samples: [Sample], yard: Yard, at: Checkpoint, row: Int) -
 
 // If just one counter fell, the middle total is the true one, and if two did, the largest is.
 proof fn losses_are_allowed_for(points: [Point], samples: [Sample], yard: Yard, row: Int) {
-  require curves.allow_for_totals(points, samples), drift.is_stretch(samples, yard.from, yard.to)
+  require curves.are_within_sure_queues(points, samples),
+    drift.is_stretch(samples, yard.from, yard.to)
   require is_of(yard, samples.size), yard.from < row < yard.to
   require has_only_lost(samples, yard, :gate, row),
     has_only_lost(samples, yard, :booth, row),
@@ -143,7 +149,7 @@ proof fn is_short_by_its_losses(
   at: Checkpoint,
   row: Int,
 ) {
-  require only_restarts(mended, readings, yard, at), yard.from < row < yard.to
+  require only_restarts_or_jumps(mended, readings, yard, at), yard.from < row < yard.to
   require every step in 1..mended.size { counter.is_step_credited(mended, readings, at, step) }
   require samples.size == mended.size and every index, sample in samples {
     sample.counts.at(at) == mended[index].count and sample.fell[Int(at)] == mended[index].fell()
@@ -165,7 +171,7 @@ proof fn only_loses(
   first: Int,
   last: Int,
 ) {
-  require only_restarts(mended, readings, yard, at), yard.from <= first <= last <= yard.to
+  require only_restarts_or_jumps(mended, readings, yard, at), yard.from <= first <= last <= yard.to
   require every row in 1..mended.size { counter.is_step_credited(mended, readings, at, row) }
   claim {
     counted = mended[last].count - mended[first].count
