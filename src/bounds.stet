@@ -1,10 +1,9 @@
 // Turns the times that the user gives into a window, or refuses them.
 import time
+import ./calendar
 import ./curves { Curves }
-import ./plot
 import ./stamps
 import ./windows { Window }
-import ./wording
 
 pub table Problem | message: Str {
   bad_from        | "--from must be written like the log's times, or as the report shows them"
@@ -23,7 +22,7 @@ pub fn of_times(curves: Curves, from: Text?, to: Text?) -> Window {
 pub fn of_day(curves: Curves, day: time.Date) -> Window {
   if curves.style is :time_only { fail Problem.undated }
   midnight = day.start_of_day().seconds()
-  windows.between(curves, midnight, midnight + plot.day) else fail Problem.too_short
+  windows.between(curves, midnight, midnight + calendar.seconds_per_day) else fail Problem.too_short
 }
 
 // Reads a time onto the log's clock. The report leaves out offsets, and dates too if there's just
@@ -33,10 +32,7 @@ fn time_of(curves: Curves, text: Str) -> stamps.Time? {
   if stamp.on_clock(curves.style) is some(as_logged) { return as_logged }
   match stamp.style {
     :dated if curves.style is :zoned(_) => stamp.time
-    :time_only if not wording.spans_days(curves) => {
-      midnight = wording.date_of(curves.first().reading.time).start_of_day().seconds()
-      stamps.Time.of(midnight + stamp.time)
-    }
+    :time_only if not curves.spans_days() => stamps.Time.of(curves.date(0).midnight() + stamp.time)
     else => none
   }
 }

@@ -54,7 +54,7 @@ pub fn draw(curves: Curves, found: Findings, rate: F64) -> Text {
   entries = found.periods.map(period => wording.period_entry(curves, period))
   parts.push(list(wording.periods_heading(found), entries, edit y))
   parts.push(list(wording.corrections_heading, wording.corrections(curves, window), edit y))
-  height = plot.whole(y) + 36
+  height = plot.nearest_int(y) + 36
   page: Html = """
     <svg xmlns='http://www.w3.org/2000/svg' width='{width}' height='{height}' viewBox='0 0 {width} {height}'>
     <title>Border queue curves</title>
@@ -77,7 +77,7 @@ fn list(heading: Str, entries: [Entry], edit y: F64) -> Html {
   when_width = widest(entries.map(entry => entry.when)) + 10.0
   entry_width = when_width + widest(entries.map(entry => entry.what)) + 20.0
   room = F64(width) - left - 20.0
-  columns = max(plot.whole((room / entry_width).floor()), 1)
+  columns = max(plot.nearest_int((room / entry_width).floor()), 1)
   rows = entries.size.ceil_div(columns)
   for index, entry in entries {
     at = Spot {

@@ -1,6 +1,7 @@
 // The corrected counts, and the corrections that lead to them from the readings.
 part proofs/stages
 
+import ./calendar { Date }
 import ./checkpoints { Checkpoint, Counts, Queues, Stop, all_equal, none_fell, queue_since, zero }
 import ./counter { Fault, Mended }
 import ./drift { Leveled, Sample }
@@ -74,6 +75,9 @@ pub fn Curves.elapsed(self, row: Int) -> Int { @points[row].reading.time - @firs
 
 // The seconds that the whole log covers.
 pub fn Curves.seconds(self) -> Int { @elapsed(@points.size - 1) }
+
+pub fn Curves.date(self, row: Int) -> Date { calendar.date_of(@points[row].reading.time) }
+pub fn Curves.spans_days(self) -> Bool { @date(0) != @date(@points.size - 1) }
 
 // How far each count is from its reading changes by just the corrections that are listed there.
 spec fn is_accounted_for(points: [Point], row: Int) -> Bool {

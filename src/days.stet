@@ -5,10 +5,8 @@ import ./checkpoints { Queues, Stop }
 import ./curves { Curves }
 import ./findings { Headlines }
 import ./gaps
-import ./plot
 import ./totals
 import ./windows { Window }
-import ./wording
 
 const header: List<Text> = [
   "date", "trucks", "largest_queue", "longest_wait_min", "booth_held_min", "bay_held_min",
@@ -23,9 +21,8 @@ pub fn write(curves: Curves, places: Queues, window: Window) -> Text {
   for index, headlines in findings.headlines_of(curves, periods, places, days) {
     day = days[index]
     waiting = totals.waiting(curves, places, day)
-    start = curves.points[day.from].reading.time
     writer.write_row([
-      if curves.style is :time_only { "" } else { "{wording.date_of(start)}" },
+      if curves.style is :time_only { "" } else { curves.date(day.from).text() },
       "{day.through_gate(curves)}",
       "{headlines.queue?.trucks else 0}",
       minutes(
@@ -120,7 +117,7 @@ fn split(curves: Curves, window: Window) -> List<Window> {
 
   var days = List<Window>(), from = window.from
   for row in window.from + 1..window.to {
-    if day_number(curves, row) != day_number(curves, from) {
+    if curves.date(row) != curves.date(from) {
       days.push(Window { from, to: row })
       from = row
     }
@@ -128,10 +125,6 @@ fn split(curves: Curves, window: Window) -> List<Window> {
 
   days.push(Window { from, to: window.to })
   days
-}
-
-fn day_number(curves: Curves, row: Int) -> Int {
-  curves.points[row].reading.time.floor_div(plot.day)
 }
 
 fn notes(curves: Curves, day: Window, headlines: Headlines) -> List<Text> {

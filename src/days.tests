@@ -3,6 +3,7 @@ import ./logs {
   Ends, Pause, Step, WildLog, curves_of, curves_of_timed, one_each, row_of, rows_as_counted,
 }
 import ./report
+import ./wording
 
 fn table_of(yard: Curves, window: Window, places: Queues = one_each) -> List<List<Text>> {
   written = write(yard, places, window)

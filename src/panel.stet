@@ -1,10 +1,10 @@
 // Draws the three curves against time, less a steady rate.
 import markup
+import ./calendar
 import ./checkpoints { Checkpoint, Stop }
 import ./curves { Curves }
 import ./plot { Scale, Spot, label, px, rectangle, segment }
 import ./windows { Window }
-import ./wording
 
 pub const left = 80.0
 pub const right = 1020.0
@@ -90,8 +90,9 @@ fn Panel.grid(self, curves: Curves) -> List<Html> {
   (first, last) = (curves.points[@window.from], curves.points[@window.to])
   for tick in plot.time_ticks(first.reading.time, last.reading.time, 12) {
     x = @x.pixel(F64(tick - curves.first().reading.time))
-    is_new_day = tick % plot.day == 0 and wording.spans_days(curves)
-    text = if is_new_day { "{wording.date_of(tick)}" } else { wording.time_of_day(tick) }
+    date = calendar.date_of(tick)
+    is_new_day = tick == date.midnight() and curves.spans_days()
+    text = if is_new_day { date.text() } else { calendar.time_of_day(tick) }
     parts.push(segment("grid", Spot { x, y: @top }, Spot { x, y: @bottom() }))
     parts.push(label("tick middle", Spot { x, y: @bottom() + 17.0 }, text))
   }

@@ -1,5 +1,6 @@
 // Scales, ticks and SVG shapes, with no knowledge of trucks.
 import markup
+import ./calendar { seconds_per_day }
 
 pub data Spot { x: F64, y: F64 }
 
@@ -23,11 +24,9 @@ pub fn round_step(wanted: F64) -> F64 {
 
 // Returns round, whole numbers on the scale, with at most `most` steps between them.
 pub fn Scale.ticks(self, most: Int) -> List<Int> {
-  step = whole(round_step(max((@high - @low) / F64(most), 1.0)))
-  multiples(step, whole(@low.ceil()), whole(@high.floor()))
+  step = nearest_int(round_step(max((@high - @low) / F64(most), 1.0)))
+  multiples(step, nearest_int(@low.ceil()), nearest_int(@high.floor()))
 }
-
-pub const day = 86_400
 
 const clock_steps = [
   1, 5, 10, 15, 30, 60, 120, 300, 600, 900, 1800, 3600, 7200, 10_800, 21_600, 43_200,
@@ -37,7 +36,7 @@ const clock_steps = [
 pub fn time_ticks(first: Int, last: Int, most: Int) -> List<Int> {
   wanted = (last - first).ceil_div(most)
   step = clock_steps.first_where(step => step >= wanted)
-    else day * whole(round_step(F64(wanted.ceil_div(day))))
+    else seconds_per_day * nearest_int(round_step(F64(wanted.ceil_div(seconds_per_day))))
   multiples(step, first, last)
 }
 
@@ -47,14 +46,14 @@ fn multiples(step: Int, low: Int, high: Int) -> List<Int> {
   found
 }
 
-pub fn whole(value: F64) -> Int {
+pub fn nearest_int(value: F64) -> Int {
   value.round().to_int() else panic("a chart's numbers fit an Int")
 }
 
 // Keeps the first, lowest, highest and last spot in each column of pixels, which looks the same.
 pub fn thinned(line: [Spot]) -> List<Spot> {
   var kept = List<Spot>()
-  for column in line.chunks_by(spot => whole(spot.x)) {
+  for column in line.chunks_by(spot => nearest_int(spot.x)) {
     lowest = column.find_min_by(spot => spot.y) else panic("a column has a spot")
     highest = column.find_max_by(spot => spot.y) else panic("a column has a spot")
     var indexes: List<Int> = [0, min(lowest, highest), max(lowest, highest), column.size - 1]

@@ -4,7 +4,7 @@ expect [0.03, 1.0, 1.1, 4.0, 70.0].map(wanted => round_step(wanted).to_fixed(2))
 expect padded_scale(-30.0, 45.0, 100.0, 0.0).ticks(5) == [-20, 0, 20, 40]
 expect padded_scale(0.0, 0.0, 100.0, 0.0).ticks(5) == [-1, 0, 1]
 expect time_ticks(3000, 11_000, 4) == [3600, 7200, 10_800]
-expect time_ticks(1, 11 * day, 3) == [5 * day, 10 * day]
+expect time_ticks(1, 11 * seconds_per_day, 3) == [5 * seconds_per_day, 10 * seconds_per_day]
 
 test "thinning keeps a column's ends and its peaks" {
   line =

@@ -1,6 +1,6 @@
 // Puts the findings into words, so that the report and the chart say the same.
-import time
 import ./bottleneck { Period }
+import ./calendar { date_of, time_of_day }
 import ./capacity
 import ./curves { Curves }
 import ./findings { Findings, LargestQueue, LongestWait }
@@ -24,7 +24,7 @@ pub fn largest_queue(curves: Curves, queue: LargestQueue) -> Label {
 
 pub fn longest_wait(curves: Curves, longest: LongestWait) -> Label {
   wait = longest.wait
-  entered = curves.first().reading.time + whole(wait.entered)
+  entered = curves.first().reading.time + nearest_second(wait.entered)
   when = if wait.truck <= curves.first().counts.gate {
     "already in the yard at {time_of_row(curves, 0)}"
   } else {
@@ -39,7 +39,7 @@ pub fn longest_wait(curves: Curves, longest: LongestWait) -> Label {
 }
 
 fn length_of(wait: Wait) -> Text {
-  "{if wait.is_cut_off { "at least " } else { "" }}{duration(whole(wait.seconds()))}"
+  "{if wait.is_cut_off { "at least " } else { "" }}{duration(nearest_second(wait.seconds()))}"
 }
 
 pub const no_queue = "No queue was seen"
@@ -83,10 +83,10 @@ pub fn pace(curves: Curves, period: Period) -> Text {
 pub fn rate(per_hour: F64) -> Text { "{per_hour.to_fixed(1).trim_suffix(".0")}/h" }
 
 pub fn overview(curves: Curves, window: Window) -> Text {
-  day = if curves.style is :time_only or spans_days(curves) {
+  day = if curves.style is :time_only or curves.spans_days() {
     ""
   } else {
-    "{date_of(curves.first().reading.time)}, "
+    "{curves.date(0).text()}, "
   }
 
   zone = if curves.style is :zoned(offset) { " (UTC{offset_text(offset)})" } else { "" }
@@ -114,19 +114,7 @@ pub fn time_of_row(curves: Curves, row: Int) -> Text {
 
 // The date is left out if the whole log is on one day.
 fn time_in(curves: Curves, at: Int) -> Text {
-  if spans_days(curves) { "{date_of(at)} {time_of_day(at)}" } else { time_of_day(at) }
-}
-
-pub fn spans_days(curves: Curves) -> Bool {
-  date_of(curves.first().reading.time) != date_of(curves.last().reading.time)
-}
-
-pub fn date_of(at: Int) -> time.Date { time.date(Moment.from_seconds(at)) }
-
-pub fn time_of_day(at: Int) -> Text {
-  of_day = time.time_of_day(Moment.from_seconds(at))
-  seconds = if of_day.second == 0 { "" } else { ":{of_day.second.zero_pad(2)}" }
-  "{of_day.hour.zero_pad(2)}:{of_day.minute.zero_pad(2)}{seconds}"
+  if curves.spans_days() { "{date_of(at).text()} {time_of_day(at)}" } else { time_of_day(at) }
 }
 
 fn offset_text(minutes: Int) -> Text {
@@ -147,4 +135,6 @@ fn duration(seconds: Int) -> Text {
   }
 }
 
-fn whole(seconds: F64) -> Int { seconds.round().to_int() else panic("it's within the log") }
+fn nearest_second(seconds: F64) -> Int {
+  seconds.round().to_int() else panic("it's within the log")
+}
