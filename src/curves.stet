@@ -73,9 +73,6 @@ pub fn Curves.last(self) -> read Point { @points[@points.size - 1] }
 // The seconds from the first reading to this one.
 pub fn Curves.elapsed(self, row: Int) -> Int { @points[row].reading.time - @first().reading.time }
 
-// The seconds that the whole log covers.
-pub fn Curves.seconds(self) -> Int { @elapsed(@points.size - 1) }
-
 pub fn Curves.date(self, row: Int) -> Date { calendar.date_of(@points[row].reading.time) }
 pub fn Curves.spans_days(self) -> Bool { @date(0) != @date(@points.size - 1) }
 

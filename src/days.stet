@@ -4,7 +4,8 @@ import ./bottleneck { Period }
 import ./checkpoints { Queues, Stop }
 import ./curves { Curves }
 import ./findings { Headlines }
-import ./gaps
+import ./gaps { Wait }
+import ./passings
 import ./totals
 import ./windows { Window }
 
@@ -25,9 +26,7 @@ pub fn write(curves: Curves, places: Queues, window: Window) -> Text {
       if curves.style is :time_only { "" } else { curves.date(day.from).text() },
       "{day.through_gate(curves)}",
       "{headlines.queue?.trucks else 0}",
-      minutes(
-        headlines.longest.map(longest => gaps.whole_seconds(curves, longest.wait.truck)) else 0
-      ),
+      minutes(headlines.longest.map(longest => seconds_of(curves, longest.wait)) else 0),
       minutes(totals.held(curves, periods, day, :booth)),
       minutes(totals.held(curves, periods, day, :bay)),
       hours(waiting.booth),
@@ -137,6 +136,12 @@ fn notes(curves: Curves, day: Window, headlines: Headlines) -> List<Text> {
 
   if day.has_unmeasured(curves) { found.push("drift unmeasured") }
   found
+}
+
+// This rounds the wait's exact length. The report rounds a float, so at an exact half it can give a
+// second less.
+fn seconds_of(curves: Curves, wait: Wait) -> Int {
+  passings.stay_of(curves, wait.truck).rounded_seconds()
 }
 
 fn minutes(seconds: Int) -> Text { "{(seconds + 30) / 60}" }

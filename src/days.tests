@@ -86,7 +86,7 @@ fn model_row(yard: Curves, periods: [Period], day: Window, places: Queues) -> Li
   text = report.write(yard, findings.of_window(yard, places, day))
   lines = text.lines()
   truck = number_after(", truck ", lines[2])
-  wait = if truck == 0 { 0 } else { gaps.whole_seconds(yard, truck) }
+  wait = if truck == 0 { 0 } else { passings.stay_of(yard, truck).rounded_seconds() }
   expect (F64(wait) - (gaps.longest_wait(yard, day)?.seconds() else 0.0)).abs() < 0.500_001
   shown = [
     ("queue doubtful", lines[1].ends_with(wording.doubt)),

@@ -2,7 +2,7 @@
 import ./bottleneck { Period, Verdict }
 import ./checkpoints { Queues, Stop }
 import ./curves { Curves, Point }
-import ./gaps { Passing }
+import ./passings
 
 const long_wait_seconds = 3600
 
@@ -52,38 +52,12 @@ fn nobody_waits(point: Point, places: Queues) -> Bool {
   Stop.all.all(stop => bottleneck.waiting(point, stop, places) <= 0)
 }
 
-// More than half of a wait is unclear just if the unclear time gains on the rest during it. This is
-// worked out in whole numbers, since floats could tip a tie either way.
+// A wait is doubtful if more than half of it is unclear.
 pub fn is_wait_doubtful(curves: Curves, seconds: UnclearSeconds, truck: Int) -> Bool {
-  entered = gaps.passing(curves, :gate, truck)
-  left = gaps.passing(curves, :bay, truck)
-  is_long = time_until(left) - i128(left.trucks) * long_wait_seconds
-    > in_units_of(left, time_until(entered), entered)
-  unclear = if is_long { seconds.with_idle_time[..] } else { seconds.in_periods[..] }
-  unclear_lead(curves, unclear, left)
-    > in_units_of(left, unclear_lead(curves, unclear, entered), entered)
-}
-
-// Converts a time from units of 1 / `from.trucks` s to those of `to`. It's compared with a whole
-// number of them, so rounding down changes no answer.
-fn in_units_of(to: Passing, time: i128, from: Passing) -> i128 {
-  time.mul_div(to.trucks, from.trucks, :floor) else panic("it's within the log")
-}
-
-// In units of 1 / `until.trucks` s.
-fn time_until(until: Passing) -> i128 {
-  i128(until.trucks) * until.start + i128(until.nth) * until.seconds
-}
-
-// The unclear time until a truck passes, less all the other time, in units of 1 / `until.trucks` s.
-fn unclear_lead(curves: Curves, unclear: [Int], until: Passing) -> i128 {
-  start = curves.first().reading.time + until.start
-  row = curves.points.partition_point(point => point.reading.time < start)
-  lead_at_row = i128(until.trucks) * (2 * unclear[row] - until.start)
-  since_row = i128(until.nth) * until.seconds
-  if since_row > 0 and unclear[row + 1] > unclear[row] {
-    lead_at_row + since_row
+  stay = passings.stay_of(curves, truck)
+  if stay.is_longer_than(long_wait_seconds) {
+    stay.is_mostly(seconds.with_idle_time)
   } else {
-    lead_at_row - since_row
+    stay.is_mostly(seconds.in_periods)
   }
 }

@@ -2,6 +2,7 @@
 import ./chart
 import ./checkpoints { Checkpoint, Queues, zero }
 import ./findings
+import ./gaps
 import ./logs {
   Ends, Pause, Step, Trucks, WildLog, curves_of, one_each, row_of, rows_as_counted, true_counts,
 }
@@ -20,7 +21,7 @@ fn model_queue(verdicts: [Verdict], row: Int) -> Bool {
 // The seconds until a truck passes, as a numerator and a denominator.
 fn model_time(yard: Curves, checkpoint: Checkpoint, truck: Int) -> (i128, i128) {
   counts = yard.points.map(point => point.counts.at(checkpoint))
-  row = counts.find_where(count => count >= truck) else return (yard.seconds(), 1)
+  row = counts.find_where(count => count >= truck) else return (yard.elapsed(counts.size - 1), 1)
   if row == 0 { return (0, 1) }
   (ahead, behind) = (i128(truck - counts[row - 1]), i128(counts[row] - truck))
   (behind * yard.elapsed(row - 1) + ahead * yard.elapsed(row), ahead + behind)

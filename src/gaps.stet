@@ -1,8 +1,9 @@
 // Measures the gaps between the gate's curve and the bay's: up for a queue, and across for a wait.
 part proofs/waits
 
-import ./checkpoints { Checkpoint, Counts, none_fell }
+import ./checkpoints { Counts, none_fell }
 import ./curves { Curves, Point }
+import ./passings { Piece, is_about, passes_at, passes_on_piece, passing, piece_at, time_on }
 import ./windows { Window }
 
 pub fn trucks_in_yard(point: Point) -> Int { point.counts.gate - point.counts.bay }
@@ -46,35 +47,8 @@ pub data Wait {
 
 pub fn Wait.seconds(self) -> F64 { @left - @entered }
 
-// The milliseconds from the first reading until a truck passes, rounded down, if the trucks between
-// two readings are evenly spaced. One that passes outside the log gets the log's nearer end.
-spec fn passes_at(curves: Curves, checkpoint: Checkpoint, truck: Int) -> Int {
-  opaque
-
-  claim 0 <= result <= 400_000_000_000_000
-
-  points = curves.points
-  start = points[0].reading.time
-  row = points.find_where(point => point.counts.at(checkpoint) >= truck)
-    else return 1000 * (points[points.size - 1].reading.time - start)
-  if row == 0 { return 0 }
-
-  (before, after) = (points[row - 1], points[row])
-  nth = truck - before.counts.at(checkpoint)
-  trucks = after.counts.at(checkpoint) - before.counts.at(checkpoint)
-  1000 * (before.reading.time - start)
-    + nth * (1000 * (after.reading.time - before.reading.time)) / trucks
-}
-
 spec fn milliseconds_in_yard(curves: Curves, truck: Int) -> Int {
   passes_at(curves, :bay, truck) - passes_at(curves, :gate, truck)
-}
-
-// This leaves room for the floats' rounding, in a log of any length.
-spec fn is_about(seconds: F64, milliseconds: Int) -> Bool {
-  0 <= milliseconds <= 400_000_000_000_000
-    and 0.0 <= seconds <= 1e12
-    and (seconds * 1000.0 - F64(milliseconds)).abs() <= 2.0
 }
 
 spec fn is_true_to_the_curves(wait: Wait, curves: Curves) -> Bool {
@@ -186,66 +160,4 @@ fn wait_of(curves: Curves, truck: Int) -> Wait {
     left: passing(curves, :bay, truck).time(),
     is_cut_off: truck <= curves.first().counts.gate or truck > curves.last().counts.bay,
   }
-}
-
-// A truck's wait to the nearest second. This is worked out in whole numbers, so that an exact half
-// always rounds up.
-pub fn whole_seconds(curves: Curves, truck: Int) -> Int {
-  (entered, left) = (passing(curves, :gate, truck), passing(curves, :bay, truck))
-
-  // These are in halves of 1 / `left.trucks` s. All else is whole, so rounding one changes no
-  // answer.
-  second = 2 * i128(left.trucks)
-  to_leave = 2 * i128(left.nth) * left.seconds
-  to_enter = (i128(entered.nth) * entered.seconds).mul_div(second, entered.trucks, :ceiling)
-    else panic("it's within the log")
-  left.start - entered.start + Int((to_leave - to_enter + second / 2).floor_div(second))
-}
-
-// A truck passes as the `nth` of `trucks` that are evenly spaced over the `seconds` after `start`.
-pub data Passing { start: Int, seconds: Int, nth: Int, trucks: Int }
-
-spec fn is_in_range(at: Passing) -> Bool {
-  0 <= at.start
-    and 0 <= at.seconds
-    and at.start + at.seconds <= 400_000_000_000
-    and 0 < at.nth <= at.trucks
-}
-
-spec fn milliseconds_until(at: Passing) -> Int {
-  if at.trucks <= 0 { 0 } else { 1000 * at.start + at.nth * (1000 * at.seconds) / at.trucks }
-}
-
-// When a curve reaches this truck, or the nearer end of the log if that's outside it.
-pub fn passing(curves: Curves, checkpoint: Checkpoint, truck: Int) -> Passing {
-  claim is_in_range(result) and milliseconds_until(result) == passes_at(curves, checkpoint, truck)
-
-  row = curves.points.partition_point(point => point.counts.at(checkpoint) < truck)
-  proof passes_on_piece(curves, checkpoint, truck, row)
-  if row == 0 or row == curves.points.size {
-    return Passing {
-      start: if row == 0 { 0 } else { curves.seconds() },
-      seconds: 0,
-      nth: 1,
-      trucks: 1,
-    }
-  }
-
-  before = curves.points[row - 1]
-  after = curves.points[row]
-  Passing {
-    start: curves.elapsed(row - 1),
-    seconds: after.reading.time - before.reading.time,
-    nth: truck - before.counts.at(checkpoint),
-    trucks: after.counts.at(checkpoint) - before.counts.at(checkpoint),
-  }
-}
-
-// In seconds from the first reading.
-fn Passing.time(self) -> F64 {
-  proved require is_in_range(self)
-  claim is_about(result, milliseconds_until(self))
-
-  share = F64(@nth) / F64(@trucks)
-  F64(@start) + share * F64(@seconds)
 }

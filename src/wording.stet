@@ -135,6 +135,8 @@ fn duration(seconds: Int) -> Text {
   }
 }
 
+// A float can fall just short of an exact half, so this may give a wait a second less than
+// `Stay.rounded_seconds` gives it in the days.
 fn nearest_second(seconds: F64) -> Int {
   seconds.round().to_int() else panic("it's within the log")
 }
