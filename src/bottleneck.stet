@@ -160,7 +160,7 @@ pub fn may_name(curves: Curves, row: Int, stop: Stop, places: Queues) -> Bool {
 
 // Adds up the trucks that wait for a stop at this reading and the next. That's 0 unless they surely
 // wait at both, since a queue that may be a counter's error doesn't compete.
-fn sure_waiting(curves: Curves, row: Int, stop: Stop, places: Queues) -> Int {
+inline fn sure_waiting(curves: Curves, row: Int, stop: Stop, places: Queues) -> Int {
   if surely_waits(curves, row, stop, places) and surely_waits(curves, row + 1, stop, places) {
     waiting(curves.points[row], stop, places) + waiting(curves.points[row + 1], stop, places)
   } else {

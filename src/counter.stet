@@ -67,7 +67,7 @@ pub fn mend(log: Log, checkpoint: Checkpoint) -> List<Mended> {
   claim every row in 1..result.size { is_step_credited(result, log.readings, checkpoint, row) }
 
   checked = replace_misreadings(log.readings, checkpoint)
-  var mended = count_steps(checked, log.readings)
+  var mended = count_steps(checked)
 
   // These claims already hold before the losses are noted, which keeps the proof quick.
   prove every each in mended { each.is_suspect or each.fault != :misread }
@@ -105,12 +105,12 @@ pub spec fn is_step_credited(
 data Step { trucks: Int, fault: Fault? }
 
 // The second step in mending a counter, which adds up what each step counts.
-fn count_steps(checked: [Checked], readings: [Reading]) -> List<Mended> {
+fn count_steps(checked: [Checked]) -> List<Mended> {
   var mended = List<Mended>()
   mended.reserve(checked.size)
   mended.push(Mended { count: checked[0].value })
   for row in 1..checked.size {
-    step = judge_step(checked[row - 1], checked[row], readings[row].time - readings[row - 1].time)
+    step = judge_step(checked[row - 1], checked[row])
     count = mended[row - 1].count + step.trucks
     mended.push(Mended { count, fault: step.fault, is_suspect: checked[row].is_suspect })
   }
@@ -118,9 +118,9 @@ fn count_steps(checked: [Checked], readings: [Reading]) -> List<Mended> {
   mended
 }
 
-fn judge_step(before: Checked, now: Checked, seconds: Int) -> Step {
+fn judge_step(before: Checked, now: Checked) -> Step {
   trucks = trucks_between(before.value, now.value)
-  if is_jump(trucks, seconds) { return Step { trucks: 0, fault: :jumped } }
+  if is_jump(trucks, now.time - before.time) { return Step { trucks: 0, fault: :jumped } }
 
   fault: Fault? = if now.is_replaced() {
     :misread

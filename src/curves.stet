@@ -332,6 +332,7 @@ fn points_of(
 
   spec is_good = needs_only_a_shift(readings, gate, booth, bay, leveled)
   var points = List<Point>()
+  points.reserve(readings.size)
   var before = Stages { read: zero, mended: zero, leveled: zero, ordered: zero }
   for row, reading in readings {
     // Each row's corrections explain its step from the row before, so none goes unlisted.

@@ -48,7 +48,8 @@ pub fn of_window(curves: Curves, places: Queues, window: Window, bridge: Minutes
 // looked for within a bottleneck's period, and then ends that period.
 pub fn periods_of(curves: Curves, places: Queues) -> List<Period> {
   by_verdict = bottleneck.periods(curves, places)
-  bottleneck.periods(curves, places, capacity.changes(curves, by_verdict))
+  cuts = capacity.changes(curves, by_verdict)
+  if cuts.is_empty() { by_verdict } else { bottleneck.periods(curves, places, cuts) }
 }
 
 // Returns the headlines of windows that follow each other. `periods` are the whole log's, since
@@ -59,17 +60,23 @@ pub fn headlines_of(
   places: Queues,
   among: [Window],
 ) -> List<Headlines> {
-  waits = gaps.longest_waits(curves, among)
-  unclear = doubts.unclear_seconds(curves, periods, places)
+  waits = judged(gaps.longest_waits(curves, among), curves, periods, places)
   List.filled_by(among.size, at => Headlines {
     queue: gaps.largest_queue(curves, among[at]).map(row => LargestQueue {
       row,
       trucks: gaps.trucks_in_yard(curves.points[row]),
       is_doubtful: doubts.is_queue_doubtful(periods, row),
     }),
-    longest: waits[at].map(wait => LongestWait {
-      wait,
-      is_doubtful: doubts.is_wait_doubtful(curves, unclear, wait.truck),
-    }),
+    longest: waits[at],
+  })
+}
+
+// Finding the unclear seconds takes a pass over the log, so it's done once, and only for a wait.
+fn judged(waits: [Wait?], curves: Curves, periods: [Period], places: Queues) -> List<LongestWait?> {
+  if waits.all(wait => wait is none) { return List.filled(waits.size, none) }
+  unclear = doubts.unclear_seconds(curves, periods, places)
+  waits.map(longest => {
+    wait = try longest
+    LongestWait { wait, is_doubtful: doubts.is_wait_doubtful(curves, unclear, wait.truck) }
   })
 }

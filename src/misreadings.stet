@@ -2,6 +2,7 @@
 part of counter
 
 data Checked {
+  time: Int,
   read: Int,
   value: Int,  // What the counter should have read, which only differs for a misreading.
   is_suspect: Bool = false,
@@ -23,7 +24,7 @@ fn replace_misreadings(readings: [Reading], checkpoint: Checkpoint) -> List<Chec
 
   var rows = readings.map(reading => {
     read = reading.counts.at(checkpoint)
-    Checked { read, value: read }
+    Checked { time: reading.time, read, value: read }
   })
 
   var from = 1
@@ -34,10 +35,10 @@ fn replace_misreadings(readings: [Reading], checkpoint: Checkpoint) -> List<Chec
     if run.to == rows.size { break }  // It has no later neighbor to be checked against.
     if is_misread(rows, run) {
       for row in run.from..run.to {
-        value = on_line(rows, readings, run, row)
+        value = on_line(rows, run, row)
         rows[row] = Checked { ..rows[row], value, is_suspect: true }
       }
-    } else if may_be_misread(rows, readings, run) {
+    } else if may_be_misread(rows, run) {
       for row in run.from..run.to { rows[row].is_suspect = true }
     }
 
@@ -51,7 +52,9 @@ fn replace_misreadings(readings: [Reading], checkpoint: Checkpoint) -> List<Chec
 spec fn are_checked(rows: [Checked], readings: [Reading], checkpoint: Checkpoint) -> Bool {
   rows.size == readings.size
     and (every at, row in rows {
-      row.read == readings[at].counts.at(checkpoint) and (row.is_suspect or row.value == row.read)
+      row.time == readings[at].time
+        and row.read == readings[at].counts.at(checkpoint)
+        and (row.is_suspect or row.value == row.read)
     })
     and if never_falls_or_jumps(readings, checkpoint) {
       every row in rows { not row.is_suspect }
@@ -74,16 +77,15 @@ fn is_out_of_line(before: Int, rows: [Checked], run: Run) -> Bool {
 
 // All of a run goes on one line between its neighbors, so that no rounding is carried from row to
 // row.
-fn on_line(rows: [Checked], readings: [Reading], run: Run, row: Int) -> Int {
+fn on_line(rows: [Checked], run: Run, row: Int) -> Int {
   (before, after) = (rows[run.from - 1].value, rows[run.to].read)
-  began = readings[run.from - 1].time
-  share =
-    (after - before).mul_div(readings[row].time - began, readings[run.to].time - began, :half_up)
+  began = rows[run.from - 1].time
+  share = (after - before).mul_div(rows[row].time - began, rows[run.to].time - began, :half_up)
   before + (share else panic("times rise"))
 }
 
 // A run that's kept may still be wrong in two ways.
-fn may_be_misread(rows: [Checked], readings: [Reading], run: Run) -> Bool {
+fn may_be_misread(rows: [Checked], run: Run) -> Bool {
   (before, after) = (rows[run.from - 1].read, rows[run.to].read)
 
   // It's out of line with its neighbors as they were read, and one of those took the blame.
@@ -95,5 +97,5 @@ fn may_be_misread(rows: [Checked], readings: [Reading], run: Run) -> Bool {
   rows[run.from].read == 0
     and before > 0
     and not is_restart(before, after)
-    and not is_jump(after, readings[run.to].time - readings[run.to - 1].time)
+    and not is_jump(after, rows[run.to].time - rows[run.to - 1].time)
 }
