@@ -105,6 +105,8 @@ pub fn periods(curves: Curves, places: Queues, cuts: Set<Int> = Set()) -> List<P
   var current = Period { from: 0, to: 1, verdict: judge(curves, 0, places) }
   for row in 1..points.size - 1 {
     invariant current.from < current.to == row and current.from == (found.last()?.to else 0)
+
+    // A period only grows by a step that judge gives the same verdict.
     invariant has_verdict_due(points, current, places)
 
     verdict = judge(curves, row, places)

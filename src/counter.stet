@@ -1,5 +1,5 @@
 // Mends the faults that show in one counter's own readings, where it goes backward or jumps.
-part misreadings
+part misreadings, proofs/mending
 
 import ./checkpoints { Checkpoint }
 import ./readings { Log, Reading }
@@ -144,8 +144,6 @@ fn note_losses(edit mended: [Mended], checked: [Checked]) {
 
   var is_down = false  // The counter has fallen to 0, and hasn't counted since.
   for row in 1..checked.size {
-    invariant has_same_counts(mended, old mended)
-    invariant every done in 1..row { mended[done].is_interrupted or not mended[done].fell() }
     invariant if only_rises(old mended, checked) { mended == old mended and not is_down }
 
     (before, now) = (checked[row - 1], checked[row])
@@ -161,23 +159,6 @@ fn note_losses(edit mended: [Mended], checked: [Checked]) {
     if now.is_replaced() { mended[row].possible_loss = fall_at(checked, row) }
     is_down = now.value == 0 and (is_down or before.read > 0)
   }
-}
-
-spec fn has_same_counts(now: [Mended], before: [Mended]) -> Bool {
-  now.size == before.size and every row, each in now {
-    each.count == before[row].count
-      and each.fault == before[row].fault
-      and each.is_suspect == before[row].is_suspect
-  }
-}
-
-// The counts are just as read, and never fall.
-spec fn only_rises(mended: [Mended], checked: [Checked]) -> Bool {
-  mended.size == checked.size
-    and (every row, each in checked {
-      each.value == each.read and mended[row] == Mended { count: each.read }
-    })
-    and every row in 1..checked.size { checked[row - 1].read <= checked[row].read }
 }
 
 // The readings fall after a misreading that's too high, and before one that's too low.

@@ -1,6 +1,7 @@
 // The first step in mending a counter, which replaces its misreadings.
 part of counter
 
+// One counter's reading, once it's been checked against its neighbors.
 data Checked {
   time: Int,
   read: Int,
@@ -46,19 +47,6 @@ fn replace_misreadings(readings: [Reading], checkpoint: Checkpoint) -> List<Chec
   }
 
   rows
-}
-
-// Only suspect readings are replaced, and a counter that never falls or jumps has none.
-spec fn are_checked(rows: [Checked], readings: [Reading], checkpoint: Checkpoint) -> Bool {
-  rows.size == readings.size
-    and (every at, row in rows {
-      row.time == readings[at].time
-        and row.read == readings[at].counts.at(checkpoint)
-        and (row.is_suspect or row.value == row.read)
-    })
-    and if never_falls_or_jumps(readings, checkpoint) {
-      every row in rows { not row.is_suspect }
-    }
 }
 
 // A misreading is out of line with its neighbors. Where the next run is too, either could be the
